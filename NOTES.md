@@ -1,0 +1,38 @@
+# Notes
+
+## Open questions
+- **Is a week Monday to Sunday, or any seven days in a row?** The app takes Monday to Sunday, which is what a calendar shows. So with a limit of 3, a home could hear Friday to Sunday and then Monday to Wednesday. A manager can break such a run by making Sunday a quiet day.
+- **What if a manager lowers a limit, or records a wall, after days have been booked?** The change is saved and the bookings stand, since the wall is a fact and builders have been hired. Managers are shown each home that is now over its limit, and choose what to cancel.
+- **Does a home's own work count against it?** No. The brief counts a day against the adjoining homes.
+
+## Rules that must always hold
+Noise
+- No booking pushes a home past its weekly limit, even when several people book at the same moment. A home that is at or over its limit gets no new noisy day that week.
+- A booked day counts against every adjoining home, whoever booked it.
+- Two jobs on the same day are one noisy day for a home that hears both.
+- If one home adjoins another, the other adjoins it. No home adjoins itself.
+- Nobody books a day that has passed, or one of the building's quiet days.
+- Noise that has been heard stays counted. A resident can't cancel a day once it has begun, and nobody can change or cancel one that has passed.
+- Every booking and every resident belongs to a home that exists.
+
+Who may do what
+- A **visitor** can only sign in, join or reset a password.
+- A **newcomer** has an account and no home. They can tell the managers where they live, and see nothing of the building but its name.
+- A **resident** books, changes and cancels work for their own home only. They see the work of their own home and of those that adjoin it. To plan, they also see each adjoining home's limit and which of its days are noisy, but not whose work that is or what it is. They never see another household's names or email addresses.
+- Only a **manager** changes the building's settings, its homes, what adjoins what, and who lives where. A manager sees every home's calendar and can book for any home, under the same limits. A manager who cancels another home's day has to say why, and that home is told.
+- An **admin** is a manager who also gives out roles.
+
+## Other rules
+- The building's limit is 1 to 7 days, and starts at 3. A manager can give one home a limit of its own, from 1 to 7, and the lower of the two applies.
+- A home that nobody lives in is protected like any other.
+- A day that a home already hears can always be shared, even if that home is over its limit.
+- Several days that are booked together are all saved, or none is.
+- A home has at most one booking on a day. Its hours are for the neighbors to plan by, and a morning counts as a whole noisy day.
+- Days can be booked from today to 180 days ahead. "Today" is by the building's time zone, which is UTC until a manager sets it.
+- A manager can still cancel today's work, as when it was booked by mistake.
+- Making a weekday quiet leaves the bookings that are already on it.
+- A day is suggested if it can be booked and at least one adjoining home already hears work on it. Those that disturb the fewest other homes come first, and then the earliest.
+- Bookings belong to the home. Everyone who lives there can change them, and they stay when someone moves out. A person lives in at most one home.
+- Homes on the same floor are shown as sharing a wall, and others as above or below.
+- No two homes have the same name, whatever its case.
+- A home can't be removed while anyone lives in it or it has bookings, even past ones.
