@@ -13,6 +13,8 @@
 .brand svg { color: var(--noise) }
 .account-link { display: flex; align-items: center; gap: .5rem; color: inherit; text-decoration: none }
 .short-form { max-width: 36rem }
+.hint { display: block; margin-top: .35rem; color: var(--muted-foreground) }
+.choices { display: flex; flex-flow: row wrap; gap: .5rem 1.25rem }
 
 .lobby { display: grid; min-height: 100dvh; align-content: start }
 .lobby > aside { display: grid; gap: 1rem; align-content: center; padding: 1.5rem; background: #1b3a57; color: #dbe7f2 }

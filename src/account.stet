@@ -5,17 +5,19 @@ import ../share/joining { anyone_may_join }
 import ./access
 import ./account_mail
 import ./roles { Role }
+import ./rows
 import ./state { database, State }
 
-pub type UserName = state.UserName
+pub type UserName = rows.UserName
 
 pub fn name_of(db: State, user_id: Str) -> Text { db.names.get(user_id) else "" }
 
-pub data Me { name: Text, is_manager: Bool, is_admin: Bool }
+pub data Me { name: Text, building: Text, is_manager: Bool, is_admin: Bool }
 
 export query me(user: User, db: State) -> Me {
   Me {
     name: name_of(db, user.id),
+    building: db.building.name,
     is_manager: access.is_manager(user),
     is_admin: user.role >= Role.admin.rank(),
   }

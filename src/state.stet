@@ -4,19 +4,10 @@ import server/members
 import server/saved_state
 import server/store
 import ./roles { Role }
-
-// A form shows the message that follows each `where`.
-pub type UserName = Text
-  where not it.is_blank() and it.char_count() <= 100, "Enter a name of up to 100 characters."
-
-pub type HomeName = Text
-  where not it.is_blank() and it.char_count() <= 12, "Enter a name of up to 12 characters."
-
-pub type Floor = Int where -9 <= it <= 200, "Enter a floor from -9 to 200."
-
-pub data Home { name: HomeName, floor: Floor }
+import ./rows { Building, Home, UserName }
 
 pub type State {
+  pub building: Building = Building {},
   // By user id. Show these to others, and not email addresses.
   pub names: store.Table<Text, UserName> = store.Table(),
   pub homes: store.Table<Text, Home> = store.Table(),  // by id
@@ -46,19 +37,16 @@ pub State is saved_state.Stored {
   // nothing is saved.
   fn rules(before: State, after: State, edit tx: saved_state.Tx) {
     // A new table won't compile until it's listed here. Give it a rule, or write `name: _`.
-    State { names, homes } = after
+    State { building, names, homes } = after
+    is_manager = tx.role >= Role.manager.rank()
 
     only_own_name = names.all_changes(before.names, (member_id, _, _) => member_id == tx.user_id)
-    tx.guard_rule(
-      "only a manager can set someone else's name",
-      only_own_name or tx.role >= Role.manager.rank(),
-    )
+    tx.guard_rule("only a manager can set someone else's name", only_own_name or is_manager)
 
-    same_homes = homes.all_changes(before.homes, (_, _, _) => false)
-    kept_homes = tx.keeps_rule(
-      "only a manager changes the homes",
-      same_homes or tx.role >= Role.manager.rank(),
-    )
-    proved require kept_homes
+    same_building =
+      building == before.building and homes.all_changes(before.homes, (_, _, _) => false)
+    kept_building =
+      tx.keeps_rule("only a manager changes the building", same_building or is_manager)
+    proved require kept_building
   }
 }

@@ -23,3 +23,8 @@ test "only a manager changes the homes" {
   expect is_allowed("max", manager, current => current.homes.put("9Z", home))
   expect not is_allowed("ann", current => current.homes.put("9Z", home))
 }
+
+test "only a manager changes the house rules" {
+  expect is_allowed("max", manager, current => { current.building.weekly_limit = 7 })
+  expect not is_allowed("ann", current => { current.building.weekly_limit = 7 })
+}

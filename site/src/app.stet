@@ -6,6 +6,7 @@ import ./account_screen
 import ./building_screen
 import ./people_screen
 import ./reset_screens
+import ./settings_screen
 import ./start_screen
 import ./sign_in { SignInForm }
 

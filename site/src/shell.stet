@@ -13,11 +13,12 @@ pub view Shell(children: view()) in Layout {
 
   <div class="shell">
     <header>
-      <a class="brand" href="/"><Icon name={icons.drill}/>"Days for Noisy Work"</a>
+      <a class="brand" href="/"><Icon name={icons.drill}/><span>{@me.building}</span></a>
       <nav>
         if @me.is_manager {
           <NavLink to="/building"><Icon name={icons.building}/>"Building"</NavLink>
           <NavLink to="/people"><Icon name={icons.users}/>"People"</NavLink>
+          <NavLink to="/settings"><Icon name={icons.scale}/>"Rules"</NavLink>
         }
       </nav>
       <div class="row">

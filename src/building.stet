@@ -1,0 +1,30 @@
+// The settings that apply to the whole building.
+import calls { Edit }
+import tzdata
+import server/backend { Staff }
+import ../share/days { Weekday }
+import ./rows { Building, BuildingName, Limit }
+import ./state { State }
+
+pub data Settings {
+  name: BuildingName,
+  weekly_limit: Limit,
+  quiet_days: List<Weekday>,
+  time_zone: Text,
+}
+
+fn Settings.new(building: Building) -> Settings {
+  Building { name, weekly_limit, quiet_days, time_zone } = building
+  Settings { name, weekly_limit, quiet_days, time_zone }
+}
+
+export query settings(_: Staff, db: State) -> Settings { Settings(db.building) }
+
+export query time_zones(_: Staff) -> List<Text> { tzdata.names() }
+
+export mutation change_settings(_: Staff, edit db: State, change: Edit<Settings>) -> Settings {
+  Settings { name, weekly_limit, quiet_days, time_zone } = change.over(Settings(db.building))
+  if not tzdata.names().has(time_zone) { fail calls.invalid("Choose a time zone from the list.") }
+  db.building = Building { name, weekly_limit, quiet_days, time_zone }
+  Settings(db.building)
+}

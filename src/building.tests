@@ -1,0 +1,59 @@
+import test_tabs { css }
+import server/scenarios { TestClient, kill, start }
+import ../share/days { march }
+import ./account { joined, signed_in }
+import ./main { play }
+
+pub fn change_rules(manager: TestClient, change: fn(edit Settings)) {
+  saved = manager.send(Server.building.settings())
+  var changed = copy saved
+  change(edit changed)
+  _ = manager.send(Server.building.change_settings(Edit.of(saved, changed)))
+}
+
+test "a manager sets the house rules, and they last through a restart" with scenarios, test_tabs {
+  play(() => {
+    admin = signed_in("admin")
+    tab = admin.open_tab("/settings")
+    tab.type("Building's name", "Alder Court")
+    tab.type("Most noisy days in a week", "8")
+    tab.click("Sunday")
+    tab.type("Time zone", "Europe/Berlin")
+    tab.click("Save")
+    expect tab.is_visible("Choose from 1 to 7 days.")
+    tab.type("Most noisy days in a week", "2")
+    tab.click("Save")
+    expect tab.texts(css(".brand")) == ["Alder Court"]
+
+    kill()
+    start([])
+    expect admin.send(Server.building.settings()) == Settings {
+      name: "Alder Court",
+      weekly_limit: 2,
+      quiet_days: [:sunday],
+      time_zone: "Europe/Berlin",
+    }
+  })
+}
+
+test "the rules aren't changed by a resident, from an old screen or to a made-up zone"
+    with scenarios {
+  play(() => {
+    admin = signed_in("admin")
+    first = admin.send(Server.building.settings())
+    raise = Server.building.change_settings(Edit.of(first, Settings { ..first, weekly_limit: 7 }))
+    expect joined("ann").send(raise) fails e and e.kind is :forbidden
+    expect change_rules(admin, rules => { rules.time_zone = "Mars" }) fails e
+      and e.message == "Choose a time zone from the list."
+
+    change_rules(admin, rules => { rules.weekly_limit = 1 })
+    expect admin.send(raise) fails e and e.code == "changed_elsewhere"
+  })
+}
+
+test "today is the date at the building" {
+  late = days.to_date(march(1)).start_of_day() + 23h + 30m
+  expect Building {}.today(late) == march(1)
+  expect Building { time_zone: "Europe/Berlin" }.today(late) == march(2)
+  expect Building { time_zone: "America/Chicago" }.today(late + 6h) == march(1)
+}

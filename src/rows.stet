@@ -1,0 +1,35 @@
+// The rows that the server saves. A form shows the message that follows each `where`.
+import tzdata
+import ../share/days { Day, Weekday }
+
+pub type UserName = Text
+  where not it.is_blank() and it.char_count() <= 100, "Enter a name of up to 100 characters."
+
+// ## The building
+
+pub type BuildingName = Text
+  where not it.is_blank() and it.char_count() <= 40, "Enter a name of up to 40 characters."
+
+// The most noisy days that a home should have to hear from Monday to Sunday.
+pub type Limit = Int where 1 <= it <= 7, "Choose from 1 to 7 days."
+
+pub data Building {
+  name: BuildingName = "Days for Noisy Work",
+  weekly_limit: Limit = 3,
+  quiet_days: List<Weekday> = [],
+  time_zone: Text = "UTC",
+}
+
+pub fn Building.today(self, now: Moment) -> Day {
+  zone = tzdata.load(@time_zone) else panic("a time zone is checked before it's saved")
+  days.from_date(zone.to_local(now).date)
+}
+
+// ## Homes
+
+pub type HomeName = Text
+  where not it.is_blank() and it.char_count() <= 12, "Enter a name of up to 12 characters."
+
+pub type Floor = Int where -9 <= it <= 200, "Enter a floor from -9 to 200."
+
+pub data Home { name: HomeName, floor: Floor }
