@@ -1,9 +1,114 @@
-// The building's homes, as managers record them.
-import server/backend { Staff }
+// The building's homes, and which of them share a wall or a floor. Only managers call these.
+import calls { Edit, Seen }
+import unicode
+import extra/text_order
+import server/backend { Staff, Tx }
+import ./rows { Floor, Home, HomeName, Limit }
 import ./state { State }
 
-pub data ListedHome { key id: Text, name: Text }
+pub data Details {
+  name: HomeName,
+  floor: Floor = 1,
+  own_limit: Limit? = none,
+  neighbors: List<Text> = [],
+}
 
+pub data ListedHome { key id: Text, details: Details }
+
+pub type FloorCount = Int where 1 <= it <= 60, "Enter from 1 to 60 floors."
+pub type HomesPerFloor = Int where 1 <= it <= 26, "Enter from 1 to 26 homes."
+
+fn Details.new(home: Home) -> Details {
+  Home { name, floor, own_limit, neighbors } = home
+  Details { name, floor, own_limit, neighbors }
+}
+
+// Gives the homes in the order of their names, with 2A before 10A.
 export query list(_: Staff, db: State) -> List<ListedHome> {
-  db.homes.all().map(row => ListedHome { id: row.key(), name: row.value().name })
+  var homes = db.homes.all().map(row => ListedHome { id: row.key(), details: Details(row.value()) })
+  text_order.sort_by(edit homes, home => home.details.name)
+  homes
+}
+
+// Starts an empty building as a plain block, in which 2B adjoins 2A, 2C, 1B and 3B.
+export mutation lay_out(
+  _: Staff,
+  edit db: State,
+  edit tx: Tx,
+  floors: FloorCount,
+  per_floor: HomesPerFloor,
+) {
+  if db.homes.size() > 0 { fail calls.invalid("This building already has homes.") }
+
+  var ids = List<Text>()
+  for floor in 1..=floors {
+    for place in 0..per_floor {
+      name = HomeName.of("{floor}{Char(u8(place) + 'A')}") else panic("that's short enough")
+      var neighbors = List<Text>()
+      if floor > 1 { neighbors.push(ids[ids.size - per_floor]) }
+      if place > 0 { neighbors.push(ids[ids.size - 1]) }
+      id = tx.new_id()
+      put(edit db, id, Home { name, floor, neighbors })
+      ids.push(id)
+    }
+  }
+}
+
+export mutation add(_: Staff, edit db: State, edit tx: Tx, details: Details) {
+  id = tx.new_id()
+  home = checked(db, id, details)
+  put(edit db, id, home)
+}
+
+export mutation change(_: Staff, edit db: State, id: Text, details: Edit<Details>) -> Details {
+  home = checked(db, id, details.over(Details(find(db, id))))
+  put(edit db, id, home)
+  Details(home)
+}
+
+export mutation remove(_: Staff, edit db: State, seen: Seen<ListedHome>) {
+  id = seen.value.id
+  home = find(db, id)
+  seen.check_unchanged(ListedHome { id, details: Details(home) })
+  put(edit db, id, Home { ..home, neighbors: [] })
+  db.homes.remove(id)
+}
+
+pub fn find(db: State, id: Str) -> Home {
+  db.homes.get(id) else fail calls.not_found("That home has been removed.")
+}
+
+fn checked(db: State, id: Str, details: Details) -> Home {
+  name =
+    HomeName.of(unicode.trim(details.name)) else fail calls.invalid("Enter a name.", field: "name")
+  if db.homes.find(it => it.name, unicode.name_key(name)) is some((other_id, _))
+      and other_id != id {
+    fail calls.invalid("There's already a home called {name}.", field: "name")
+  }
+
+  var neighbors = List<Text>()
+  for neighbor in details.neighbors {
+    if neighbor == id { fail calls.invalid("A home can't adjoin itself.") }
+    if not db.homes.has(neighbor) {
+      fail calls.invalid("One of the adjoining homes has been removed.")
+    }
+
+    if not neighbors.has(neighbor) { neighbors.push(neighbor) }
+  }
+
+  Home { name, floor: details.floor, own_limit: details.own_limit, neighbors }
+}
+
+// Saves a home, and the other side of each wall that it gains or loses.
+fn put(edit db: State, id: Str, home: Home) {
+  former = db.neighbors_of(id)
+  for neighbor in former.filter(it => not home.neighbors.has(it)) {
+    _ = db.homes.update(neighbor, other => other.neighbors.retain(it => it != id))
+  }
+
+  for neighbor in home.neighbors.filter(it => not former.has(it)) {
+    _ = db.homes.update(neighbor, other => other.neighbors.push(id))
+  }
+
+  db.homes.put(id, home)
 }

@@ -1,10 +1,87 @@
-import server/scenarios
+import server/scenarios { TestClient }
 import ./account { joined, signed_in }
 import ./main { play }
+
+// Lays out the building that most scenes use, and returns its manager.
+//
+//     3A 3B 3C
+//     2A 2B 2C
+//     1A 1B 1C
+pub fn laid_out() -> TestClient {
+  manager = signed_in("admin")
+  manager.send(Server.homes.lay_out(3, 3))
+  manager
+}
+
+pub fn home_named(manager: TestClient, name: Str) -> ListedHome {
+  listed = manager.send(Server.homes.list())
+  copy (listed.first_where(home => home.details.name == name) else panic("no such home"))
+}
+
+pub fn change_home(manager: TestClient, name: Str, make_edit: fn(edit Details)) {
+  home = home_named(manager, name)
+  var changed = copy home.details
+  make_edit(edit changed)
+  _ = manager.send(Server.homes.change(home.id, Edit.of(home.details, changed)))
+}
+
+fn adjoining(manager: TestClient, name: Str) -> Text {
+  ids = copy home_named(manager, name).details.neighbors
+  manager.send(Server.homes.list())
+    .filter(it => ids.has(it.id))
+    .map(it => Text(it.details.name))
+    .join(" ")
+}
 
 test "a new building has no homes, and only a manager can list them" with scenarios {
   play(() => {
     expect signed_in("admin").send(Server.homes.list()).is_empty()
     expect joined("ann").send(Server.homes.list()) fails e and e.kind is :forbidden
+  })
+}
+
+test "in a block, homes adjoin through walls and floors, but not at corners" with scenarios {
+  play(() => {
+    manager = signed_in("admin")
+    manager.send(Server.homes.lay_out(10, 4))
+    expect adjoining(manager, "2B") == "1B 2A 2C 3B"
+    expect adjoining(manager, "1D") == "1C 2D"
+    expect adjoining(manager, "9A") == "8A 9B 10A"
+    expect manager.send(Server.homes.lay_out(2, 2)) fails e
+      and e.message == "This building already has homes."
+  })
+}
+
+test "a wall is added and removed on both of its sides" with scenarios {
+  play(() => {
+    manager = laid_out()
+    (top_left, top_right) = (home_named(manager, "3A").id, home_named(manager, "3C").id)
+    manager.send(Server.homes.add(Details {
+      name: "Loft",
+      floor: 4,
+      neighbors: [top_left, top_left],
+    }))
+
+    expect adjoining(manager, "3A") == "2A 3B Loft"
+    expect home_named(manager, "Loft").details.neighbors == [top_left]
+
+    change_home(manager, "Loft", loft => { loft.neighbors = [top_right] })
+    expect adjoining(manager, "3A") == "2A 3B" and adjoining(manager, "3C") == "2C 3B Loft"
+
+    manager.send(Server.homes.remove(Seen.of(home_named(manager, "Loft"))))
+    expect home_named(manager, "3C").details.neighbors.size == 2
+  })
+}
+
+test "a home can't take another's name, or adjoin itself or one that's gone" with scenarios {
+  play(() => {
+    manager = laid_out()
+    expect manager.send(Server.homes.add(Details { name: " 2b" })) fails e
+      and e.message == "There's already a home called 2b."
+    id = copy home_named(manager, "1A").id
+    expect change_home(manager, "1A", home => home.neighbors.push(id)) fails e
+      and e.message == "A home can't adjoin itself."
+    expect change_home(manager, "1A", home => home.neighbors.push("gone")) fails e
+      and e.message == "One of the adjoining homes has been removed."
   })
 }

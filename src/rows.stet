@@ -1,5 +1,7 @@
 // The rows that the server saves. A form shows the message that follows each `where`.
 import tzdata
+import unicode
+import server/store
 import ../share/days { Day, Weekday }
 
 pub type UserName = Text
@@ -32,4 +34,15 @@ pub type HomeName = Text
 
 pub type Floor = Int where -9 <= it <= 200, "Enter a floor from -9 to 200."
 
-pub data Home { name: HomeName, floor: Floor }
+pub data Home {
+  name: HomeName,
+  floor: Floor,
+  neighbors: List<Text>,     // the ids of the homes that share a wall or a floor with it
+  own_limit: Limit? = none,  // for a home that needs more quiet than the rest
+}
+
+pub data HomeIndexes { name: store.Index<Text> }
+
+pub HomeIndexes is store.Indexes<Text, Home> {
+  fn add_keys(edit self, _id: Text, home: Home) { @name.add_unique(unicode.name_key(home.name)) }
+}

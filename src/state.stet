@@ -4,13 +4,13 @@ import server/members
 import server/saved_state
 import server/store
 import ./roles { Role }
-import ./rows { Building, Home, UserName }
+import ./rows { Building, Home, HomeIndexes, UserName }
 
 pub type State {
   pub building: Building = Building {},
   // By user id. Show these to others, and not email addresses.
   pub names: store.Table<Text, UserName> = store.Table(),
-  pub homes: store.Table<Text, Home> = store.Table(),  // by id
+  pub homes: store.Table<Text, Home, store.InMemory, HomeIndexes> = store.Table(),  // by id
 }
 
 pub State is store.Tables
@@ -49,4 +49,22 @@ pub State is saved_state.Stored {
       tx.keeps_rule("only a manager changes the building", same_building or is_manager)
     proved require kept_building
   }
+
+  fn invariants(before: State, after: State, edit checks: saved_state.Checks) {
+    State { homes, .. } = after
+    is_mutual = homes.all_changes(before.homes, (id, _, _) => {
+      others = before.neighbors_of(id) + after.neighbors_of(id)
+      others.all(other => other != id and after.adjoins(id, other) == after.adjoins(other, id))
+    })
+
+    checks.guard_rule("a wall has a different home on each side", is_mutual)
+  }
+}
+
+pub fn State.neighbors_of(self, home_id: Str) -> List<Text> {
+  @homes.get(home_id)?.neighbors else []
+}
+
+pub fn State.adjoins(self, home_id: Str, other_id: Str) -> Bool {
+  @neighbors_of(home_id).has(other_id)
 }

@@ -3,9 +3,18 @@
 
 const manager = Role.manager.rank()
 
+// Three homes in a row, whose ids are their names.
+fn sample() -> State {
+  var row = State {}
+  row.homes.put("A", Home { name: "A", floor: 1, neighbors: ["B"] })
+  row.homes.put("B", Home { name: "B", floor: 1, neighbors: ["A", "C"] })
+  row.homes.put("C", Home { name: "C", floor: 1, neighbors: ["B"] })
+  row
+}
+
 // Returns whether the rules let `user_id` make this edit.
 fn is_allowed(user_id: Str, role: Int = 0, make_edit: fn(edit State)) -> Bool {
-  before = State {}
+  before = sample()
   var after = copy before, tx = saved_state.fake_tx(user_id, Moment.epoch(), role)
   make_edit(edit after)
   saved_state.run_rules(before, after, edit tx)
@@ -19,7 +28,7 @@ test "only a manager can set someone else's name" {
 }
 
 test "only a manager changes the homes" {
-  home = Home { name: "9Z", floor: 9 }
+  home = Home { name: "9Z", floor: 9, neighbors: [] }
   expect is_allowed("max", manager, current => current.homes.put("9Z", home))
   expect not is_allowed("ann", current => current.homes.put("9Z", home))
 }
@@ -27,4 +36,15 @@ test "only a manager changes the homes" {
 test "only a manager changes the house rules" {
   expect is_allowed("max", manager, current => { current.building.weekly_limit = 7 })
   expect not is_allowed("ann", current => { current.building.weekly_limit = 7 })
+}
+
+test "a wall has a different home on each side" {
+  neighbors = each("B C", "A B", "B Z", "").words().list().map(id => Text(id))
+  expect not is_allowed("max", manager, current => current.homes.put("A", Home {
+    name: "A",
+    floor: 1,
+    neighbors,
+  }))
+
+  expect not is_allowed("max", manager, current => current.homes.remove("B"))
 }

@@ -8,6 +8,6 @@ view BuildingScreen() at "/building" in Shell {
   <title>"Building"</title>
   <h1>"Building"</h1>
   <ul class="list">
-    for home in @homes { <li>{home.name}</li> }
+    for home in @homes { <li>{home.details.name}</li> }
   </ul>
 }
