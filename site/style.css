@@ -14,6 +14,8 @@
 .account-link { display: flex; align-items: center; gap: .5rem; color: inherit; text-decoration: none }
 .short-form { max-width: 36rem }
 .hint { display: block; margin-top: .35rem; color: var(--muted-foreground) }
+.field-row { display: grid; grid-auto-flow: column; grid-auto-columns: minmax(0, 1fr); gap: 1rem }
+.labeled { display: grid; gap: .35rem }
 .choices { display: flex; flex-flow: row wrap; gap: .5rem 1.25rem }
 
 .lobby { display: grid; min-height: 100dvh; align-content: start }

@@ -1,3 +1,4 @@
+import test_tabs { css, role }
 import server/scenarios { TestClient }
 import ./account { joined, signed_in }
 import ./main { play }
@@ -83,5 +84,50 @@ test "a home can't take another's name, or adjoin itself or one that's gone" wit
       and e.message == "A home can't adjoin itself."
     expect change_home(manager, "1A", home => home.neighbors.push("gone")) fails e
       and e.message == "One of the adjoining homes has been removed."
+  })
+}
+
+// ## Through the page
+
+test "a manager lays out the building, and the drawing has each wall once"
+    with scenarios, test_tabs {
+  play(() => {
+    tab = signed_in("admin").open_tab("/building")
+    tab.type("Floors", "2")
+    tab.type("Homes on each floor", "2")
+    tab.click("Lay out")
+    expect tab.texts(css(".tile strong")) == ["2A", "2B", "1A", "1B"]
+    expect tab.count(css(".elevation > svg path")) == 4
+    for wall in ["2A adjoins 2B", "2A adjoins 1A", "2B adjoins 1B", "1A adjoins 1B"] {
+      expect tab.count(role(:img, wall)) == 1
+    }
+  })
+}
+
+test "a manager adds a home, renames it and removes it" with scenarios, test_tabs {
+  play(() => {
+    manager = laid_out()
+    tab = manager.open_tab("/building")
+    tab.click("Add a home")
+    tab.type("Name", "3a")
+    tab.type("Floor", "4")
+    tab.type("Shares a wall or a floor with", "3B")
+    tab.click(role(:option, "3B"))
+    tab.click("Add")
+    expect tab.is_visible("There's already a home called 3a.")
+    tab.type("Name", "4A")
+    tab.click("Add")
+    expect adjoining(manager, "3B") == "2B 3A 3C 4A"
+
+    tab.click("Edit 4A")
+    tab.type("Name", "Loft")
+    tab.type("Its own weekly limit", "1")
+    tab.click("Save")
+    expect home_named(manager, "Loft").details.own_limit == 1
+
+    tab.click("Edit Loft")
+    tab.click("Remove home")
+    tab.click("Remove")
+    expect adjoining(manager, "3B") == "2B 3A 3C" and not tab.is_visible("Edit Loft")
   })
 }

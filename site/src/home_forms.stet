@@ -1,0 +1,103 @@
+// The forms in which a manager lays out the building, and adds or edits one home.
+import calls
+import editing { Draft }
+import text_search
+import widgets/combobox
+import widgets/dialog
+import ../../src/homes { Details, ListedHome }
+import ./layout { Field }
+
+pub view LayOutForm() {
+  <form class="card short-form" on.submit={await Server.homes.lay_out(form)}>
+    <h2>"Lay out your building"</h2>
+    <p class="muted">
+      "Start with a plain block, in which each home adjoins those beside, above and below it. You can then rename homes, and add or remove homes and walls."
+    </p>
+    <div class="field-row">
+      <Field label="Floors" name="floors" type="number" value="4" required/>
+      <Field label="Homes on each floor" name="per_floor" type="number" value="3" required/>
+    </div>
+    <footer><button class="primary">"Lay out"</button></footer>
+  </form>
+}
+
+pub view NewHomeDialog(all: List<ListedHome>, on.close) {
+  var draft = Draft<Details>.blank()
+
+  <dialog.Dialog aria-label="New home" on.close={on.close()}>
+    <form
+      edits={edit @draft}
+      key={1}
+      on.submit={
+        await Server.homes.add(form)
+        on.close()
+      }
+    >
+      <h2>"New home"</h2>
+      <HomeFields home={edit @draft} others={all}/>
+      <footer>
+        <button type="button" on.click={on.close()}>"Close"</button>
+        <button class="primary">"Add"</button>
+      </footer>
+    </form>
+  </dialog.Dialog>
+}
+
+pub view HomeDialog(home: ListedHome, all: List<ListedHome>, on.close) {
+  live decision = calls.deciding_on(home)
+  var draft = Draft.of(home.details)
+
+  action remove() {
+    skip if running
+
+    if await dialog.confirm("Remove {home.details.name}?", accept: "Remove", is_destructive: true) {
+      await Server.homes.remove(@decision.seen)
+    }
+  }
+
+  <dialog.Dialog aria-label="Edit a home" on.close={on.close()}>
+    <form
+      edits={edit @draft}
+      key={home.id}
+      on.submit={
+        await Server.homes.change(home.id, form)
+        on.close()
+      }
+    >
+      <h2>"Home {home.details.name}"</h2>
+      <HomeFields home={edit @draft} others={all.filter(other => other.id != home.id)}/>
+      <footer>
+        <button type="button" class="ghost danger" on.click={remove()}>"Remove home"</button>
+        <button type="button" class="end" on.click={on.close()}>"Close"</button>
+        <button class="primary">"Save"</button>
+      </footer>
+    </form>
+  </dialog.Dialog>
+}
+
+view HomeFields(edit home: Draft<Details>, others: List<ListedHome>) {
+  var search = ""
+  live options = others.map(other => combobox.Option { value: other.id, label: other.details.name })
+  live chosen_ids = @home.neighbors.value() else []
+
+  <div class="field-row">
+    <Field label="Name" value={edit @home.name} required/>
+    <Field label="Floor" type="number" value={edit @home.floor} required/>
+  </div>
+  <div class="labeled">
+    <label for="neighbors">"Shares a wall or a floor with"</label>
+    <combobox.MultiSelect
+      id="neighbors"
+      chosen={@options.filter(option => @chosen_ids.has(option.value))}
+      options={@options.filter(option => text_search.contains(option.label, @search))}
+      on.search={@search = value}
+      on.change={@home.neighbors.set(value.map(option => option.value))}
+    />
+  </div>
+  <Field
+    label="Its own weekly limit"
+    hint="For a home that needs more quiet, as with a newborn or a night shift. Leave it blank to use the building's."
+    type="number"
+    value={edit @home.own_limit}
+  />
+}
