@@ -5,9 +5,9 @@
 /* Amber is always noise that a home hears, and blue is always the home's own work. */
 :root {
   --radius: 10px;
-  --noise: light-dark(#d97a06, #f2a93b);
-  --noise-soft: light-dark(#fdefd3, #45320f);
-  --noise-ink: light-dark(#6b3a00, #fcd9a0);
+  --noise: var(--warning-mark);
+  --noise-soft: var(--warning-soft);
+  --noise-ink: var(--warning);
 }
 
 .brand svg { color: var(--noise) }

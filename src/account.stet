@@ -5,22 +5,40 @@ import ../share/joining { anyone_may_join }
 import ./access
 import ./account_mail
 import ./roles { Role }
-import ./rows
+import ./rows { HomeName }
 import ./state { database, State }
 
 pub type UserName = rows.UserName
 
 pub fn name_of(db: State, user_id: Str) -> Text { db.names.get(user_id) else "" }
 
-pub data Me { name: Text, building: Text, is_manager: Bool, is_admin: Bool }
+pub data Me {
+  name: Text,
+  building: Text,
+  home_id: Text?,
+  asked_for: HomeName?,
+  is_manager: Bool,
+  is_admin: Bool,
+}
 
 export query me(user: User, db: State) -> Me {
   Me {
     name: name_of(db, user.id),
     building: db.building.name,
+    home_id: db.residents.get(user.id),
+    asked_for: db.requests.get(user.id),
     is_manager: access.is_manager(user),
     is_admin: user.role >= Role.admin.rank(),
   }
+}
+
+// This takes any name, so that a stranger can't use it to find out which homes there are.
+export mutation ask_for_home(user: User, edit db: State, home: HomeName) {
+  if db.residents.has(user.id) {
+    fail calls.invalid("You already have a home. To move, talk to the manager.")
+  }
+
+  db.requests.put(user.id, home)
 }
 
 // The page calls this twice: the first call mails a code, and the second brings it. Without that, a

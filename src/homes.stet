@@ -70,6 +70,10 @@ export mutation remove(_: Staff, edit db: State, seen: Seen<ListedHome>) {
   id = seen.value.id
   home = find(db, id)
   seen.check_unchanged(ListedHome { id, details: Details(home) })
+  if db.is_lived_in(id) {
+    fail calls.invalid("Someone lives in {home.name}. Move them out first.")
+  }
+
   put(edit db, id, Home { ..home, neighbors: [] })
   db.homes.remove(id)
 }

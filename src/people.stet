@@ -1,17 +1,21 @@
-// What staff and admins do to other people's accounts. Each can change those of a lower rank, and
-// admins can also demote or disable each other. Nobody can change their own, so an admin is always
-// left.
+// What managers and admins do to other people's accounts. Each can change those of a lower rank,
+// and admins can also demote or disable each other. Nobody can change their own, so an admin is
+// always left.
 //
 // Nothing here sets a password or an address, since whoever can do that can sign in as anyone, and
 // read what's private to them. People choose their own passwords, by a link that's mailed to them.
+import calls { Edit }
+import fields
 import server/backend { After, Staff, Tx }
 import server/members
 import server/password_reset
 import ./account
 import ./account { UserName }
 import ./account_mail
+import ./homes
 import ./roles
 import ./roles { Role }
+import ./rows { HomeName }
 import ./state { database, State }
 
 // If the role went to whoever joined first, a stranger could take over a new server. If no admin
@@ -31,17 +35,26 @@ pub data Person {
   name: Text,
   email: Text,
   role: Role,
+  home_id: Text?,
+  home: Text,
+  asked_for: HomeName?,
   is_invited: Bool,
   is_disabled: Bool,
   may_change: Bool,
 }
 
+pub Person is fields.Fields
+
 export query list(staff: Staff) -> List<Person> {
+  db = database.state()
   database.members().list().items.map(member => Person {
     id: member.id,
-    name: account.name_of(database.state(), member.id),
+    name: account.name_of(db, member.id),
     email: member.name,
     role: roles.with_rank(member.role),
+    home_id: db.residents.get(member.id),
+    home: db.homes.get(db.residents.get(member.id) else "")?.name else "",
+    asked_for: db.requests.get(member.id),
     is_invited: member.invited,
     is_disabled: member.disabled,
     may_change: member.role < staff.role
@@ -52,12 +65,18 @@ export query list(staff: Staff) -> List<Person> {
 // Adds a member, and mails them a link. Until they've used it, inviting them again sends a new one.
 // Checking the mail settings needs a port, which a transaction can't use. So this returns `After`,
 // and Invitation's `save` is the transaction.
-export mutation invite(_: Staff, name: UserName, email: Text, role: Role) -> After<Invitation, ()> {
+export mutation invite(
+  _: Staff,
+  name: UserName,
+  email: Text,
+  role: Role,
+  home_id: Text? = none,
+) -> After<Invitation, ()> {
   account_mail.check_can_send()
-  After(Invitation { name, email, role })
+  After(Invitation { name, email, role, home_id })
 }
 
-data Invitation { name: UserName, email: Text, role: Role }
+data Invitation { name: UserName, email: Text, role: Role, home_id: Text? }
 
 Invitation is backend.Change {
   fn save(self, staff: Staff, edit db: State, edit tx: Tx) {
@@ -65,6 +84,31 @@ Invitation is backend.Change {
     member = password_reset.invite(edit tx, @email, members.as_staff(staff), database)
     members.set_role(edit tx, member.id, @role.rank(), members.as_staff(staff), database)
     db.names.put(member.id, @name)
+    if @home_id is not none { move(edit db, member.id, @home_id) }
+  }
+}
+
+// Moves someone in or out. Either one answers their request, if they've made one.
+export mutation set_home(
+  _: Staff,
+  edit db: State,
+  edit tx: Tx,
+  id: Text,
+  home: Edit<Text?>,
+) -> Text? {
+  if tx.members.get(id) is none { fail calls.not_found("That account has been removed.") }
+  home_id = home.over(db.residents.get(id))
+  move(edit db, id, home_id)
+  home_id
+}
+
+fn move(edit db: State, user_id: Str, to: Text?) {
+  db.requests.remove(user_id)
+  if to is some(home_id) {
+    _ = homes.find(db, home_id)
+    db.residents.put(user_id, home_id)
+  } else {
+    db.residents.remove(user_id)
   }
 }
 
@@ -72,6 +116,7 @@ Invitation is backend.Change {
 export mutation withdraw(staff: Staff, edit db: State, edit tx: Tx, id: Text) {
   members.withdraw_invitation(edit tx, id, members.as_staff(staff), database)
   db.names.remove(id)
+  move(edit db, id, none)
 }
 
 export mutation set_role(staff: Staff, edit _db: State, edit tx: Tx, id: Text, role: Role) {

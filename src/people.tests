@@ -1,6 +1,7 @@
-import test_tabs { open_tab }
-import server/scenarios { TestClient, anonymous, checkpoint }
-import ./account { mailed_code, signed_in }
+import test_tabs { css, open_tab }
+import server/scenarios { TestClient, anonymous, becomes_true, checkpoint }
+import ./account { join_by_form, joined, mailed_code, signed_in }
+import ./homes { home_named, laid_out }
 import ./main { play }
 import ./people
 import ./reset
@@ -14,7 +15,17 @@ pub fn invited(name: Str, role: Role = :resident) -> (TestClient, Text) {
   (signed_in(name), id_of(admin, name))
 }
 
-fn id_of(staff: TestClient, name: Str) -> Text {
+// Someone who is signed in, and the id of their home.
+pub data Resident { client: TestClient, home: Text }
+
+// Has someone join, and gives them the home with this name.
+pub fn resident(manager: TestClient, name: Str, home_name: Str) -> Resident {
+  (client, home) = (joined(name), home_named(manager, home_name).id)
+  _ = manager.send(Server.people.set_home(id_of(manager, name), Edit.of(none, some(home))))
+  Resident { client, home }
+}
+
+pub fn id_of(staff: TestClient, name: Str) -> Text {
   everyone = staff.send(Server.people.list())
   copy (everyone.first_where(it => it.email == "{name}@example.com") else panic("not listed")).id
 }
@@ -24,6 +35,7 @@ test "an admin invites someone as a manager, demotes them, and disables them"
   play(() => {
     (office, since) = (signed_in("admin").open_tab("/account"), checkpoint())
     office.click("People")
+    office.click("Invite someone")
     office.type("Their name", "ann")
     office.type("Their email", "ann@example.com")
     office.type("Their role", "manager")
@@ -32,9 +44,11 @@ test "an admin invites someone as a manager, demotes them, and disables them"
 
     ann = signed_in("ann")
     expect ann.send(Server.people.list()).size == 2
-    office.click("Make ann@example.com resident")
+    office.click("Change ann@example.com")
+    office.click("Make resident")
     expect ann.send(Server.people.list()) fails e and e.kind is :forbidden
-    office.click("Disable ann@example.com")
+    office.click("Change ann@example.com")
+    office.click("Disable")
     expect ann.send(Server.people.list()) fails e and e.kind is :signed_out
   })
 }
@@ -56,5 +70,49 @@ test "an admin can disable another, even the first, but not themselves" with sce
     ann.send(Server.people.set_disabled(id_of(ann, "admin"), true))
     expect first.send(Server.people.list()) fails e and e.kind is :signed_out
     expect ann.send(Server.people.set_disabled(ann_id, true)) fails e and e.kind is :forbidden
+  })
+}
+
+test "a newcomer says where they live, and a manager confirms it" with scenarios, test_tabs {
+  play(() => {
+    (manager, tab) = (laid_out(), open_tab("/"))
+    join_by_form(tab, "ann")
+    tab.type("Your apartment", "2b")
+    tab.click("Ask the manager")
+    expect tab.is_visible("You've asked for 2b. It's now up to the manager.")
+
+    office = manager.open_tab("/people")
+    office.click("Review ann@example.com")
+    office.click("Save")
+    expect office.texts(css("tbody td:nth-child(3)"))[0] == "2B"
+    expect not office.is_visible("Review ann@example.com")
+    expect becomes_true(5s, () => not tab.is_visible("Ask the manager"))
+  })
+}
+
+test "an invitation can come with a home, which is empty again if that's withdrawn" with scenarios {
+  play(() => {
+    manager = laid_out()
+    home = home_named(manager, "1A")
+    manager.send(Server.people.invite("ann", "ann@example.com", :resident, home.id))
+    removing = Server.homes.remove(calls.Seen.of(home))
+    expect manager.send(removing) fails e
+      and e.message == "Someone lives in 1A. Move them out first."
+    manager.send(Server.people.withdraw(id_of(manager, "ann")))
+    manager.send(removing)
+    expect manager.send(Server.people.invite("bo", "bo@example.com", :resident, home.id)) fails e
+      and e.message == "That home has been removed."
+  })
+}
+
+test "a resident can't move themselves" with scenarios {
+  play(() => {
+    manager = laid_out()
+    ann = resident(manager, "ann", "1A")
+    upstairs = Edit.of(some(ann.home), some(home_named(manager, "2A").id))
+    expect ann.client.send(Server.people.set_home(id_of(manager, "ann"), upstairs)) fails e
+      and e.kind is :forbidden
+    expect ann.client.send(Server.account.ask_for_home("2A")) fails e
+      and e.message.starts_with("You already have a home.")
   })
 }

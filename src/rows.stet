@@ -46,3 +46,9 @@ pub data HomeIndexes { name: store.Index<Text> }
 pub HomeIndexes is store.Indexes<Text, Home> {
   fn add_keys(edit self, _id: Text, home: Home) { @name.add_unique(unicode.name_key(home.name)) }
 }
+
+pub data ResidentIndexes { home: store.Index<Text> }
+
+pub ResidentIndexes is store.Indexes<Text, Text> {
+  fn add_keys(edit self, _user_id: Text, home_id: Text) { @home.add(home_id) }
+}

@@ -3,12 +3,14 @@
 
 const manager = Role.manager.rank()
 
-// Three homes in a row, whose ids are their names.
+// Three homes in a row, whose ids are their names. Ann lives in A, and Cy in C.
 fn sample() -> State {
   var row = State {}
   row.homes.put("A", Home { name: "A", floor: 1, neighbors: ["B"] })
   row.homes.put("B", Home { name: "B", floor: 1, neighbors: ["A", "C"] })
   row.homes.put("C", Home { name: "C", floor: 1, neighbors: ["B"] })
+  row.residents.put("ann", "A")
+  row.residents.put("cy", "C")
   row
 }
 
@@ -47,4 +49,14 @@ test "a wall has a different home on each side" {
   }))
 
   expect not is_allowed("max", manager, current => current.homes.remove("B"))
+}
+
+test "only a manager says who lives where, and only in a home that exists" {
+  expect is_allowed("max", manager, current => current.residents.put("ann", "B"))
+  expect not is_allowed("ann", current => current.residents.put("ann", "B"))
+  expect not is_allowed("max", manager, current => current.residents.put("ann", "Z"))
+  expect not is_allowed("max", manager, current => {
+    current.homes.remove("A")
+    current.homes.put("B", Home { name: "B", floor: 1, neighbors: ["C"] })
+  })
 }

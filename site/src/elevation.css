@@ -6,10 +6,10 @@
   background: linear-gradient(var(--selected), var(--background));
 }
 
-.elevation { position: relative; margin-inline: auto; background: light-dark(#e8ddcd, #39342e) }
-.elevation::before { content: ""; position: absolute; inset: -12px -10px 100%; border-radius: 3px; background: light-dark(#9c8a72, #5d5347) }
+.elevation { position: relative; margin-inline: auto; background: color-mix(in srgb, #b08d5b 28%, var(--background)) }
+.elevation::before { content: ""; position: absolute; inset: -12px -10px 100%; border-radius: 3px; background: #94826a }
 .elevation > svg { max-width: none }
 .spot { position: absolute; display: grid; translate: -50% -50% }
 
-path { fill: none; stroke: light-dark(#9c8a72, #857660); stroke-width: 6; stroke-linejoin: round }
+path { fill: none; stroke: #94826a; stroke-width: 6; stroke-linejoin: round }
 path.lit { stroke: var(--primary-text) }
