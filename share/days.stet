@@ -4,6 +4,9 @@ import time
 // Day 0 is Monday, January 1, 2001. The range ends on a Sunday, so every day's week is whole.
 pub type Day = Int where 0 <= it <= last_day
 
+// How far ahead a day can be booked.
+pub const days_ahead = 180
+
 const last_day = 7 * 10_000 - 1
 const days_from_1970 = 11_323
 

@@ -1,6 +1,25 @@
 // Who may see and do what. Queries and mutations ask these functions, and don't test the user
 // themselves. What only managers may call takes a `Staff` instead.
+import calls
 import server/backend { User }
 import ./roles { Role }
+import ./state { State }
 
 pub fn is_manager(user: User) -> Bool { user.role >= Role.manager.rank() }
+
+// Shows that the caller may act for a home. Only `household` makes one.
+pub check Household { pub readonly home_id: Text }
+
+// A home's residents act for it, and so do the managers.
+pub fn household(db: State, user: User, home_id: Str) -> Household {
+  claim succeeds
+    == (db.homes.has(home_id) and (is_manager(user) or db.residents.get(user.id) == home_id))
+  claim if succeeds { result.home_id == home_id }
+
+  if not is_manager(user) and db.residents.get(user.id) != home_id {
+    fail calls.forbidden("You aren't listed as living in that home.")
+  }
+
+  if not db.homes.has(home_id) { fail calls.not_found("That home has been removed.") }
+  Household { home_id }
+}

@@ -1,9 +1,12 @@
 import server/access_test { Customer }
 import server/scenarios { anonymous }
 import server/two_worlds
+import ../share/work { Work }
 import ./account { joined, signed_in }
+import ./bookings { book_march }
+import ./homes { Details, home_named }
 import ./main { play }
-import ./people { invited }
+import ./people { invited, resident }
 
 // This fails if a user can see or change what's another's, or use what's only for staff. It finds
 // each export by itself. What the app is meant to share is listed here.
@@ -39,12 +42,19 @@ const only_for_admins = """
 // This is called for each of two users, on one server. If the test can't make an export work, it
 // prints a line to add here, and a release waits for that.
 fn set_up_users(name: Str) -> Customer {
-  (user, signed_out, admin) = (joined(name), joined("old-{name}"), signed_in("admin"))
+  (signed_out, admin) = (joined("old-{name}"), signed_in("admin"))
+
+  // The two users' homes don't adjoin, so neither should learn anything of the other's work.
+  admin.send(Server.homes.add(Details { name: "by {name}" }))
+  admin.send(Server.homes.add(Details { name, neighbors: [home_named(admin, "by {name}").id] }))
+  user = resident(admin, name, name)
+  book_march(user, [3, 10], Work { note: "{name}'s kitchen" })
+
   expect signed_out.post("/_calls/sign_out", "").status() == 204
   ((clerk, _), (leaver, leaver_id)) =
     (invited("clerk-{name}", :manager), invited("left-{name}", :manager))
   Customer {
-    people: [user],
+    people: [user.client],
     staff: [copy admin, copy clerk],  // They may see every user's data.
     staff_only: ["/_calls/people/*", "/_calls/homes/*", "/_calls/building/*"],
     refused: [(signed_out, "/_calls/account/me"), (clerk, only_for_admins)],

@@ -74,6 +74,10 @@ export mutation remove(_: Staff, edit db: State, seen: Seen<ListedHome>) {
     fail calls.invalid("Someone lives in {home.name}. Move them out first.")
   }
 
+  if db.has_bookings(id) {
+    fail calls.invalid("{home.name} has had work booked, so it can't be removed.")
+  }
+
   put(edit db, id, Home { ..home, neighbors: [] })
   db.homes.remove(id)
 }

@@ -53,7 +53,7 @@ export query list(staff: Staff) -> List<Person> {
     email: member.name,
     role: roles.with_rank(member.role),
     home_id: db.residents.get(member.id),
-    home: db.homes.get(db.residents.get(member.id) else "")?.name else "",
+    home: db.home_name(db.residents.get(member.id) else ""),
     asked_for: db.requests.get(member.id),
     is_invited: member.invited,
     is_disabled: member.disabled,

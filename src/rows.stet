@@ -3,6 +3,7 @@ import tzdata
 import unicode
 import server/store
 import ../share/days { Day, Weekday }
+import ../share/work { Hours, Kind, Note, Work }
 
 pub type UserName = Text
   where not it.is_blank() and it.char_count() <= 100, "Enter a name of up to 100 characters."
@@ -26,6 +27,8 @@ pub fn Building.today(self, now: Moment) -> Day {
   zone = tzdata.load(@time_zone) else panic("a time zone is checked before it's saved")
   days.from_date(zone.to_local(now).date)
 }
+
+pub fn Building.is_quiet(self, day: Day) -> Bool { @quiet_days.has(days.weekday(day)) }
 
 // ## Homes
 
@@ -51,4 +54,13 @@ pub data ResidentIndexes { home: store.Index<Text> }
 
 pub ResidentIndexes is store.Indexes<Text, Text> {
   fn add_keys(edit self, _user_id: Text, home_id: Text) { @home.add(home_id) }
+}
+
+// ## Bookings
+
+// One home's work on one day.
+pub data Booking { kind: Kind, hours: Hours, note: Note, booker_id: Text }
+
+pub fn Booking.new(work: Work, booker_id: Str) -> Booking {
+  Booking { kind: work.kind, hours: work.hours, note: work.note, booker_id }
 }

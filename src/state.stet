@@ -1,10 +1,13 @@
 // What the server saves, and the rules that it follows. Rows are held in memory, and each change is
 // synced to a log on disk before the reply is sent.
 import server/members
+import server/private_rows { Private }
 import server/saved_state
 import server/store
+import ../share/days { Day }
 import ./roles { Role }
-import ./rows { Building, Home, HomeIndexes, HomeName, ResidentIndexes, UserName }
+import ./rows { Booking, Building, Home, HomeIndexes, HomeName, ResidentIndexes, UserName }
+import ./rules
 
 pub type State {
   pub building: Building = Building {},
@@ -17,6 +20,9 @@ pub type State {
 
   // Where each newcomer says that they live, by user id.
   pub requests: store.Table<Text, HomeName> = store.Table(),
+
+  // By home id and day. Counting noise needs only the keys, and each row is private to its home.
+  pub bookings: store.Table<(Text, Day), Private<Booking>> = store.Table(),
 }
 
 pub State is store.Tables
@@ -42,39 +48,48 @@ pub State is saved_state.Stored {
   // This runs after every change, whichever mutation, job or sign-up made it. If a rule is broken,
   // nothing is saved.
   fn rules(before: State, after: State, edit tx: saved_state.Tx) {
-    // A new table won't compile until it's listed here. Give it a rule, or write `name: _`.
-    State { building, names, homes, residents, requests: _ } = after
+    // A new table won't compile until it's listed here.
+    State { names, building: _, homes: _, residents: _, requests: _, bookings: _ } = after
     is_manager = tx.role >= Role.manager.rank()
+
+    kept_limits = tx.keeps_rule(
+      "no booking pushes a home past its weekly limit",
+      rules.keeps_to_limits(before, after),
+    )
+    proved require kept_limits
+
+    kept_open_days = tx.keeps_rule(
+      "nobody books a past day or a quiet one",
+      rules.books_only_open_days(before, after, tx.now),
+    )
+    proved require kept_open_days
+
+    kept_own_bookings = tx.keeps_rule(
+      "only its residents and the managers change a home's bookings",
+      is_manager or rules.changes_only_own_bookings(before, after, tx.user_id),
+    )
+    proved require kept_own_bookings
+
+    kept_building = tx.keeps_rule(
+      "only a manager changes the building, or who lives where",
+      is_manager or rules.leaves_building(before, after),
+    )
+    proved require kept_building
 
     only_own_name = names.all_changes(before.names, (member_id, _, _) => member_id == tx.user_id)
     tx.guard_rule("only a manager can set someone else's name", only_own_name or is_manager)
-
-    same_building =
-      building == before.building and homes.all_changes(before.homes, (_, _, _) => false)
-    kept_building =
-      tx.keeps_rule("only a manager changes the building", same_building or is_manager)
-    proved require kept_building
-
-    same_residents = residents.all_changes(before.residents, (_, _, _) => false)
-    kept_residents =
-      tx.keeps_rule("only a manager says who lives where", same_residents or is_manager)
-    proved require kept_residents
   }
 
   fn invariants(before: State, after: State, edit checks: saved_state.Checks) {
-    State { homes, residents, .. } = after
-    is_mutual = homes.all_changes(before.homes, (id, _, _) => {
-      others = before.neighbors_of(id) + after.neighbors_of(id)
-      others.all(other => other != id and after.adjoins(id, other) == after.adjoins(other, id))
-    })
-
-    checks.guard_rule("a wall has a different home on each side", is_mutual)
-
-    is_housed = residents.all_new_values(before.residents, id => id, id => homes.has(id))
-      and homes.all_changes(before.homes, (id, _, _) => homes.has(id) or not after.is_lived_in(id))
-    checks.guard_rule("a resident's home exists", is_housed)
+    checks.guard_rule(
+      "a wall has a different home on each side",
+      rules.walls_have_two_sides(before, after),
+    )
+    checks.guard_rule("every resident and booking has a home", rules.homes_exist(before, after))
   }
 }
+
+pub fn State.home_name(self, home_id: Str) -> Text { @homes.get(home_id)?.name else "" }
 
 pub fn State.neighbors_of(self, home_id: Str) -> List<Text> {
   @homes.get(home_id)?.neighbors else []
@@ -87,3 +102,5 @@ pub fn State.adjoins(self, home_id: Str, other_id: Str) -> Bool {
 pub fn State.is_lived_in(self, home_id: Str) -> Bool {
   @residents.count_by(it => it.home, home_id) > 0
 }
+
+pub fn State.has_bookings(self, home_id: Str) -> Bool { @bookings.count_under(home_id) > 0 }

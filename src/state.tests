@@ -1,9 +1,12 @@
 // These tests break each rule in `State.rules` on purpose. The mutations never do, so nothing else
 // would notice if a rule were weakened or removed.
+import ../share/days { march }
+import ../share/work { Work }
 
 const manager = Role.manager.rank()
 
-// Three homes in a row, whose ids are their names. Ann lives in A, and Cy in C.
+// Three homes in a row, whose ids are their names. Ann lives in A, and Cy in C. Today is
+// Wednesday the 3rd, and Ann has booked yesterday, today and tomorrow, which fills B's week.
 fn sample() -> State {
   var row = State {}
   row.homes.put("A", Home { name: "A", floor: 1, neighbors: ["B"] })
@@ -11,13 +14,21 @@ fn sample() -> State {
   row.homes.put("C", Home { name: "C", floor: 1, neighbors: ["B"] })
   row.residents.put("ann", "A")
   row.residents.put("cy", "C")
+  row.building.quiet_days = [:sunday]
+  for date in 2..=4 { force(edit row, "A", date) }
   row
+}
+
+// Books a day of March with none of the mutation's checks.
+fn force(edit current: State, home_id: Str, date: Int) {
+  current.bookings.put((home_id, march(date)), Private(home_id, Booking(Work {}, "")))
 }
 
 // Returns whether the rules let `user_id` make this edit.
 fn is_allowed(user_id: Str, role: Int = 0, make_edit: fn(edit State)) -> Bool {
   before = sample()
-  var after = copy before, tx = saved_state.fake_tx(user_id, Moment.epoch(), role)
+  var after = copy before
+  var tx = saved_state.fake_tx(user_id, days.to_date(march(3)).start_of_day(), role)
   make_edit(edit after)
   saved_state.run_rules(before, after, edit tx)
   tx.broken_rule is none  // It's an Error, whose text() is the rule's message, or else its name.
@@ -59,4 +70,24 @@ test "only a manager says who lives where, and only in a home that exists" {
     current.homes.remove("A")
     current.homes.put("B", Home { name: "B", floor: 1, neighbors: ["C"] })
   })
+}
+
+test "no booking pushes a home past its weekly limit, even a manager's" {
+  expect is_allowed("cy", current => force(edit current, "C", each(4, 8)))
+  expect not is_allowed("cy", each(0, manager), current => force(edit current, "C", 5))
+  expect not is_allowed("cy", current => {
+    for date in 8..=11 { force(edit current, "C", date) }
+  })
+}
+
+test "nobody books a past day or a quiet one" {
+  expect is_allowed("cy", current => force(edit current, "C", 3))
+  expect not is_allowed("max", manager, current => force(edit current, "C", each(2, 14)))
+}
+
+test "only its residents and the managers change a home's bookings" {
+  expect is_allowed("max", manager, current => force(edit current, "A", 8))
+  expect not is_allowed("max", manager, current => force(edit current, "Z", 8))
+  expect not is_allowed(each("cy", ""), current => force(edit current, "A", 8))
+  expect not is_allowed("cy", current => current.bookings.remove(("A", march(4))))
 }

@@ -1,0 +1,20 @@
+// What a home tells its neighbors about a day's work.
+
+pub table Kind | title: Str {
+  drilling     | "Drilling"
+  sanding      | "Sanding"
+  hammering    | "Hammering"
+  sawing       | "Sawing"
+  demolition   | "Demolition"
+  other        | "Other work"
+}
+
+pub table Hours | title: Str {
+  all_day       | "All day"
+  morning       | "Morning"
+  afternoon     | "Afternoon"
+}
+
+pub type Note = Text where it.char_count() <= 200, "Keep the note to 200 characters."
+
+pub data Work { kind: Kind = :drilling, hours: Hours = :all_day, note: Note = "" }

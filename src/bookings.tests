@@ -1,0 +1,106 @@
+import server/scenarios { anonymous, wait }
+import ../share/days { march }
+import ./account { joined }
+import ./building { change_rules }
+import ./homes { change_home, home_named, laid_out }
+import ./main { play }
+import ./people { Resident, resident }
+
+with scenarios
+
+// Books these days of March for someone's own home.
+pub fn book_march(booker: Resident, dates: [Int], work: Work = Work {}) {
+  booker.client.send(Server.bookings.book(booker.home, dates.map(march), work))
+}
+
+// Returns why these days of March were refused, or "booked".
+pub fn try_march(booker: Resident, dates: [Int]) -> Text {
+  book_march(booker, dates) catch refusal { return copy refusal.message }
+  "booked"
+}
+
+test "days count against the home in between, whoever books them, and a shared day counts once" {
+  play(() => {
+    manager = laid_out()
+    (ann, cy) = (resident(manager, "ann", "2A"), resident(manager, "cy", "2C"))
+    book_march(ann, [1, 2])
+    book_march(cy, [3])
+    expect try_march(cy, [7])
+      == "Sun, Mar 7 would give 2B more than 3 noisy days that week, so nothing was booked."
+    expect try_march(cy, [1, 2]) == "booked" and try_march(ann, [3]) == "booked"
+    expect try_march(cy, [8]) == "booked"
+  })
+}
+
+test "work counts against neither its own home nor one that doesn't adjoin it" {
+  play(() => {
+    manager = laid_out()
+    book_march(resident(manager, "ann", "1A"), [1, 2, 3])
+    expect try_march(resident(manager, "bo", "1B"), [4, 5, 6]) == "booked"
+    expect try_march(resident(manager, "cy", "3C"), [5, 6, 7]) == "booked"
+  })
+}
+
+test "days that are booked together are all saved, or none is" {
+  play(() => {
+    ann = resident(laid_out(), "ann", "2A")
+    expect try_march(ann, [9, 2, 3, 4, 5]).starts_with("Fri, Mar 5 would give")
+    expect try_march(ann, [9, 5, 6, 7]) == "booked"
+  })
+}
+
+test "a home's own limit can be lower than the building's, but not higher" {
+  play(() => {
+    manager = laid_out()
+    ann = resident(manager, "ann", "1A")
+    for name in ["1B", "2A"] {
+      change_home(manager, name, home => { home.own_limit = 7 })
+    }
+
+    expect try_march(ann, [1, 2, 3, 4]).contains("more than 3 noisy days")
+    change_home(manager, "2A", home => { home.own_limit = 1 })
+    expect try_march(ann, [1, 2]).contains("2A more than 1 noisy day that week")
+  })
+}
+
+test "once a lower limit has left a home over it, only its noisy days can be booked" {
+  play(() => {
+    manager = laid_out()
+    (ann, cy) = (resident(manager, "ann", "2A"), resident(manager, "cy", "2C"))
+    book_march(ann, [2, 3, 4])
+    change_rules(manager, rules => { rules.weekly_limit = 2 })
+    expect try_march(cy, [5]).contains("2B more than 2 noisy days")
+    expect try_march(cy, [4]) == "booked"
+  })
+}
+
+test "a day can't be booked if it has passed, is quiet, is too far off or is booked already" {
+  play(() => {
+    manager = laid_out()
+    ann = resident(manager, "ann", "2A")
+    change_rules(manager, rules => {
+      (rules.quiet_days, rules.time_zone) = ([:sunday], "Pacific/Auckland")
+    })
+
+    wait(3h)  // It's now noon on Monday in UTC, and Tuesday at the building.
+    expect try_march(ann, [1]) == "Mon, Mar 1 has already passed."
+    expect try_march(ann, [7]) == "Sun, Mar 7 is a quiet day in this building."
+    expect try_march(ann, [183]) == "Mon, Aug 30 is more than 180 days away."
+    expect try_march(ann, [2, 2]) == "2A has already booked Tue, Mar 2."
+    expect try_march(ann, [2, 181]) == "booked"
+  })
+}
+
+test "only a home's own residents and the managers can book for it" {
+  play(() => {
+    manager = laid_out()
+    home = home_named(manager, "2A")
+    booking = Server.bookings.book(home.id, [march(2)], Work {})
+    expect anonymous().send(booking) fails e and e.kind is :signed_out
+    expect joined("mal").send(booking) fails e and e.kind is :forbidden
+    expect resident(manager, "bo", "2B").client.send(booking) fails e and e.kind is :forbidden
+    manager.send(booking)
+    expect manager.send(Server.homes.remove(calls.Seen.of(home))) fails e
+      and e.message == "2A has had work booked, so it can't be removed."
+  })
+}

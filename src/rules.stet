@@ -1,0 +1,60 @@
+// The tests that `State.rules` and `State.invariants` make of every change. Each compares the State
+// before the change with the State after it.
+import ./noise
+import ./state { State }
+
+// ## Noise
+
+// After a new booking, each home that hears it is within its limit that week, or else is no worse
+// off than it was.
+pub fn keeps_to_limits(before: State, after: State) -> Bool {
+  after.bookings.all_changes(before.bookings, ((home_id, day), old_row, _) => {
+    old_row is not none or after.neighbors_of(home_id).all(neighbor => {
+      most = max(noise.limit_of(after, neighbor), noise.count_in_week(before, neighbor, day))
+      noise.count_in_week(after, neighbor, day) <= most
+    })
+  })
+}
+
+pub fn books_only_open_days(before: State, after: State, now: Moment) -> Bool {
+  after.bookings.all_changes(before.bookings, ((_, day), old_row, _) => {
+    old_row is not none or (day >= before.building.today(now) and not before.building.is_quiet(day))
+  })
+}
+
+// ## Who changes what
+
+pub fn leaves_building(before: State, after: State) -> Bool {
+  after.building == before.building
+    and after.homes.all_changes(before.homes, (_, _, _) => false)
+    and after.residents.all_changes(before.residents, (_, _, _) => false)
+}
+
+pub fn changes_only_own_bookings(before: State, after: State, user_id: Str) -> Bool {
+  after.bookings.all_changes(
+    before.bookings,
+    ((home_id, _), _, _) => before.residents.get(user_id) == home_id,
+  )
+}
+
+// ## How rows agree
+
+pub fn walls_have_two_sides(before: State, after: State) -> Bool {
+  after.homes.all_changes(before.homes, (id, _, _) => {
+    others = before.neighbors_of(id) + after.neighbors_of(id)
+    others.all(other => other != id and after.adjoins(id, other) == after.adjoins(other, id))
+  })
+}
+
+pub fn homes_exist(before: State, after: State) -> Bool {
+  State { homes, residents, bookings, .. } = after
+  residents.all_new_values(before.residents, id => id, id => homes.has(id))
+    and bookings.all_changes(
+      before.bookings,
+      ((id, _), _, row) => row is none or (homes.has(id) and row?.owner == id),
+    )
+    and homes.all_changes(
+      before.homes,
+      (id, _, _) => homes.has(id) or not (after.is_lived_in(id) or after.has_bookings(id)),
+    )
+}
