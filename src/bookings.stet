@@ -22,10 +22,8 @@ export mutation book(
 ) {
   _ = access.household(db, user, home_id)
   today = db.building.today(tx.now)
-  for day in chosen {
-    check_is_open(db, home_id, day, today)
-    noise.reserve(edit db, home_id, day, Booking(work, user.id))
-  }
+  for day in chosen { check_is_open(db, home_id, day, today) }
+  noise.reserve_all(edit db, home_id, chosen, Booking(work, user.id))
 }
 
 fn check_is_open(db: State, home_id: Str, day: Day, today: Day) {

@@ -86,8 +86,8 @@ test "a day can't be booked if it has passed, is quiet, is too far off or is boo
     expect try_march(ann, [1]) == "Mon, Mar 1 has already passed."
     expect try_march(ann, [7]) == "Sun, Mar 7 is a quiet day in this building."
     expect try_march(ann, [183]) == "Mon, Aug 30 is more than 180 days away."
-    expect try_march(ann, [2, 2]) == "2A has already booked Tue, Mar 2."
-    expect try_march(ann, [2, 181]) == "booked"
+    expect try_march(ann, [2, 2, 181]) == "booked"
+    expect try_march(ann, [3, 2]) == "2A has already booked Tue, Mar 2."
   })
 }
 

@@ -25,13 +25,77 @@ fn has_room(db: State, home_id: Str, day: Day) -> Bool {
   hears(db, home_id, day) or count_in_week(db, home_id, day) < limit_of(db, home_id)
 }
 
-// Books one day, unless that would push an adjoining home past its limit.
-pub fn reserve(edit db: State, home_id: Str, day: Day, booking: Booking) {
+// In every week, each home that adjoins this one is within its limit, or no worse off than before.
+spec fn spares_neighbors(before: State, after: State, home_id: Str) -> Bool {
+  every neighbor in before.neighbors_of(home_id) {
+    every day: Day {
+      count_in_week(after, neighbor, day)
+        <= max(limit_of(before, neighbor), count_in_week(before, neighbor, day))
+    }
+  }
+}
+
+// Nothing has changed but this home's bookings on these days.
+spec fn changes_only(before: State, after: State, home_id: Str, chosen: [Day]) -> Bool {
+  identical(after, State { ..before, bookings: after.bookings }) and every key: (Text, Day) {
+    (key.0 == home_id and chosen.has(key.1))
+      or identical(after.bookings.row(key), before.bookings.row(key))
+  }
+}
+
+// However many jobs are added on one day, a home gets at most one more noisy day, in that week
+// alone, and none if it already heard work then.
+proof fn a_day_counts_once(before: State, after: State, home_id: Str, day: Day, week: Day) {
+  require identical(after.homes, before.homes)
+  require every key: (Text, Day) {
+    key.1 == day or after.bookings.has(key) == before.bookings.has(key)
+  }
+
+  claim count_in_week(after, home_id, week) <= count_in_week(before, home_id, week)
+    or (not hears(before, home_id, day)
+      and count_in_week(after, home_id, week) <= count_in_week(before, home_id, day) + 1)
+
+  prove every other: Day {
+    other == day or hears(after, home_id, other) == hears(before, home_id, other)
+  }
+}
+
+// Books the days in turn, so that each is checked against those before it.
+pub fn reserve_all(edit db: State, home_id: Str, chosen: [Day], booking: Booking) {
+  claim spares_neighbors(old db, db, home_id)
+  claim changes_only(old db, db, home_id, chosen)
+
+  for day in chosen {
+    invariant changes_only(old db, db, home_id, chosen)
+    invariant spares_neighbors(old db, db, home_id)
+
+    reserve(edit db, home_id, day, booking)
+  }
+}
+
+fn reserve(edit db: State, home_id: Str, day: Day, booking: Booking) {
+  claim spares_neighbors(old db, db, home_id)
+
+  // Refusing everything would spare them too, so this says exactly when a day is accepted.
+  claim succeeds == every other in (old db).neighbors_of(home_id) {
+    hears(old db, other, day) or count_in_week(old db, other, day) < limit_of(old db, other)
+  }
+
+  claim if succeeds { db.bookings.has((home_id, day)) }
+
   if db.neighbors_of(home_id).first_where(it => not has_room(db, it, day)) is some(neighbor) {
     fail too_noisy(db, neighbor, day)
   }
 
   db.bookings.put((home_id, day), Private(home_id, booking))
+  prove every other in db.neighbors_of(home_id) {
+    every week: Day {
+      count_in_week(db, other, week)
+        <= max(limit_of(old db, other), count_in_week(old db, other, week))
+    }
+  } by {
+    a_day_counts_once(old db, db, other, day, week)
+  }
 }
 
 fn too_noisy(db: State, home_id: Str, day: Day) -> calls.CallError {
