@@ -7,6 +7,10 @@ pub type Day = Int where 0 <= it <= last_day
 // How far ahead a day can be booked.
 pub const days_ahead = 180
 
+// How many weeks a calendar shows, and how far the first of them can be from this one.
+pub const weeks_shown = 5
+pub type WeekOffset = Int where -520 <= it <= 26
+
 const last_day = 7 * 10_000 - 1
 const days_from_1970 = 11_323
 
@@ -36,6 +40,15 @@ pub fn week_of(day: Day) -> [Day; 7] {
 
   first = monday(day)
   [first, first + 1, first + 2, first + 3, first + 4, first + 5, first + 6]
+}
+
+pub fn through(first: Day, last: Day) -> List<Day> {
+  List.filled_by(last - first + 1, i => Day(first + i))
+}
+
+// The Mondays of `count` weeks in a row, of which the first is `offset` weeks from today's.
+pub fn mondays(today: Day, offset: WeekOffset, count: Size) -> List<Day> {
+  List.filled_by(count, i => Day(monday(today) + 7 * (offset + i)))
 }
 
 // Such as "Mar 3".

@@ -18,3 +18,11 @@ pub table Hours | title: Str {
 pub type Note = Text where it.char_count() <= 200, "Keep the note to 200 characters."
 
 pub data Work { kind: Kind = :drilling, hours: Hours = :all_day, note: Note = "" }
+
+// Where another home is, as seen from one's own.
+pub table Side | title: Str {
+  own          | "at home"
+  above        | "above"
+  beside       | "next door"
+  below        | "below"
+}

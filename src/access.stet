@@ -2,7 +2,10 @@
 // themselves. What only managers may call takes a `Staff` instead.
 import calls
 import server/backend { User }
+import server/private_rows
+import ../share/days { Day }
 import ./roles { Role }
+import ./rows { Booking }
 import ./state { State }
 
 pub fn is_manager(user: User) -> Bool { user.role >= Role.manager.rank() }
@@ -22,4 +25,15 @@ pub fn household(db: State, user: User, home_id: Str) -> Household {
 
   if not db.homes.has(home_id) { fail calls.not_found("That home has been removed.") }
   Household { home_id }
+}
+
+// A household may read its own bookings, and those that it will hear.
+pub fn booking(db: State, reader: Household, source_id: Str, day: Day) -> Booking? {
+  claim if result is not none {
+    source_id == reader.home_id or db.adjoins(reader.home_id, source_id)
+  }
+
+  if source_id != reader.home_id and not db.adjoins(reader.home_id, source_id) { return none }
+  stored = try db.bookings.get((source_id, day))
+  stored.read(private_rows.read_as(source_id))
 }

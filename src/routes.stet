@@ -5,6 +5,7 @@ import ./account
 import ./account_mail
 import ./bookings
 import ./building
+import ./calendar
 import ./homes
 import ./people
 import ./reset
@@ -22,6 +23,7 @@ pub fn add(edit router: backend.Router) {
   account.add_routes(edit router)
   bookings.add_routes(edit router)
   building.add_routes(edit router)
+  calendar.add_routes(edit router)
   homes.add_routes(edit router)
   people.add_routes(edit router)
   reset.add_routes(edit router)

@@ -64,3 +64,5 @@ pub data Booking { kind: Kind, hours: Hours, note: Note, booker_id: Text }
 pub fn Booking.new(work: Work, booker_id: Str) -> Booking {
   Booking { kind: work.kind, hours: work.hours, note: work.note, booker_id }
 }
+
+pub fn Booking.work(self) -> Work { Work { kind: @kind, hours: @hours, note: @note } }

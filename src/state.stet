@@ -5,6 +5,7 @@ import server/private_rows { Private }
 import server/saved_state
 import server/store
 import ../share/days { Day }
+import ../share/work { Side }
 import ./roles { Role }
 import ./rows { Booking, Building, Home, HomeIndexes, HomeName, ResidentIndexes, UserName }
 import ./rules
@@ -97,6 +98,12 @@ pub fn State.neighbors_of(self, home_id: Str) -> List<Text> {
 
 pub fn State.adjoins(self, home_id: Str, other_id: Str) -> Bool {
   @neighbors_of(home_id).has(other_id)
+}
+
+pub fn State.side_of(self, other_id: Str, seen_from_id: Str) -> Side {
+  if other_id == seen_from_id { return :own }
+  rise = (@homes.get(other_id)?.floor else 0) - (@homes.get(seen_from_id)?.floor else 0)
+  if rise > 0 { :above } else if rise < 0 { :below } else { :beside }
 }
 
 pub fn State.is_lived_in(self, home_id: Str) -> Bool {
