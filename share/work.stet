@@ -19,6 +19,11 @@ pub type Note = Text where it.char_count() <= 200, "Keep the note to 200 charact
 
 pub data Work { kind: Kind = :drilling, hours: Hours = :all_day, note: Note = "" }
 
+// Such as "Morning · New shelves".
+pub fn Work.details(self) -> Text {
+  if @note.is_blank() { Text(@hours.title) } else { "{@hours.title} · {@note}" }
+}
+
 // Where another home is, as seen from one's own.
 pub table Side | title: Str {
   own          | "at home"

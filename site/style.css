@@ -36,3 +36,18 @@
 .sign-in-again > .row { order: -1 }
 .sign-in-again::backdrop { background: var(--background) }
 fieldset[name=code] { display: contents }
+
+/* A day, in the calendar and in the planner. */
+.day { display: grid; grid-template-columns: minmax(0, 1fr); gap: 3px; align-content: start; min-height: 4.75rem; padding: .35rem; border: 1px solid var(--border); border-radius: 8px; background: var(--card) }
+.day.closed { background: repeating-linear-gradient(135deg, var(--secondary) 0 2px, var(--card) 2px 8px) }
+.day.noisy { border-color: color-mix(in srgb, var(--noise) 55%, transparent); background: var(--noise-soft) }
+.day.past { opacity: .5 }
+.job { display: flex; align-items: center; gap: .25rem; padding: .05rem .25rem; border-radius: 5px; color: var(--noise-ink); font-size: .8rem }
+.job > span { overflow: hidden; text-overflow: ellipsis; white-space: nowrap }
+.job.own { background: var(--primary); color: var(--primary-foreground) }
+.list .date { flex: none; width: 6.25rem; font-weight: 600 }
+
+@media (max-width: 48rem) {
+  .day { min-height: 3.5rem; padding: .15rem .1rem }
+  .job { gap: .1rem; padding-inline: .1rem; font-size: .7rem }
+}

@@ -1,4 +1,5 @@
-import server/scenarios { anonymous }
+import test_tabs { css }
+import server/scenarios { anonymous, becomes_true, wait }
 import ./account { joined }
 import ./bookings { book_march }
 import ./homes { laid_out }
@@ -29,5 +30,51 @@ test "a calendar has the work of its home and of those that adjoin it, and no ot
     expect shown.weeks.map(week => week.noisy_days) == [2, 1, 0, 0, 0]
     expect joined("mal").send(asking) fails e and e.kind is :forbidden
     expect anonymous().send(asking) fails e and e.kind is :signed_out
+  })
+}
+
+// ## Through the page
+
+test "a resident lands on their calendar, where two jobs on a day count once" with test_tabs {
+  play(() => {
+    tab = surrounded().client.open_tab("/")
+    expect tab.is_visible("What 2B will hear")
+    expect tab.texts(css(".stats dd")) == ["Noisy", "Drilling in 2A", "2 of 3", "Wed, Mar 3"]
+    expect tab.texts(css(".day.noisy .day-number")) == ["Mar 1", "3", "9"]
+    expect tab.texts(css(`[aria-label="Wed, Mar 3"] .job`))
+      == ["2B Hammering", "3B Sanding", "2A Drilling"]
+    expect tab.texts(css(".meter")) == ["2 of 3", "1 of 3", "0 of 3", "0 of 3", "0 of 3"]
+    expect tab.texts(css("#coming .date"))
+      == ["Mon, Mar 1", "Wed, Mar 3", "Wed, Mar 3", "Tue, Mar 9"]
+    expect tab.has_text(css("#coming li:nth-child(2)"), "Sanding in 3B, above")
+    expect tab.texts(css("#coming small"))[..2] == ["All day · New shelves", "Morning"]
+
+    tab.click("Later")
+    expect tab.is_visible("Apr 5 – May 9, 2027")
+      and tab.has_text(css("#coming li"), "Sawing in 1B, below")
+    expect tab.texts(css(".stats dd"))[2] == "2 of 3"
+  })
+}
+
+test "a calendar moves on with the days" with test_tabs {
+  play(() => {
+    bo = surrounded()
+    wait(24h * 9)
+    tab = bo.client.open_tab("/")
+    expect tab.texts(css(".stats dd")) == ["Quiet", "1 of 3", "Tue, Apr 6"]
+    expect tab.texts(css("#coming .date")) == ["Tue, Apr 6"]
+    tab.click("Earlier")
+    expect tab.texts(css(".day.noisy .day-number")) == ["Mar 1", "3"]
+  })
+}
+
+test "a neighbor's booking appears on a calendar that's open" with test_tabs {
+  play(() => {
+    manager = laid_out()
+    tab = resident(manager, "bo", "2B").client.open_tab("/")
+    expect tab.texts(css(".stats dd")) == ["Quiet", "0 of 3", "None booked"]
+    expect tab.is_visible("No neighbor has work coming in these weeks.")
+    book_march(resident(manager, "ann", "2A"), [5])
+    expect becomes_true(5s, () => tab.texts(css(".stats dd")) == ["Quiet", "1 of 3", "Fri, Mar 5"])
   })
 }

@@ -4,6 +4,7 @@ import site
 import ./layout { Lobby }
 import ./account_screen
 import ./building_screen
+import ./calendar_screen
 import ./people_screen
 import ./reset_screens
 import ./settings_screen

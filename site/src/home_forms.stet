@@ -64,7 +64,10 @@ pub view HomeDialog(home: ListedHome, all: List<ListedHome>, on.close) {
         on.close()
       }
     >
-      <h2>"Home {home.details.name}"</h2>
+      <div class="row">
+        <h2>"Home {home.details.name}"</h2>
+        <a class="end" href="/homes/{home.id}">"Open its calendar"</a>
+      </div>
       <HomeFields home={edit @draft} others={all.filter(other => other.id != home.id)}/>
       <footer>
         <button type="button" class="ghost danger" on.click={remove()}>"Remove home"</button>

@@ -15,6 +15,9 @@ pub view Shell(children: view()) in Layout {
     <header>
       <a class="brand" href="/"><Icon name={icons.drill}/><span>{@me.building}</span></a>
       <nav>
+        if @me.home_id is some(home_id) {
+          <NavLink to="/homes/{home_id}"><Icon name={icons.calendar_days}/>"Calendar"</NavLink>
+        }
         if @me.is_manager {
           <NavLink to="/building"><Icon name={icons.building}/>"Building"</NavLink>
           <NavLink to="/people"><Icon name={icons.users}/>"People"</NavLink>

@@ -10,7 +10,11 @@ view StartScreen() at "/" in Shell {
   task move_on {
     restart on @me
 
-    if @me.is_manager { router.replace("/building") }
+    if @me.home_id is some(home_id) {
+      router.replace("/homes/{home_id}")
+    } else if @me.is_manager {
+      router.replace("/building")
+    }
   }
 
   if @me.home_id is none and not @me.is_manager {
