@@ -31,7 +31,7 @@ Who may do what
 - Days can be booked from today to 180 days ahead. "Today" is by the building's time zone, which is UTC until a manager sets it.
 - A manager can still cancel today's work, as when it was booked by mistake.
 - Making a weekday quiet leaves the bookings that are already on it.
-- A day is suggested if it can be booked and at least one adjoining home already hears work on it. Those that disturb the fewest other homes come first, and then the earliest.
+- Up to four days are suggested from the weeks on the screen. Each can be booked, and at least one adjoining home already hears work on it. Those that disturb the fewest other homes come first, and then the earliest.
 - Bookings belong to the home. Everyone who lives there can change them, and they stay when someone moves out. A person lives in at most one home.
 - Homes on the same floor are shown as sharing a wall, and others as above or below.
 - No two homes have the same name, whatever its case.

@@ -8,6 +8,7 @@ import ./building
 import ./calendar
 import ./homes
 import ./people
+import ./planning
 import ./reset
 import ./state { database }
 
@@ -26,6 +27,7 @@ pub fn add(edit router: backend.Router) {
   calendar.add_routes(edit router)
   homes.add_routes(edit router)
   people.add_routes(edit router)
+  planning.add_routes(edit router)
   reset.add_routes(edit router)
   backend.add_sign_out(edit router, database)
   router.background(() => account_mail.send_codes(database))

@@ -1,0 +1,70 @@
+// Helps a resident choose days. It runs in the page, so it answers each click at once. It only
+// advises: the server counts again for itself, in src/noise.stet.
+import ./days { Day, Weekday, days_ahead }
+import ./work { Side }
+
+// This says when an adjoining home hears work, but not whose.
+pub data Neighbor { key name: Text, side: Side, limit: Int, noisy_days: List<Day> }
+
+pub data Planner {
+  home: Text,
+  today: Day,
+  quiet_days: List<Weekday>,
+  booked: List<Day>,
+  neighbors: List<Neighbor>,
+}
+
+pub type Verdict =
+  | out_of_reach  // It has passed, or is too far off.
+  | booked
+  | quiet
+  | full(homes: List<Text>)  // These homes would go past their limits.
+  | open(sharing: Int)       // This many adjoining homes hear work then anyway.
+
+const most_suggestions = 4
+
+// Its noisy days in the week that `day` is in, if the `chosen` days were booked.
+pub fn Neighbor.count_with(self, chosen: [Day], day: Day) -> Int {
+  days.week_of(day).count(other => @noisy_days.has(other) or chosen.has(other))
+}
+
+fn Neighbor.has_room(self, chosen: [Day], day: Day) -> Bool {
+  added = if chosen.has(day) { 0 } else { 1 }
+  @noisy_days.has(day) or @count_with(chosen, day) + added <= @limit
+}
+
+// Says whether `day` can be booked along with the `chosen` days, which may include it.
+pub fn Planner.verdict(self, chosen: [Day], day: Day) -> Verdict {
+  if @booked.has(day) { return :booked }
+  if not (@today <= day <= @today + days_ahead) { return :out_of_reach }
+  if @quiet_days.has(days.weekday(day)) { return :quiet }
+
+  full = @neighbors.filter(neighbor => not neighbor.has_room(chosen, day))
+  if full.is_empty() { :open(@sharing(day)) } else { :full(full.map(neighbor => neighbor.name)) }
+}
+
+pub fn Planner.sharing(self, day: Day) -> Int {
+  @neighbors.count(neighbor => neighbor.noisy_days.has(day))
+}
+
+// The best of these days to add to those that are chosen. The more neighbors hear work on a day
+// anyway, the better it is.
+pub fn Planner.suggestions(self, chosen: [Day], among: [Day]) -> List<Day> {
+  claim every day in result {
+    any neighbor in @neighbors { neighbor.noisy_days.has(day) }
+  }
+
+  // Taking a suggestion never gives a new noisy day to a home that has had its share.
+  claim every day in result {
+    every neighbor in @neighbors {
+      neighbor.noisy_days.has(day) or neighbor.count_with(chosen, day) < neighbor.limit
+    }
+  }
+
+  var found = among.filter(
+    day => not chosen.has(day) and @verdict(chosen, day) is :open(sharing) and sharing > 0
+  )
+  found.sort_by(day => (-@sharing(day), day))
+  found.truncate(most_suggestions)
+  found
+}

@@ -1,0 +1,44 @@
+import ./days { march }
+
+fn neighbor(name: Str, dates: [Int]) -> Neighbor {
+  Neighbor { name, side: :beside, limit: 3, noisy_days: dates.map(march) }
+}
+
+// Today is Tuesday the 2nd. A's first week is full, and each has one day left in the second.
+fn sample() -> Planner {
+  neighbors = [neighbor("A", [1, 3, 4, 9, 14]), neighbor("B", [4, 9, 10, 16, 22])]
+  Planner {
+    home: "C",
+    today: march(2),
+    quiet_days: [:sunday],
+    booked: [march(9)],
+    neighbors: neighbors.list(),
+  }
+}
+
+test "each day is given its reason" {
+  verdicts = [1, 2, 3, 4, 9, 11, 14, 183].map(date => sample().verdict([], march(date)))
+  expect verdicts
+    == [:out_of_reach, :full(["A"]), :open(1), :open(2), :booked, :open(0), :quiet, :out_of_reach]
+}
+
+test "a chosen day takes up room, but not from itself or from another week" {
+  chosen = [march(11)]
+  expect sample().verdict(chosen, march(11)) == :open(0)
+  expect sample().verdict(chosen, march(12)) == :full(["A", "B"])
+  expect sample().verdict(chosen, march(10)) == :full(["A"])
+  expect sample().verdict(chosen, march(15)) == :open(0)
+}
+
+test "the days that the most neighbors hear anyway come first, and then the earliest" {
+  month = days.through(march(1), march(31))
+  expect sample().suggestions([], month.reversed()) == [4, 3, 10, 16].map(march)
+  expect sample().suggestions([march(4), march(11)], month) == [3, 16, 22].map(march)
+}
+
+test "a home with no neighbors can book any day, and is suggested none" {
+  alone = Planner { ..sample(), neighbors: [] }
+  week = days.through(march(2), march(6))
+  expect week.all(day => alone.verdict(week, day) == :open(0))
+  expect alone.suggestions([], week).is_empty()
+}

@@ -1,0 +1,29 @@
+// What a resident needs to know to choose days.
+import server/backend { Now, User }
+import ../share/days { days_ahead }
+import ../share/planner { Neighbor, Planner }
+import ./access
+import ./noise
+import ./state { State }
+
+export query for_home(user: User, db: State, now: Now, home_id: Text) -> Planner {
+  _ = access.household(db, user, home_id)
+  today = db.building.today(now)
+
+  // The days of this week that have passed still count toward its limit.
+  span = days.through(days.monday(today), today + days_ahead)
+  neighbors = db.neighbors_of(home_id).map(id => Neighbor {
+    name: db.home_name(id),
+    side: db.side_of(id, home_id),
+    limit: noise.limit_of(db, id),
+    noisy_days: span.filter(day => noise.hears(db, id, day)),
+  })
+
+  Planner {
+    home: db.home_name(home_id),
+    today,
+    quiet_days: db.building.quiet_days,
+    booked: span.filter(day => db.bookings.has((home_id, day))),
+    neighbors: neighbors.sorted_by(neighbor => (Int(neighbor.side), neighbor.name[..])),
+  }
+}
