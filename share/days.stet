@@ -51,6 +51,8 @@ pub fn mondays(today: Day, offset: WeekOffset, count: Size) -> List<Day> {
   List.filled_by(count, i => Day(monday(today) + 7 * (offset + i)))
 }
 
+pub fn in_weeks(starts: [Day]) -> List<Day> { starts.flat_map(start => week_of(start).list()) }
+
 // Such as "Mar 3".
 pub fn month_and_day(day: Day) -> Text {
   date = to_date(day)

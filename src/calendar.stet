@@ -47,8 +47,7 @@ export query of_home(
       monday,
       noisy_days: noise.count_in_week(db, home_id, monday),
     }),
-    jobs: days.through(mondays[0], mondays[weeks_shown - 1] + 6)
-      .flat_map(day => jobs_on(db, household, day)),
+    jobs: days.in_weeks(mondays).flat_map(day => jobs_on(db, household, day)),
   }
 }
 

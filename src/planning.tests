@@ -1,9 +1,12 @@
-import server/scenarios
+import test_tabs { BrowserTab, css }
+import server/scenarios { becomes_true, move_clock, wait }
 import ../share/days { march }
 import ../share/work { Work }
+import ./bookings { book_march }
+import ./building { change_rules }
 import ./homes { laid_out }
 import ./main { play }
-import ./bookings
+import ./people { Resident, resident }
 
 with scenarios
 
@@ -45,5 +48,96 @@ test "the planner offers, and the server takes, just the bookings that a plain m
       expect reply.status() == if is_allowed { 200 } else { 400 }
       if is_allowed { jobs.extend(wanted) }
     }
+  })
+}
+
+// ## Through the page
+
+// Cy lives in 2C, beside 2B and between 1C and 3C. Ann's work reaches 2B, and Di's 2B and 3C.
+fn open_planner() -> (BrowserTab, Resident) {
+  manager = laid_out()
+  change_rules(manager, rules => { rules.quiet_days = [:sunday] })
+  ann = resident(manager, "ann", "2A")
+  book_march(ann, [2, 3, 4])
+  book_march(resident(manager, "di", "3B"), [10])
+  tab = resident(manager, "cy", "2C").client.open_tab("/")
+  tab.click("Book days")
+  (tab, ann)
+}
+
+fn caption(tab: BrowserTab, date: Int) -> Text { tab.texts(css("#verdict-{march(date)}")).join("") }
+
+test "a resident takes a suggestion, sees what it means for each neighbor, and books"
+    with test_tabs {
+  play(() => {
+    (tab, _) = open_planner()
+    expect tab.texts(css(".suggestions b"))
+      == ["Wed, Mar 10", "Tue, Mar 2", "Wed, Mar 3", "Thu, Mar 4"]
+    expect tab.texts(css(".suggestions small"))[0] == "Already noisy for 3C and 2B"
+    expect [4, 5, 7, 8, 10].map(date => caption(tab, date))
+      == ["Noisy for 1 of 3", "Full for 2B", "Quiet day", "", "Noisy for 2 of 3"]
+    expect tab.is_disabled("Fri, Mar 5") and tab.is_disabled("Book")
+
+    tab.click("Add Wed, Mar 10")
+    tab.click("Thu, Mar 11")
+    tab.click("Tue, Mar 2")
+    expect tab.texts(css(".effect .who"))[..3] == ["3C above", "2B next door", "1C below"]
+    expect tab.texts(css(".effect .meter"))
+      == ["1 of 3", "3 of 3", "1 of 3", "2 of 3", "2 of 3", "2 of 3"]
+    expect tab.count(css(".pips .added")) == 6 and tab.count(css(".pips .heard")) == 5
+
+    tab.type("Work", "sanding")
+    tab.click("Book 3 days")
+    expect tab.is_visible("You've booked 3 days.")
+    expect tab.texts(css(".job.own")) == ["2C Sanding", "2C Sanding", "2C Sanding"]
+  })
+}
+
+test "the days of this week that have passed still count" with test_tabs {
+  play(() => {
+    (tab, _) = open_planner()
+    move_clock(24h * 4)
+    tab.reload()
+    expect tab.is_disabled("Thu, Mar 4") and caption(tab, 5) == "Full for 2B"
+    expect tab.texts(css(".suggestions b")) == ["Wed, Mar 10"]
+  })
+}
+
+test "a resident is told when someone else takes the room for a day that they've chosen"
+    with test_tabs {
+  play(() => {
+    (tab, ann) = open_planner()
+    tab.click("Fri, Mar 12")
+    book_march(ann, [8, 9])
+    expect becomes_true(5s, () => tab.is_visible("Fri, Mar 12 would now be too much for 2B."))
+    expect tab.is_disabled("Book 1 day")
+    wait(1s)
+    tab.click("Drop Fri, Mar 12")
+    expect tab.is_disabled("Fri, Mar 12")
+  })
+}
+
+test "a booking that's overtaken on its way is refused, and says why" with test_tabs {
+  play(() => {
+    (tab, ann) = open_planner()
+    tab.click("Fri, Mar 12")
+    tab.set_network(:late_request(2s))
+    tab.click("Book 1 day")
+    book_march(ann, [8, 9])
+    expect becomes_true(
+      10s,
+      () => tab.has_text(css("form"), "would give 2B more than 3 noisy days"),
+    )
+  })
+}
+
+test "a booking goes through once, whatever the network does" with test_tabs {
+  play(() => {
+    (tab, _) = open_planner()
+    tab.click("Fri, Mar 12")
+    tab.set_network(each(:lost_request(1), :lost_reply(1), :repeat(5s)))
+    tab.click("Book 1 day")
+    wait(45s)
+    expect tab.texts(css(".job.own")) == ["2C Drilling"]
   })
 }

@@ -3,6 +3,7 @@ import calls { CallError }
 import site
 import ./layout { Lobby }
 import ./account_screen
+import ./booking_screen
 import ./building_screen
 import ./calendar_screen
 import ./people_screen

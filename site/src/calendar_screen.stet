@@ -17,6 +17,7 @@ view CalendarScreen(home_id: Text, edit week: WeekOffset = 0) at "/homes/{home_i
         "Between them, your neighbors can book at most {@shown.limit.with_noun("noisy day", "noisy days")} a week."
       </p>
     </hgroup>
+    <a class="button primary" href="/homes/{home_id}/book">"Book noisy days"</a>
   </header>
   <Outlook shown={@shown}/>
   <div class="stack">

@@ -17,6 +17,7 @@ pub view Shell(children: view()) in Layout {
       <nav>
         if @me.home_id is some(home_id) {
           <NavLink to="/homes/{home_id}"><Icon name={icons.calendar_days}/>"Calendar"</NavLink>
+          <NavLink to="/homes/{home_id}/book"><Icon name={icons.hammer}/>"Book days"</NavLink>
         }
         if @me.is_manager {
           <NavLink to="/building"><Icon name={icons.building}/>"Building"</NavLink>

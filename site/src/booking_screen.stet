@@ -1,0 +1,99 @@
+// Where a resident chooses days, and sees what each would mean for the neighbors.
+import icons { Icon }
+import locale
+import ../../share/days { Day, WeekOffset, weeks_shown }
+import ../../share/planner { Planner, Verdict }
+import ../../src/planning
+import ./booking_form { BookingForm }
+import ./shell { Shell }
+import ./weeks { DayNumber, WeekGrid, WeekPager }
+
+view BookingScreen(home_id: Text, edit week: WeekOffset = 0) at "/homes/{home_id}/book" in Shell {
+  live plan = await Server.planning.for_home(home_id)
+  live mondays = days.mondays(@plan.today, @week, weeks_shown)
+  var chosen = List<Day>()
+
+  fn toggle(day: Day) {
+    @chosen = if @chosen.has(day) {
+      @chosen.filter(it => it != day)
+    } else {
+      (@chosen + [day]).sorted()
+    }
+  }
+
+  <title>"Book days for {@plan.home}"</title>
+  <hgroup>
+    <h1>"Book noisy days for {@plan.home}"</h1>
+    <p>"A day that a neighbor hears work on anyway takes nothing more from their week."</p>
+  </hgroup>
+  <div class="planner">
+    <div class="stack">
+      <WeekPager mondays={@mondays} offset={edit @week} has_past={false}/>
+      <Suggestions
+        plan={@plan}
+        best={@plan.suggestions(@chosen, days.in_weeks(@mondays))}
+        on.pick={toggle(value)}
+      />
+      <WeekGrid mondays={@mondays}>
+        view cell(day) {
+          <DayButton plan={@plan} chosen={@chosen} day={day} on.toggle={toggle(day)}/>
+        }
+      </WeekGrid>
+    </div>
+    <BookingForm home_id={home_id} plan={@plan} chosen={edit @chosen}/>
+  </div>
+}
+
+view Suggestions(plan: Planner, best: List<Day>, on.pick: Day) {
+  <div class="suggestions">
+    <h3><Icon name={icons.lightbulb}/>"Good days to share"</h3>
+    if best.is_empty() {
+      <p class="muted">"There's no other work that you could join in these weeks."</p>
+    }
+    for day in best {
+      names = plan.neighbors.filter(it => it.noisy_days.has(day)).map(it => it.name)
+      <button class="plain" aria-label="Add {days.label(day)}" on.click={on.pick(day)}>
+        <b>{days.label(day)}</b>
+        <small>
+          if names.size == plan.neighbors.size {
+            "No extra noisy day for anyone"
+          } else {
+            "Already noisy for {locale.list(names)}"
+          }
+        </small>
+      </button>
+    }
+  </div>
+}
+
+view DayButton(plan: Planner, chosen: List<Day>, day: Day, on.toggle) {
+  live verdict = plan.verdict(chosen, day)
+  live is_chosen = chosen.has(day)
+
+  <button
+    class="plain day"
+    class.noisy={@verdict is :open(sharing) and sharing > 0}
+    class.closed={@verdict is :quiet | :full(_)}
+    class.past={@verdict is :out_of_reach}
+    class.booked={@verdict is :booked}
+    class.lost={@is_chosen and @verdict is not :open(_)}
+    aria-label={days.label(day)}
+    aria-describedby="verdict-{day}"
+    aria-pressed={@is_chosen}
+    disabled={not @is_chosen and @verdict is not :open(_)}
+    on.click={on.toggle()}
+  >
+    <DayNumber day={day} today={plan.today}/>
+    <small id="verdict-{day}">{caption(@verdict, plan.neighbors.size)}</small>
+  </button>
+}
+
+fn caption(verdict: Verdict, neighbor_count: Int) -> Text {
+  match verdict {
+    :out_of_reach | :open(0) => ""
+    :booked => "Yours"
+    :quiet => "Quiet day"
+    :full(homes) => "Full for {homes.join(", ")}"
+    :open(sharing) => "Noisy for {sharing} of {neighbor_count}"
+  }
+}
