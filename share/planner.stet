@@ -43,7 +43,12 @@ pub fn Planner.verdict(self, chosen: [Day], day: Day) -> Verdict {
   if full.is_empty() { :open(@sharing(day)) } else { :full(full.map(neighbor => neighbor.name)) }
 }
 
-pub fn Planner.sharing(self, day: Day) -> Int {
+// The names of the adjoining homes that hear work on that day anyway.
+pub fn Planner.already_hearing(self, day: Day) -> List<Text> {
+  @neighbors.filter(neighbor => neighbor.noisy_days.has(day)).map(neighbor => neighbor.name)
+}
+
+fn Planner.sharing(self, day: Day) -> Int {
   @neighbors.count(neighbor => neighbor.noisy_days.has(day))
 }
 

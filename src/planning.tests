@@ -75,7 +75,7 @@ test "a resident takes a suggestion, sees what it means for each neighbor, and b
       == ["Wed, Mar 10", "Tue, Mar 2", "Wed, Mar 3", "Thu, Mar 4"]
     expect tab.texts(css(".suggestions small"))[0] == "Already noisy for 3C and 2B"
     expect [4, 5, 7, 8, 10].map(date => caption(tab, date))
-      == ["Noisy for 1 of 3", "Full for 2B", "Quiet day", "", "Noisy for 2 of 3"]
+      == ["Noisy for 2B", "Full for 2B", "Quiet day", "", "Noisy for 3C, 2B"]
     expect tab.is_disabled("Fri, Mar 5") and tab.is_disabled("Book")
 
     tab.click("Add Wed, Mar 10")

@@ -51,7 +51,7 @@ view Suggestions(plan: Planner, best: List<Day>, on.pick: Day) {
       <p class="muted">"There's no other work that you could join in these weeks."</p>
     }
     for day in best {
-      names = plan.neighbors.filter(it => it.noisy_days.has(day)).map(it => it.name)
+      names = plan.already_hearing(day)
       <button class="plain" aria-label="Add {days.label(day)}" on.click={on.pick(day)}>
         <b>{days.label(day)}</b>
         <small>
@@ -84,16 +84,16 @@ view DayButton(plan: Planner, chosen: List<Day>, day: Day, on.toggle) {
     on.click={on.toggle()}
   >
     <DayNumber day={day} today={plan.today}/>
-    <small id="verdict-{day}">{caption(@verdict, plan.neighbors.size)}</small>
+    <small id="verdict-{day}">{caption(@verdict, plan.already_hearing(day))}</small>
   </button>
 }
 
-fn caption(verdict: Verdict, neighbor_count: Int) -> Text {
+fn caption(verdict: Verdict, hearing: [Text]) -> Text {
   match verdict {
     :out_of_reach | :open(0) => ""
     :booked => "Yours"
     :quiet => "Quiet day"
     :full(homes) => "Full for {homes.join(", ")}"
-    :open(sharing) => "Noisy for {sharing} of {neighbor_count}"
+    :open(_) => "Noisy for {hearing.join(", ")}"
   }
 }

@@ -19,7 +19,9 @@ pub view Layout(children: view()) {
 }
 
 // Goes around the screens that need no account.
-pub view Lobby(children: view()) in Layout {
+pub view LobbyLayout(children: view()) in Layout { <Lobby>children()</Lobby> }
+
+pub view Lobby(children: view()) {
   <div class="lobby">
     <aside>
       <p class="brand"><Icon name={icons.drill}/>"Days for Noisy Work"</p>
