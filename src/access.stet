@@ -10,6 +10,10 @@ import ./state { State }
 
 pub fn is_manager(user: User) -> Bool { user.role >= Role.manager.rank() }
 
+pub fn lives_in(db: State, user: User, home_id: Str) -> Bool {
+  db.residents.get(user.id) == home_id
+}
+
 // Shows that the caller may act for a home. Only `household` makes one.
 pub check Household { pub readonly home_id: Text }
 
@@ -19,13 +23,18 @@ pub fn household(db: State, user: User, home_id: Str) -> Household {
     == (db.homes.has(home_id) and (is_manager(user) or db.residents.get(user.id) == home_id))
   claim if succeeds { result.home_id == home_id }
 
-  if not is_manager(user) and db.residents.get(user.id) != home_id {
-    fail calls.forbidden("You aren't listed as living in that home.")
-  }
-
+  if not is_manager(user) and not lives_in(db, user, home_id) { fail not_yours() }
   if not db.homes.has(home_id) { fail calls.not_found("That home has been removed.") }
   Household { home_id }
 }
+
+// For what only its residents may do.
+pub fn own_household(db: State, user: User, home_id: Str) -> Household {
+  if not lives_in(db, user, home_id) { fail not_yours() }
+  household(db, user, home_id)
+}
+
+fn not_yours() -> calls.CallError { calls.forbidden("You aren't listed as living in that home.") }
 
 // A household may read its own bookings, and those that it will hear.
 pub fn booking(db: State, reader: Household, source_id: Str, day: Day) -> Booking? {

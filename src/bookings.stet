@@ -1,6 +1,7 @@
-// Booking days for loud work.
-import calls
-import server/backend { Tx, User }
+// Booking days for loud work, and changing or canceling them.
+import calls { Edit, Seen }
+import server/backend { Now, Tx, User }
+import server/private_rows { Private }
 import ../share/days { Day, days_ahead }
 import ../share/work { Work }
 import ./access
@@ -9,6 +10,9 @@ import ./rows { Booking }
 import ./state { State }
 
 pub type ChosenDays = List<Day> where 1 <= it.size <= days_ahead + 1, "Choose the days to book."
+
+pub data BookedDay { home_id: Text, day: Day, work: Work }
+pub data OwnBooking { booked: BookedDay, may_cancel: Bool }
 
 // A mutation is one transaction, and they take effect one at a time. So if one of the days is
 // refused none is saved, and whoever books second is checked against whoever booked first.
@@ -28,7 +32,7 @@ export mutation book(
 
 fn check_is_open(db: State, home_id: Str, day: Day, today: Day) {
   date = days.label(day)
-  if day < today { fail calls.invalid("{date} has already passed.") }
+  if day < today { fail already_passed(day) }
   if day > today + days_ahead {
     fail calls.invalid("{date} is more than {days_ahead} days away.")
   }
@@ -40,4 +44,54 @@ fn check_is_open(db: State, home_id: Str, day: Day, today: Day) {
   if db.bookings.has((home_id, day)) {
     fail calls.invalid("{db.home_name(home_id)} has already booked {date}.")
   }
+}
+
+// A home's bookings from today on, in order.
+export query upcoming(user: User, db: State, now: Now, home_id: Text) -> List<OwnBooking> {
+  household = access.household(db, user, home_id)
+  today = db.building.today(now)
+  db.booked_days(home_id, today).filter_map(day => {
+    booking = try access.booking(db, household, home_id, day)
+    some(OwnBooking {
+      booked: BookedDay { home_id, day, work: booking.work() },
+      may_cancel: day > today and access.lives_in(db, user, home_id),
+    })
+  })
+}
+
+export mutation change(
+  user: User,
+  edit db: State,
+  edit tx: Tx,
+  home_id: Text,
+  day: Day,
+  details: Edit<Work>,
+) -> Work {
+  saved = access.booking(db, access.household(db, user, home_id), home_id, day)
+    else fail already_canceled()
+  if day < db.building.today(tx.now) { fail already_passed(day) }
+  typed = details.over(saved.work())
+  db.bookings.put((home_id, day), Private(home_id, Booking(typed, saved.booker_id)))
+  typed
+}
+
+// If today could be canceled, someone could drill all morning and then hand the day back.
+export mutation cancel(user: User, edit db: State, edit tx: Tx, seen: Seen<BookedDay>) {
+  BookedDay { home_id, day, .. } = seen.value
+  household = access.own_household(db, user, home_id)
+  saved = access.booking(db, household, home_id, day) else fail already_canceled()
+  seen.check_unchanged(BookedDay { home_id, day, work: saved.work() })
+  if day <= db.building.today(tx.now) {
+    fail calls.invalid("{days.label(day)} has already begun, so it stays counted.")
+  }
+
+  db.bookings.remove((home_id, day))
+}
+
+pub fn already_canceled() -> calls.CallError {
+  calls.not_found("That day has already been canceled.")
+}
+
+pub fn already_passed(day: Day) -> calls.CallError {
+  calls.invalid("{days.label(day)} has already passed.")
 }

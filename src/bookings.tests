@@ -1,3 +1,4 @@
+import test_tabs { css }
 import server/scenarios { anonymous, wait }
 import ../share/days { march }
 import ./account { joined }
@@ -102,5 +103,70 @@ test "only a home's own residents and the managers can book for it" {
     manager.send(booking)
     expect manager.send(Server.homes.remove(calls.Seen.of(home))) fails e
       and e.message == "2A has had work booked, so it can't be removed."
+  })
+}
+
+// ## Changing and canceling
+
+pub fn seen_in_march(booker: Resident, date: Int) -> Seen<BookedDay> {
+  Seen.of(BookedDay { home_id: booker.home, day: march(date), work: Work {} })
+}
+
+test "a canceled day makes room, unless another job still has it" {
+  play(() => {
+    manager = laid_out()
+    (ann, cy) = (resident(manager, "ann", "2A"), resident(manager, "cy", "2C"))
+    book_march(ann, [2, 3, 4])
+    book_march(cy, [4])
+    ann.client.send(Server.bookings.cancel(seen_in_march(ann, 4)))
+    expect try_march(cy, [5]).contains("2B more than 3")
+    ann.client.send(Server.bookings.cancel(seen_in_march(ann, 3)))
+    expect try_march(cy, [5]) == "booked"
+    expect ann.client.send(Server.bookings.cancel(seen_in_march(ann, 3))) fails e
+      and e.message == "That day has already been canceled."
+
+    // A form that was left open can't bring the day back.
+    editing = Server.bookings.change(ann.home, march(3), Edit.of(Work {}, Work { hours: :morning }))
+    expect ann.client.send(editing) fails e and e.message == "That day has already been canceled."
+  })
+}
+
+test "a day can't be canceled once it has begun, changed once it's over, or touched by a neighbor" {
+  play(() => {
+    manager = laid_out()
+    (ann, bo) = (resident(manager, "ann", "2A"), resident(manager, "bo", "2B"))
+    book_march(ann, [2])
+    canceling = Server.bookings.cancel(seen_in_march(ann, 2))
+    editing = Server.bookings.change(ann.home, march(2), Edit.of(Work {}, Work { hours: :morning }))
+    expect bo.client.send(editing) fails e and e.kind is :forbidden
+    expect bo.client.send(canceling) fails e and e.kind is :forbidden
+    expect manager.send(canceling) fails e and e.kind is :forbidden
+
+    wait(15h)
+    expect ann.client.send(canceling) fails e
+      and e.message == "Tue, Mar 2 has already begun, so it stays counted."
+    wait(24h)
+    expect ann.client.send(editing) fails e and e.message == "Tue, Mar 2 has already passed."
+  })
+}
+
+test "someone edits and cancels the days that their partner booked" with test_tabs {
+  play(() => {
+    manager = laid_out()
+    book_march(resident(manager, "ann", "2A"), [60, 1, 2, 3])
+    wait(24h)
+    tab = resident(manager, "al", "2A").client.open_tab("/")
+    expect tab.texts(css("#own .date")) == ["Tue, Mar 2", "Wed, Mar 3", "Thu, Apr 29"]
+    expect not tab.is_visible("Cancel Tue, Mar 2")
+
+    tab.click("Edit Wed, Mar 3")
+    tab.type("Hours", "afternoon")
+    tab.type("Note for your neighbors", "Just two holes")
+    tab.click("Save")
+    expect tab.texts(css("#own small")) == ["All day", "Afternoon · Just two holes", "All day"]
+
+    tab.click("Cancel Thu, Apr 29")
+    tab.click("Cancel the day")
+    expect tab.texts(css("#own .date")) == ["Tue, Mar 2", "Wed, Mar 3"]
   })
 }

@@ -22,6 +22,14 @@ pub fn books_only_open_days(before: State, after: State, now: Moment) -> Bool {
   })
 }
 
+// Nobody touches a day that's over, and only a manager can cancel one that has begun.
+pub fn leaves_the_past(before: State, after: State, now: Moment, is_manager: Bool) -> Bool {
+  after.bookings.all_changes(before.bookings, ((_, day), _, new_row) => {
+    today = before.building.today(now)
+    day > today or (day == today and (new_row is not none or is_manager))
+  })
+}
+
 // ## Who changes what
 
 pub fn leaves_building(before: State, after: State) -> Bool {

@@ -65,6 +65,12 @@ pub State is saved_state.Stored {
     )
     proved require kept_open_days
 
+    kept_past = tx.keeps_rule(
+      "noise that has been heard stays counted",
+      rules.leaves_the_past(before, after, tx.now, is_manager),
+    )
+    proved require kept_past
+
     kept_own_bookings = tx.keeps_rule(
       "only its residents and the managers change a home's bookings",
       is_manager or rules.changes_only_own_bookings(before, after, tx.user_id),
@@ -111,3 +117,7 @@ pub fn State.is_lived_in(self, home_id: Str) -> Bool {
 }
 
 pub fn State.has_bookings(self, home_id: Str) -> Bool { @bookings.count_under(home_id) > 0 }
+
+pub fn State.booked_days(self, home_id: Str, first: Day) -> List<Day> {
+  @bookings.all().under(home_id).from((home_id, first)).map(row => row.key().1)
+}

@@ -91,3 +91,10 @@ test "only its residents and the managers change a home's bookings" {
   expect not is_allowed(each("cy", ""), current => force(edit current, "A", 8))
   expect not is_allowed("cy", current => current.bookings.remove(("A", march(4))))
 }
+
+test "noise that has been heard stays counted" {
+  expect is_allowed("ann", current => current.bookings.remove(("A", march(4))))
+  expect not is_allowed("ann", current => current.bookings.remove(("A", march(3))))
+  expect is_allowed("ann", manager, current => current.bookings.remove(("A", march(3))))
+  expect not is_allowed("ann", manager, current => current.bookings.remove(("A", march(2))))
+}

@@ -2,11 +2,14 @@
 import locale
 import ../../share/days { Day, WeekOffset }
 import ../../src/calendar { Calendar, Job }
+import ./own_work { OwnWork }
 import ./shell { Shell }
 import ./weeks { DayNumber, Meter, SideIcon, WeekGrid, WeekPager }
+import ../../src/bookings
 
 view CalendarScreen(home_id: Text, edit week: WeekOffset = 0) at "/homes/{home_id}" in Shell {
   live shown = await Server.calendar.of_home(home_id, @week)
+  live upcoming = await Server.bookings.upcoming(home_id)
   live mondays = @shown.weeks.map(it => it.monday)
 
   <title>"Calendar for {@shown.home}"</title>
@@ -32,6 +35,7 @@ view CalendarScreen(home_id: Text, edit week: WeekOffset = 0) at "/homes/{home_i
   </div>
   <div class="columns">
     <ComingUp jobs={@shown.jobs.filter(job => job.side != :own and job.day >= @shown.today)}/>
+    <OwnWork upcoming={@upcoming}/>
   </div>
 }
 

@@ -1,0 +1,72 @@
+// A home's own bookings, to change or cancel.
+import calls
+import editing { Draft }
+import widgets/dialog
+import ../../share/days
+import ../../src/bookings { BookedDay, OwnBooking }
+import ./booking_form { WorkFields }
+
+pub view OwnWork(upcoming: List<OwnBooking>) {
+  <section id="own">
+    <h2>"Your own work"</h2>
+    if upcoming.is_empty() { <p class="empty">"You have no days booked."</p> }
+    <ul class="list" tabindex="-1">
+      for own in upcoming key own.booked.day {
+        <OwnRow booked={own.booked} may_cancel={own.may_cancel}/>
+      }
+    </ul>
+  </section>
+}
+
+view OwnRow(booked: BookedDay, may_cancel: Bool) {
+  live date = days.label(booked.day)
+  live decision = calls.deciding_on(booked)
+  var is_editing = false
+
+  action cancel() {
+    skip if running
+
+    is_sure = await dialog.confirm(
+      "Cancel {@date}?",
+      detail: "Someone else may then take the room that it leaves.",
+      accept: "Cancel the day",
+      decline: "Keep it",
+      is_destructive: true,
+    )
+    if is_sure { await Server.bookings.cancel(@decision.seen) }
+  }
+
+  <li>
+    <b class="date">{@date}</b>
+    <div>{booked.work.kind.title}<small>{booked.work.details()}</small></div>
+    if may_cancel {
+      <button class="link" aria-label="Cancel {@date}" on.click={cancel()}>"Cancel"</button>
+    }
+    <button class="link" aria-label="Edit {@date}" on.click={@is_editing = true}>"Edit"</button>
+    if @is_editing {
+      <WorkDialog booked={booked} on.close={@is_editing = false}/>
+    }
+  </li>
+}
+
+view WorkDialog(booked: BookedDay, on.close) {
+  var draft = Draft.of(booked.work)
+
+  <dialog.Dialog aria-label="Edit a day's work" on.close={on.close()}>
+    <form
+      edits={edit @draft}
+      key={booked.day}
+      on.submit={
+        await Server.bookings.change(booked.home_id, booked.day, form)
+        on.close()
+      }
+    >
+      <h2>"Your work on {days.label(booked.day)}"</h2>
+      <WorkFields draft={edit @draft}/>
+      <footer>
+        <button type="button" on.click={on.close()}>"Close"</button>
+        <button class="primary">"Save"</button>
+      </footer>
+    </form>
+  </dialog.Dialog>
+}
