@@ -21,6 +21,10 @@ pub fn limit_of(db: State, home_id: Str) -> Limit {
   min(own_limit, db.building.weekly_limit)
 }
 
+pub fn is_over_limit(db: State, home_id: Str, day: Day) -> Bool {
+  count_in_week(db, home_id, day) > limit_of(db, home_id)
+}
+
 fn has_room(db: State, home_id: Str, day: Day) -> Bool {
   hears(db, home_id, day) or count_in_week(db, home_id, day) < limit_of(db, home_id)
 }

@@ -7,6 +7,7 @@ import ./bookings
 import ./building
 import ./calendar
 import ./homes
+import ./overview
 import ./people
 import ./planning
 import ./reset
@@ -26,6 +27,7 @@ pub fn add(edit router: backend.Router) {
   building.add_routes(edit router)
   calendar.add_routes(edit router)
   homes.add_routes(edit router)
+  overview.add_routes(edit router)
   people.add_routes(edit router)
   planning.add_routes(edit router)
   reset.add_routes(edit router)

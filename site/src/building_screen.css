@@ -10,3 +10,8 @@
 }
 
 .tile:hover { border-color: var(--primary-text) }
+.tile.noisy { background: var(--noise-soft) }
+.tile.over { border-color: var(--destructive); background: var(--destructive-soft) }
+.tile .row { --gap: .15rem .4rem; justify-content: center }
+.tile .badge { background: var(--primary); color: var(--primary-foreground) }
+.tile.working strong { color: var(--primary-text) }

@@ -1,12 +1,19 @@
 // The managers' picture of the building.
 import icons { Icon }
+import ../../share/days { WeekOffset }
 import ../../src/homes
+import ../../src/overview { Load }
 import ./elevation { Elevation }
 import ./home_forms { HomeDialog, LayOutForm, NewHomeDialog }
+import ./overloads { Overloads }
 import ./shell { Shell }
+import ./weeks { Meter, WeekPager }
 
-view BuildingScreen() at "/building" in Shell {
+view BuildingScreen(edit week: WeekOffset = 0) at "/building" in Shell {
   live all = await Server.homes.list()
+  live shown = await Server.overview.week(@week)
+  live over = await Server.overview.overloads()
+  live loads = Map.of(@shown.loads, load => (load.home_id, load))
   var is_adding = false
   var open_id: Text? = none
 
@@ -14,22 +21,21 @@ view BuildingScreen() at "/building" in Shell {
   <header>
     <hgroup>
       <h1>"The building"</h1>
-      <p>"A line joins homes that share a wall or a floor. Choose a home to change it."</p>
+      <p>
+        "Each home shows the noisy days that it hears in the week. Lines are shared walls and floors. Choose a home to change it."
+      </p>
     </hgroup>
     <button on.click={@is_adding = true}><Icon name={icons.plus}/>"Add a home"</button>
   </header>
   if @all.is_empty() {
     <LayOutForm/>
   } else {
+    <Overloads loads={@over}><a href="/bookings">"Choose what to cancel"</a></Overloads>
+    <WeekPager mondays={[@shown.monday]} offset={edit @week}/>
     <Elevation homes={@all}>
       view tile(home) {
-        <button
-          class="plain tile"
-          aria-label="Edit {home.details.name}"
-          on.click={@open_id = home.id}
-        >
-          <strong>{home.details.name}</strong>
-        </button>
+        load = @loads.get(home.id) else return
+        <Tile load={load} on.open={@open_id = home.id}/>
       }
     </Elevation>
   }
@@ -39,4 +45,26 @@ view BuildingScreen() at "/building" in Shell {
   if @all.first_where(home => home.id == @open_id) is some(home) {
     <HomeDialog home={home} all={@all} on.close={@open_id = none}/>
   }
+}
+
+view Tile(load: Load, on.open) {
+  <button
+    class="plain tile"
+    class.noisy={load.noisy_days > 0}
+    class.over={load.noisy_days > load.limit}
+    class.working={load.work_days > 0}
+    aria-label="Edit {load.home}"
+    aria-describedby="load-{load.home_id}"
+    on.click={on.open()}
+  >
+    <span class="row">
+      <strong>{load.home}</strong>
+      if load.work_days > 0 {
+        <span class="badge" title="Its own work">
+          <Icon name={icons.hammer}/>{load.work_days.with_noun("day", "days")}
+        </span>
+      }
+    </span>
+    <span id="load-{load.home_id}"><Meter noisy_days={load.noisy_days} limit={load.limit}/></span>
+  </button>
 }

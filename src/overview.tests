@@ -1,0 +1,54 @@
+import test_tabs { css }
+import server/scenarios { TestClient, becomes_true, wait }
+import ./bookings { book_march }
+import ./homes { change_home, home_named, laid_out }
+import ./main { play }
+import ./people { resident }
+
+with scenarios
+
+// Returns the manager of a block with work on each side of 2B.
+fn busy_block() -> TestClient {
+  manager = laid_out()
+  book_march(resident(manager, "ann", "2A"), [2, 3, 9])
+  book_march(resident(manager, "cy", "2C"), [3, 7])
+  manager
+}
+
+test "the drawing shows each home's noisy days, and who is working" with test_tabs {
+  play(() => {
+    tab = busy_block().open_tab("/")
+    expect tab.texts(css(".tile .meter"))
+      == [2, 0, 2, 0, 3, 0, 2, 0, 2].map(count => "{count} of 3")
+    expect tab.texts(css(".tile.working strong")) == ["2A", "2C"]
+    expect tab.texts(css(".tile .badge")) == ["2 days", "2 days"]
+    tab.click("Later")
+    expect tab.texts(css(".tile .meter"))
+      == [1, 0, 0, 0, 1, 0, 1, 0, 0].map(count => "{count} of 3")
+    expect tab.texts(css(".tile .badge")) == ["1 day"]
+  })
+}
+
+test "a manager is warned when a new wall or a lower limit leaves a home over it" with test_tabs {
+  play(() => {
+    manager = busy_block()
+    book_march(resident(manager, "di", "1A"), [5])
+    tab = manager.open_tab("/building")
+    expect tab.count(css(".overloads")) == 0
+
+    corner = copy home_named(manager, "1A").id
+    change_home(manager, "2B", home => home.neighbors.push(corner))
+    change_home(manager, "3C", home => { home.own_limit = 1 })
+    expect becomes_true(
+      5s,
+      () => tab.texts(css(".overloads li")) == [
+        "2B has 4 noisy days in the week of Mar 1, and its limit is 3.",
+        "3C has 2 noisy days in the week of Mar 1, and its limit is 1.",
+      ],
+    )
+
+    tab.close()
+    wait(24h * 7)
+    expect manager.send(Server.overview.overloads()).is_empty()
+  })
+}
