@@ -18,6 +18,8 @@
 .field-row { display: grid; grid-auto-flow: column; grid-auto-columns: minmax(0, 1fr); gap: 1rem }
 .labeled { display: grid; gap: .35rem }
 .overloads { --gap: .4rem }
+.detail { display: block; overflow-wrap: anywhere }
+.detail:not(.danger) { color: var(--muted-foreground) }
 .choices { display: flex; flex-flow: row wrap; gap: .5rem 1.25rem }
 
 .lobby { display: grid; min-height: 100dvh; align-content: start }

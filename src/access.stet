@@ -1,11 +1,11 @@
 // Who may see and do what. Queries and mutations ask these functions, and don't test the user
 // themselves. What only managers may call takes a `Staff` instead.
 import calls
-import server/backend { User }
+import server/backend { Staff, User }
 import server/private_rows
 import ../share/days { Day }
 import ./roles { Role }
-import ./rows { Booking }
+import ./rows { Booking, Cancellation }
 import ./state { State }
 
 pub fn is_manager(user: User) -> Bool { user.role >= Role.manager.rank() }
@@ -14,7 +14,7 @@ pub fn lives_in(db: State, user: User, home_id: Str) -> Bool {
   db.residents.get(user.id) == home_id
 }
 
-// Shows that the caller may act for a home. Only `household` makes one.
+// Shows that the caller may act for a home. Only this module can make one.
 pub check Household { pub readonly home_id: Text }
 
 // A home's residents act for it, and so do the managers.
@@ -34,6 +34,8 @@ pub fn own_household(db: State, user: User, home_id: Str) -> Household {
   household(db, user, home_id)
 }
 
+pub fn managed(_: Staff, home_id: Str) -> Household { Household { home_id } }
+
 fn not_yours() -> calls.CallError { calls.forbidden("You aren't listed as living in that home.") }
 
 // A household may read its own bookings, and those that it will hear.
@@ -45,4 +47,9 @@ pub fn booking(db: State, reader: Household, source_id: Str, day: Day) -> Bookin
   if source_id != reader.home_id and not db.adjoins(reader.home_id, source_id) { return none }
   stored = try db.bookings.get((source_id, day))
   stored.read(private_rows.read_as(source_id))
+}
+
+pub fn cancellation(db: State, reader: Household, day: Day) -> Cancellation? {
+  stored = try db.cancellations.get((reader.home_id, day))
+  stored.read(private_rows.read_as(reader.home_id))
 }

@@ -56,7 +56,10 @@ fn set_up_users(name: Str) -> Customer {
   Customer {
     people: [user.client],
     staff: [copy admin, copy clerk],  // They may see every user's data.
-    staff_only: ["/_calls/people/*", "/_calls/homes/*", "/_calls/overview/*", "/_calls/building/*"],
+    staff_only: [
+      "/_calls/people/*", "/_calls/homes/*", "/_calls/cancellations/overrule", "/_calls/overview/*",
+      "/_calls/building/*",
+    ],
     refused: [(signed_out, "/_calls/account/me"), (clerk, only_for_admins)],
     leavers: [(leaver, admin.new_call(Server.people.set_disabled(leaver_id, true)))],
   }

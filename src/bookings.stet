@@ -28,6 +28,7 @@ export mutation book(
   today = db.building.today(tx.now)
   for day in chosen { check_is_open(db, home_id, day, today) }
   noise.reserve_all(edit db, home_id, chosen, Booking(work, user.id))
+  for day in chosen { db.cancellations.remove((home_id, day)) }
 }
 
 fn check_is_open(db: State, home_id: Str, day: Day, today: Day) {

@@ -80,6 +80,7 @@ export mutation remove(_: Staff, edit db: State, seen: Seen<ListedHome>) {
 
   put(edit db, id, Home { ..home, neighbors: [] })
   db.homes.remove(id)
+  for key in db.cancellations.all().under(id).keys() { db.cancellations.remove(key) }
 }
 
 pub fn find(db: State, id: Str) -> Home {

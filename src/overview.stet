@@ -1,7 +1,12 @@
 // What the managers see of the whole building's noise.
+import fields
+import time
 import extra/text_order
 import server/backend { Now, Staff }
 import ../share/days { Day, WeekOffset }
+import ./access
+import ./account
+import ./bookings { BookedDay }
 import ./noise
 import ./state { State }
 
@@ -16,6 +21,17 @@ pub data Load {
 }
 
 pub data BuildingWeek { monday: Day, loads: List<Load> }
+
+pub data ListedBooking {
+  booked: BookedDay,
+  date: time.Date,
+  home: Text,
+  booker: Text,
+  heard_by: Text,
+  too_much_for: Text,
+}
+
+pub ListedBooking is fields.Fields
 
 fn Load.new(db: State, home_id: Str, monday: Day) -> Load {
   Load {
@@ -46,4 +62,30 @@ export query overloads(_: Staff, db: State, now: Now) -> List<Load> {
 
   text_order.sort_by(edit found, load => load.home)
   found.sorted_by(load => load.monday)
+}
+
+// Every booking from today on.
+export query upcoming(staff: Staff, db: State, now: Now) -> List<ListedBooking> {
+  today = db.building.today(now)
+  var found = List<ListedBooking>()
+  for home_id in db.homes.all().keys() {
+    neighbors = db.neighbors_of(home_id)
+    for day in db.booked_days(home_id, today) {
+      booking = access.booking(db, access.managed(staff, home_id), home_id, day) else continue
+      found.push(ListedBooking {
+        booked: BookedDay { home_id, day, work: booking.work() },
+        date: days.to_date(day),
+        home: db.home_name(home_id),
+        booker: account.name_of(db, booking.booker_id),
+        heard_by: names(db, neighbors),
+        too_much_for: names(db, neighbors.filter(id => noise.is_over_limit(db, id, day))),
+      })
+    }
+  }
+
+  found
+}
+
+fn names(db: State, home_ids: [Text]) -> Text {
+  home_ids.map(id => db.home_name(id)).sorted_by(name => text_order.sort_key(name)).join(", ")
 }

@@ -52,3 +52,18 @@ test "a manager is warned when a new wall or a lower limit leaves a home over it
     expect manager.send(Server.overview.overloads()).is_empty()
   })
 }
+
+test "the list has each coming job, who hears it, and whom it's too much for" with test_tabs {
+  play(() => {
+    manager = busy_block()
+    change_home(manager, "3A", home => { home.own_limit = 1 })
+    wait(48h)
+    tab = manager.open_tab("/bookings")
+    expect tab.texts(css("tbody tr > :nth-child(1)"))
+      == ["Wed, Mar 3", "Wed, Mar 3", "Sun, Mar 7", "Tue, Mar 9"]
+    expect tab.texts(css("tbody a")) == ["2A", "2C", "2C", "2A"]
+    expect tab.texts(css("tbody td:nth-child(4)")) == ["ann", "cy", "cy", "ann"]
+    expect tab.texts(css("tbody td:nth-child(5)"))[2..] == ["1C, 2B, 3C", "1A, 2B, 3A"]
+    expect tab.texts(css("tbody .danger")) == ["Over the limit: 3A"]
+  })
+}

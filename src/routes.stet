@@ -6,6 +6,7 @@ import ./account_mail
 import ./bookings
 import ./building
 import ./calendar
+import ./cancellations
 import ./homes
 import ./overview
 import ./people
@@ -26,6 +27,7 @@ pub fn add(edit router: backend.Router) {
   bookings.add_routes(edit router)
   building.add_routes(edit router)
   calendar.add_routes(edit router)
+  cancellations.add_routes(edit router)
   homes.add_routes(edit router)
   overview.add_routes(edit router)
   people.add_routes(edit router)

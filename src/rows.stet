@@ -66,3 +66,9 @@ pub fn Booking.new(work: Work, booker_id: Str) -> Booking {
 }
 
 pub fn Booking.work(self) -> Work { Work { kind: @kind, hours: @hours, note: @note } }
+
+pub type Reason = Text
+  where not it.is_blank() and it.char_count() <= 200, "Say why, in up to 200 characters."
+
+// What a home is told when a manager cancels one of its days.
+pub data Cancellation { reason: Reason }

@@ -45,6 +45,12 @@ pub fn changes_only_own_bookings(before: State, after: State, user_id: Str) -> B
   )
 }
 
+pub fn explains_cancellations(before: State, after: State, user_id: Str) -> Bool {
+  after.bookings.all_changes(before.bookings, (key, _, new_row) => {
+    new_row is not none or before.residents.get(user_id) == key.0 or after.cancellations.has(key)
+  })
+}
+
 // ## How rows agree
 
 pub fn walls_have_two_sides(before: State, after: State) -> Bool {

@@ -7,7 +7,9 @@ import server/store
 import ../share/days { Day }
 import ../share/work { Side }
 import ./roles { Role }
-import ./rows { Booking, Building, Home, HomeIndexes, HomeName, ResidentIndexes, UserName }
+import ./rows {
+  Booking, Building, Cancellation, Home, HomeIndexes, HomeName, ResidentIndexes, UserName,
+}
 import ./rules
 
 pub type State {
@@ -24,6 +26,7 @@ pub type State {
 
   // By home id and day. Counting noise needs only the keys, and each row is private to its home.
   pub bookings: store.Table<(Text, Day), Private<Booking>> = store.Table(),
+  pub cancellations: store.Table<(Text, Day), Private<Cancellation>> = store.Table(),
 }
 
 pub State is store.Tables
@@ -50,7 +53,16 @@ pub State is saved_state.Stored {
   // nothing is saved.
   fn rules(before: State, after: State, edit tx: saved_state.Tx) {
     // A new table won't compile until it's listed here.
-    State { names, building: _, homes: _, residents: _, requests: _, bookings: _ } = after
+    State {
+      names,
+      building: _,
+      homes: _,
+      residents: _,
+      requests: _,
+      bookings: _,
+      cancellations: _,
+    } = after
+
     is_manager = tx.role >= Role.manager.rank()
 
     kept_limits = tx.keeps_rule(
@@ -76,6 +88,12 @@ pub State is saved_state.Stored {
       is_manager or rules.changes_only_own_bookings(before, after, tx.user_id),
     )
     proved require kept_own_bookings
+
+    kept_told = tx.keeps_rule(
+      "a home is told when someone else cancels its day",
+      rules.explains_cancellations(before, after, tx.user_id),
+    )
+    proved require kept_told
 
     kept_building = tx.keeps_rule(
       "only a manager changes the building, or who lives where",

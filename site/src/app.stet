@@ -3,6 +3,7 @@ import calls { CallError }
 import site
 import ./layout { Layout, Lobby }
 import ./account_screen
+import ./all_bookings_screen
 import ./booking_screen
 import ./building_screen
 import ./calendar_screen

@@ -6,10 +6,12 @@ import ./own_work { OwnWork }
 import ./shell { Shell }
 import ./weeks { DayNumber, Meter, SideIcon, WeekGrid, WeekPager }
 import ../../src/bookings
+import ../../src/cancellations
 
 view CalendarScreen(home_id: Text, edit week: WeekOffset = 0) at "/homes/{home_id}" in Shell {
   live shown = await Server.calendar.of_home(home_id, @week)
   live upcoming = await Server.bookings.upcoming(home_id)
+  live notices = await Server.cancellations.notices(home_id)
   live mondays = @shown.weeks.map(it => it.monday)
 
   <title>"Calendar for {@shown.home}"</title>
@@ -22,6 +24,13 @@ view CalendarScreen(home_id: Text, edit week: WeekOffset = 0) at "/homes/{home_i
     </hgroup>
     <a class="button primary" href="/homes/{home_id}/book">"Book noisy days"</a>
   </header>
+  for notice in @notices {
+    <div class="alert danger" role="status">
+      <div>
+        <b>"A manager canceled your work on {days.label(notice.day)}."</b><p>{notice.reason}</p>
+      </div>
+    </div>
+  }
   <Outlook shown={@shown}/>
   <div class="stack">
     <WeekPager mondays={@mondays} offset={edit @week}/>

@@ -1,0 +1,99 @@
+// The managers' list of all the work that's coming, where they can cancel a day.
+import calls
+import extra/data_table { DataTable }
+import widgets/dialog
+import ../../share/days
+import ../../src/cancellations
+import ../../src/overview { ListedBooking }
+import ./layout { Field }
+import ./overloads { Overloads }
+import ./shell { Shell }
+
+fn id_of(row: ListedBooking) -> Text { "{row.booked.home_id} {row.booked.day}" }
+
+view AllBookingsScreen() at "/bookings" in Shell {
+  live upcoming = await Server.overview.upcoming()
+  live over = await Server.overview.overloads()
+  var canceling_id: Text? = none
+
+  <title>"Bookings"</title>
+  <hgroup><h1>"Bookings"</h1><p>"All the work in the building, from today on."</p></hgroup>
+  <Overloads loads={@over}>
+    <p>"A home only gets a day back once every job that it hears then is canceled."</p>
+  </Overloads>
+  <BookingTable upcoming={@upcoming} on.cancel={@canceling_id = value}/>
+  if @upcoming.first_where(row => id_of(row) == @canceling_id) is some(row) {
+    <CancelDialog row={row} on.close={@canceling_id = none}/>
+  }
+}
+
+view BookingTable(upcoming: List<ListedBooking>, on.cancel: Text) {
+  live columns = [
+    data_table.column("date", "Day"),
+    data_table.column("home", "Home", filter: true),
+    data_table.column("booked.work.kind", "Work", cell_class: "wrap", also_shows: [
+      "booked.work.note",
+    ]),
+    data_table.column("booker", "Booked by"),
+    data_table.column("heard_by", "Heard by", cell_class: "wrap"),
+    data_table.actions_column("Actions", width: 90),
+  ]
+  live table = data_table.table(upcoming, id_of, @columns, default_sort: "date")
+
+  <DataTable table={@table} label="Bookings" empty="No work is booked.">
+    view cell(row, field) {
+      date = days.label(row.booked.day)
+      match field {
+        "date" => "{date}"
+        "home" => <a href="/homes/{row.booked.home_id}">{row.home}</a>
+        "booked.work.kind" => <div>
+          {row.booked.work.kind.title}<small class="detail">{row.booked.work.details()}</small>
+        </div>
+        "heard_by" => {
+          <div>
+            {row.heard_by}
+            if not row.too_much_for.is_empty() {
+              <small class="detail danger">"Over the limit: {row.too_much_for}"</small>
+            }
+          </div>
+        }
+        "actions" => {
+          <button
+            class="small"
+            aria-label="Cancel {row.home} on {date}"
+            on.click={on.cancel(id_of(row))}
+          >
+            "Cancel"
+          </button>
+        }
+        else => "{@table.cell_text(row, field)}"
+      }
+    }
+  </DataTable>
+}
+
+view CancelDialog(row: ListedBooking, on.close) {
+  live decision = calls.deciding_on(row.booked)
+
+  <dialog.Dialog aria-label="Cancel a day" on.close={on.close()}>
+    <form
+      on.submit={
+        await Server.cancellations.overrule(@decision.seen, form)
+        await on.close()
+      }
+    >
+      <h2>"Cancel {row.home}'s work on {days.label(row.booked.day)}?"</h2>
+      <Field
+        label="Reason"
+        hint="Everyone who lives in {row.home} will be told."
+        name="reason"
+        required
+        autofocus
+      />
+      <footer>
+        <button type="button" on.click={on.close()}>"Keep it"</button>
+        <button class="danger">"Cancel the day"</button>
+      </footer>
+    </form>
+  </dialog.Dialog>
+}

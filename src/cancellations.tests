@@ -1,0 +1,55 @@
+import test_tabs { css }
+import server/scenarios { becomes_true, wait }
+import ./bookings { book_march, seen_in_march }
+import ./homes { laid_out }
+import ./main { play }
+import ./people { resident }
+
+with scenarios
+
+test "a manager cancels a day, and its home is told why until it books that day again"
+    with test_tabs {
+  play(() => {
+    manager = laid_out()
+    ann = resident(manager, "ann", "2A")
+    book_march(ann, [2, 3])
+    (office, tab) = (manager.open_tab("/bookings"), ann.client.open_tab("/"))
+    office.click("Cancel 2A on Wed, Mar 3")
+    office.type("Reason", " ")
+    office.click("Cancel the day")
+    expect office.is_visible("Say why, in up to 200 characters.")
+    office.type("Reason", "The power will be off.")
+    office.click("Cancel the day")
+
+    expect becomes_true(5s, () => tab.is_visible("A manager canceled your work on Wed, Mar 3."))
+    expect tab.is_visible("The power will be off.")
+      and tab.texts(css("#own .date")) == ["Tue, Mar 2"]
+
+    book_march(ann, [3])
+    expect becomes_true(5s, () => not tab.is_visible("The power will be off."))
+    expect becomes_true(5s, () => office.count(css("tbody tr")) == 2)
+      and not office.is_visible("Reason")
+  })
+}
+
+test "a manager can cancel today but not yesterday, and a neighbor can neither cancel nor read why" {
+  play(() => {
+    manager = laid_out()
+    (ann, bo) = (resident(manager, "ann", "2A"), resident(manager, "bo", "2B"))
+    book_march(ann, [1, 2])
+    wait(24h)
+    expect manager.send(Server.cancellations.overrule(seen_in_march(ann, 1), "No")) fails e
+      and e.message == "Mon, Mar 1 has already passed."
+
+    overruling = Server.cancellations.overrule(seen_in_march(ann, 2), "No")
+    expect bo.client.send(overruling) fails e and e.kind is :forbidden
+    expect ann.client.send(overruling) fails e and e.kind is :forbidden
+    manager.send(overruling)
+
+    reading = Server.cancellations.notices(ann.home)
+    expect bo.client.send(reading) fails e and e.kind is :forbidden
+    expect ann.client.send(reading).size == 1
+    wait(24h)
+    expect ann.client.send(reading).is_empty()
+  })
+}
