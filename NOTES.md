@@ -30,7 +30,7 @@ Who may do what
 - A home has at most one booking on a day. Its hours are for the neighbors to plan by, and a morning counts as a whole noisy day.
 - Days can be booked from today to 180 days ahead. "Today" is by the building's time zone, which is UTC until a manager sets it.
 - A manager can still cancel today's work, as when it was booked by mistake.
-- The reason for a manager's cancellation stays on the home's calendar until the day has passed, or the home books it again.
+- The reason for a manager's cancellation stays on the home's calendar until the day has passed, or the home books it again. Its residents are also mailed a link to it.
 - Making a weekday quiet leaves the bookings that are already on it.
 - Up to four days are suggested from the weeks on the screen. Each can be booked, and at least one adjoining home already hears work on it. Those that disturb the fewest other homes come first, and then the earliest.
 - Bookings belong to the home. Everyone who lives there can change them, and they stay when someone moves out. A person lives in at most one home.

@@ -5,6 +5,7 @@ import server/private_rows { Private }
 import ../share/days { Day }
 import ./access
 import ./bookings { BookedDay }
+import ./cancellation_mail
 import ./rows { Cancellation, Reason }
 import ./state { State }
 
@@ -25,6 +26,7 @@ export mutation overrule(
 
   db.bookings.remove((home_id, day))
   db.cancellations.put((home_id, day), Private(home_id, Cancellation { reason }))
+  cancellation_mail.queue(db, edit tx, home_id, day)
 }
 
 // A notice stays until its day has passed or been booked again, so everyone in the home sees it.

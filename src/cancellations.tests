@@ -1,5 +1,5 @@
 import test_tabs { css }
-import server/scenarios { becomes_true, wait }
+import server/scenarios { becomes_true, checkpoint, kill, set_peer, start, wait }
 import ./bookings { book_march, seen_in_march }
 import ./homes { laid_out }
 import ./main { play }
@@ -51,5 +51,29 @@ test "a manager can cancel today but not yesterday, and a neighbor can neither c
     expect ann.client.send(reading).size == 1
     wait(24h)
     expect ann.client.send(reading).is_empty()
+  })
+}
+
+test "everyone in the home is mailed, even if the relay is down and the server restarts" {
+  play(() => {
+    manager = laid_out()
+    ann = resident(manager, "ann", "2A")
+    _ = (resident(manager, "al", "2A"), resident(manager, "bo", "2B"))
+    book_march(ann, [3])
+    set_peer("smtp", :down)
+    manager.send(Server.cancellations.overrule(seen_in_march(ann, 3), "No"))
+    wait(5s)
+    kill()
+    set_peer("smtp", :ok)
+    since = checkpoint()
+    start([])
+    wait(15m)
+
+    for name in ["ann", "al"] {
+      [letter] = since.outgoing_calls("MAIL {name}@example.com") else panic("not one mail")
+      expect letter.body.contains("A manager has canceled the work in 2A on Wed, Mar 3.")
+    }
+
+    expect since.outgoing_calls("MAIL bo@example.com").is_empty()
   })
 }

@@ -1,0 +1,57 @@
+// Mails a home's residents when a manager cancels one of its days, since they may have builders
+// coming and no reason to open the app.
+import error
+import json { Json }
+import smtp
+import server/backend { Tx }
+import server/jobs
+import server/mail
+import ../share/days { Day }
+import ./mail_settings
+import ./state { database, State }
+
+data Letter { user_id: Text, home_id: Text, day: Day }
+
+Letter is Json { is_saved = true }
+
+data Letters {}
+
+Letters is jobs.Queue {
+  name = "cancellations"
+  Value = Letter
+}
+
+pub fn queue(db: State, edit tx: Tx, home_id: Str, day: Day) {
+  for user_id in db.residents.all_with_key(it => it.home, home_id).keys() {
+    Letters {}.add(edit tx, home_id, Letter { user_id, home_id, day })
+  }
+}
+
+// Sends what's queued until the server stops. A mail that can't be sent is tried again later.
+pub fn send_queued() { Letters {}.run_calls(database, :one_peer, send) }
+
+fn send(job: jobs.Job<Letter>) {
+  Letter { user_id, home_id, day } = job.value
+  db = database.state()
+  member = database.members().get(user_id) else return
+
+  // They may have left, or booked the day again, while this was waiting.
+  if member.disabled
+      or db.residents.get(user_id) != home_id
+      or not db.cancellations.has((home_id, day)) {
+    return
+  }
+
+  mailer = mail_settings.mailer()
+  address =
+    smtp.Address.parse_international(member.name) else fail jobs.give_up(error.other("bad address"))
+  link: Href = "{mail_settings.site_url()}/homes/{home_id}"
+  message = smtp.Mail {
+    sender: smtp.Mailbox { name: "", address: mailer.sender },
+    to: [smtp.Mailbox { name: "", address }],
+    subject: "Your noisy work on {days.label(day)} has been canceled",
+    text: "A manager has canceled the work in {db.home_name(home_id)} on {days.label(day)}.\n\nYour calendar says why:\n{link}\n",
+  }
+
+  jobs.require_sent(mail.try_send_smtp(mailer.relay, "", message))
+}
