@@ -19,6 +19,7 @@ pub data Me {
   asked_for: HomeName?,
   is_manager: Bool,
   is_admin: Bool,
+  people_waiting: Int,  // It's 0 for all but managers.
 }
 
 export query me(user: User, db: State) -> Me {
@@ -29,6 +30,7 @@ export query me(user: User, db: State) -> Me {
     asked_for: db.requests.get(user.id),
     is_manager: access.is_manager(user),
     is_admin: user.role >= Role.admin.rank(),
+    people_waiting: if access.is_manager(user) { db.requests.size() } else { 0 },
   }
 }
 

@@ -81,12 +81,13 @@ test "a newcomer says where they live, and a manager confirms it" with scenarios
     tab.click("Ask the manager")
     expect tab.is_visible("You've asked for 2b. It's now up to the manager.")
 
-    office = manager.open_tab("/people")
+    office = manager.open_tab("/")
+    office.click("People (1)")
     office.click("Review ann@example.com")
     office.click("Save")
     expect office.texts(css("tbody td:nth-child(3)"))[0] == "2B"
     expect not office.is_visible("Review ann@example.com")
-    expect becomes_true(5s, () => not tab.is_visible("Ask the manager"))
+    expect becomes_true(5s, () => tab.is_visible("What 2B will hear"))
   })
 }
 
@@ -114,5 +115,18 @@ test "a resident can't move themselves" with scenarios {
       and e.kind is :forbidden
     expect ann.client.send(Server.account.ask_for_home("2A")) fails e
       and e.message.starts_with("You already have a home.")
+  })
+}
+
+test "a manager turns down a request for a home" with scenarios, test_tabs {
+  play(() => {
+    (manager, mal) = (laid_out(), joined("mal"))
+    mal.send(Server.account.ask_for_home("2B"))
+    office = manager.open_tab("/people")
+    office.click("Review mal@example.com")
+    office.type("Their home", "None")
+    office.click("Save")
+    me = mal.send(Server.account.me())
+    expect me.home_id is none and me.asked_for is none
   })
 }

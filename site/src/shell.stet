@@ -22,7 +22,10 @@ pub view Shell(children: view()) in Layout {
         if @me.is_manager {
           <NavLink to="/building"><Icon name={icons.building}/>"Building"</NavLink>
           <NavLink to="/bookings"><Icon name={icons.clipboard_list}/>"Bookings"</NavLink>
-          <NavLink to="/people"><Icon name={icons.users}/>"People"</NavLink>
+          <NavLink to="/people">
+            <Icon name={icons.users}/>
+            if @me.people_waiting > 0 { "People ({@me.people_waiting})" } else { "People" }
+          </NavLink>
           <NavLink to="/settings"><Icon name={icons.scale}/>"Rules"</NavLink>
         }
       </nav>
