@@ -1,12 +1,17 @@
+import calls { Edit }
 import server/access_test { Customer }
-import server/scenarios { anonymous }
+import server/request_search
+import server/scenarios { TestClient, anonymous }
 import server/two_worlds
+import ../share/days { march }
 import ../share/work { Work }
 import ./account { joined, signed_in }
-import ./bookings { book_march }
-import ./homes { Details, home_named }
+import ./bookings { book_march, seen_in_march }
+import ./homes { Details, change_home, home_named, laid_out }
 import ./main { play }
-import ./people { invited, resident }
+import ./people { Resident, id_of, invited, resident }
+import ./planning
+import ./cancellations
 
 // This fails if a user can see or change what's another's, or use what's only for staff. It finds
 // each export by itself. What the app is meant to share is listed here.
@@ -15,6 +20,9 @@ test "each route keeps users apart" with scenarios {
   access_test.run(play, set_up_users, [
     :shared("/_calls/account/join"),
     :shared("/_calls/reset/*"),
+
+    // This only works in an empty building, so homes.tests tries it.
+    :untested("/_calls/homes/lay_out"),
   ])
 }
 
@@ -33,6 +41,46 @@ test "only staff can tell what a member's email address is" with scenarios {
   })
 }
 
+test "someone two doors away can't tell whose work their neighbor hears, or what it is"
+    with scenarios {
+  set_time_limit(5m)
+  two_worlds.run(play, worlds => {
+    manager = laid_out()
+    cy = resident(manager, "cy", "2C")
+    (left, above) = (home_named(manager, "2A").id, home_named(manager, "3A").id)
+    change_home(manager, "2B", home => home.neighbors.push(above))
+    _ = worlds.secretly_either(
+      owner: manager,
+      outsiders: [copy cy.client],
+      () => manager.post_call(Server.bookings.book(left, [march(3)], Work { note: "We're away" })),
+      () => manager.post_call(Server.bookings.book(above, [march(3)], Work { kind: :sawing })),
+    )
+
+    expect cy.client.send(Server.planning.for_home(cy.home)).already_hearing(march(3)) == ["2B"]
+  })
+}
+
+test "a newcomer can't tell whether any work is booked" with scenarios {
+  set_time_limit(5m)
+  two_worlds.run(play, worlds => {
+    ann = resident(laid_out(), "ann", "2A")
+    mal = joined("mal")
+    mal.send(Server.account.ask_for_home("2A"))
+    _ = worlds.secretly(
+      owner: ann.client,
+      outsiders: [copy mal, anonymous()],
+      () => ann.client.post_call(Server.bookings.book(ann.home, [march(3)], Work {})),
+    )
+
+    _ = mal.post_call(Server.bookings.cancel(seen_in_march(ann, 3)))
+  })
+}
+
+test "no request breaks a rule, or gets a 500" (seed: request_search.Seed) with scenarios {
+  set_time_limit(10m)
+  request_search.run(play, seed, set_up_users)
+}
+
 // List what a lower role may use after `except`, so that a route that's added later is refused too.
 const only_for_admins = """
   /_calls/people/* except /_calls/people/list /_calls/people/invite /_calls/people/withdraw
@@ -44,23 +92,36 @@ const only_for_admins = """
 fn set_up_users(name: Str) -> Customer {
   (signed_out, admin) = (joined("old-{name}"), signed_in("admin"))
 
-  // The two users' homes don't adjoin, so neither should learn anything of the other's work.
-  admin.send(Server.homes.add(Details { name: "by {name}" }))
-  admin.send(Server.homes.add(Details { name, neighbors: [home_named(admin, "by {name}").id] }))
-  user = resident(admin, name, name)
-  book_march(user, [3, 10], Work { note: "{name}'s kitchen" })
-
+  user = set_up_home(admin, name)
+  newcomer = joined("new-{name}")
+  newcomer.send(Server.account.ask_for_home(name))
+  mover = resident(admin, "mover-{name}", name)
+  moving_out = Server.people.set_home(id_of(admin, "mover-{name}"), Edit.of(some(mover.home), none))
   expect signed_out.post("/_calls/sign_out", "").status() == 204
   ((clerk, _), (leaver, leaver_id)) =
     (invited("clerk-{name}", :manager), invited("left-{name}", :manager))
   Customer {
-    people: [user.client],
+    people: [user.client, newcomer],
     staff: [copy admin, copy clerk],  // They may see every user's data.
     staff_only: [
       "/_calls/people/*", "/_calls/homes/*", "/_calls/cancellations/overrule", "/_calls/overview/*",
       "/_calls/building/*",
     ],
     refused: [(signed_out, "/_calls/account/me"), (clerk, only_for_admins)],
-    leavers: [(leaver, admin.new_call(Server.people.set_disabled(leaver_id, true)))],
+    leavers: [
+      (leaver, admin.new_call(Server.people.set_disabled(leaver_id, true))),
+      (mover.client, admin.new_call(moving_out)),
+    ],
   }
+}
+
+// The two users' homes don't adjoin, so neither should learn anything of the other's work.
+fn set_up_home(admin: TestClient, name: Str) -> Resident {
+  admin.send(Server.homes.add(Details { name: "by {name}" }))
+  admin.send(Server.homes.add(Details { name, neighbors: [home_named(admin, "by {name}").id] }))
+  user = resident(admin, name, name)
+  book_march(user, [3, 4], Work { note: "{name}'s kitchen" })
+  book_march(user, [10])
+  admin.send(Server.cancellations.overrule(seen_in_march(user, 10), "Ask {name}'s builder"))
+  user
 }

@@ -1,11 +1,13 @@
+import tasks
 import test_tabs { css }
-import server/scenarios { anonymous, wait }
+import server/scenarios { TestClient, anonymous, wait }
 import ../share/days { march }
 import ./account { joined }
 import ./building { change_rules }
 import ./homes { change_home, home_named, laid_out }
 import ./main { play }
 import ./people { Resident, resident }
+import ./calendar
 
 with scenarios
 
@@ -168,5 +170,65 @@ test "someone edits and cancels the days that their partner booked" with test_ta
     tab.click("Cancel Thu, Apr 29")
     tab.click("Cancel the day")
     expect tab.texts(css("#own .date")) == ["Tue, Mar 2", "Wed, Mar 3"]
+  })
+}
+
+// ## At the same moment
+
+fn noisy_this_week(manager: TestClient, name: Str) -> Int {
+  manager.send(Server.calendar.of_home(home_named(manager, name).id, 0)).noisy_this_week
+}
+
+test "four neighbors of one home book four days at once, and exactly three get theirs" {
+  set_time_limit(5m)
+  play(() => {
+    manager = laid_out()
+    around =
+      ["1B", "2A", "2C", "3B"].map(name => resident(manager, "in-{name.lower_ascii()}", name))
+    replies = simulate(only: [], () => {
+      tasks.map_index(
+        around.size,
+        i => around[i].client.post_call(
+          Server.bookings.book(around[i].home, [march(2 + i)], Work {})
+        ),
+      )
+    })
+
+    expect replies.map(reply => reply.status()).sorted() == [200, 200, 200, 400]
+    expect noisy_this_week(manager, "2B") == 3
+  })
+}
+
+test "two neighbors who race for a home's last day both get it if it's the same day" {
+  set_time_limit(5m)
+  play(() => {
+    manager = laid_out()
+    sides = [resident(manager, "ann", "2A"), resident(manager, "cy", "2C")]
+    book_march(sides[0], [2, 3])
+    replies = simulate(only: [], () => {
+      tasks.map_index(
+        2,
+        i => sides[i].client.post_call(Server.bookings.book(sides[i].home, [march(5)], Work {})),
+      )
+    })
+
+    expect replies.all(reply => reply.status() == 200)
+    expect noisy_this_week(manager, "2B") == 3
+  })
+}
+
+test "a booking is saved whole and once, even if the server crashes or its disk fails" {
+  set_time_limit(5m)
+  play(() => {
+    manager = laid_out()
+    ann = resident(manager, "ann", "2A")
+    same_call = ann.client.with_header("idempotency-key", "kitchen")
+    booking = Server.bookings.book(ann.home, [march(2), march(3)], Work {})
+    reply = simulate(() => same_call.post_call(booking))
+    saved = noisy_this_week(manager, "2B")
+    expect saved == 2 or (saved == 0 and reply.end is not :status(200))
+
+    same_call.send(booking)
+    expect noisy_this_week(manager, "2B") == 2
   })
 }

@@ -34,10 +34,12 @@ fn adjoining(manager: TestClient, name: Str) -> Text {
     .join(" ")
 }
 
-test "a new building has no homes, and only a manager can list them" with scenarios {
+test "a new building has no homes, and only a manager can list them or lay it out" with scenarios {
   play(() => {
     expect signed_in("admin").send(Server.homes.list()).is_empty()
-    expect joined("ann").send(Server.homes.list()) fails e and e.kind is :forbidden
+    ann = joined("ann")
+    expect ann.send(Server.homes.list()) fails e and e.kind is :forbidden
+    expect ann.send(Server.homes.lay_out(2, 2)) fails e and e.kind is :forbidden
   })
 }
 
