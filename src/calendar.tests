@@ -1,10 +1,11 @@
+import calls
 import test_tabs { css }
 import server/scenarios { anonymous, becomes_true, wait }
 import ./account { joined }
-import ./bookings { book_march }
+import ./bookings { book_march, try_march }
 import ./homes { laid_out }
 import ./main { play }
-import ./people { Resident, resident }
+import ./people { Resident, id_of, resident }
 
 with scenarios
 
@@ -76,5 +77,20 @@ test "a neighbor's booking appears on a calendar that's open" with test_tabs {
     expect tab.is_visible("No neighbor has work coming in these weeks.")
     book_march(resident(manager, "ann", "2A"), [5])
     expect becomes_true(5s, () => tab.texts(css(".stats dd")) == ["Quiet", "1 of 3", "Fri, Mar 5"])
+  })
+}
+
+test "someone who is moved out loses the calendar, and their bookings stay" with test_tabs {
+  play(() => {
+    manager = laid_out()
+    ann = resident(manager, "ann", "2A")
+    book_march(ann, [5])
+    tab = ann.client.open_tab("/")
+    _ = manager.send(
+      Server.people.set_home(id_of(manager, "ann"), calls.Edit.of(some(ann.home), none))
+    )
+    expect becomes_true(5s, () => tab.is_visible("You aren't listed as living in that home."))
+    expect try_march(ann, [6]) == "You aren't listed as living in that home."
+    expect manager.send(Server.bookings.upcoming(ann.home)).size == 1
   })
 }

@@ -1,5 +1,5 @@
 import test_tabs { css, role }
-import server/scenarios { TestClient }
+import server/scenarios { TestClient, wait }
 import ./account { joined, signed_in }
 import ./main { play }
 
@@ -131,5 +131,24 @@ test "a manager adds a home, renames it and removes it" with scenarios, test_tab
     tab.click("Remove home")
     tab.click("Remove")
     expect adjoining(manager, "3B") == "2B 3A 3C" and not tab.is_visible("Edit Loft")
+  })
+}
+
+test "a form that was left open doesn't undo a wall that another manager has added"
+    with scenarios, test_tabs {
+  play(() => {
+    manager = laid_out()
+    tab = manager.open_tab("/building")
+    tab.click("Edit 1A")
+    tab.type("Its own weekly limit", "2")
+    corner = copy home_named(manager, "1A").id
+    change_home(manager, "2B", home => home.neighbors.push(corner))
+    wait(3s)
+
+    // The first press only points out the other manager's change.
+    tab.click("Save")
+    tab.click("Save")
+    expect adjoining(manager, "1A") == "1B 2A 2B"
+    expect home_named(manager, "1A").details.own_limit == 2
   })
 }

@@ -17,6 +17,9 @@ pub fn count_in_week(db: State, home_id: Str, day: Day) -> Int {
 }
 
 pub fn limit_of(db: State, home_id: Str) -> Limit {
+  claim result <= db.building.weekly_limit
+  claim if db.homes.get(home_id)?.own_limit is some(own) { result <= own }
+
   own_limit = db.homes.get(home_id)?.own_limit else return db.building.weekly_limit
   min(own_limit, db.building.weekly_limit)
 }
@@ -68,6 +71,20 @@ proof fn a_day_counts_once(before: State, after: State, home_id: Str, day: Day, 
 pub fn reserve_all(edit db: State, home_id: Str, chosen: [Day], booking: Booking) {
   claim spares_neighbors(old db, db, home_id)
   claim changes_only(old db, db, home_id, chosen)
+  claim if succeeds {
+    every day in chosen { db.bookings.has((home_id, day)) }
+  }
+
+  // No home in the building goes from within its limit to past it, given that its walls are
+  // recorded on both sides, which `State.invariants` sees to.
+  claim every id: Text {
+    every week: Day {
+      if db.adjoins(id, home_id) == db.adjoins(home_id, id)
+          and not is_over_limit(old db, id, week) {
+        not is_over_limit(db, id, week)
+      }
+    }
+  }
 
   for day in chosen {
     invariant changes_only(old db, db, home_id, chosen)
