@@ -11,7 +11,7 @@
 }
 
 .brand svg { color: #ffd58a }
-.flow > :is(.stats, hgroup) { margin-bottom: 1rem }
+.flow > :is(.stats, hgroup) { padding-bottom: .75rem }
 .account-link { display: flex; align-items: center; gap: .5rem; color: inherit; text-decoration: none }
 .short-form { max-width: 36rem }
 .hint { display: block; margin-top: .35rem; color: var(--muted-foreground) }
@@ -24,7 +24,7 @@
 
 .lobby { display: grid; min-height: 100dvh; align-content: start }
 .lobby > aside { display: grid; gap: 1rem; align-content: center; padding: 1.5rem; background: #1b3a57; color: #dbe7f2 }
-.lobby > aside p { max-width: 30rem }
+.lobby > aside p { margin: 0; max-width: 30rem }
 .lobby .brand { display: flex; align-items: center; gap: .5rem; color: #fff; font-weight: 600 }
 .lobby .motto { color: #fff; font-size: clamp(1.5rem, 3.6vw, 2.9rem); font-weight: 700; line-height: 1.12; letter-spacing: -.02em }
 @media (min-width: 52rem) {
@@ -45,12 +45,13 @@ fieldset[name=code] { display: contents }
 .day { display: grid; grid-template-columns: minmax(0, 1fr); gap: 3px; align-content: start; min-height: 4.75rem; padding: .35rem; border: 1px solid var(--border); border-radius: 8px; background: var(--card) }
 .day.closed { background: repeating-linear-gradient(135deg, var(--muted) 0 3px, var(--card) 2px 8px) }
 .day.noisy { border-color: color-mix(in srgb, var(--noise) 55%, transparent); background: var(--noise-soft) }
+.day > .muted { padding-inline: .25rem; font-size: .75rem }
 .day.past { opacity: .5 }
 .job { display: flex; align-items: center; gap: .25rem; padding: .05rem .25rem; border-radius: 5px; color: var(--noise-ink); font-size: .8rem }
 .job > span { overflow: hidden; text-overflow: ellipsis; white-space: nowrap }
 .job.own { background: var(--primary); color: var(--primary-foreground) }
 .list small { overflow-wrap: anywhere; white-space: normal }
-.list .date { flex: none; width: 6.25rem; font-weight: 600 }
+.list .date { flex: none; align-self: start; width: 6.25rem; font-weight: 600 }
 
 @media (max-width: 48rem) {
   .day { min-height: 3.5rem; padding: .15rem .1rem }

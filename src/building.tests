@@ -24,6 +24,8 @@ test "a manager sets the house rules, and they last through a restart" with scen
     tab.type("Most noisy days in a week", "2")
     tab.click("Save")
     expect tab.texts(css(".brand")) == ["Alder Court"]
+    tab.click("Building")
+    expect tab.is_visible("The limit is 2 noisy days a week, and the time zone is Europe/Berlin.")
 
     kill()
     start([])

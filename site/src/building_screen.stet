@@ -8,10 +8,12 @@ import ./home_forms { HomeDialog, LayOutForm, NewHomeDialog }
 import ./overloads { Overloads }
 import ./shell { Shell }
 import ./weeks { Meter, WeekPager }
+import ../../src/building
 
 view BuildingScreen(edit week: WeekOffset = 0) at "/building" in Shell {
   live all = await Server.homes.list()
   live shown = await Server.overview.week(@week)
+  live rules = await Server.building.settings()
   live over = await Server.overview.overloads()
   live loads = Map.of(@shown.loads, load => (load.home_id, load))
   var is_adding = false
@@ -27,6 +29,12 @@ view BuildingScreen(edit week: WeekOffset = 0) at "/building" in Shell {
     </hgroup>
     <button on.click={@is_adding = true}><Icon name={icons.plus}/>"Add a home"</button>
   </header>
+  <p class="alert row">
+    <span>
+      "The limit is {@rules.weekly_limit.with_noun("noisy day", "noisy days")} a week, and the time zone is {@rules.time_zone}."
+    </span>
+    <a class="end" href="/settings">"Change the house rules"</a>
+  </p>
   if @all.is_empty() {
     <LayOutForm/>
   } else {

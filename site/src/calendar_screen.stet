@@ -77,16 +77,18 @@ view Outlook(shown: Calendar) {
 
 view CalendarDay(shown: Calendar, day: Day) {
   live jobs = shown.jobs.filter(job => job.day == day)
+  live is_quiet = shown.quiet_days.has(days.weekday(day)) and @jobs.is_empty()
 
   <div
     class="day"
     class.noisy={@jobs.any(job => job.side != :own)}
-    class.closed={shown.quiet_days.has(days.weekday(day))}
+    class.closed={@is_quiet}
     class.past={day < shown.today}
     role="group"
     aria-label={days.label(day)}
   >
     <DayNumber day={day} today={shown.today}/>
+    if @is_quiet { <small class="muted wide-only">"Quiet day"</small> }
     for job in @jobs key job.home {
       <span
         class="job"
