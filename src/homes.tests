@@ -98,6 +98,8 @@ test "a manager lays out the building, and the drawing has each wall once"
     tab.type("Floors", "2")
     tab.type("Homes on each floor", "2")
     tab.click("Lay out")
+    expect tab.is_visible("Add 4 homes?")
+    tab.click("Add them")
     expect tab.texts(css(".tile strong")) == ["2A", "2B", "1A", "1B"]
     expect tab.count(css(".elevation > svg path")) == 4
     for wall in ["2A adjoins 2B", "2A adjoins 1A", "2B adjoins 1B", "1A adjoins 1B"] {

@@ -29,12 +29,12 @@ view BuildingScreen(edit week: WeekOffset = 0) at "/building" in Shell {
     </hgroup>
     <button on.click={@is_adding = true}><Icon name={icons.plus}/>"Add a home"</button>
   </header>
-  <p class="alert row">
+  <div class="alert row">
     <span>
       "The limit is {@rules.weekly_limit.with_noun("noisy day", "noisy days")} a week, and the time zone is {@rules.time_zone}."
     </span>
     <a class="end" href="/settings">"Change the house rules"</a>
-  </p>
+  </div>
   if @all.is_empty() {
     <LayOutForm/>
   } else {

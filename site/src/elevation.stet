@@ -28,6 +28,21 @@ fn arrange(homes: [ListedHome]) -> List<Spot> {
   spots
 }
 
+// Gives each two homes that adjoin once, with the higher or the leftmost first.
+fn pairs(spots: [Spot]) -> List<(Spot, Spot)> {
+  var places = Map<Text, Int>()
+  for i, spot in spots { places[spot.home.id] = i }
+
+  var found = List<(Spot, Spot)>()
+  for i, spot in spots {
+    for id in spot.home.details.neighbors {
+      if places.get(id) is some(j) and i < j { found.push((spot, spots[j])) }
+    }
+  }
+
+  found
+}
+
 // A line to a home that's further off goes round by the gaps, so that no tile hides it.
 fn line_between(from: Spot, to: Spot) -> Text {
   (across, down) = ((to.x - from.x).abs(), to.y - from.y)
@@ -42,6 +57,7 @@ fn line_between(from: Spot, to: Spot) -> Text {
 
 pub view Elevation(homes: List<ListedHome>, tile: view(ListedHome)) {
   live spots = arrange(homes)
+  live walls = pairs(@spots)
   live width = (@spots.map(spot => spot.x).max() else 0) + tile_width / 2 + gap
   live height = (@spots.map(spot => spot.y).max() else 0) + tile_height / 2 + gap
   var pointed_id = ""
@@ -49,15 +65,13 @@ pub view Elevation(homes: List<ListedHome>, tile: view(ListedHome)) {
   <div class="street">
     <div class="elevation" style.width="{@width}px" style.height="{@height}px">
       <svg width={@width} height={@height} role="group" aria-label="Shared walls and floors">
-        for i, from in @spots key from.home.id {
-          for to in @spots[i..] if from.home.details.neighbors.has(to.home.id) key to.home.id {
-            <path
-              d={line_between(from, to)}
-              role="img"
-              aria-label="{from.home.details.name} adjoins {to.home.details.name}"
-              class.lit={@pointed_id == from.home.id or @pointed_id == to.home.id}
-            />
-          }
+        for (from, to) in @walls key "{from.home.id} {to.home.id}" {
+          <path
+            d={line_between(from, to)}
+            role="img"
+            aria-label="{from.home.details.name} adjoins {to.home.details.name}"
+            class.lit={@pointed_id == from.home.id or @pointed_id == to.home.id}
+          />
         }
       </svg>
       for spot in @spots key spot.home.id {

@@ -8,7 +8,17 @@ import ../../src/homes { Details, ListedHome }
 import ./layout { Field }
 
 pub view LayOutForm() {
-  <form class="card short-form" on.submit={await Server.homes.lay_out(form)}>
+  action lay_out(floors: homes.FloorCount, per_floor: homes.HomesPerFloor) {
+    skip if running
+
+    question = "Add {(floors * per_floor).with_noun("home", "homes")}?"
+    detail = "Afterward, homes are added and removed one at a time."
+    if await dialog.confirm(question, detail: detail, accept: "Add them") {
+      await Server.homes.lay_out(floors, per_floor)
+    }
+  }
+
+  <form class="card short-form" on.submit={lay_out(form)}>
     <h2>"Lay out your building"</h2>
     <p class="muted">
       "Start with a plain block, in which each home adjoins those beside, above and below it. You can then rename homes, and add or remove homes and walls."
