@@ -98,3 +98,11 @@ test "noise that has been heard stays counted" {
   expect is_allowed("ann", manager, current => current.bookings.remove(("A", march(3))))
   expect not is_allowed("ann", manager, current => current.bookings.remove(("A", march(2))))
 }
+
+test "a home is told when someone else cancels its day" {
+  expect not is_allowed("max", manager, current => current.bookings.remove(("A", march(4))))
+  expect is_allowed("max", manager, current => {
+    current.bookings.remove(("A", march(4)))
+    current.cancellations.put(("A", march(4)), Private("A", Cancellation { reason: "No power" }))
+  })
+}
