@@ -3,7 +3,7 @@ import test_tabs { css }
 import server/scenarios { anonymous, becomes_true, wait }
 import ./account { joined }
 import ./bookings { book_march, try_march }
-import ./homes { laid_out }
+import ./homes { change_home, laid_out }
 import ./main { play }
 import ./people { Resident, id_of, resident }
 
@@ -92,5 +92,22 @@ test "someone who is moved out loses the calendar, and their bookings stay" with
     expect becomes_true(5s, () => tab.is_visible("You aren't listed as living in that home."))
     expect try_march(ann, [6]) == "You aren't listed as living in that home."
     expect manager.send(Server.bookings.upcoming(ann.home)).size == 1
+  })
+}
+
+test "a home's own limit shows on its calendar, and in its neighbor's planner" with test_tabs {
+  play(() => {
+    manager = laid_out()
+    ann = resident(manager, "ann", "2A")
+    book_march(ann, [2, 3])
+    change_home(manager, "2B", home => { home.own_limit = 1 })
+    tab = resident(manager, "bo", "2B").client.open_tab("/")
+    expect tab.texts(css(".meter"))[..2] == ["2 of 1", "0 of 1"]
+    expect tab.is_visible("Booked before the manager changed a limit or a wall")
+
+    planning = ann.client.open_tab("/homes/{ann.home}/book")
+    planning.click("Mon, Mar 8")
+    expect planning.texts(css(".effect .meter")) == ["1 of 3", "1 of 1", "1 of 3"]
+    expect planning.is_disabled("Thu, Mar 4") and planning.is_disabled("Tue, Mar 9")
   })
 }

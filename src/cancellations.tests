@@ -1,5 +1,6 @@
 import test_tabs { css }
 import server/scenarios { becomes_true, checkpoint, kill, set_peer, start, wait }
+import ../share/work { Work }
 import ./bookings { book_march, seen_in_march }
 import ./homes { laid_out }
 import ./main { play }
@@ -75,5 +76,18 @@ test "everyone in the home is mailed, even if the relay is down and the server r
     }
 
     expect since.outgoing_calls("MAIL bo@example.com").is_empty()
+  })
+}
+
+test "nobody cancels a day whose work has been changed since they saw it" {
+  play(() => {
+    manager = laid_out()
+    ann = resident(manager, "ann", "2A")
+    book_march(ann, [2], Work { note: "The builders are paid for" })
+    without_note = seen_in_march(ann, 2)
+    expect ann.client.send(Server.bookings.cancel(without_note)) fails e
+      and e.code == "changed_elsewhere"
+    expect manager.send(Server.cancellations.overrule(without_note, "No")) fails e
+      and e.code == "changed_elsewhere"
   })
 }

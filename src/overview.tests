@@ -65,5 +65,7 @@ test "the list has each coming job, who hears it, and whom it's too much for" wi
     expect tab.texts(css("tbody td:nth-child(4)")) == ["ann", "cy", "cy", "ann"]
     expect tab.texts(css("tbody td:nth-child(5)"))[2..] == ["1C, 2B, 3C", "1A, 2B, 3A"]
     expect tab.texts(css("tbody .danger")) == ["Over the limit: 3A"]
+    expect tab.texts(css(".overloads li"))
+      == ["3A has 2 noisy days in the week of Mar 1, and its limit is 1."]
   })
 }
