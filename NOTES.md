@@ -24,6 +24,7 @@ Who may do what
 
 ## Other rules
 - The building's limit is 1 to 7 days, and starts at 3. A manager can give one home a limit of its own, from 1 to 7, and the lower of the two applies.
+- Noise is counted by the walls as they are now, for past days too.
 - A home that nobody lives in is protected like any other.
 - A day that a home already hears can always be shared, even if that home is over its limit.
 - Several days that are booked together are all saved, or none is.

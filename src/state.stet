@@ -14,8 +14,7 @@ import ./rules
 
 pub type State {
   pub building: Building = Building {},
-  // By user id. Show these to others, and not email addresses.
-  pub names: store.Table<Text, UserName> = store.Table(),
+  pub names: store.Table<Text, UserName> = store.Table(),                           // by user id
   pub homes: store.Table<Text, Home, store.InMemory, HomeIndexes> = store.Table(),  // by id
 
   // The id of the home that each person lives in, by user id.
@@ -39,7 +38,7 @@ pub const store_options: saved_state.Options = saved_state.Options {
     token_transport: :cookie,
     names: :confirmed_emails,
     // So that an admin who leaves can be removed by another. Any admin can then demote or disable
-    // the rest, so say that in your README.
+    // the rest.
     top_role: Role.admin.rank(),
   },
 }
