@@ -29,12 +29,16 @@ pub fn Neighbor.count_with(self, chosen: [Day], day: Day) -> Int {
 }
 
 fn Neighbor.has_room(self, chosen: [Day], day: Day) -> Bool {
+  claim result == (@noisy_days.has(day) or @week_with(chosen, day) <= @limit)
+
   added = if chosen.has(day) { 0 } else { 1 }
   @noisy_days.has(day) or @count_with(chosen, day) + added <= @limit
 }
 
 // Says whether `day` can be booked along with the `chosen` days, which may include it.
 pub fn Planner.verdict(self, chosen: [Day], day: Day) -> Verdict {
+  claim (result is :open(_)) == @can_book(chosen, day)
+
   if @booked.has(day) { return :booked }
   if not (@today <= day <= @today + days_ahead) { return :out_of_reach }
   if @quiet_days.has(days.weekday(day)) { return :quiet }
@@ -49,6 +53,8 @@ pub fn Planner.already_hearing(self, day: Day) -> List<Text> {
 }
 
 fn Planner.sharing(self, day: Day) -> Int {
+  claim result == @neighbors.size - @disturbed_by(day)
+
   @neighbors.count(neighbor => neighbor.noisy_days.has(day))
 }
 
@@ -66,10 +72,55 @@ pub fn Planner.suggestions(self, chosen: [Day], among: [Day]) -> List<Day> {
     }
   }
 
+  // None has passed, is quiet or is booked already.
+  claim every day in result { among.has(day) and @is_worth_adding(chosen, day) }
+
+  // The list is only short if there's nothing more to suggest, and no better day is left out.
+  claim result.size == min(4, among.count(day => @is_worth_adding(chosen, day)))
+  claim every i in 1..result.size { @is_as_good(result[i - 1], result[i]) }
+  claim every other in among {
+    if @is_worth_adding(chosen, other) and not result.has(other) {
+      every day in result { @is_as_good(day, other) }
+    }
+  }
+
   var found = among.filter(
     day => not chosen.has(day) and @verdict(chosen, day) is :open(sharing) and sharing > 0
   )
+  prove found.size == among.count(day => @is_worth_adding(chosen, day))
   found.sort_by(day => (-@sharing(day), day))
   found.truncate(most_suggestions)
   found
+}
+
+// ## What the claims mean
+// These are written from NOTES.md. They call none of the code above, so they don't share its slips.
+
+spec fn Planner.can_book(self, chosen: [Day], day: Day) -> Bool {
+  @today <= day <= @today + 180
+    and not @booked.has(day)
+    and not @quiet_days.has(Weekday.all[day % 7])
+    and every neighbor in @neighbors {
+      neighbor.noisy_days.has(day) or neighbor.week_with(chosen, day) <= neighbor.limit
+    }
+}
+
+// Its noisy days from Monday to Sunday, if `day` were booked along with the chosen ones.
+spec fn Neighbor.week_with(self, chosen: [Day], day: Day) -> Int {
+  days.week_of(day).count(other => other == day or chosen.has(other) or @noisy_days.has(other))
+}
+
+spec fn Planner.is_worth_adding(self, chosen: [Day], day: Day) -> Bool {
+  not chosen.has(day)
+    and @can_book(chosen, day)
+    and any neighbor in @neighbors { neighbor.noisy_days.has(day) }
+}
+
+spec fn Planner.disturbed_by(self, day: Day) -> Int {
+  @neighbors.count(neighbor => not neighbor.noisy_days.has(day))
+}
+
+spec fn Planner.is_as_good(self, day: Day, other: Day) -> Bool {
+  @disturbed_by(day) < @disturbed_by(other)
+    or (@disturbed_by(day) == @disturbed_by(other) and day <= other)
 }
