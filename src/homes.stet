@@ -3,6 +3,7 @@ import calls { Edit, Seen }
 import unicode
 import extra/text_order
 import server/backend { Staff, Tx }
+import ./promises
 import ./rows { Floor, Home, HomeName, Limit }
 import ./state { State }
 
@@ -42,13 +43,18 @@ export mutation lay_out(
 
   var ids = List<Text>()
   for floor in 1..=floors {
+    invariant stays_valid(old db, db)
+
     for place in 0..per_floor {
+      invariant stays_valid(old db, db)
+
       name = HomeName.of("{floor}{Char(u8(place) + 'A')}") else panic("that's short enough")
       var neighbors = List<Text>()
       if floor > 1 { neighbors.push(ids[ids.size - per_floor]) }
       if place > 0 { neighbors.push(ids[ids.size - 1]) }
       id = tx.new_id()
-      put(edit db, id, Home { name, floor, neighbors })
+      home = checked(db, id, Details { name, floor, neighbors })
+      put(edit db, id, home)
       ids.push(id)
     }
   }
@@ -88,6 +94,8 @@ pub fn find(db: State, id: Str) -> Home {
 }
 
 fn checked(db: State, id: Str, details: Details) -> Home {
+  claim if succeeds { can_adjoin(db, id, result.neighbors) }
+
   name =
     HomeName.of(unicode.trim(details.name)) else fail calls.invalid("Enter a name.", field: "name")
   if db.homes.find(it => it.name, unicode.name_key(name)) is some((other_id, _))
@@ -97,6 +105,8 @@ fn checked(db: State, id: Str, details: Details) -> Home {
 
   var neighbors = List<Text>()
   for neighbor in details.neighbors {
+    invariant can_adjoin(db, id, neighbors)
+
     if neighbor == id { fail calls.invalid("A home can't adjoin itself.") }
     if not db.homes.has(neighbor) {
       fail calls.invalid("One of the adjoining homes has been removed.")
@@ -108,16 +118,73 @@ fn checked(db: State, id: Str, details: Details) -> Home {
   Home { name, floor: details.floor, own_limit: details.own_limit, neighbors }
 }
 
+spec fn can_adjoin(db: State, id: Str, neighbors: [Text]) -> Bool {
+  every neighbor in neighbors { neighbor != id and db.homes.row(neighbor) is not none }
+}
+
+spec fn stays_valid(before: State, after: State) -> Bool {
+  identical(after, State { ..before, homes: after.homes })
+    and if promises.is_valid(before) { promises.is_valid(after) }
+}
+
+spec fn has_same_homes(before: State, after: State) -> Bool {
+  every id: Text {
+    (after.homes.row(id) is none) == (before.homes.row(id) is none)
+  }
+}
+
 // Saves a home, and the other side of each wall that it gains or loses.
 fn put(edit db: State, id: Str, home: Home) {
+  proved require can_adjoin(db, id, home.neighbors)
+  claim stays_valid(old db, db)
+  claim identical(db.homes.row(id), some(home))
+
   former = db.neighbors_of(id)
-  for neighbor in former.filter(it => not home.neighbors.has(it)) {
+  lost = former.filter(it => not home.neighbors.has(it))
+  gained = home.neighbors.filter(it => not former.has(it))
+  for done, neighbor in lost {
+    invariant has_same_homes(old db, db)
+    invariant every a: Text {
+      every b: Text {
+        promises.lists(db, a, b)
+          == (promises.lists(old db, a, b) and not (b == id and lost[..done].has(a)))
+      }
+    }
+
     _ = db.homes.update(neighbor, other => other.neighbors.retain(it => it != id))
   }
 
-  for neighbor in home.neighbors.filter(it => not former.has(it)) {
+  for done, neighbor in gained {
+    invariant has_same_homes(old db, db)
+    invariant every a: Text {
+      every b: Text {
+        promises.lists(db, a, b)
+          == ((promises.lists(old db, a, b) and not (b == id and lost.has(a)))
+            or (b == id and gained[..done].has(a)))
+      }
+    }
+
     _ = db.homes.update(neighbor, other => other.neighbors.push(id))
   }
 
   db.homes.put(id, home)
+
+  // This home's walls are now the ones that were given, from either side, and no other has changed.
+  prove if promises.has_whole_walls(old db) {
+    every a: Text {
+      every b: Text {
+        promises.lists(db, a, b)
+          == if a == id {
+            home.neighbors.has(b)
+          } else if b == id {
+            home.neighbors.has(a)
+          } else {
+            promises.lists(old db, a, b)
+          }
+      }
+    }
+  }
+
+  prove if promises.has_whole_walls(old db) { promises.has_whole_walls(db) }
+  prove if promises.has_no_strays(old db) { promises.has_no_strays(db) }
 }

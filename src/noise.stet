@@ -72,7 +72,7 @@ pub fn reserve_all(edit db: State, home_id: Str, chosen: [Day], booking: Booking
   claim spares_neighbors(old db, db, home_id)
   claim changes_only(old db, db, home_id, chosen)
   claim if succeeds {
-    every day in chosen { db.bookings.has((home_id, day)) }
+    every day in chosen { db.bookings.row((home_id, day))?.owner == home_id }
   }
 
   // No home in the building goes from within its limit to past it, given that its walls are

@@ -1,6 +1,7 @@
 // The tests that `State.rules` and `State.invariants` make of every change. Each compares the State
 // before the change with the State after it.
 import ./noise
+import ./promises
 import ./state { State }
 
 // ## Noise
@@ -54,9 +55,20 @@ pub fn explains_cancellations(before: State, after: State, user_id: Str) -> Bool
 // ## How rows agree
 
 pub fn walls_have_two_sides(before: State, after: State) -> Bool {
+  // Every home is new here, as at a start, and a proof can follow a plain walk of them.
+  if before.homes.size() == 0 { return all_walls_have_two_sides(after) }
+
   after.homes.all_changes(before.homes, (id, _, _) => {
     others = before.neighbors_of(id) + after.neighbors_of(id)
     others.all(other => other != id and after.adjoins(id, other) == after.adjoins(other, id))
+  })
+}
+
+fn all_walls_have_two_sides(db: State) -> Bool {
+  claim if result { promises.has_whole_walls(db) }
+
+  db.homes.all().keys().all(id => {
+    db.neighbors_of(id).all(other => other != id and db.adjoins(other, id))
   })
 }
 

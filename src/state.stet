@@ -6,6 +6,7 @@ import server/saved_state
 import server/store
 import ../share/days { Day }
 import ../share/work { Side }
+import ./promises
 import ./roles { Role }
 import ./rows {
   Booking, Building, Cancellation, Home, HomeIndexes, HomeName, ResidentIndexes, UserName,
@@ -100,16 +101,24 @@ pub State is saved_state.Stored {
     )
     proved require kept_building
 
+    // `invariants` would refuse a change that broke this. Here it's proved that none does.
+    if not tx.skips_proof {
+      proved require if promises.is_valid(before) { promises.is_valid(after) }
+    }
+
     only_own_name = names.all_changes(before.names, (member_id, _, _) => member_id == tx.user_id)
     tx.guard_rule("only a manager can set someone else's name", only_own_name or is_manager)
   }
 
   fn invariants(before: State, after: State, edit checks: saved_state.Checks) {
-    checks.guard_rule(
-      "a wall has a different home on each side",
-      rules.walls_have_two_sides(before, after),
-    )
+    has_two_sides = rules.walls_have_two_sides(before, after)
+    checks.guard_rule("a wall has a different home on each side", has_two_sides)
     checks.guard_rule("every resident and booking has a home", rules.homes_exist(before, after))
+
+    // A start tests all the stored rows in the same way, so the server only ever has a valid State.
+    proved require if promises.is_valid(before) and checks.have_passed() {
+      promises.is_valid(after)
+    }
   }
 }
 

@@ -62,6 +62,16 @@ test "a wall has a different home on each side" {
   expect not is_allowed("max", manager, current => current.homes.remove("B"))
 }
 
+test "the first homes, which a start takes all the stored ones to be, need whole walls too" {
+  (walls, is_whole) = each(("B", true), ("", false), ("A B", false), ("B Z", false))
+  before = State {}
+  var after = copy before
+  neighbors = walls.words().list().map(id => Text(id))
+  after.homes.put("A", Home { name: "A", floor: 1, neighbors })
+  after.homes.put("B", Home { name: "B", floor: 1, neighbors: ["A"] })
+  expect rules.walls_have_two_sides(before, after) == is_whole
+}
+
 test "only a manager says who lives where, and only in a home that exists" {
   expect is_allowed("max", manager, current => current.residents.put("ann", "B"))
   expect not is_allowed("ann", current => current.residents.put("ann", "B"))
