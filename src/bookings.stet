@@ -28,7 +28,14 @@ export mutation book(
   today = db.building.today(tx.now)
   for day in chosen { check_is_open(db, home_id, day, today) }
   noise.reserve_all(edit db, home_id, chosen, Booking(work, user.id))
-  for day in chosen { db.cancellations.remove((home_id, day)) }
+  for day in chosen {
+    invariant every key: (Text, Day) {
+      identical(db.cancellations.row(key), (old db).cancellations.row(key))
+        or (db.cancellations.row(key) is none and db.bookings.row(key) is not none)
+    }
+
+    db.cancellations.remove((home_id, day))
+  }
 }
 
 fn check_is_open(db: State, home_id: Str, day: Day, today: Day) {

@@ -1,8 +1,9 @@
 import test_tabs { css }
-import server/scenarios { becomes_true, checkpoint, kill, set_peer, start, wait }
+import server/scenarios { becomes_true, checkpoint, kill, set_peer, start, stored_rows, wait }
+import ../share/days { march }
 import ../share/work { Work }
 import ./bookings { book_march, seen_in_march }
-import ./homes { laid_out }
+import ./homes { home_named, laid_out }
 import ./main { play }
 import ./people { resident }
 
@@ -76,6 +77,19 @@ test "everyone in the home is mailed, even if the relay is down and the server r
     }
 
     expect since.outgoing_calls("MAIL bo@example.com").is_empty()
+  })
+}
+
+test "a home whose only day was canceled can be removed, and its notice goes with it" {
+  play(() => {
+    manager = laid_out()
+    home = home_named(manager, "2A")
+    manager.send(Server.bookings.book(home.id, [march(3)], Work {}))
+    booked = BookedDay { home_id: home.id, day: march(3), work: Work {} }
+    manager.send(Server.cancellations.overrule(Seen.of(booked), "No"))
+    expect stored_rows("cancellations").size == 1
+    manager.send(Server.homes.remove(Seen.of(home)))
+    expect stored_rows("cancellations").is_empty()
   })
 }
 

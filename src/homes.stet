@@ -3,6 +3,7 @@ import calls { Edit, Seen }
 import unicode
 import extra/text_order
 import server/backend { Staff, Tx }
+import ../share/days { Day }
 import ./promises
 import ./rows { Floor, Home, HomeName, Limit }
 import ./state { State }
@@ -86,7 +87,14 @@ export mutation remove(_: Staff, edit db: State, seen: Seen<ListedHome>) {
 
   put(edit db, id, Home { ..home, neighbors: [] })
   db.homes.remove(id)
-  for key in db.cancellations.all().under(id).keys() { db.cancellations.remove(key) }
+  for key in db.cancellations.all().under(id).keys() {
+    invariant every other: (Text, Day) {
+      identical(db.cancellations.row(other), (old db).cancellations.row(other))
+        or (db.cancellations.row(other) is none and other.0 == id)
+    }
+
+    db.cancellations.remove(key)
+  }
 }
 
 pub fn find(db: State, id: Str) -> Home {

@@ -5,7 +5,9 @@ import ./state { State }
 
 // ## A valid State
 
-pub spec fn is_valid(db: State) -> Bool { has_whole_walls(db) and has_no_strays(db) }
+pub spec fn is_valid(db: State) -> Bool {
+  has_whole_walls(db) and has_no_strays(db) and has_fitting_notices(db)
+}
 
 pub proof fn new_state_is_valid() { claim is_valid(State {}) }
 
@@ -32,4 +34,13 @@ pub spec fn has_no_strays(db: State) -> Bool {
         row.owner == key.0 and db.homes.row(key.0) is not none
       }
     }
+}
+
+// A notice is for a day that isn't booked, and is kept where its home can read it.
+pub spec fn has_fitting_notices(db: State) -> Bool {
+  every key: (Text, Day) {
+    if db.cancellations.row(key) is some(row) {
+      row.owner == key.0 and db.homes.row(key.0) is not none and db.bookings.row(key) is none
+    }
+  }
 }

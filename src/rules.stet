@@ -46,9 +46,33 @@ pub fn changes_only_own_bookings(before: State, after: State, user_id: Str) -> B
   )
 }
 
+// ## Notices
+
+// The notice has to be written in the same change, so one from an earlier time won't do.
 pub fn explains_cancellations(before: State, after: State, user_id: Str) -> Bool {
   after.bookings.all_changes(before.bookings, (key, _, new_row) => {
-    new_row is not none or before.residents.get(user_id) == key.0 or after.cancellations.has(key)
+    new_row is not none
+      or before.residents.get(user_id) == key.0
+      or (after.cancellations.has(key) and not before.cancellations.has(key))
+  })
+}
+
+pub fn writes_only_true_notices(before: State, after: State, is_manager: Bool) -> Bool {
+  after.cancellations.all_changes(before.cancellations, (key, old_row, new_row) => {
+    old_row is not none
+      or new_row is none
+      or (is_manager and before.bookings.has(key) and not after.bookings.has(key))
+  })
+}
+
+// A notice is never reworded. It can go once its day is over or booked again, or its home has gone.
+pub fn leaves_notices(before: State, after: State, now: Moment) -> Bool {
+  after.cancellations.all_changes(before.cancellations, ((home_id, day), old_row, new_row) => {
+    old_row is none
+      or (new_row is none
+        and (after.bookings.has((home_id, day))
+          or not after.homes.has(home_id)
+          or day < before.building.today(now)))
   })
 }
 
@@ -82,5 +106,20 @@ pub fn homes_exist(before: State, after: State) -> Bool {
     and homes.all_changes(
       before.homes,
       (id, _, _) => homes.has(id) or not (after.is_lived_in(id) or after.has_bookings(id)),
+    )
+}
+
+pub fn notices_fit(before: State, after: State) -> Bool {
+  State { homes, bookings, cancellations, .. } = after
+  cancellations.all_changes(before.cancellations, (key, _, row) => {
+    row is none or (row?.owner == key.0 and homes.has(key.0) and not bookings.has(key))
+  })
+    and bookings.all_changes(
+      before.bookings,
+      (key, _, row) => row is none or not cancellations.has(key),
+    )
+    and homes.all_changes(
+      before.homes,
+      (id, _, _) => homes.has(id) or cancellations.count_under(id) == 0,
     )
 }

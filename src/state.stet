@@ -89,11 +89,11 @@ pub State is saved_state.Stored {
     )
     proved require kept_own_bookings
 
-    kept_told = tx.keeps_rule(
-      "a home is told when someone else cancels its day",
-      rules.explains_cancellations(before, after, tx.user_id),
+    kept_true_notices = tx.keeps_rule(
+      "a notice is only written by a manager, as they cancel that day",
+      rules.writes_only_true_notices(before, after, is_manager),
     )
-    proved require kept_told
+    proved require kept_true_notices
 
     kept_building = tx.keeps_rule(
       "only a manager changes the building, or who lives where",
@@ -101,8 +101,18 @@ pub State is saved_state.Stored {
     )
     proved require kept_building
 
-    // `invariants` would refuse a change that broke this. Here it's proved that none does.
+    is_told = rules.explains_cancellations(before, after, tx.user_id)
+    tx.guard_rule("a home is told when someone else cancels its day", is_told)
+
+    leaves_notices = rules.leaves_notices(before, after, tx.now)
+    tx.guard_rule("a notice stays as it was written for as long as it's needed", leaves_notices)
+
+    // These proofs start from a valid State, which is all that `invariants` lets the server have.
     if not tx.skips_proof {
+      proved require if promises.is_valid(before) { is_told }
+      proved require if promises.is_valid(before) { leaves_notices }
+
+      // `invariants` would refuse a change that broke this. Here it's proved that none does.
       proved require if promises.is_valid(before) { promises.is_valid(after) }
     }
 
@@ -114,6 +124,10 @@ pub State is saved_state.Stored {
     has_two_sides = rules.walls_have_two_sides(before, after)
     checks.guard_rule("a wall has a different home on each side", has_two_sides)
     checks.guard_rule("every resident and booking has a home", rules.homes_exist(before, after))
+    checks.guard_rule(
+      "a notice is its home's, and its day isn't booked",
+      rules.notices_fit(before, after),
+    )
 
     // A start tests all the stored rows in the same way, so the server only ever has a valid State.
     proved require if promises.is_valid(before) and checks.have_passed() {

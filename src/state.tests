@@ -2,11 +2,13 @@
 // would notice if a rule were weakened or removed.
 import ../share/days { march }
 import ../share/work { Work }
+import ./rows { Reason }
 
 const manager = Role.manager.rank()
 
 // Three homes in a row, whose ids are their names. Ann lives in A, and Cy in C. Today is
-// Wednesday the 3rd, and Ann has booked yesterday, today and tomorrow, which fills B's week.
+// Wednesday the 3rd, and Ann has booked yesterday, today and tomorrow, which fills B's week. A
+// manager has canceled her 1st and her 15th.
 fn sample() -> State {
   var row = State {}
   row.homes.put("A", Home { name: "A", floor: 1, neighbors: ["B"] })
@@ -16,12 +18,17 @@ fn sample() -> State {
   row.residents.put("cy", "C")
   row.building.quiet_days = [:sunday]
   for date in 2..=4 { force(edit row, "A", date) }
+  for date in [1, 15] { tell(edit row, "A", date) }
   row
 }
 
 // Books a day of March with none of the mutation's checks.
 fn force(edit current: State, home_id: Str, date: Int) {
   current.bookings.put((home_id, march(date)), Private(home_id, Booking(Work {}, "")))
+}
+
+fn tell(edit current: State, home_id: Str, date: Int, reason: Reason = "No power") {
+  current.cancellations.put((home_id, march(date)), Private(home_id, Cancellation { reason }))
 }
 
 // Returns whether the rules let `user_id` make this edit.
@@ -113,6 +120,52 @@ test "a home is told when someone else cancels its day" {
   expect not is_allowed("max", manager, current => current.bookings.remove(("A", march(4))))
   expect is_allowed("max", manager, current => {
     current.bookings.remove(("A", march(4)))
-    current.cancellations.put(("A", march(4)), Private("A", Cancellation { reason: "No power" }))
+    tell(edit current, "A", 4)
   })
+}
+
+test "a notice from an earlier time doesn't tell a home of a new cancellation" {
+  var before = sample()
+  force(edit before, "A", 15)
+  var after = copy before
+  after.bookings.remove(("A", march(15)))
+  expect not rules.explains_cancellations(before, after, "max")
+}
+
+test "a notice is only written by a manager, as they cancel that day" {
+  expect not is_allowed("max", manager, current => tell(edit current, "A", each(4, 8)))
+  expect not is_allowed("ann", current => {
+    current.bookings.remove(("A", march(4)))
+    tell(edit current, "A", 4)
+  })
+}
+
+test "nobody rewords a notice, or erases one whose day is still to come" {
+  (user_id, role) = each(("ann", 0), ("cy", 0), ("max", manager))
+  expect not is_allowed(user_id, role, current => tell(edit current, "A", 15, "Never mind"))
+  expect not is_allowed(user_id, role, current => current.cancellations.remove(("A", march(15))))
+  expect is_allowed(user_id, role, current => current.cancellations.remove(("A", march(1))))
+}
+
+test "booking a day again has to take its notice away" {
+  expect not is_allowed("ann", current => force(edit current, "A", 15))
+  expect is_allowed("ann", current => {
+    force(edit current, "A", 15)
+    current.cancellations.remove(("A", march(15)))
+  })
+}
+
+test "a notice is kept where its home can read it, and goes with that home" {
+  expect not is_allowed("max", manager, current => {
+    current.bookings.remove(("A", march(4)))
+    current.cancellations.put(("A", march(4)), Private("C", Cancellation { reason: "No power" }))
+  })
+
+  var before = sample()
+  tell(edit before, "B", 9)
+  var after = copy before
+  after.homes.remove("B")
+  expect not rules.notices_fit(before, after)
+  after.cancellations.remove(("B", march(9)))
+  expect rules.notices_fit(before, after)
 }
