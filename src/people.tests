@@ -130,3 +130,14 @@ test "a manager turns down a request for a home" with scenarios, test_tabs {
     expect me.home_id is none and me.asked_for is none
   })
 }
+
+test "disabling a newcomer ends their request, and nobody else's" with scenarios {
+  play(() => {
+    (manager, mal, nat) = (laid_out(), joined("mal"), joined("nat"))
+    mal.send(Server.account.ask_for_home("2B"))
+    nat.send(Server.account.ask_for_home("2B"))
+    manager.send(Server.people.set_disabled(id_of(manager, "mal"), true))
+    asking = manager.send(Server.people.list()).filter(person => person.asked_for is not none)
+    expect asking.map(person => person.name) == ["nat"]
+  })
+}

@@ -6,7 +6,7 @@ import ./state { State }
 // ## A valid State
 
 pub spec fn is_valid(db: State) -> Bool {
-  has_whole_walls(db) and has_no_strays(db) and has_fitting_notices(db)
+  has_whole_walls(db) and has_no_strays(db) and has_fitting_notices(db) and only_newcomers_ask(db)
 }
 
 pub proof fn new_state_is_valid() { claim is_valid(State {}) }
@@ -42,5 +42,11 @@ pub spec fn has_fitting_notices(db: State) -> Bool {
     if db.cancellations.row(key) is some(row) {
       row.owner == key.0 and db.homes.row(key.0) is not none and db.bookings.row(key) is none
     }
+  }
+}
+
+spec fn only_newcomers_ask(db: State) -> Bool {
+  every user_id: Text {
+    db.requests.row(user_id) is none or db.residents.row(user_id) is none
   }
 }

@@ -46,6 +46,18 @@ pub fn changes_only_own_bookings(before: State, after: State, user_id: Str) -> B
   )
 }
 
+// A request is the asker's own word. Others can only end it, and only if they're managers.
+pub fn changes_only_own_request(
+  before: State,
+  after: State,
+  user_id: Str,
+  is_manager: Bool,
+) -> Bool {
+  after.requests.all_changes(before.requests, (asker_id, _, new_row) => {
+    asker_id == user_id or (new_row is none and is_manager)
+  })
+}
+
 // ## Notices
 
 // The notice has to be written in the same change, so one from an earlier time won't do.
@@ -122,4 +134,10 @@ pub fn notices_fit(before: State, after: State) -> Bool {
       before.homes,
       (id, _, _) => homes.has(id) or cancellations.count_under(id) == 0,
     )
+}
+
+pub fn only_newcomers_ask(before: State, after: State) -> Bool {
+  State { residents, requests, .. } = after
+  requests.all_changes(before.requests, (id, _, row) => row is none or not residents.has(id))
+    and residents.all_changes(before.residents, (id, _, row) => row is none or not requests.has(id))
 }

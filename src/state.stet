@@ -101,6 +101,12 @@ pub State is saved_state.Stored {
     )
     proved require kept_building
 
+    kept_requests = tx.keeps_rule(
+      "only its asker writes a request, and only they or a manager end it",
+      rules.changes_only_own_request(before, after, tx.user_id, is_manager),
+    )
+    proved require kept_requests
+
     is_told = rules.explains_cancellations(before, after, tx.user_id)
     tx.guard_rule("a home is told when someone else cancels its day", is_told)
 
@@ -117,7 +123,9 @@ pub State is saved_state.Stored {
     }
 
     only_own_name = names.all_changes(before.names, (member_id, _, _) => member_id == tx.user_id)
-    tx.guard_rule("only a manager can set someone else's name", only_own_name or is_manager)
+    kept_names =
+      tx.keeps_rule("only a manager can set someone else's name", only_own_name or is_manager)
+    proved require kept_names
   }
 
   fn invariants(before: State, after: State, edit checks: saved_state.Checks) {
@@ -127,6 +135,10 @@ pub State is saved_state.Stored {
     checks.guard_rule(
       "a notice is its home's, and its day isn't booked",
       rules.notices_fit(before, after),
+    )
+    checks.guard_rule(
+      "nobody who has a home is asking for one",
+      rules.only_newcomers_ask(before, after),
     )
 
     // A start tests all the stored rows in the same way, so the server only ever has a valid State.

@@ -8,7 +8,7 @@ const manager = Role.manager.rank()
 
 // Three homes in a row, whose ids are their names. Ann lives in A, and Cy in C. Today is
 // Wednesday the 3rd, and Ann has booked yesterday, today and tomorrow, which fills B's week. A
-// manager has canceled her 1st and her 15th.
+// manager has canceled her 1st and her 15th, and Mal has asked for B.
 fn sample() -> State {
   var row = State {}
   row.homes.put("A", Home { name: "A", floor: 1, neighbors: ["B"] })
@@ -16,6 +16,7 @@ fn sample() -> State {
   row.homes.put("C", Home { name: "C", floor: 1, neighbors: ["B"] })
   row.residents.put("ann", "A")
   row.residents.put("cy", "C")
+  row.requests.put("mal", "B")
   row.building.quiet_days = [:sunday]
   for date in 2..=4 { force(edit row, "A", date) }
   for date in [1, 15] { tell(edit row, "A", date) }
@@ -168,4 +169,20 @@ test "a notice is kept where its home can read it, and goes with that home" {
   expect not rules.notices_fit(before, after)
   after.cancellations.remove(("B", march(9)))
   expect rules.notices_fit(before, after)
+}
+
+test "only its asker writes a request, and only they or a manager end it" {
+  expect is_allowed("mal", current => current.requests.put("mal", "C"))
+  (user_id, role) = each(("ann", 0), ("", 0), ("max", manager))
+  expect not is_allowed(user_id, role, current => current.requests.put(each("mal", "nat"), "C"))
+  expect is_allowed(user_id, role, current => current.requests.remove("mal")) == (role == manager)
+}
+
+test "nobody who has a home is asking for one" {
+  expect not is_allowed("ann", current => current.requests.put("ann", "B"))
+  expect not is_allowed("max", manager, current => current.residents.put("mal", "B"))
+  expect is_allowed("max", manager, current => {
+    current.residents.put("mal", "B")
+    current.requests.remove("mal")
+  })
 }
