@@ -42,6 +42,16 @@ spec fn spares_neighbors(before: State, after: State, home_id: Str) -> Bool {
   }
 }
 
+// Each home that adjoins this one heard work on these days already, or is within its limit.
+spec fn had_room(before: State, after: State, home_id: Str, chosen: [Day]) -> Bool {
+  every neighbor in before.neighbors_of(home_id) {
+    every day in chosen {
+      hears(before, neighbor, day)
+        or count_in_week(after, neighbor, day) <= limit_of(before, neighbor)
+    }
+  }
+}
+
 // Nothing has changed but this home's bookings on these days.
 spec fn changes_only(before: State, after: State, home_id: Str, chosen: [Day]) -> Bool {
   identical(after, State { ..before, bookings: after.bookings }) and every key: (Text, Day) {
@@ -71,6 +81,7 @@ proof fn a_day_counts_once(before: State, after: State, home_id: Str, day: Day, 
 pub fn reserve_all(edit db: State, home_id: Str, chosen: [Day], booking: Booking) {
   claim spares_neighbors(old db, db, home_id)
   claim changes_only(old db, db, home_id, chosen)
+  claim if succeeds { had_room(old db, db, home_id, chosen) }
   claim if succeeds {
     every day in chosen { db.bookings.row((home_id, day))?.owner == home_id }
   }
@@ -86,8 +97,9 @@ pub fn reserve_all(edit db: State, home_id: Str, chosen: [Day], booking: Booking
     }
   }
 
-  for day in chosen {
-    invariant changes_only(old db, db, home_id, chosen)
+  for done, day in chosen {
+    invariant changes_only(old db, db, home_id, chosen[..done])
+    invariant had_room(old db, db, home_id, chosen[..done])
     invariant spares_neighbors(old db, db, home_id)
 
     reserve(edit db, home_id, day, booking)
@@ -102,7 +114,9 @@ fn reserve(edit db: State, home_id: Str, day: Day, booking: Booking) {
     hears(old db, other, day) or count_in_week(old db, other, day) < limit_of(old db, other)
   }
 
-  claim if succeeds { db.bookings.has((home_id, day)) }
+  claim if succeeds {
+    db.bookings.has((home_id, day)) and had_room(old db, db, home_id, [day])
+  }
 
   if db.neighbors_of(home_id).first_where(it => not has_room(db, it, day)) is some(neighbor) {
     fail too_noisy(db, neighbor, day)

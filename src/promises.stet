@@ -1,7 +1,70 @@
 // What NOTES.md promises, said of the saved rows alone. Only proofs use this file. Its definitions
 // call none of the code that they judge, so they can't share its slips.
 import ../share/days { Day }
+import ./noise
 import ./state { State }
+
+// ## The weekly limit
+
+// A wall carries noise whichever of its sides has recorded it.
+pub spec fn share_a_wall(db: State, a: Str, b: Str) -> Bool { lists(db, a, b) or lists(db, b, a) }
+
+pub spec fn is_noisy(db: State, home_id: Str, day: Day) -> Bool {
+  any source_id: Text {
+    share_a_wall(db, home_id, source_id) and db.bookings.row((source_id, day)) is not none
+  }
+}
+
+// From Monday to Sunday, in the week that `day` is in. It counts days, and not jobs.
+pub spec fn noisy_days(db: State, home_id: Str, day: Day) -> Int {
+  days.week_of(day).count(other => is_noisy(db, home_id, other))
+}
+
+pub spec fn can_bear(db: State, home_id: Str, count: Int) -> Bool {
+  count <= db.building.weekly_limit
+    and if db.homes.row(home_id)?.own_limit is some(own) { count <= own }
+}
+
+// Whenever a booking gives any home a new noisy day, that home's week ends up within its limit.
+pub spec fn spares_every_home(before: State, after: State) -> Bool {
+  every key: (Text, Day) {
+    every home_id: Text {
+      if before.bookings.row(key) is none
+          and after.bookings.row(key) is not none
+          and share_a_wall(after, home_id, key.0)
+          and not is_noisy(before, home_id, key.1) {
+        can_bear(after, home_id, noisy_days(after, home_id, key.1))
+      }
+    }
+  }
+}
+
+// The harm, from a neighbor's side. Unless the homes or the house rules are changed, a week that
+// was bearable stays so, and one that wasn't gets no worse.
+pub proof fn no_week_is_spoiled(before: State, after: State, home_id: Str, day: Day) {
+  require spares_every_home(before, after)
+  require identical(after.homes, before.homes) and identical(after.building, before.building)
+
+  claim can_bear(after, home_id, noisy_days(after, home_id, day))
+    or noisy_days(after, home_id, day) <= noisy_days(before, home_id, day)
+}
+
+// The server's own counting, which its refusals and its screens use, gives just these answers.
+pub proof fn counting_is_right(db: State) {
+  require has_whole_walls(db)
+
+  claim every id: Text {
+    every day: Day { noise.hears(db, id, day) == is_noisy(db, id, day) }
+  }
+
+  claim every id: Text {
+    every day: Day { noise.count_in_week(db, id, day) == noisy_days(db, id, day) }
+  }
+
+  claim every id: Text {
+    every count: Int { (count <= noise.limit_of(db, id)) == can_bear(db, id, count) }
+  }
+}
 
 // ## A valid State
 

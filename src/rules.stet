@@ -6,13 +6,15 @@ import ./state { State }
 
 // ## Noise
 
-// After a new booking, each home that hears it is within its limit that week, or else is no worse
-// off than it was.
+// After a new booking, each home that hears it is within its limit that week, or else heard work on
+// that day already and is no worse off than it was.
 pub fn keeps_to_limits(before: State, after: State) -> Bool {
   after.bookings.all_changes(before.bookings, ((home_id, day), old_row, _) => {
     old_row is not none or after.neighbors_of(home_id).all(neighbor => {
-      most = max(noise.limit_of(after, neighbor), noise.count_in_week(before, neighbor, day))
-      noise.count_in_week(after, neighbor, day) <= most
+      count = noise.count_in_week(after, neighbor, day)
+      count <= noise.limit_of(after, neighbor)
+        or (noise.hears(before, neighbor, day)
+          and count <= noise.count_in_week(before, neighbor, day))
     })
   })
 }

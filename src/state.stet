@@ -120,6 +120,14 @@ pub State is saved_state.Stored {
 
       // `invariants` would refuse a change that broke this. Here it's proved that none does.
       proved require if promises.is_valid(before) { promises.is_valid(after) }
+
+      // The weekly limit again, in words that owe nothing to src/noise.stet.
+      proof if promises.is_valid(before) {
+        promises.counting_is_right(before)
+        promises.counting_is_right(after)
+      }
+
+      proved require if promises.is_valid(before) { promises.spares_every_home(before, after) }
     }
 
     only_own_name = names.all_changes(before.names, (member_id, _, _) => member_id == tx.user_id)

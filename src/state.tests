@@ -98,6 +98,19 @@ test "no booking pushes a home past its weekly limit, even a manager's" {
   })
 }
 
+test "a home that's over its limit gets no new noisy day, even in exchange for another" {
+  var before = sample()
+  before.building.weekly_limit = 2
+  var after = copy before
+  force(edit after, "C", 4)
+  expect rules.keeps_to_limits(before, after)
+
+  var moved = copy before
+  moved.bookings.remove(("A", march(4)))
+  force(edit moved, "A", 5)
+  expect not rules.keeps_to_limits(before, moved)
+}
+
 test "nobody books a past day or a quiet one" {
   expect is_allowed("cy", current => force(edit current, "C", 3))
   expect not is_allowed("max", manager, current => force(edit current, "C", each(2, 14)))
