@@ -6,6 +6,8 @@ import ../share/days { Day, days_ahead }
 import ../share/work { Work }
 import ./access
 import ./noise
+import ./promises
+import ./roles { Role }
 import ./rows { Booking }
 import ./state { State }
 
@@ -24,6 +26,26 @@ export mutation book(
   chosen: ChosenDays,
   work: Work,
 ) {
+  // Refusing everything would keep each rule too, so this says when a booking has to be taken.
+  claim if promises.is_valid(old db)
+      and (old db).homes.has(home_id)
+      and (user.role >= Role.manager.rank() or (old db).residents.get(user.id) == home_id)
+      and (every day in chosen {
+        is_open(old db, home_id, day, (old db).building.today(old tx.now))
+      })
+      and promises.is_bearable(old db, home_id, chosen) {
+    succeeds
+  }
+
+  // It books the days that were asked for, and no others.
+  claim if succeeds {
+    every key: (Text, Day) {
+      db.bookings.has(key)
+        == ((old db).bookings.has(key) or (key.0 == home_id and chosen.has(key.1)))
+    }
+  }
+
+  proof if promises.is_valid(db) { promises.counting_is_right(db) }
   _ = access.household(db, user, home_id)
   today = db.building.today(tx.now)
   for day in chosen { check_is_open(db, home_id, day, today) }
@@ -36,6 +58,12 @@ export mutation book(
 
     db.cancellations.remove((home_id, day))
   }
+}
+
+spec fn is_open(db: State, home_id: Str, day: Day, today: Day) -> Bool {
+  today <= day <= today + 180
+    and not db.building.is_quiet(day)
+    and db.bookings.row((home_id, day)) is none
 }
 
 fn check_is_open(db: State, home_id: Str, day: Day, today: Day) {

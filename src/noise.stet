@@ -52,6 +52,16 @@ spec fn had_room(before: State, after: State, home_id: Str, chosen: [Day]) -> Bo
   }
 }
 
+pub spec fn would_fit(db: State, home_id: Str, chosen: [Day]) -> Bool {
+  every neighbor in db.neighbors_of(home_id) {
+    every day in chosen {
+      hears(db, neighbor, day)
+        or days.week_of(day).count(other => hears(db, neighbor, other) or chosen.has(other))
+          <= limit_of(db, neighbor)
+    }
+  }
+}
+
 // Nothing has changed but this home's bookings on these days.
 spec fn changes_only(before: State, after: State, home_id: Str, chosen: [Day]) -> Bool {
   identical(after, State { ..before, bookings: after.bookings }) and every key: (Text, Day) {
@@ -77,11 +87,41 @@ proof fn a_day_counts_once(before: State, after: State, home_id: Str, day: Day, 
   }
 }
 
+// Days that fit together also fit one after another.
+proof fn fits_in_turn(before: State, after: State, home_id: Str, chosen: [Day], id: Str, day: Day) {
+  require changes_only(before, after, home_id, chosen)
+  require every key: (Text, Day) {
+    if before.bookings.has(key) { after.bookings.has(key) }
+  }
+
+  require would_fit(before, home_id, chosen) and chosen.has(day) and before.adjoins(home_id, id)
+
+  claim has_room(after, id, day)
+
+  prove every other: Day {
+    if hears(after, id, other) {
+      hears(before, id, other) or chosen.has(other)
+    } else {
+      not hears(before, id, other)
+    }
+  }
+
+  // `day` is in the week that would be booked, and isn't in the count so far.
+  proof if not hears(after, id, day) {
+    prove not hears(before, id, day) and days.week_of(day)[day % 7] == day
+    prove count_in_week(after, id, day)
+        < days.week_of(day).count(other => hears(before, id, other) or chosen.has(other)) by {
+      cases day % 7
+    }
+  }
+}
+
 // Books the days in turn, so that each is checked against those before it.
 pub fn reserve_all(edit db: State, home_id: Str, chosen: [Day], booking: Booking) {
   claim spares_neighbors(old db, db, home_id)
   claim changes_only(old db, db, home_id, chosen)
   claim if succeeds { had_room(old db, db, home_id, chosen) }
+  claim if would_fit(old db, home_id, chosen) { succeeds }
   claim if succeeds {
     every day in chosen { db.bookings.row((home_id, day))?.owner == home_id }
   }
@@ -99,8 +139,18 @@ pub fn reserve_all(edit db: State, home_id: Str, chosen: [Day], booking: Booking
 
   for done, day in chosen {
     invariant changes_only(old db, db, home_id, chosen[..done])
+    invariant every earlier in chosen[..done] {
+      db.bookings.row((home_id, earlier))?.owner == home_id
+    }
+
     invariant had_room(old db, db, home_id, chosen[..done])
     invariant spares_neighbors(old db, db, home_id)
+
+    prove every id in db.neighbors_of(home_id) {
+      if would_fit(old db, home_id, chosen) { has_room(db, id, day) }
+    } by {
+      if would_fit(old db, home_id, chosen) { fits_in_turn(old db, db, home_id, chosen, id, day) }
+    }
 
     reserve(edit db, home_id, day, booking)
   }

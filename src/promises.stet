@@ -49,6 +49,21 @@ pub proof fn no_week_is_spoiled(before: State, after: State, home_id: Str, day: 
     or noisy_days(after, home_id, day) <= noisy_days(before, home_id, day)
 }
 
+// Whether these days would leave each home that hears them no new noisy day past its limit.
+pub spec fn is_bearable(db: State, source_id: Str, chosen: [Day]) -> Bool {
+  every home_id: Text {
+    every day in chosen {
+      if share_a_wall(db, home_id, source_id) and not is_noisy(db, home_id, day) {
+        can_bear(
+          db,
+          home_id,
+          days.week_of(day).count(other => is_noisy(db, home_id, other) or chosen.has(other)),
+        )
+      }
+    }
+  }
+}
+
 // The server's own counting, which its refusals and its screens use, gives just these answers.
 pub proof fn counting_is_right(db: State) {
   require has_whole_walls(db)
@@ -64,6 +79,24 @@ pub proof fn counting_is_right(db: State) {
   claim every id: Text {
     every count: Int { (count <= noise.limit_of(db, id)) == can_bear(db, id, count) }
   }
+}
+
+// So a change spares every home if, by the server's count, it spares each new booking's neighbors.
+pub proof fn neighbors_are_everyone(before: State, after: State) {
+  require has_whole_walls(before) and has_whole_walls(after)
+  require every key: (Text, Day) {
+    if before.bookings.row(key) is none and after.bookings.row(key) is not none {
+      every id in after.neighbors_of(key.0) {
+        noise.hears(before, id, key.1)
+          or noise.count_in_week(after, id, key.1) <= noise.limit_of(after, id)
+      }
+    }
+  }
+
+  claim spares_every_home(before, after)
+
+  counting_is_right(before)
+  counting_is_right(after)
 }
 
 // ## A valid State

@@ -122,11 +122,7 @@ pub State is saved_state.Stored {
       proved require if promises.is_valid(before) { promises.is_valid(after) }
 
       // The weekly limit again, in words that owe nothing to src/noise.stet.
-      proof if promises.is_valid(before) {
-        promises.counting_is_right(before)
-        promises.counting_is_right(after)
-      }
-
+      proof if promises.is_valid(before) { promises.neighbors_are_everyone(before, after) }
       proved require if promises.is_valid(before) { promises.spares_every_home(before, after) }
     }
 
