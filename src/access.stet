@@ -4,6 +4,7 @@ import calls
 import server/backend { Staff, User }
 import server/private_rows
 import ../share/days { Day }
+import ./promises
 import ./roles { Role }
 import ./rows { Booking, Cancellation }
 import ./state { State }
@@ -20,7 +21,8 @@ pub check Household { pub readonly home_id: Text }
 // A home's residents act for it, and so do the managers.
 pub fn household(db: State, user: User, home_id: Str) -> Household {
   claim succeeds
-    == (db.homes.has(home_id) and (is_manager(user) or db.residents.get(user.id) == home_id))
+    == (db.homes.has(home_id)
+      and (user.role >= Role.manager.rank() or db.residents.get(user.id) == home_id))
   claim if succeeds { result.home_id == home_id }
 
   if not is_manager(user) and not lives_in(db, user, home_id) { fail not_yours() }
@@ -30,6 +32,9 @@ pub fn household(db: State, user: User, home_id: Str) -> Household {
 
 // For what only its residents may do.
 pub fn own_household(db: State, user: User, home_id: Str) -> Household {
+  claim succeeds == (db.homes.has(home_id) and db.residents.get(user.id) == home_id)
+  claim if succeeds { result.home_id == home_id }
+
   if not lives_in(db, user, home_id) { fail not_yours() }
   household(db, user, home_id)
 }
@@ -40,8 +45,9 @@ fn not_yours() -> calls.CallError { calls.forbidden("You aren't listed as living
 
 // A household may read its own bookings, and those that it will hear.
 pub fn booking(db: State, reader: Household, source_id: Str, day: Day) -> Booking? {
-  claim if result is not none {
-    source_id == reader.home_id or db.adjoins(reader.home_id, source_id)
+  claim if result is some(found) {
+    (source_id == reader.home_id or promises.lists(db, reader.home_id, source_id))
+      and db.bookings.row((source_id, day)) == private_rows.Private(source_id, found)
   }
 
   if source_id != reader.home_id and not db.adjoins(reader.home_id, source_id) { return none }
@@ -50,6 +56,10 @@ pub fn booking(db: State, reader: Household, source_id: Str, day: Day) -> Bookin
 }
 
 pub fn cancellation(db: State, reader: Household, day: Day) -> Cancellation? {
+  claim if result is some(found) {
+    db.cancellations.row((reader.home_id, day)) == private_rows.Private(reader.home_id, found)
+  }
+
   stored = try db.cancellations.get((reader.home_id, day))
   stored.read(private_rows.read_as(reader.home_id))
 }

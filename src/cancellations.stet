@@ -6,10 +6,11 @@ import ../share/days { Day }
 import ./access
 import ./bookings { BookedDay }
 import ./cancellation_mail
+import ./roles { Role }
 import ./rows { Cancellation, Reason }
 import ./state { State }
 
-pub data Notice { key day: Day, reason: Text }
+pub data Notice { key day: Day, reason: Reason }
 
 export mutation overrule(
   staff: Staff,
@@ -31,6 +32,17 @@ export mutation overrule(
 
 // A notice stays until its day has passed or been booked again, so everyone in the home sees it.
 export query notices(user: User, db: State, now: Now, home_id: Text) -> List<Notice> {
+  claim if succeeds {
+    user.role >= Role.manager.rank() or db.residents.get(user.id) == home_id
+  }
+
+  claim if succeeds {
+    every notice in result {
+      db.cancellations.row((home_id, notice.day))
+        == Private(home_id, Cancellation { reason: notice.reason })
+    }
+  }
+
   household = access.household(db, user, home_id)
   keys = db.cancellations.all().under(home_id).from((home_id, db.building.today(now))).keys()
   keys.filter_map(((_, day)) => access.cancellation(db, household, day)
