@@ -1,17 +1,19 @@
 import calls { Edit }
 import server/access_test { Customer }
 import server/request_search
-import server/scenarios { TestClient, anonymous }
+import server/scenarios { Reply, TestClient, anonymous, checkpoint }
 import server/two_worlds
 import ../share/days { march }
 import ../share/work { Work }
-import ./account { joined, signed_in }
+import ./account { joined, mailed_code, signed_in }
 import ./bookings { book_march, seen_in_march }
 import ./homes { Details, change_home, home_named, laid_out }
 import ./main { play }
 import ./people { Resident, id_of, invited, resident }
 import ./planning
 import ./cancellations
+import ./calendar
+import ./reset
 
 // This fails if a user can see or change what's another's, or use what's only for staff. It finds
 // each export by itself. What the app is meant to share is listed here.
@@ -26,12 +28,20 @@ test "each route keeps users apart" with scenarios {
   ])
 }
 
-// The test above lets a `:shared` route send anything. This one plays a scene twice, changing only
+// This also shows two_worlds a call that works for each of two writes that it can't make up.
+fn asking_newcomer(name: Str) -> TestClient {
+  (client, _) = invited(name)
+  client.send(Server.account.ask_for_home("2A"))
+  client
+}
+
+// The access test lets a `:shared` route send anything. This one plays a scene twice, changing only
 // a secret, and fails if any route then sends an outsider something different.
 test "only staff can tell what a member's email address is" with scenarios {
   set_time_limit(5m)
   two_worlds.run(play, worlds => {
-    (admin, (bo, _)) = (signed_in("admin"), invited("bo"))
+    (admin, bo) = (laid_out(), asking_newcomer("bo"))
+    admin.send(Server.bookings.book(home_named(admin, "2A").id, [march(3)], Work {}))
     _ = worlds.secretly_either(
       owner: admin,
       outsiders: [bo, anonymous()],
@@ -46,12 +56,12 @@ test "someone two doors away can't tell whose work their neighbor hears, or what
   set_time_limit(5m)
   two_worlds.run(play, worlds => {
     manager = laid_out()
-    cy = resident(manager, "cy", "2C")
+    (cy, mal) = (resident(manager, "cy", "2C"), asking_newcomer("mal"))
     (left, above) = (home_named(manager, "2A").id, home_named(manager, "3A").id)
     change_home(manager, "2B", home => home.neighbors.push(above))
     _ = worlds.secretly_either(
       owner: manager,
-      outsiders: [copy cy.client],
+      outsiders: [copy cy.client, mal],
       () => manager.post_call(Server.bookings.book(left, [march(3)], Work { note: "We're away" })),
       () => manager.post_call(Server.bookings.book(above, [march(3)], Work { kind: :sawing })),
     )
@@ -60,19 +70,84 @@ test "someone two doors away can't tell whose work their neighbor hears, or what
   })
 }
 
+test "a neighbor can't tell the name or the address of whoever booked the work" with scenarios {
+  set_time_limit(5m)
+  (other_name, other_login) = each(("Amy", "ann"), ("Ann", "amy"))
+
+  // The outsiders try each word in the scene, and so would sign in with Ann's own password. The
+  // first two_worlds test has them try an address without it.
+  signing_in: [Str] = ["POST /_calls/account/sign_in"]
+  two_worlds.run(play, worlds => {
+    manager = laid_out()
+    (bo, home) = (resident(manager, "bo", "2B"), home_named(manager, "2A").id)
+    mal = asking_newcomer("mal")
+    _ = worlds.secretly_either(
+      owner: manager,
+      outsiders: [copy bo.client, mal],
+      () => move_in_and_book(manager, "Ann", "ann", home),
+      () => move_in_and_book(manager, other_name, other_login, home),
+    )
+
+    expect bo.client.send(Server.calendar.of_home(bo.home, 0)).jobs.size == 1
+    try_other_writes(bo.client, Resident { client: manager, home })
+  }, except: signing_in)
+}
+
+fn move_in_and_book(manager: TestClient, name: Str, login: Str, home: Text) -> Reply {
+  since = checkpoint()
+  manager.send(Server.people.invite(name, "{login}@example.com", :resident, home))
+  anonymous().send(Server.reset.set_password(mailed_code(login, since), "a-password"))
+  signed_in(login).post_call(Server.bookings.book(home, [march(3)], Work {}))
+}
+
+test "a neighbor can't tell why a day was canceled, or whether a manager did it" with scenarios {
+  set_time_limit(5m)
+  is_own_choice = each(false, true)
+  two_worlds.run(play, worlds => {
+    manager = laid_out()
+    (ann, bo) = (resident(manager, "ann", "2A"), resident(manager, "bo", "2B"))
+    mal = asking_newcomer("mal")
+    book_march(ann, [3, 4])
+    book_march(bo, [3, 5])
+    manager.send(Server.cancellations.overrule(seen_in_march(bo, 5), "No power"))
+    seen = seen_in_march(ann, 3)
+    _ = worlds.secretly_either(
+      owner: ann.client,
+      outsiders: [copy bo.client, mal],
+      () => manager.post_call(Server.cancellations.overrule(seen, "Your rent is late")),
+      () => if is_own_choice {
+        ann.client.post_call(Server.bookings.cancel(seen))
+      } else {
+        manager.post_call(Server.cancellations.overrule(seen, "No permit"))
+      },
+    )
+
+    try_other_writes(bo.client, ann)
+  })
+}
+
+// These writes take a whole record, which two_worlds can't aim at the secret.
+fn try_other_writes(outsider: TestClient, target: Resident) {
+  seen = seen_in_march(target, 3)
+  _ = outsider.post_call(Server.bookings.cancel(seen))
+  _ = outsider.post_call(Server.cancellations.overrule(seen, "No"))
+  _ = outsider.post_call(
+    Server.bookings.change(target.home, march(3), Edit.of(Work {}, Work { kind: :other }))
+  )
+}
+
 test "a newcomer can't tell whether any work is booked" with scenarios {
   set_time_limit(5m)
   two_worlds.run(play, worlds => {
     ann = resident(laid_out(), "ann", "2A")
-    mal = joined("mal")
-    mal.send(Server.account.ask_for_home("2A"))
+    mal = asking_newcomer("mal")
     _ = worlds.secretly(
       owner: ann.client,
       outsiders: [copy mal, anonymous()],
       () => ann.client.post_call(Server.bookings.book(ann.home, [march(3)], Work {})),
     )
 
-    _ = mal.post_call(Server.bookings.cancel(seen_in_march(ann, 3)))
+    try_other_writes(mal, ann)
   })
 }
 
