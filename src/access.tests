@@ -1,4 +1,4 @@
-import calls { Edit }
+import calls { Edit, Seen }
 import server/access_test { Customer }
 import server/request_search
 import server/scenarios { Reply, TestClient, anonymous, checkpoint }
@@ -7,7 +7,7 @@ import ../share/days { march }
 import ../share/work { Work }
 import ./account { joined, mailed_code, signed_in }
 import ./bookings { book_march, seen_in_march }
-import ./homes { Details, change_home, home_named, laid_out }
+import ./homes { Details, ListedHome, change_home, home_named, laid_out }
 import ./main { play }
 import ./people { Resident, id_of, invited, resident }
 import ./planning
@@ -23,7 +23,7 @@ test "each route keeps users apart" with scenarios {
     :shared("/_calls/account/join"),
     :shared("/_calls/reset/*"),
 
-    // This only works in an empty building, so homes.tests tries it.
+    // This only works once on a server, and the set-up runs twice. So homes.tests tries it.
     :untested("/_calls/homes/lay_out"),
   ])
 }
@@ -94,10 +94,16 @@ test "a neighbor can't tell the name or the address of whoever booked the work" 
 }
 
 fn move_in_and_book(manager: TestClient, name: Str, login: Str, home: Text) -> Reply {
-  since = checkpoint()
-  manager.send(Server.people.invite(name, "{login}@example.com", :resident, home))
-  anonymous().send(Server.reset.set_password(mailed_code(login, since), "a-password"))
-  signed_in(login).post_call(Server.bookings.book(home, [march(3)], Work {}))
+  booker = move_in(manager, name, home, login).client
+  booker.post_call(Server.bookings.book(home, [march(3)], Work {}))
+}
+
+// Invites someone to a home. Their address is made from their name, unless a `login` is given.
+fn move_in(manager: TestClient, name: Str, home: Text, login: Str? = none) -> Resident {
+  (since, mailbox) = (checkpoint(), login else name)
+  manager.send(Server.people.invite(name, "{mailbox}@example.com", :resident, home))
+  anonymous().send(Server.reset.set_password(mailed_code(mailbox, since), "a-password"))
+  Resident { client: signed_in(mailbox), home }
 }
 
 test "a neighbor can't tell why a day was canceled, or whether a manager did it" with scenarios {
@@ -166,15 +172,16 @@ const only_for_admins = """
 // prints a line to add here, and a release waits for that.
 fn set_up_users(name: Str) -> Customer {
   (signed_out, admin) = (joined("old-{name}"), signed_in("admin"))
+  expect signed_out.post("/_calls/sign_out", "").status() == 204
+  ((clerk, _), (leaver, leaver_id)) =
+    (invited("clerk-{name}", :manager), invited("left-{name}", :manager))
 
   user = set_up_home(admin, name)
   newcomer = joined("new-{name}")
   newcomer.send(Server.account.ask_for_home(name))
-  mover = resident(admin, "mover-{name}", name)
+  mover = move_in(admin, "mover-{name}", user.home)
   moving_out = Server.people.set_home(id_of(admin, "mover-{name}"), Edit.of(some(mover.home), none))
-  expect signed_out.post("/_calls/sign_out", "").status() == 204
-  ((clerk, _), (leaver, leaver_id)) =
-    (invited("clerk-{name}", :manager), invited("left-{name}", :manager))
+  make_last_changes(admin, name, user)
   Customer {
     people: [user.client, newcomer],
     staff: [copy admin, copy clerk],  // They may see every user's data.
@@ -192,11 +199,26 @@ fn set_up_users(name: Str) -> Customer {
 
 // The two users' homes don't adjoin, so neither should learn anything of the other's work.
 fn set_up_home(admin: TestClient, name: Str) -> Resident {
-  admin.send(Server.homes.add(Details { name: "by {name}" }))
-  admin.send(Server.homes.add(Details { name, neighbors: [home_named(admin, "by {name}").id] }))
-  user = resident(admin, name, name)
-  book_march(user, [3, 4], Work { note: "{name}'s kitchen" })
-  book_march(user, [10])
-  admin.send(Server.cancellations.overrule(seen_in_march(user, 10), "Ask {name}'s builder"))
-  user
+  sides = ["by", "on"].map(side => admin.send(Server.homes.add(Details { name: "{side} {name}" })))
+  home = admin.send(Server.homes.add(Details { name, own_limit: 2, neighbors: sides }))
+  move_in(admin, name, home)
+}
+
+// Each of these only works once. They come last, so that everyone else can try them first.
+fn make_last_changes(admin: TestClient, name: Str, user: Resident) {
+  admin.send(Server.people.invite("due-{name}", "due-{name}@example.com", :resident))
+  (due_id, old_id) = (id_of(admin, "due-{name}"), id_of(admin, "old-{name}"))
+  spare = Details { name: "ex {name}" }
+  (spare_id, moved) = (admin.send(Server.homes.add(spare)), Details { ..spare, floor: 2 })
+  work = Work { note: "{name}'s kitchen" }
+  shorter = Edit.of(work, Work { ..work, hours: :morning })
+
+  book_march(user, [3, 4, 10, 11, 12], work)
+  admin.send(Server.cancellations.overrule(seen_in_march(user, 10, work), "Ask {name}'s builder"))
+  user.client.send(Server.bookings.cancel(seen_in_march(user, 11, work)))
+  _ = user.client.send(Server.bookings.change(user.home, march(12), shorter))
+  admin.send(Server.people.withdraw(due_id))
+  _ = admin.send(Server.people.set_home(old_id, Edit.of(none, some(user.home))))
+  _ = admin.send(Server.homes.change(spare_id, Edit.of(spare, moved)))
+  admin.send(Server.homes.remove(Seen.of(ListedHome { id: spare_id, details: moved })))
 }

@@ -110,8 +110,8 @@ test "only a home's own residents and the managers can book for it" {
 
 // ## Changing and canceling
 
-pub fn seen_in_march(booker: Resident, date: Int) -> Seen<BookedDay> {
-  Seen.of(BookedDay { home_id: booker.home, day: march(date), work: Work {} })
+pub fn seen_in_march(booker: Resident, date: Int, work: Work = Work {}) -> Seen<BookedDay> {
+  Seen.of(BookedDay { home_id: booker.home, day: march(date), work })
 }
 
 test "a canceled day makes room, unless another job still has it" {

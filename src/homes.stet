@@ -61,10 +61,12 @@ export mutation lay_out(
   }
 }
 
-export mutation add(_: Staff, edit db: State, edit tx: Tx, details: Details) {
+// Returns the new home's id.
+export mutation add(_: Staff, edit db: State, edit tx: Tx, details: Details) -> Text {
   id = tx.new_id()
   home = checked(db, id, details)
   put(edit db, id, home)
+  id
 }
 
 export mutation change(_: Staff, edit db: State, id: Text, details: Edit<Details>) -> Details {

@@ -1,7 +1,8 @@
 import test_tabs { css, role }
-import server/scenarios { TestClient, wait }
+import server/scenarios { TestClient, anonymous, wait }
 import ./account { joined, signed_in }
 import ./main { play }
+import ./people { invited }
 
 // Lays out the building that most scenes use, and returns its manager.
 //
@@ -39,7 +40,15 @@ test "a new building has no homes, and only a manager can list them or lay it ou
     expect signed_in("admin").send(Server.homes.list()).is_empty()
     ann = joined("ann")
     expect ann.send(Server.homes.list()) fails e and e.kind is :forbidden
-    expect ann.send(Server.homes.lay_out(2, 2)) fails e and e.kind is :forbidden
+
+    // access.tests can't try this one, so here are the same kinds of caller.
+    laying_out = Server.homes.lay_out(2, 2)
+    ((clerk, _), (leaver, leaver_id)) = (invited("clerk", :manager), invited("left", :manager))
+    signed_in("admin").send(Server.people.set_disabled(leaver_id, true))
+    expect ann.send(laying_out) fails e and e.kind is :forbidden
+    expect anonymous().send(laying_out) fails e and e.kind is :signed_out
+    expect leaver.send(laying_out) fails e and e.kind is :signed_out
+    clerk.send(laying_out)
   })
 }
 
@@ -59,7 +68,7 @@ test "a wall is added and removed on both of its sides" with scenarios {
   play(() => {
     manager = laid_out()
     (top_left, top_right) = (home_named(manager, "3A").id, home_named(manager, "3C").id)
-    manager.send(Server.homes.add(Details {
+    _ = manager.send(Server.homes.add(Details {
       name: "Loft",
       floor: 4,
       neighbors: [top_left, top_left],

@@ -39,7 +39,7 @@ pub view NewHomeDialog(all: List<ListedHome>, on.close) {
       edits={edit @draft}
       key={1}
       on.submit={
-        await Server.homes.add(form)
+        _ = await Server.homes.add(form)
         on.close()
       }
     >
