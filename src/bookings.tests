@@ -7,6 +7,7 @@ import ./building { change_rules }
 import ./homes { change_home, home_named, laid_out }
 import ./main { play }
 import ./people { Resident, resident }
+import ./races { Delay }
 import ./calendar
 
 with scenarios
@@ -179,19 +180,19 @@ fn noisy_this_week(manager: TestClient, name: Str) -> Int {
   manager.send(Server.calendar.of_home(home_named(manager, name).id, 0)).noisy_this_week
 }
 
-test "four neighbors of one home book four days at once, and exactly three get theirs" {
+test "four neighbors of one home book four days at once, and exactly three get theirs" (
+  delays: [Delay; 4],
+) {
   set_time_limit(5m)
   play(() => {
     manager = laid_out()
     around =
       ["1B", "2A", "2C", "3B"].map(name => resident(manager, "in-{name.lower_ascii()}", name))
     replies = simulate(only: [], () => {
-      tasks.map_index(
-        around.size,
-        i => around[i].client.post_call(
-          Server.bookings.book(around[i].home, [march(2 + i)], Work {})
-        ),
-      )
+      tasks.map_index(around.size, i => {
+        wait(1us * delays[i])
+        around[i].client.post_call(Server.bookings.book(around[i].home, [march(2 + i)], Work {}))
+      })
     })
 
     expect replies.map(reply => reply.status()).sorted() == [200, 200, 200, 400]
@@ -199,17 +200,19 @@ test "four neighbors of one home book four days at once, and exactly three get t
   })
 }
 
-test "two neighbors who race for a home's last day both get it if it's the same day" {
+test "two neighbors who race for a home's last day both get it if it's the same day" (
+  delays: [Delay; 2],
+) {
   set_time_limit(5m)
   play(() => {
     manager = laid_out()
     sides = [resident(manager, "ann", "2A"), resident(manager, "cy", "2C")]
     book_march(sides[0], [2, 3])
     replies = simulate(only: [], () => {
-      tasks.map_index(
-        2,
-        i => sides[i].client.post_call(Server.bookings.book(sides[i].home, [march(5)], Work {})),
-      )
+      tasks.map_index(2, i => {
+        wait(1us * delays[i])
+        sides[i].client.post_call(Server.bookings.book(sides[i].home, [march(5)], Work {}))
+      })
     })
 
     expect replies.all(reply => reply.status() == 200)

@@ -1,0 +1,115 @@
+// Calls that arrive at the same moment. `simulate` alone gives a scene about a dozen orders, but it
+// runs each generated input in an order of its own. Without it, a server's steps don't interleave.
+import concurrency_check { Timing }
+import tasks
+import server/scenarios { TestClient, wait }
+import ../share/days { march }
+import ../share/work { Work }
+import ./building { change_rules }
+import ./main { play }
+import ./model { Block, Job, Model, Place, is_accepted, names, small_block }
+import ./people { resident }
+import ./bookings
+import ./cancellations
+import ./calendar
+
+with scenarios
+
+// How many microseconds late a caller starts.
+pub type Delay = Int where 0 <= it <= 1500
+
+// 1B and 2A are on opposite sides of 1A.
+test "of two homes that race for a neighbor's last day, exactly one gets it" (delays: [Delay; 2]) {
+  set_time_limit(5m)
+  play(() => {
+    block = small_block()
+    sides = [resident(block.manager, "ann", "1B"), resident(block.manager, "cy", "2A")]
+    change_rules(block.manager, rules => { rules.weekly_limit = 1 })
+    won = simulate(only: [], () => tasks.map_index(2, i => {
+      wait(1us * delays[i])
+      booking = Server.bookings.book(sides[i].home, [march(2 + i)], Work {})
+      is_accepted(() => sides[i].client.send(booking))
+    }))
+
+    expect won[0] != won[1]
+    job = if won[0] { Job { place: 1, date: 2 } } else { Job { place: 2, date: 3 } }
+    block.check_home(Model { limit: 1, jobs: [job] }, 0)
+  })
+}
+
+// With so few days, the calls often get in each other's way.
+type Date = Int where 2 <= it <= 4
+type Step = book(Place, Date, Date) | cancel(Place, Date) | overrule(Place, Date) | look(Place)
+
+// What a call answered: whether a change was made, or how many noisy days a home had.
+type Answer = done(Bool) | saw(Int)
+
+fn Model.answer(edit self, step: Step) -> Answer {
+  match step {
+    :book(place, first, second) => :done(@book(place, [first, second]))
+    :cancel(place, date) => :done(@cancel(Job { place, date }))
+    :overrule(place, date) => :done(@overrule(Job { place, date }))
+    :look(place) => :saw(@noisy_days(place, 0))
+  }
+}
+
+fn Block.answer(self, residents: [TestClient], step: Step) -> Answer {
+  match step {
+    :book(place, first, second) => {
+      booking = Server.bookings.book(@ids[place], [march(first), march(second)], Work {})
+      :done(is_accepted(() => residents[place].send(booking)))
+    }
+    :cancel(place, date) => {
+      canceling = Server.bookings.cancel(@seen(Job { place, date }))
+      :done(is_accepted(() => residents[place].send(canceling)))
+    }
+    :overrule(place, date) => {
+      overruling = Server.cancellations.overrule(@seen(Job { place, date }), "No")
+      :done(is_accepted(() => @manager.send(overruling)))
+    }
+    :look(place) => {
+      shown = residents[place].send(Server.calendar.of_home(@ids[place], 0)) catch e {
+        panic("{e}")
+      }
+
+      :saw(shown.noisy_this_week)
+    }
+  }
+}
+
+test "calls that overlap get the answers that they would have got one at a time" (
+  callers: [[Step; 4]; 3],
+) {
+  set_time_limit(5m)
+  play(() => {
+    block = small_block()
+    residents = names.map(name => resident(block.manager, "in-{name.lower_ascii()}", name).client)
+    change_rules(block.manager, rules => { rules.weekly_limit = 2 })
+
+    // Each home starts with the 2nd, so there's work to cancel, and one day left to race for.
+    var model = Model { limit: 2 }
+    for place in 0..4 {
+      first = Step.book(place, 2, 2)
+      expect block.answer(residents, first) == model.answer(first)
+    }
+
+    pace = Timing { gaps: [0s, 0s, 1ms] }
+    var history = simulate(only: [], () => tasks.map(callers, steps => {
+      steps.map(step => concurrency_check.call(step, pace, it => block.answer(residents, it)))
+    }))
+
+    // What's left at the end has to fit the same order.
+    wait(1s)
+    history.push([0, 1, 2, 3].map(place => {
+      concurrency_check.call(Step.look(Place(place)), pace, it => block.answer(residents, it))
+    }))
+
+    records = concurrency_check.merge(history)
+    expect records.all(call => call.result is not none)
+    expect concurrency_check.find_violation(
+      model,
+      records,
+      (edit it, call) => call.result == it.answer(call.request),
+    ) is none
+  })
+}
