@@ -23,6 +23,8 @@ fn sample() -> State {
   row
 }
 
+fn now() -> Moment { days.to_date(march(3)).start_of_day() }
+
 // Books a day of March with none of the mutation's checks.
 fn force(edit current: State, home_id: Str, date: Int) {
   current.bookings.put((home_id, march(date)), Private(home_id, Booking(Work {}, "")))
@@ -36,10 +38,20 @@ fn tell(edit current: State, home_id: Str, date: Int, reason: Reason = "No power
 fn is_allowed(user_id: Str, role: Int = 0, make_edit: fn(edit State)) -> Bool {
   before = sample()
   var after = copy before
-  var tx = saved_state.fake_tx(user_id, days.to_date(march(3)).start_of_day(), role)
+  var tx = saved_state.fake_tx(user_id, now(), role)
   make_edit(edit after)
   saved_state.run_rules(before, after, edit tx)
   tx.broken_rule is none  // It's an Error, whose text() is the rule's message, or else its name.
+}
+
+// Returns the State before and after an edit. It's for asking one rule, where a second would also
+// refuse the change, and so hide a slip in the first.
+fn change(set_up: fn(edit State), make_edit: fn(edit State)) -> (State, State) {
+  var before = sample()
+  set_up(edit before)
+  var after = copy before
+  make_edit(edit after)
+  (before, after)
 }
 
 test "only a manager can set someone else's name" {
@@ -90,6 +102,44 @@ test "only a manager says who lives where, and only in a home that exists" {
   })
 }
 
+test "a home isn't removed while anyone lives in it, or it has a booking" {
+  (home_id, booked, is_free) = each(("B", "A", true), ("B", "B", false), ("C", "A", false))
+  (before, after) = change(it => force(edit it, booked, 9), it => it.homes.remove(home_id))
+  expect rules.homes_exist(before, after) == is_free
+}
+
+test "a booking is kept where its own home can read it" {
+  expect not is_allowed("ann", current => {
+    current.bookings.put(("A", march(8)), Private("C", Booking(Work {}, "")))
+  })
+}
+
+test "a home's own limit is kept too" {
+  (before, after) = change(
+    it => {
+      _ = it.homes.update("B", home => { home.own_limit = 1 })
+    },
+    it => {
+      for date in [8, 9] { force(edit it, "C", date) }
+    },
+  )
+  expect not rules.keeps_to_limits(before, after)
+}
+
+test "a wall that comes with a booking on a shared day can't push a home past its limit" {
+  (before, after) = change(
+    it => {
+      it.homes.put("D", Home { name: "D", floor: 2, neighbors: [] })
+      force(edit it, "D", 5)
+    },
+    it => {
+      _ = it.homes.update("B", home => home.neighbors.push("D"))
+      force(edit it, "C", 4)
+    },
+  )
+  expect not rules.keeps_to_limits(before, after)
+}
+
 test "no booking pushes a home past its weekly limit, even a manager's" {
   expect is_allowed("cy", current => force(edit current, "C", each(4, 8)))
   expect not is_allowed("cy", each(0, manager), current => force(edit current, "C", 5))
@@ -99,21 +149,23 @@ test "no booking pushes a home past its weekly limit, even a manager's" {
 }
 
 test "a home that's over its limit gets no new noisy day, even in exchange for another" {
-  var before = sample()
-  before.building.weekly_limit = 2
-  var after = copy before
-  force(edit after, "C", 4)
-  expect rules.keeps_to_limits(before, after)
-
-  var moved = copy before
-  moved.bookings.remove(("A", march(4)))
-  force(edit moved, "A", 5)
-  expect not rules.keeps_to_limits(before, moved)
+  (date, is_heard_anyway) = each((4, true), (5, false))
+  (before, after) = change(
+    it => { it.building.weekly_limit = 2 },
+    it => {
+      it.bookings.remove(("A", march(4)))
+      force(edit it, "C", date)
+    },
+  )
+  expect rules.keeps_to_limits(before, after) == is_heard_anyway
 }
 
 test "nobody books a past day or a quiet one" {
   expect is_allowed("cy", current => force(edit current, "C", 3))
   expect not is_allowed("max", manager, current => force(edit current, "C", each(2, 14)))
+
+  (before, after) = change(_ => {}, it => force(edit it, "C", 2))
+  expect not rules.books_only_open_days(before, after, now())
 }
 
 test "only its residents and the managers change a home's bookings" {
@@ -130,6 +182,13 @@ test "noise that has been heard stays counted" {
   expect not is_allowed("ann", manager, current => current.bookings.remove(("A", march(2))))
 }
 
+test "nobody rewrites the work of a day that's over" {
+  (date, is_open) = each((2, false), (3, true))
+  sanding = Private("A", Booking(Work { kind: :sanding }, ""))
+  expect is_allowed("ann", each(0, manager), it => it.bookings.put(("A", march(date)), sanding))
+    == is_open
+}
+
 test "a home is told when someone else cancels its day" {
   expect not is_allowed("max", manager, current => current.bookings.remove(("A", march(4))))
   expect is_allowed("max", manager, current => {
@@ -139,10 +198,8 @@ test "a home is told when someone else cancels its day" {
 }
 
 test "a notice from an earlier time doesn't tell a home of a new cancellation" {
-  var before = sample()
-  force(edit before, "A", 15)
-  var after = copy before
-  after.bookings.remove(("A", march(15)))
+  (before, after) =
+    change(it => force(edit it, "A", 15), it => it.bookings.remove(("A", march(15))))
   expect not rules.explains_cancellations(before, after, "max")
 }
 
@@ -161,6 +218,18 @@ test "nobody rewords a notice, or erases one whose day is still to come" {
   expect is_allowed(user_id, role, current => current.cancellations.remove(("A", march(1))))
 }
 
+test "today's notice stays until the day is over, unless its home is removed" {
+  is_home_removed = each(false, true)
+  (before, after) = change(
+    it => tell(edit it, "B", 3),
+    it => {
+      it.cancellations.remove(("B", march(3)))
+      if is_home_removed { it.homes.remove("B") }
+    },
+  )
+  expect rules.leaves_notices(before, after, now()) == is_home_removed
+}
+
 test "booking a day again has to take its notice away" {
   expect not is_allowed("ann", current => force(edit current, "A", 15))
   expect is_allowed("ann", current => {
@@ -175,13 +244,11 @@ test "a notice is kept where its home can read it, and goes with that home" {
     current.cancellations.put(("A", march(4)), Private("C", Cancellation { reason: "No power" }))
   })
 
-  var before = sample()
-  tell(edit before, "B", 9)
-  var after = copy before
-  after.homes.remove("B")
+  (before, after) = each(
+    change(it => tell(edit it, "B", 9), it => it.homes.remove("B")),
+    change(_ => {}, it => tell(edit it, "Z", 9)),
+  )
   expect not rules.notices_fit(before, after)
-  after.cancellations.remove(("B", march(9)))
-  expect rules.notices_fit(before, after)
 }
 
 test "only its asker writes a request, and only they or a manager end it" {
