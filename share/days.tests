@@ -11,9 +11,12 @@ test "a week can run into the next year" {
   expect label(week[0]) == "Mon, Dec 28" and label(week[6]) == "Sun, Jan 3"
 }
 
-test "days agree with the standard calendar" (day: Day) {
-  date = to_date(day)
-  expect from_date(date) == day
-  expect Int(weekday(day)) + 1 == date.weekday()
-  expect to_date(monday(day)) == date.monday()
+// The proofs take a week to start at each multiple of 7, so this tries every day that there is.
+test "days agree with the standard calendar" {
+  for day in through(0, last_day) {
+    date = to_date(day)
+    expect from_date(date) == day
+    expect Int(weekday(day)) + 1 == date.weekday()
+    expect to_date(monday(day)) == date.monday()
+  }
 }

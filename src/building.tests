@@ -59,3 +59,28 @@ test "today is the date at the building" {
   expect Building { time_zone: "Europe/Berlin" }.today(late) == march(2)
   expect Building { time_zone: "America/Chicago" }.today(late + 6h) == march(1)
 }
+
+// Each row is a zone, a day of March, and when that day begins there. Berlin's clocks go forward on
+// the 28th, and Chicago's on the 14th.
+test "a day begins at midnight in the building, before and after the clocks change" {
+  (time_zone, date, from_utc) = each(
+    ("UTC", 8, 0h),
+    ("Europe/Berlin", 28, -1h),
+    ("Europe/Berlin", 29, -2h),
+    ("America/Chicago", 14, 6h),
+    ("America/Chicago", 15, 5h),
+    ("Asia/Kathmandu", 8, -345m),
+  )
+  (building, midnight) =
+    (Building { time_zone }, days.to_date(march(date)).start_of_day() + from_utc)
+  expect building.today(midnight - 1ms) == march(date - 1)
+    and building.today(midnight) == march(date)
+}
+
+// `today` panics on a zone that it can't load, which would stop every booking.
+test "each time zone that a manager can choose has a today" {
+  noon = days.to_date(march(8)).start_of_day() + 12h
+  for time_zone in tzdata.names() {
+    expect march(8) <= Building { time_zone }.today(noon) <= march(9)
+  }
+}

@@ -5,7 +5,7 @@ import ../share/work { Work }
 import ./bookings { book_march, seen_in_march }
 import ./homes { home_named, laid_out }
 import ./main { play }
-import ./people { resident }
+import ./people { id_of, resident }
 
 with scenarios
 
@@ -77,6 +77,32 @@ test "everyone in the home is mailed, even if the relay is down and the server r
     }
 
     expect since.outgoing_calls("MAIL bo@example.com").is_empty()
+  })
+}
+
+test "a mail that had to wait isn't sent once they've left, or the day is booked again" {
+  play(() => {
+    manager = laid_out()
+    (ann, cy) = (resident(manager, "ann", "2A"), resident(manager, "cy", "2C"))
+    _ = (resident(manager, "al", "2A"), resident(manager, "abe", "2A"))
+    set_peer("smtp", :down)
+    for booker in [ann, cy] {
+      book_march(booker, [3])
+      manager.send(Server.cancellations.overrule(seen_in_march(booker, 3), "Your rent is late"))
+    }
+
+    _ = manager.send(
+      Server.people.set_home(id_of(manager, "al"), calls.Edit.of(some(ann.home), none))
+    )
+    manager.send(Server.people.set_disabled(id_of(manager, "abe"), true))
+    book_march(cy, [3])
+    since = checkpoint()
+    set_peer("smtp", :ok)
+    wait(15m)
+
+    expect since.outgoing_calls("MAIL ann@example.com").size == 1
+    expect since.outgoing_calls("MAIL").size == 1
+    expect since.places_reached("Your rent is late").is_empty()
   })
 }
 
