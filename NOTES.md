@@ -13,14 +13,16 @@ Noise
 - If one home adjoins another, the other adjoins it. No home adjoins itself.
 - Nobody books a day that has passed, or one of the building's quiet days.
 - Noise that has been heard stays counted. A resident can't cancel a day once it has begun, and nobody can change or cancel one that has passed.
-- Every booking and every resident belongs to a home that exists.
+- Every booking, notice and resident belongs to a home that exists.
 
 Who may do what
 - A **visitor** can only sign in, join or reset a password.
 - A **newcomer** has an account and no home. They can tell the managers where they live, and see nothing of the building but its name.
-- A **resident** books, changes and cancels work for their own home only. They see the work of their own home and of those that adjoin it. To plan, they also see each adjoining home's limit and which of its days are noisy, but not whose work that is or what it is. They never see another household's names or email addresses.
+- A **resident** books, changes and cancels work for their own home only. They see the work of their own home and of those that adjoin it. To plan, they also see each adjoining home's limit and which of its days are noisy, but not whose work that is or what it is. They never see another household's names or email addresses, or why its day was canceled.
 - Only a **manager** changes the building's settings, its homes, what adjoins what, and who lives where. A manager sees every home's calendar and can book for any home, under the same limits. A manager who cancels another home's day has to say why, and that home is told.
 - An **admin** is a manager who also gives out roles.
+- A notice of a cancellation is only written by the manager who cancels that day. Nobody rewords it, or takes it away while it's due to be shown.
+- A request for a home is the newcomer's own. Nobody else writes it, and no other resident or newcomer can end it.
 
 ## Other rules
 - The building's limit is 1 to 7 days, and starts at 3. A manager can give one home a limit of its own, from 1 to 7, and the lower of the two applies.
@@ -29,9 +31,9 @@ Who may do what
 - A day that a home already hears can always be shared, even if that home is over its limit.
 - Several days that are booked together are all saved, or none is.
 - A home has at most one booking on a day. Its hours are for the neighbors to plan by, and a morning counts as a whole noisy day.
-- Days can be booked from today to 180 days ahead. "Today" is by the building's time zone, which is UTC until a manager sets it.
+- Days can be booked from today to 180 days ahead. "Today" is by the building's time zone, which is UTC until a manager sets it. Changing the zone changes today at once, and can move it back.
 - A manager can still cancel today's work, as when it was booked by mistake.
-- The reason for a manager's cancellation stays on the home's calendar until the day has passed, or the home books it again. Its residents are also mailed a link to it.
+- The reason for a manager's cancellation stays on the home's calendar until the day has passed, or is booked again for that home. Its residents are also mailed a link to it.
 - Making a weekday quiet leaves the bookings that are already on it.
 - Up to four days are suggested from the weeks on the screen. Each can be booked, and at least one adjoining home already hears work on it. Those that disturb the fewest other homes come first, and then the earliest.
 - Bookings belong to the home. Everyone who lives there can change them, and they stay when someone moves out. A person lives in at most one home.
