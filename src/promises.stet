@@ -141,7 +141,7 @@ pub spec fn has_fitting_notices(db: State) -> Bool {
   }
 }
 
-spec fn only_newcomers_ask(db: State) -> Bool {
+pub spec fn only_newcomers_ask(db: State) -> Bool {
   every user_id: Text {
     db.requests.row(user_id) is none or db.residents.row(user_id) is none
   }

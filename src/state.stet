@@ -146,9 +146,13 @@ pub State is saved_state.Stored {
     )
 
     // A start tests all the stored rows in the same way, so the server only ever has a valid State.
-    proved require if promises.is_valid(before) and checks.have_passed() {
-      promises.is_valid(after)
-    }
+    // Its four parts come first, since the prover finds each more easily than the whole.
+    spec is_checked = promises.is_valid(before) and checks.have_passed()
+    proved require if is_checked { promises.has_whole_walls(after) }
+    proved require if is_checked { promises.has_no_strays(after) }
+    proved require if is_checked { promises.has_fitting_notices(after) }
+    proved require if is_checked { promises.only_newcomers_ask(after) }
+    proved require if is_checked { promises.is_valid(after) }
   }
 }
 
