@@ -1,8 +1,12 @@
 import test_tabs { css }
-import server/scenarios { TestClient, kill, start }
+import server/scenarios { TestClient, kill, start, wait }
 import ../share/days { march }
 import ./account { joined, signed_in }
+import ./bookings { book_march, seen_in_march, try_march }
+import ./homes { laid_out }
 import ./main { play }
+import ./people { resident }
+import ./cancellations
 
 pub fn change_rules(manager: TestClient, change: fn(edit Settings)) {
   saved = manager.send(Server.building.settings())
@@ -50,6 +54,23 @@ test "the rules aren't changed by a resident, from an old screen or to a made-up
 
     change_rules(admin, rules => { rules.weekly_limit = 1 })
     expect admin.send(raise) fails e and e.code == "changed_elsewhere"
+  })
+}
+
+test "a change of time zone doesn't hand back noise that has been heard" with scenarios {
+  play(() => {
+    manager = laid_out()
+    ann = resident(manager, "ann", "2A")
+    change_rules(manager, rules => { rules.time_zone = "Pacific/Auckland" })
+    book_march(ann, [1, 2, 3])
+
+    wait(20h)  // It's 6 pm on Tuesday at the building, and still Monday in Chicago.
+    change_rules(manager, rules => { rules.time_zone = "America/Chicago" })
+    expect ann.client.send(Server.bookings.cancel(seen_in_march(ann, 2))) fails e
+      and e.message == "Tue, Mar 2 has already begun, so it stays counted."
+    expect manager.send(Server.cancellations.overrule(seen_in_march(ann, 1), "No")) fails e
+      and e.message == "Mon, Mar 1 has already passed."
+    expect try_march(ann, [4]).starts_with("Thu, Mar 4 would give")
   })
 }
 
