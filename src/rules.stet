@@ -33,6 +33,11 @@ pub fn leaves_the_past(before: State, after: State, now: Moment, is_manager: Boo
   })
 }
 
+// The two rules above go by today's date, so moving that back would be a way around both.
+pub fn never_turns_back(before: State, after: State, now: Moment) -> Bool {
+  after.building == before.building or after.building.today(now) >= before.building.today(now)
+}
+
 // ## Who changes what
 
 pub fn leaves_building(before: State, after: State) -> Bool {

@@ -83,6 +83,10 @@ pub State is saved_state.Stored {
     )
     proved require kept_past
 
+    kept_today =
+      tx.keeps_rule("today never moves back", rules.never_turns_back(before, after, tx.now))
+    proved require kept_today
+
     kept_own_bookings = tx.keeps_rule(
       "only its residents and the managers change a home's bookings",
       is_manager or rules.changes_only_own_bookings(before, after, tx.user_id),

@@ -182,6 +182,13 @@ test "noise that has been heard stays counted" {
   expect not is_allowed("ann", manager, current => current.bookings.remove(("A", march(2))))
 }
 
+// It's midnight in UTC.
+test "nobody turns today back, even a manager" {
+  (time_zone, is_behind) =
+    each(("Europe/Berlin", false), ("Pacific/Kiritimati", false), ("Atlantic/Azores", true))
+  expect is_allowed("max", manager, it => { it.building.time_zone = time_zone }) != is_behind
+}
+
 test "nobody rewrites the work of a day that's over" {
   (date, is_open) = each((2, false), (3, true))
   sanding = Private("A", Booking(Work { kind: :sanding }, ""))
