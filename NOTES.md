@@ -13,6 +13,7 @@ Noise
 - If one home adjoins another, the other adjoins it. No home adjoins itself.
 - Nobody books a day that has passed, or one of the building's quiet days.
 - Noise that has been heard stays counted. A resident can't cancel a day once it has begun, and nobody can change or cancel one that has passed.
+- No change moves today back, not even a new time zone.
 - Every booking, notice and resident belongs to a home that exists.
 
 Who may do what
@@ -31,7 +32,7 @@ Who may do what
 - A day that a home already hears can always be shared, even if that home is over its limit.
 - Several days that are booked together are all saved, or none is.
 - A home has at most one booking on a day. Its hours are for the neighbors to plan by, and a morning counts as a whole noisy day.
-- Days can be booked from today to 180 days ahead. "Today" is by the building's time zone, which is UTC until a manager sets it. Changing the zone changes today at once, and can move it back.
+- Days can be booked from today to 180 days ahead. "Today" is by the building's time zone, which is UTC until a manager sets it. If a new zone's date is later, today moves on at once. If it's earlier, today stays where it is until that zone catches up.
 - A manager can still cancel today's work, as when it was booked by mistake.
 - The reason for a manager's cancellation stays on the home's calendar until the day has passed, or is booked again for that home. Its residents are also mailed a link to it.
 - Making a weekday quiet leaves the bookings that are already on it.

@@ -1,7 +1,7 @@
 // The settings that apply to the whole building.
 import calls { Edit }
 import tzdata
-import server/backend { Staff }
+import server/backend { Staff, Tx }
 import ../share/days { Weekday }
 import ./rows { Building, BuildingName, Limit }
 import ./state { State }
@@ -14,7 +14,7 @@ pub data Settings {
 }
 
 fn Settings.new(building: Building) -> Settings {
-  Building { name, weekly_limit, quiet_days, time_zone } = building
+  Building { name, weekly_limit, quiet_days, time_zone, .. } = building
   Settings { name, weekly_limit, quiet_days, time_zone }
 }
 
@@ -22,9 +22,17 @@ export query settings(_: Staff, db: State) -> Settings { Settings(db.building) }
 
 export query time_zones(_: Staff) -> List<Text> { tzdata.names() }
 
-export mutation change_settings(_: Staff, edit db: State, change: Edit<Settings>) -> Settings {
+export mutation change_settings(
+  _: Staff,
+  edit db: State,
+  edit tx: Tx,
+  change: Edit<Settings>,
+) -> Settings {
   Settings { name, weekly_limit, quiet_days, time_zone } = change.over(Settings(db.building))
   if not tzdata.names().has(time_zone) { fail calls.invalid("Choose a time zone from the list.") }
-  db.building = Building { name, weekly_limit, quiet_days, time_zone }
+
+  today = db.building.today(tx.now)
+  db.building = Building { ..db.building, name, weekly_limit, quiet_days, time_zone }
+  if db.building.today(tx.now) < today { db.building.earliest_today = today }
   Settings(db.building)
 }

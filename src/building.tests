@@ -1,12 +1,13 @@
 import test_tabs { css }
-import server/scenarios { TestClient, kill, start, wait }
+import server/scenarios { TestClient, kill, move_clock, start, wait }
 import ../share/days { march }
 import ./account { joined, signed_in }
 import ./bookings { book_march, seen_in_march, try_march }
-import ./homes { laid_out }
+import ./homes { home_named, laid_out }
 import ./main { play }
 import ./people { resident }
 import ./cancellations
+import ./planning
 
 pub fn change_rules(manager: TestClient, change: fn(edit Settings)) {
   saved = manager.send(Server.building.settings())
@@ -71,6 +72,27 @@ test "a change of time zone doesn't hand back noise that has been heard" with sc
     expect manager.send(Server.cancellations.overrule(seen_in_march(ann, 1), "No")) fails e
       and e.message == "Mon, Mar 1 has already passed."
     expect try_march(ann, [4]).starts_with("Thu, Mar 4 would give")
+  })
+}
+
+// The two zones are 25 hours apart.
+test "today waits for a new zone that's behind, through other changes and a restart, and then goes on"
+    with scenarios {
+  play(() => {
+    manager = laid_out()
+    asking = Server.planning.for_home(home_named(manager, "2A").id)
+    wait(90m)
+    change_rules(manager, rules => { rules.time_zone = "Pacific/Kiritimati" })
+    change_rules(manager, rules => { rules.time_zone = "Pacific/Pago_Pago" })
+    change_rules(manager, rules => { rules.weekly_limit = 2 })
+    kill()
+    start([])
+
+    // It's half past 11 on the night of February 28 in Pago Pago.
+    for date in [2, 2, 2, 3, 4] {
+      expect manager.send(asking).today == march(date)
+      move_clock(24h)
+    }
   })
 }
 

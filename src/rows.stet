@@ -21,11 +21,16 @@ pub data Building {
   weekly_limit: Limit = 3,
   quiet_days: List<Weekday> = [],
   time_zone: Text = "UTC",
+
+  // If a new time zone's date is earlier than the old one's, today waits here until it catches up.
+  earliest_today: Day = 0,
 }
 
 pub fn Building.today(self, now: Moment) -> Day {
+  claim result >= @earliest_today
+
   zone = tzdata.load(@time_zone) else panic("a time zone is checked before it's saved")
-  days.from_date(zone.to_local(now).date)
+  max(days.from_date(zone.to_local(now).date), @earliest_today)
 }
 
 pub fn Building.is_quiet(self, day: Day) -> Bool { @quiet_days.has(days.weekday(day)) }

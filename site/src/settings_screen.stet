@@ -38,12 +38,17 @@ view SettingsScreen() at "/settings" in Shell {
         </label>
       }
     </fieldset>
-    <label>
-      "Time zone"
-      <select value={edit @draft.time_zone}>
-        for zone in @zones { <option value={zone}>{zone}</option> }
-      </select>
-    </label>
+    <div>
+      <label>
+        "Time zone"
+        <select value={edit @draft.time_zone}>
+          for zone in @zones { <option value={zone}>{zone}</option> }
+        </select>
+      </label>
+      <small class="hint">
+        "The calendars never go back a day. If it's still yesterday in the new zone, they wait for it."
+      </small>
+    </div>
     <footer><button class="primary">"Save"</button></footer>
   </form>
 }
