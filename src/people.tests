@@ -1,5 +1,5 @@
 import test_tabs { css, open_tab }
-import server/scenarios { TestClient, anonymous, becomes_true, checkpoint }
+import server/scenarios { TestClient, anonymous, becomes_true, checkpoint, wait }
 import ./account { join_by_form, joined, mailed_code, signed_in }
 import ./homes { home_named, laid_out }
 import ./main { play }
@@ -115,6 +115,20 @@ test "a resident can't move themselves" with scenarios {
       and e.kind is :forbidden
     expect ann.client.send(Server.account.ask_for_home("2A")) fails e
       and e.message.starts_with("You already have a home.")
+  })
+}
+
+test "a newcomer who changes their request during its review doesn't get the other home"
+    with scenarios, test_tabs {
+  play(() => {
+    (manager, mal) = (laid_out(), joined("mal"))
+    mal.send(Server.account.ask_for_home("2B"))
+    office = manager.open_tab("/people")
+    office.click("Review mal@example.com")
+    mal.send(Server.account.ask_for_home("3C"))
+    wait(5s)
+    office.click("Save")
+    expect mal.send(Server.account.me()).home_id == home_named(manager, "2B").id
   })
 }
 
