@@ -132,6 +132,43 @@ test "a newcomer who changes their request during its review doesn't get the oth
   })
 }
 
+// They ask for `first` before the form opens, and for `later` while it's open. "" is for no
+// request, or for a manager who picks nothing.
+test "a person only ever gets the home that the form opened with, or that the manager picked"
+    with scenarios, test_tabs {
+  set_time_limit(5m)
+  (first, later, picked) = (each("", "2B"), each("", "2B", "3C", "9Z"), each("", "1A"))
+  play(() => {
+    (manager, mal) = (laid_out(), joined("mal"))
+    if HomeName.of(first) is some(name) { mal.send(Server.account.ask_for_home(name)) }
+    office = manager.open_tab("/people")
+    office.click("Change mal@example.com")
+    office.click("Set their home")
+    if picked != "" { office.type("Their home", picked) }
+    if HomeName.of(later) is some(name) { mal.send(Server.account.ask_for_home(name)) }
+    wait(5s)
+
+    office.click("Save")
+    saved = manager.send(Server.people.list()).first_where(person => person.name == "mal")
+    expect saved?.home == if picked == "" { first } else { picked }
+  })
+}
+
+test "a review that was left open doesn't undo another manager's answer" with scenarios, test_tabs {
+  is_accepted = each(false, true)
+  play(() => {
+    (manager, mal) = (laid_out(), joined("mal"))
+    mal.send(Server.account.ask_for_home("2B"))
+    office = manager.open_tab("/people")
+    office.click("Review mal@example.com")
+    answer = if is_accepted { some(copy home_named(manager, "1A").id) } else { none }
+    _ = manager.send(Server.people.set_home(id_of(manager, "mal"), Edit.of(none, answer)))
+    wait(5s)
+    office.click("Save")
+    expect mal.send(Server.account.me()).home_id == answer
+  })
+}
+
 test "a manager turns down a request for a home" with scenarios, test_tabs {
   play(() => {
     (manager, mal) = (laid_out(), joined("mal"))
