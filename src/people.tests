@@ -127,6 +127,7 @@ test "a newcomer who changes their request during its review doesn't get the oth
     office.click("Review mal@example.com")
     mal.send(Server.account.ask_for_home("3C"))
     wait(5s)
+    expect office.is_visible("They say that they live in 3C.")
     office.click("Save")
     expect mal.send(Server.account.me()).home_id == home_named(manager, "2B").id
   })

@@ -41,10 +41,13 @@ pub view InviteDialog(all: List<ListedHome>, is_admin: Bool, on.close) {
 
 // If the person has named a home, the form starts with that one.
 pub view MoveDialog(person: Person, all: List<ListedHome>, on.close) {
-  live named =
-    all.first_where(home => home.details.name.equals_no_case_ascii(person.asked_for else ""))
-  var draft =
-    Draft.of(person.home_id).preset((edit new) => if @named is some(home) { new.set(home.id) })
+  // This doesn't follow their request, or they could swap the home just before Save is pressed.
+  var named_id = all
+    .first_where(home => home.details.name.equals_no_case_ascii(person.asked_for else ""))
+    .map(home => copy home.id)
+  var draft = Draft.of(person.home_id).preset((edit new) => {
+    if person.asked_for is not none and @named_id is some(id) { new.set(id) }
+  })
 
   <dialog.Dialog aria-label="Someone's home" on.close={on.close()}>
     <form
@@ -59,6 +62,9 @@ pub view MoveDialog(person: Person, all: List<ListedHome>, on.close) {
       <p class="muted">
         "{person.email} will see that home's calendar, and can book and cancel its days."
       </p>
+      if person.asked_for is some(name) {
+        <p role="status">"They say that they live in {name}."</p>
+      }
       <label>"Their home" <select value={edit @draft}><HomeOptions all={all}/></select></label>
       <footer>
         <button type="button" on.click={on.close()}>"Close"</button>

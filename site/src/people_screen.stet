@@ -44,7 +44,7 @@ view PeopleScreen() at "/people" in Shell {
     <InviteDialog all={@all_homes} is_admin={@me.is_admin} on.close={@is_inviting = false}/>
   }
   if @everyone.first_where(person => person.id == @moving_id) is some(person) {
-    <MoveDialog person={person} all={@all_homes} on.close={@moving_id = none}/>
+    <MoveDialog key={person.id} person={person} all={@all_homes} on.close={@moving_id = none}/>
   }
 }
 
