@@ -1,7 +1,7 @@
 import test_tabs { css, open_tab }
 import server/scenarios { TestClient, anonymous, becomes_true, checkpoint, wait }
 import ./account { join_by_form, joined, mailed_code, signed_in }
-import ./homes { home_named, laid_out }
+import ./homes { change_home, home_named, laid_out }
 import ./main { play }
 import ./people
 import ./reset
@@ -115,6 +115,20 @@ test "a resident can't move themselves" with scenarios {
       and e.kind is :forbidden
     expect ann.client.send(Server.account.ask_for_home("2A")) fails e
       and e.message.starts_with("You already have a home.")
+  })
+}
+
+test "a request finds its home whatever its case, spaces or way of typing an accent"
+    with scenarios, test_tabs {
+  typed: HomeName = each("Étage 1 ", " Étage 1", "étage 1", "E\u{301}TAGE 1")
+  play(() => {
+    (manager, ann) = (laid_out(), joined("ann"))
+    change_home(manager, "1A", home => { home.name = "Étage 1" })
+    ann.send(Server.account.ask_for_home(typed))
+    office = manager.open_tab("/people")
+    office.click("Review ann@example.com")
+    office.click("Save")
+    expect ann.send(Server.account.me()).home_id == home_named(manager, "Étage 1").id
   })
 }
 
