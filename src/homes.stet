@@ -108,8 +108,7 @@ fn checked(db: State, id: Str, details: Details) -> Home {
 
   name =
     HomeName.of(unicode.trim(details.name)) else fail calls.invalid("Enter a name.", field: "name")
-  if db.homes.find(it => it.name, unicode.name_key(name)) is some((other_id, _))
-      and other_id != id {
+  if db.home_called(name) is some(other_id) and other_id != id {
     fail calls.invalid("There's already a home called {name}.", field: "name")
   }
 

@@ -38,6 +38,7 @@ pub data Person {
   home_id: Text?,
   home: Text,
   asked_for: HomeName?,
+  asked_home_id: Text?,  // It's none if no home has that name.
   is_invited: Bool,
   is_disabled: Bool,
   may_change: Bool,
@@ -55,6 +56,11 @@ export query list(staff: Staff) -> List<Person> {
     home_id: db.residents.get(member.id),
     home: db.home_name(db.residents.get(member.id) else ""),
     asked_for: db.requests.get(member.id),
+    asked_home_id: if db.requests.get(member.id) is some(name) {
+      db.home_called(name)
+    } else {
+      none
+    },
     is_invited: member.invited,
     is_disabled: member.disabled,
     may_change: member.role < staff.role

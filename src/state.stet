@@ -1,5 +1,6 @@
 // What the server saves, and the rules that it follows. Rows are held in memory, and each change is
 // synced to a log on disk before the reply is sent.
+import unicode
 import server/members
 import server/private_rows { Private }
 import server/saved_state
@@ -161,6 +162,12 @@ pub State is saved_state.Stored {
 }
 
 pub fn State.home_name(self, home_id: Str) -> Text { @homes.get(home_id)?.name else "" }
+
+// Returns the id of the home with this name, whatever its case or the spaces around it.
+pub fn State.home_called(self, name: Str) -> Text? {
+  (id, _) = try @homes.find(it => it.name, unicode.name_key(name))
+  id
+}
 
 pub fn State.neighbors_of(self, home_id: Str) -> List<Text> {
   @homes.get(home_id)?.neighbors else []

@@ -42,9 +42,7 @@ pub view InviteDialog(all: List<ListedHome>, is_admin: Bool, on.close) {
 // If the person has named a home, the form starts with that one.
 pub view MoveDialog(person: Person, all: List<ListedHome>, on.close) {
   // This doesn't follow their request, or they could swap the home just before Save is pressed.
-  var named_id = all
-    .first_where(home => home.details.name.equals_no_case_ascii(person.asked_for else ""))
-    .map(home => copy home.id)
+  var named_id = person.asked_home_id
   var draft = Draft.of(person.home_id).preset((edit new) => {
     if person.asked_for is not none and @named_id is some(id) { new.set(id) }
   })
