@@ -93,6 +93,16 @@ test "a resident takes a suggestion, sees what it means for each neighbor, and b
   })
 }
 
+test "the chosen days are still there after a look at the calendar" with test_tabs {
+  play(() => {
+    (tab, _) = open_planner()
+    tab.click("Wed, Mar 10")
+    tab.click("Calendar")
+    tab.back()
+    expect tab.texts(css(".chosen button")) == ["Wed, Mar 10"]
+  })
+}
+
 test "the days of this week that have passed still count" with test_tabs {
   play(() => {
     (tab, _) = open_planner()
