@@ -1,5 +1,5 @@
 import test_tabs { BrowserTab, css }
-import server/scenarios { becomes_true, move_clock, wait }
+import server/scenarios { becomes_true, kill, move_clock, start, wait }
 import ../share/days { march }
 import ../share/work { Work }
 import ./bookings { book_march }
@@ -100,6 +100,52 @@ test "the chosen days are still there after a look at the calendar" with test_ta
     tab.click("Calendar")
     tab.back()
     expect tab.texts(css(".chosen button")) == ["Wed, Mar 10"]
+  })
+}
+
+type Detour = other_weeks | link_and_back | back_and_forward | reload | outage
+
+test "a booking that's half made outlasts any detour, and is then booked as it was made"
+    with test_tabs {
+  set_time_limit(5m)
+  detour = Detour.all[each(0..5)]
+  play(() => {
+    (tab, _) = open_planner()
+    for label in ["Thu, Mar 11", "Fri, Mar 12", "Tue, Mar 2", "Drop Fri, Mar 12"] {
+      tab.click(label)
+    }
+
+    tab.type("Work", "sanding")
+    tab.type("Note for your neighbors", "The hall")
+    wait(2s)
+    match detour {
+      :other_weeks => tab.click("Later")
+      :link_and_back => {
+        tab.click("Calendar")
+        tab.back()
+      }
+      :back_and_forward => {
+        tab.back()
+        tab.forward()
+      }
+      :reload => tab.reload()
+      :outage => {
+        kill()
+        wait(1m)
+        start([])
+        wait(1m)
+      }
+    }
+
+    expect tab.texts(css(".chosen button")) == ["Tue, Mar 2", "Thu, Mar 11"]
+    tab.click("Book 2 days")
+    expect tab.texts(css("#own .date")) == ["Tue, Mar 2", "Thu, Mar 11"]
+    expect tab.texts(css(".job.own")) == ["2C Sanding", "2C Sanding"]
+    expect tab.texts(css("#own small")) == ["All day · The hall", "All day · The hall"]
+
+    // Once they're booked, they aren't offered again.
+    tab.back()
+    expect tab.count(css(".chosen button")) == 0
   })
 }
 
