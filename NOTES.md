@@ -37,6 +37,7 @@ Who may do what
 - The reason for a manager's cancellation stays on the home's calendar until the day has passed, or is booked again for that home. Its residents are also mailed a link to it.
 - Making a weekday quiet leaves the bookings that are already on it.
 - Up to four days are suggested from the weeks on the screen. Each can be booked, and at least one adjoining home already hears work on it. Those that disturb the fewest other homes come first, and then the earliest.
+- Days that are chosen and not yet booked outlast a reload, Back and Forward. A link to "Book days" starts afresh.
 - Bookings belong to the home. Everyone who lives there can change them, and they stay when someone moves out. A person lives in at most one home.
 - A manager's form starts with the home that a newcomer had asked for when it was opened. If they then ask for another, the form says so, and its choice stays.
 - A newcomer's request ends when a manager sets their home, even to none, or disables them.

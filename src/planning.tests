@@ -149,6 +149,17 @@ test "a booking that's half made outlasts any detour, and is then booked as it w
   })
 }
 
+test "an address that repeats a day, or has them out of order, books each once" with test_tabs {
+  play(() => {
+    ann = resident(laid_out(), "ann", "2A")
+    repeats = "&chosen={march(3)}".repeat(200)
+    tab = ann.client.open_tab("/homes/{ann.home}/book?chosen={march(9)}" + repeats)
+    expect tab.texts(css(".chosen button")) == ["Wed, Mar 3", "Tue, Mar 9"]
+    tab.click("Book 2 days")
+    expect tab.texts(css("#own .date")) == ["Wed, Mar 3", "Tue, Mar 9"]
+  })
+}
+
 test "the days of this week that have passed still count" with test_tabs {
   play(() => {
     (tab, _) = open_planner()

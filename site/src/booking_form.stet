@@ -13,8 +13,11 @@ import ./weeks { Meter, SideIcon }
 
 pub view BookingForm(home_id: Text, plan: Planner, edit chosen: List<Day>) {
   var draft = Draft<Work>.blank()
-  live count = @chosen.size.with_noun("day", "days")
-  live problems = @chosen.filter_map(day => problem(plan, @chosen, day))
+
+  // They come from the address, which can list them in any order, and more than once.
+  live in_order = Set.of(@chosen).keys().sorted()
+  live count = @in_order.size.with_noun("day", "days")
+  live problems = @in_order.filter_map(day => problem(plan, @chosen, day))
 
   <form
     class="card"
@@ -22,7 +25,7 @@ pub view BookingForm(home_id: Text, plan: Planner, edit chosen: List<Day>) {
     key={home_id}
     on.submit={
       done = "You've booked {@count}."
-      await Server.bookings.book(home_id, @chosen, form)
+      await Server.bookings.book(home_id, @in_order, form)
       @chosen = []
       toasts.show(done, kind: :success)
       router.push("/homes/{home_id}")
@@ -31,7 +34,7 @@ pub view BookingForm(home_id: Text, plan: Planner, edit chosen: List<Day>) {
     <h2>"Your booking"</h2>
     <div class="row chosen">
       if @chosen.is_empty() { <p class="muted">"Choose days in the calendar."</p> }
-      for day in @chosen {
+      for day in @in_order {
         <button
           type="button"
           class="small"
@@ -44,7 +47,7 @@ pub view BookingForm(home_id: Text, plan: Planner, edit chosen: List<Day>) {
     </div>
     for text in @problems { <p class="alert danger" role="alert">{text}</p> }
     if not plan.neighbors.is_empty() {
-      for monday in Set.of(@chosen.map(days.monday)) {
+      for monday in Set.of(@in_order.map(days.monday)) {
         <Effect plan={plan} chosen={@chosen} monday={monday}/>
       }
     }

@@ -8,17 +8,17 @@ import ./booking_form { BookingForm }
 import ./shell { Shell }
 import ./weeks { DayNumber, WeekGrid, WeekPager }
 
-view BookingScreen(home_id: Text, edit week: WeekOffset = 0) at "/homes/{home_id}/book" in Shell {
+// The chosen days are in the address, so that they outlast a reload or a look at another screen.
+view BookingScreen(
+  home_id: Text,
+  edit week: WeekOffset = 0,
+  edit chosen: List<Day> = [],
+) at "/homes/{home_id}/book" in Shell {
   live plan = await Server.planning.for_home(home_id)
   live mondays = days.mondays(@plan.today, @week, weeks_shown)
-  var chosen = List<Day>()
 
   fn toggle(day: Day) {
-    @chosen = if @chosen.has(day) {
-      @chosen.filter(it => it != day)
-    } else {
-      (@chosen + [day]).sorted()
-    }
+    if @chosen.has(day) { @chosen.retain(it => it != day) } else { @chosen.push(day) }
   }
 
   <title>"Book days for {@plan.home}"</title>
