@@ -34,6 +34,22 @@ test "a manager cancels a day, and its home is told why until it books that day 
   })
 }
 
+test "the form for canceling a day doesn't open by itself when that day is booked again"
+    with test_tabs {
+  play(() => {
+    manager = laid_out()
+    ann = resident(manager, "ann", "2A")
+    book_march(ann, [3])
+    office = manager.open_tab("/bookings")
+    office.click("Cancel 2A on Wed, Mar 3")
+    ann.client.send(Server.bookings.cancel(seen_in_march(ann, 3)))
+    wait(5s)
+    book_march(ann, [3])
+    wait(5s)
+    expect not office.is_visible("Reason")
+  })
+}
+
 test "a manager can cancel today but not yesterday, and a neighbor can neither cancel nor read why" {
   play(() => {
     manager = laid_out()
