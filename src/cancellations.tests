@@ -50,6 +50,31 @@ test "the form for canceling a day doesn't open by itself when that day is booke
   })
 }
 
+test "each form about a booking ends with that booking, whoever cancels it" with test_tabs {
+  set_time_limit(5m)
+  (is_office, is_overruled) = (each(false, true), each(false, true))
+  play(() => {
+    manager = laid_out()
+    ann = resident(manager, "ann", "2A")
+    book_march(ann, [3])
+    tab = if is_office { manager.open_tab("/bookings") } else { ann.client.open_tab("/") }
+    opener = if is_office { "Cancel 2A on Wed, Mar 3" } else { "Edit Wed, Mar 3" }
+    tab.click(opener)
+    if is_overruled {
+      manager.send(Server.cancellations.overrule(seen_in_march(ann, 3), "No"))
+    } else {
+      ann.client.send(Server.bookings.cancel(seen_in_march(ann, 3)))
+    }
+
+    expect becomes_true(5s, () => tab.count(css("dialog form")) == 0)
+    book_march(ann, [3])
+    wait(5s)
+    expect tab.count(css("dialog form")) == 0
+    tab.click(opener)
+    expect tab.count(css("dialog form")) == 1
+  })
+}
+
 test "a manager can cancel today but not yesterday, and a neighbor can neither cancel nor read why" {
   play(() => {
     manager = laid_out()
