@@ -15,6 +15,14 @@ view AllBookingsScreen() at "/bookings" in Shell {
   live upcoming = await Server.overview.upcoming()
   live over = await Server.overview.overloads()
   var canceling_id: Text? = none
+  live canceling = @upcoming.first_where(row => id_of(row) == @canceling_id)
+
+  // If that day is booked again, the new booking has the same id.
+  task forget_canceled {
+    run while @canceling_id is not none and @canceling is none
+
+    @canceling_id = none
+  }
 
   <title>"Bookings"</title>
   <hgroup><h1>"Bookings"</h1><p>"All the work in the building, from today on."</p></hgroup>
@@ -22,7 +30,7 @@ view AllBookingsScreen() at "/bookings" in Shell {
     <p>"A home only gets a day back once every job that it hears then is canceled."</p>
   </Overloads>
   <BookingTable upcoming={@upcoming} on.cancel={@canceling_id = value}/>
-  if @upcoming.first_where(row => id_of(row) == @canceling_id) is some(row) {
+  if @canceling is some(row) {
     <CancelDialog row={row} on.close={@canceling_id = none}/>
   }
 }
