@@ -1,4 +1,4 @@
-import test_tabs { css, role }
+import test_tabs { BrowserTab, css, role }
 import server/scenarios { TestClient, anonymous, wait }
 import ./account { joined, signed_in }
 import ./main { play }
@@ -124,8 +124,7 @@ test "a manager adds a home, renames it and removes it" with scenarios, test_tab
     tab.click("Add a home")
     tab.type("Name", "3a")
     tab.type("Floor", "4")
-    tab.type("Shares a wall or a floor with", "3B")
-    tab.click(role(:option, "3B"))
+    choose_neighbor(tab, "3B")
     tab.click("Add")
     expect tab.is_visible("There's already a home called 3a.")
     tab.type("Name", "4A")
@@ -162,4 +161,28 @@ test "a form that was left open doesn't undo a wall that another manager has add
     expect adjoining(manager, "1A") == "1B 2A 2B"
     expect home_named(manager, "1A").details.own_limit == 2
   })
+}
+
+test "a new home can still be added after a neighbor that was chosen for it is removed"
+    with scenarios, test_tabs {
+  play(() => {
+    manager = laid_out()
+    tab = manager.open_tab("/building")
+    tab.click("Add a home")
+    tab.type("Name", "4A")
+    choose_neighbor(tab, "3A")
+    manager.send(Server.homes.remove(Seen.of(home_named(manager, "3A"))))
+    wait(5s)
+    tab.click("Add")
+    expect tab.is_visible("One of the adjoining homes has been removed.")
+
+    tab.click("Remove: Removed home")
+    tab.click("Add")
+    expect home_named(manager, "4A").details.neighbors.is_empty()
+  })
+}
+
+fn choose_neighbor(tab: BrowserTab, name: Str) {
+  tab.type("Shares a wall or a floor with", name)
+  tab.click(role(:option, name))
 }
