@@ -182,6 +182,36 @@ test "a new home can still be added after a neighbor that was chosen for it is r
   })
 }
 
+// 3A is a wall that's being added, 1B one that 1A has already, and 2C has nothing to do with it.
+test "a home's form saves just the walls that it shows, whichever home is removed meanwhile"
+    with scenarios, test_tabs {
+  set_time_limit(5m)
+  (opener, button) = each(("Add a home", "Add"), ("Edit 1A", "Save"))
+  removed = each("3A", "1B", "2C")
+  play(() => {
+    manager = laid_out()
+    tab = manager.open_tab("/building")
+    tab.click(opener)
+    tab.type("Name", "Loft")
+    for name in ["3A", "3C"] { choose_neighbor(tab, name) }
+    manager.send(Server.homes.remove(Seen.of(home_named(manager, removed))))
+    wait(5s)
+
+    if tab.is_visible("Remove: Removed home") { tab.click("Remove: Removed home") }
+    shown = ["1B", "2A", "3A", "3C"].filter(name => tab.is_visible("Remove: {name}"))
+
+    // Removing 1B changed 1A's walls too, so the form asks whose to keep.
+    tab.click(button)
+    if opener == "Edit 1A" and removed == "1B" {
+      tab.click("Keep mine")
+      tab.click(button)
+    }
+
+    expect tab.count(css("dialog form")) == 0
+    expect adjoining(manager, "Loft") == shown.join(" ") and shown.has("3C")
+  })
+}
+
 fn choose_neighbor(tab: BrowserTab, name: Str) {
   tab.type("Shares a wall or a floor with", name)
   tab.click(role(:option, name))
