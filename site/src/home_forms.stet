@@ -93,6 +93,11 @@ view HomeFields(edit home: Draft<Details>, others: List<ListedHome>) {
   live options = others.map(other => combobox.Option { value: other.id, label: other.details.name })
   live chosen_ids = @home.neighbors.value() else []
 
+  // Another manager may remove a home that's chosen here. It needs a chip, to be taken off.
+  live removed = @chosen_ids
+    .filter(id => not others.any(other => other.id == id))
+    .map(id => combobox.Option { value: id, label: "Removed home" })
+
   <div class="field-row">
     <Field label="Name" value={edit @home.name} required/>
     <Field label="Floor" type="number" value={edit @home.floor} required/>
@@ -101,7 +106,7 @@ view HomeFields(edit home: Draft<Details>, others: List<ListedHome>) {
     <label for="neighbors">"Shares a wall or a floor with"</label>
     <combobox.MultiSelect
       id="neighbors"
-      chosen={@options.filter(option => @chosen_ids.has(option.value))}
+      chosen={@options.filter(option => @chosen_ids.has(option.value)) + @removed}
       options={@options.filter(option => text_search.contains(option.label, @search))}
       on.search={@search = value}
       on.change={@home.neighbors.set(value.map(option => option.value))}
