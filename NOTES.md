@@ -1,6 +1,11 @@
 # Notes
 
 ## Open questions
+The first four are harms that the rules permit today. Please decide them before a release.
+- **If a manager cancels today's work, should the day stay counted?** It doesn't, so that a mistake can be undone. But if work is stopped at noon, the neighbors can be given another day that week. A manager can also book their own home each morning and cancel each night, and drill for seven days with a limit of 3. The alternative is to keep counting a canceled day once it has begun, even if nobody worked.
+- **If a manager removes a wall, should the days already heard through it stay counted?** They don't, since the wall is taken to have been a mistake. If it was real, a home that heard Monday to Wednesday can be given Thursday to Saturday too. The alternative is to save who heard each day.
+- **Should a home be told when one of its own residents cancels a day?** It isn't. So a manager who moves themselves into a home, cancels and moves out again leaves no reason, notice or mail. The alternative is to tell everyone else in the home of every cancellation.
+- **Should new residents see what was written before they came?** They do, since it belongs to the home: the notes on past work, and the reason for any canceled day that's still to come, which may be about the last tenant. The alternative is to show each person only what's been written since they moved in.
 - **Is a week Monday to Sunday, or any seven days in a row?** The app takes Monday to Sunday, which is what a calendar shows. So with a limit of 3, a home could hear Friday to Sunday and then Monday to Wednesday. A manager can break such a run by making Sunday a quiet day.
 - **What if a manager lowers a limit, or records a wall, after days have been booked?** The change is saved and the bookings stand, since the wall is a fact and builders have been hired. Managers are shown each home that is now over its limit, and choose what to cancel.
 - **Does a home's own work count against it?** No. The brief counts a day against the adjoining homes.
@@ -12,7 +17,7 @@ Noise
 - Two jobs on the same day are one noisy day for a home that hears both.
 - If one home adjoins another, the other adjoins it. No home adjoins itself.
 - Nobody books a day that has passed, or one of the building's quiet days.
-- Noise that has been heard stays counted. A resident can't cancel a day once it has begun, and nobody can change or cancel one that has passed.
+- A resident can't cancel a day once it has begun, and nobody can change or cancel one that has passed.
 - No change moves today back, not even a new time zone.
 - Every booking, notice and resident belongs to a home that exists.
 
@@ -34,12 +39,13 @@ Who may do what
 - A home has at most one booking on a day. Its hours are for the neighbors to plan by, and a morning counts as a whole noisy day.
 - Days can be booked from today to 180 days ahead. "Today" is by the building's time zone, which is UTC until a manager sets it. If a new zone's date is later, today moves on at once. If it's earlier, today stays where it is until that zone catches up.
 - A manager can still cancel today's work, as when it was booked by mistake.
-- The reason for a manager's cancellation stays on the home's calendar until the day has passed, or is booked again for that home. Its residents are also mailed a link to it.
+- The reason for a manager's cancellation stays on the home's calendar until the day has passed, or is booked again for that home. Its residents are also mailed a link to it. A mail that was held up is still sent after the day has passed.
 - Making a weekday quiet leaves the bookings that are already on it.
 - Up to four days are suggested from the weeks on the screen. Each can be booked, and at least one adjoining home already hears work on it. Those that disturb the fewest other homes come first, and then the earliest.
 - Days that are chosen and not yet booked outlast a reload, Back and Forward. A link to "Book days" starts afresh.
 - Bookings belong to the home. Everyone who lives there can change them, and they stay when someone moves out. A person lives in at most one home.
 - A manager's form starts with the home that a newcomer had asked for when it was opened. If they then ask for another, the form says so, and its choice stays.
+- Inviting someone again replaces their name and role. It only replaces their home if one is chosen.
 - A newcomer's request ends when a manager sets their home, even to none, or disables them.
 - Homes on the same floor are shown as sharing a wall, and others as above or below.
 - No two homes have the same name, whatever its case.

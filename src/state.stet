@@ -79,7 +79,7 @@ pub State is saved_state.Stored {
     proved require kept_open_days
 
     kept_past = tx.keeps_rule(
-      "noise that has been heard stays counted",
+      "nobody changes a day that's over, and only a manager cancels today",
       rules.leaves_the_past(before, after, tx.now, is_manager),
     )
     proved require kept_past

@@ -175,7 +175,7 @@ test "only its residents and the managers change a home's bookings" {
   expect not is_allowed("cy", current => current.bookings.remove(("A", march(4))))
 }
 
-test "noise that has been heard stays counted" {
+test "nobody cancels a day that's over, and only a manager cancels today" {
   expect is_allowed("ann", current => current.bookings.remove(("A", march(4))))
   expect not is_allowed("ann", current => current.bookings.remove(("A", march(3))))
   expect is_allowed("ann", manager, current => current.bookings.remove(("A", march(3))))
