@@ -1,19 +1,15 @@
 # Notes
 
 ## Open questions
-The first four are harms that the rules permit today. Please decide them before a release.
+The owner has answered these two, and the program doesn't follow the answers yet.
 - **If a manager cancels today's work, should the day stay counted?** It doesn't, so that a mistake can be undone. But if work is stopped at noon, the neighbors can be given another day that week. A manager can also book their own home each morning and cancel each night, and drill for seven days with a limit of 3. The alternative is to keep counting a canceled day once it has begun, even if nobody worked.
-- **If a manager removes a wall, should the days already heard through it stay counted?** They don't, since the wall is taken to have been a mistake. If it was real, a home that heard Monday to Wednesday can be given Thursday to Saturday too. The alternative is to save who heard each day.
-- **Should a home be told when one of its own residents cancels a day?** It isn't. So a manager who moves themselves into a home, cancels and moves out again leaves no reason, notice or mail. The alternative is to tell everyone else in the home of every cancellation.
 - **Should new residents see what was written before they came?** They do, since it belongs to the home: the notes on past work, and the reason for any canceled day that's still to come, which may be about the last tenant. The alternative is to show each person only what's been written since they moved in.
-- **Is a week Monday to Sunday, or any seven days in a row?** The app takes Monday to Sunday, which is what a calendar shows. So with a limit of 3, a home could hear Friday to Sunday and then Monday to Wednesday. A manager can break such a run by making Sunday a quiet day.
-- **What if a manager lowers a limit, or records a wall, after days have been booked?** The change is saved and the bookings stand, since the wall is a fact and builders have been hired. Managers are shown each home that is now over its limit, and choose what to cancel.
-- **Does a home's own work count against it?** No. The brief counts a day against the adjoining homes.
 
 ## Rules that must always hold
 Noise
 - No booking pushes a home past its weekly limit, even when several people book at the same moment. A home that is at or over its limit gets no new noisy day that week.
-- A booked day counts against every adjoining home, whoever booked it.
+- A week is Monday to Sunday.
+- A booked day counts against every adjoining home, whoever booked it. A home's own work doesn't count against it.
 - Two jobs on the same day are one noisy day for a home that hears both.
 - If one home adjoins another, the other adjoins it. No home adjoins itself.
 - Nobody books a day that has passed, or one of the building's quiet days.
@@ -32,7 +28,8 @@ Who may do what
 
 ## Other rules
 - The building's limit is 1 to 7 days, and starts at 3. A manager can give one home a limit of its own, from 1 to 7, and the lower of the two applies.
-- Noise is counted by the walls as they are now, for past days too.
+- Removing a wall corrects a mistake, so noise is counted by the walls as they are now, for past days too.
+- Bookings stand when a limit is lowered or a wall is added. Managers are shown each home that is then over its limit, and choose what to cancel.
 - A home that nobody lives in is protected like any other.
 - A day that a home already hears can always be shared, even if that home is over its limit.
 - Several days that are booked together are all saved, or none is.
@@ -40,6 +37,7 @@ Who may do what
 - Days can be booked from today to 180 days ahead. "Today" is by the building's time zone, which is UTC until a manager sets it. If a new zone's date is later, today moves on at once. If it's earlier, today stays where it is until that zone catches up.
 - A manager can still cancel today's work, as when it was booked by mistake.
 - The reason for a manager's cancellation stays on the home's calendar until the day has passed, or is booked again for that home. Its residents are also mailed a link to it. A mail that was held up is still sent after the day has passed.
+- A home isn't told when one of its own residents cancels. Managers are trusted to say who lives where.
 - Making a weekday quiet leaves the bookings that are already on it.
 - Up to four days are suggested from the weeks on the screen. Each can be booked, and at least one adjoining home already hears work on it. Those that disturb the fewest other homes come first, and then the earliest.
 - Days that are chosen and not yet booked outlast a reload, Back and Forward. A link to "Book days" starts afresh.
