@@ -2,10 +2,12 @@ import test_tabs { css }
 import server/scenarios { becomes_true, checkpoint, kill, set_peer, start, stored_rows, wait }
 import ../share/days { march }
 import ../share/work { Work }
-import ./bookings { book_march, seen_in_march }
+import ./bookings { book_march, seen_in_march, try_march }
+import ./building { change_rules }
 import ./homes { home_named, laid_out }
 import ./main { play }
 import ./people { id_of, resident }
+import ./calendar
 
 with scenarios
 
@@ -170,5 +172,21 @@ test "nobody cancels a day whose work has been changed since they saw it" {
       and e.code == "changed_elsewhere"
     expect manager.send(Server.cancellations.overrule(without_note, "No")) fails e
       and e.code == "changed_elsewhere"
+  })
+}
+
+// ## Stopping today's work
+
+test "stopping today's work doesn't give the neighbors another noisy day" {
+  play(() => {
+    manager = laid_out()
+    change_rules(manager, rules => { rules.weekly_limit = 1 })
+    (ann, bo, cy) =
+      (resident(manager, "ann", "2A"), resident(manager, "bo", "2B"), resident(manager, "cy", "2C"))
+    wait(24h * 4)
+    book_march(ann, [5])
+    manager.send(Server.cancellations.overrule(seen_in_march(ann, 5), "Stopped at noon"))
+    expect bo.client.send(Server.calendar.of_home(bo.home, 0)).noisy_this_week == 1
+    expect try_march(cy, [6]).starts_with("Sat, Mar 6 would give 2B more than 1 noisy day")
   })
 }
