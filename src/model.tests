@@ -33,6 +33,7 @@ pub data Model {
   own_limits: [Int?; 4] = [none, none, none, none],
   quiet_date: Int? = none,  // Its weekday is quiet in every week.
   jobs: List<Job> = [],
+  stopped: List<Job> = [],
   notices: List<Job> = [],
 }
 
@@ -42,7 +43,9 @@ fn Model.adjoins(self, a: Int, b: Int) -> Bool { @walls.has((min(a, b), max(a, b
 
 fn Model.limit_of(self, home: Int) -> Int { min(@limit, @own_limits[home] else 7) }
 
-fn Model.heard(self, home: Int) -> List<Job> { @jobs.filter(job => @adjoins(home, job.place)) }
+fn Model.heard(self, home: Int) -> List<Job> {
+  (@jobs + @stopped).filter(job => @adjoins(home, job.place))
+}
 
 pub fn Model.noisy_days(self, home: Int, week: Int) -> Int {
   Set.of(@heard(home).map(job => job.date).filter(date => week_of(date) == week)).size
@@ -56,6 +59,7 @@ pub fn Model.book(edit self, place: Place, dates: [Int]) -> Bool {
     is_quiet = @quiet_date is some(quiet) and (date - quiet) % 7 == 0
     if date < @today or is_quiet or @jobs.has(job) { return false }
     after.jobs.push(job)
+    after.stopped.retain(it => it != job)
     after.notices.retain(it => it != job)
   }
 
@@ -79,6 +83,7 @@ pub fn Model.cancel(edit self, job: Job) -> Bool {
 pub fn Model.overrule(edit self, job: Job) -> Bool {
   if not @jobs.has(job) or job.date < @today { return false }
   @jobs.retain(it => it != job)
+  if job.date == @today { @stopped.push(job) }
   @notices.push(job)
   true
 }
@@ -140,7 +145,7 @@ pub fn Block.check_home(self, model: Model, place: Place) {
   expect shown.weeks[..2].map(week => week.noisy_days)
     == [0, 1].map(week => model.noisy_days(place, week))
   expect shown.jobs.map(job => (job.day, job.home)).sorted()
-    == model.jobs
+    == (model.jobs + model.stopped)
       .filter(job => job.place == place or model.adjoins(place, job.place))
       .map(job => (march(job.date), Text(names[job.place])))
       .sorted()
@@ -171,6 +176,7 @@ fn Block.check_warnings(self, model: Model) {
 type Change =
   | cancel(u8)
   | overrule(u8)
+  | book_today(Place, is_stopped: Bool)
   | toggle_wall(Place, Place)
   | set_limit(Limit)
   | set_own_limit(Place, Limit?)
@@ -193,6 +199,11 @@ fn Block.try_booking(self, edit model: Model, booker: TestClient, place: Place, 
     == is_allowed
 }
 
+fn Block.try_overruling(self, edit model: Model, job: Job) {
+  overruling = Server.cancellations.overrule(@seen(job), "No")
+  expect is_accepted(() => @manager.send(overruling)) == model.overrule(job)
+}
+
 fn Block.try_change(self, edit model: Model, residents: [TestClient], change: Change) {
   match change {
     :cancel(n) => {
@@ -202,8 +213,12 @@ fn Block.try_change(self, edit model: Model, residents: [TestClient], change: Ch
     }
     :overrule(n) => {
       job = model.jobs.get(n % max(model.jobs.size, 1)) else Job { place: 0, date: 14 }
-      overruling = Server.cancellations.overrule(@seen(job), "No")
-      expect is_accepted(() => @manager.send(overruling)) == model.overrule(job)
+      @try_overruling(edit model, job)
+    }
+    :book_today(place, is_stopped) => {
+      job = Job { place, date: model.today }
+      @try_booking(edit model, residents[place], place, [job.date])
+      if is_stopped { @try_overruling(edit model, job) }
     }
     :toggle_wall(a, b) => {
       is_saved = is_accepted(() => change_home(@manager, names[a], home => {

@@ -49,6 +49,30 @@ pub proof fn no_week_is_spoiled(before: State, after: State, home_id: Str, day: 
     or noisy_days(after, home_id, day) <= noisy_days(before, home_id, day)
 }
 
+// The other way to hear too much is for a day to be forgotten. So a home that has had a noisy day,
+// today or earlier, still has it, unless it has lost one of its walls.
+pub spec fn remembers_noise(before: State, after: State, now: Moment) -> Bool {
+  every home_id: Text {
+    every day: Day {
+      if is_noisy(before, home_id, day) and day <= before.building.today(now) {
+        is_noisy(after, home_id, day) or any other_id: Text {
+          share_a_wall(before, home_id, other_id) and not share_a_wall(after, home_id, other_id)
+        }
+      }
+    }
+  }
+}
+
+pub proof fn the_past_is_remembered(before: State, after: State, now: Moment) {
+  require every key: (Text, Day) {
+    if before.bookings.row(key) is not none and after.bookings.row(key) is none {
+      key.1 > before.building.today(now)
+    }
+  }
+
+  claim remembers_noise(before, after, now)
+}
+
 // Whether these days would leave each home that hears them no new noisy day past its limit.
 pub spec fn is_bearable(db: State, source_id: Str, chosen: [Day]) -> Bool {
   every home_id: Text {

@@ -25,11 +25,11 @@ pub fn books_only_open_days(before: State, after: State, now: Moment) -> Bool {
   })
 }
 
-// Nobody touches a day that's over, and only a manager can cancel one that has begun.
-pub fn leaves_the_past(before: State, after: State, now: Moment, is_manager: Bool) -> Bool {
+// Nobody touches a day that's over, or takes away the booking of one that has begun.
+pub fn leaves_the_past(before: State, after: State, now: Moment) -> Bool {
   after.bookings.all_changes(before.bookings, ((_, day), _, new_row) => {
     today = before.building.today(now)
-    day > today or (day == today and (new_row is not none or is_manager))
+    day > today or (day == today and new_row is not none)
   })
 }
 

@@ -79,8 +79,8 @@ pub State is saved_state.Stored {
     proved require kept_open_days
 
     kept_past = tx.keeps_rule(
-      "nobody changes a day that's over, and only a manager cancels today",
-      rules.leaves_the_past(before, after, tx.now, is_manager),
+      "nobody changes a day that's over, and one that has begun stays counted",
+      rules.leaves_the_past(before, after, tx.now),
     )
     proved require kept_past
 
@@ -129,6 +129,9 @@ pub State is saved_state.Stored {
       // The weekly limit again, in words that owe nothing to src/noise.stet.
       proof if promises.is_valid(before) { promises.neighbors_are_everyone(before, after) }
       proved require if promises.is_valid(before) { promises.spares_every_home(before, after) }
+
+      proof promises.the_past_is_remembered(before, after, tx.now)
+      proved require promises.remembers_noise(before, after, tx.now)
     }
 
     only_own_name = names.all_changes(before.names, (member_id, _, _) => member_id == tx.user_id)

@@ -175,10 +175,10 @@ test "only its residents and the managers change a home's bookings" {
   expect not is_allowed("cy", current => current.bookings.remove(("A", march(4))))
 }
 
-test "nobody cancels a day that's over, and only a manager cancels today" {
+test "nobody takes away a day that has begun, even a manager" {
   expect is_allowed("ann", current => current.bookings.remove(("A", march(4))))
   expect not is_allowed("ann", current => current.bookings.remove(("A", march(3))))
-  expect is_allowed("ann", manager, current => current.bookings.remove(("A", march(3))))
+  expect not is_allowed("ann", manager, current => current.bookings.remove(("A", march(3))))
   expect not is_allowed("ann", manager, current => current.bookings.remove(("A", march(2))))
 }
 
