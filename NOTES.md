@@ -1,8 +1,7 @@
 # Notes
 
 ## Open questions
-The owner has answered these two, and the program doesn't follow the answers yet.
-- **If a manager cancels today's work, should the day stay counted?** It doesn't, so that a mistake can be undone. But if work is stopped at noon, the neighbors can be given another day that week. A manager can also book their own home each morning and cancel each night, and drill for seven days with a limit of 3. The alternative is to keep counting a canceled day once it has begun, even if nobody worked.
+The owner has answered this, and the program doesn't follow the answer yet.
 - **Should new residents see what was written before they came?** They do, since it belongs to the home: the notes on past work, and the reason for any canceled day that's still to come, which may be about the last tenant. The alternative is to show each person only what's been written since they moved in.
 
 ## Rules that must always hold
@@ -13,7 +12,8 @@ Noise
 - Two jobs on the same day are one noisy day for a home that hears both.
 - If one home adjoins another, the other adjoins it. No home adjoins itself.
 - Nobody books a day that has passed, or one of the building's quiet days.
-- A resident can't cancel a day once it has begun, and nobody can change or cancel one that has passed.
+- Once a day has begun, no cancellation takes it out of any home's count, whoever makes it.
+- A resident can't cancel a day once it has begun, and nobody can change or cancel one that has passed or been stopped.
 - No change moves today back, not even a new time zone.
 - Every booking, notice and resident belongs to a home that exists.
 
@@ -35,7 +35,9 @@ Who may do what
 - Several days that are booked together are all saved, or none is.
 - A home has at most one booking on a day. Its hours are for the neighbors to plan by, and a morning counts as a whole noisy day.
 - Days can be booked from today to 180 days ahead. "Today" is by the building's time zone, which is UTC until a manager sets it. If a new zone's date is later, today moves on at once. If it's earlier, today stays where it is until that zone catches up.
-- A manager can still cancel today's work, as when it was booked by mistake.
+- A manager can cancel today's work, which stops it. The day stays counted, even if it was booked by mistake, and can be shared or suggested like any noisy day. Canceling a later day frees it.
+- Stopped work is in no list of coming work. The drawing of the building still counts it among its home's own days.
+- A home can book its stopped day again, unless that has become a quiet day. The new job replaces the stopped one.
 - The reason for a manager's cancellation stays on the home's calendar until the day has passed, or is booked again for that home. Its residents are also mailed a link to it. A mail that was held up is still sent after the day has passed.
 - A home isn't told when one of its own residents cancels. Managers are trusted to say who lives where.
 - Making a weekday quiet leaves the bookings that are already on it.
@@ -47,4 +49,4 @@ Who may do what
 - A newcomer's request ends when a manager sets their home, even to none, or disables them.
 - Homes on the same floor are shown as sharing a wall, and others as above or below.
 - No two homes have the same name, whatever its case.
-- A home can't be removed while anyone lives in it or it has bookings, even past ones.
+- A home can't be removed while anyone lives in it or it has bookings, even past or stopped ones.

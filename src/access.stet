@@ -55,6 +55,15 @@ pub fn booking(db: State, reader: Household, source_id: Str, day: Day) -> Bookin
   stored.read(private_rows.read_as(source_id))
 }
 
+// Whether a home has booked that day, and hasn't been stopped. The rules have to know this of every
+// home, so it's no more private than a booking's key.
+pub fn has_work(db: State, home_id: Str, day: Day) -> Bool {
+  claim result == promises.has_work(db, (home_id, day))
+
+  stored = db.bookings.get((home_id, day)) else return false
+  stored.read(private_rows.read_as(home_id)) is some(found) and not found.is_stopped
+}
+
 pub fn cancellation(db: State, reader: Household, day: Day) -> Cancellation? {
   claim if result is some(found) {
     db.cancellations.row((reader.home_id, day)) == private_rows.Private(reader.home_id, found)

@@ -4,7 +4,7 @@ import server/backend { Now, Tx, User }
 import server/private_rows { Private }
 import ../share/days { Day, days_ahead }
 import ../share/work { Work }
-import ./access
+import ./access { Household }
 import ./noise
 import ./promises
 import ./roles { Role }
@@ -45,6 +45,11 @@ export mutation book(
     }
   }
 
+  // Each replaces any job that was stopped on it.
+  claim if succeeds {
+    every day in chosen { promises.has_work(db, (home_id, day)) }
+  }
+
   proof if promises.is_valid(db) { promises.counting_is_right(db) }
   _ = access.household(db, user, home_id)
   today = db.building.today(tx.now)
@@ -53,7 +58,7 @@ export mutation book(
   for day in chosen {
     invariant every key: (Text, Day) {
       identical(db.cancellations.row(key), (old db).cancellations.row(key))
-        or (db.cancellations.row(key) is none and db.bookings.row(key) is not none)
+        or (db.cancellations.row(key) is none and promises.has_work(db, key))
     }
 
     db.cancellations.remove((home_id, day))
@@ -63,7 +68,7 @@ export mutation book(
 spec fn is_open(db: State, home_id: Str, day: Day, today: Day) -> Bool {
   today <= day <= today + 180
     and not db.building.is_quiet(day)
-    and db.bookings.row((home_id, day)) is none
+    and not promises.has_work(db, (home_id, day))
 }
 
 fn check_is_open(db: State, home_id: Str, day: Day, today: Day) {
@@ -77,17 +82,18 @@ fn check_is_open(db: State, home_id: Str, day: Day, today: Day) {
     fail calls.invalid("{date} is a quiet day in this building.")
   }
 
-  if db.bookings.has((home_id, day)) {
+  if access.has_work(db, home_id, day) {
     fail calls.invalid("{db.home_name(home_id)} has already booked {date}.")
   }
 }
 
-// A home's bookings from today on, in order.
+// A home's work from today on, in order.
 export query upcoming(user: User, db: State, now: Now, home_id: Text) -> List<OwnBooking> {
   household = access.household(db, user, home_id)
   today = db.building.today(now)
   db.booked_days(home_id, today).filter_map(day => {
     booking = try access.booking(db, household, home_id, day)
+    if booking.is_stopped { return none }
     some(OwnBooking {
       booked: BookedDay { home_id, day, work: booking.work() },
       may_cancel: day > today and access.lives_in(db, user, home_id),
@@ -103,8 +109,7 @@ export mutation change(
   day: Day,
   details: Edit<Work>,
 ) -> Work {
-  saved = access.booking(db, access.household(db, user, home_id), home_id, day)
-    else fail already_canceled()
+  saved = find(db, access.household(db, user, home_id), day)
   if day < db.building.today(tx.now) { fail already_passed(day) }
   typed = details.over(saved.work())
   db.bookings.put((home_id, day), Private(home_id, Booking(typed, saved.booker_id)))
@@ -114,8 +119,7 @@ export mutation change(
 // If today could be canceled, someone could drill all morning and then hand the day back.
 export mutation cancel(user: User, edit db: State, edit tx: Tx, seen: Seen<BookedDay>) {
   BookedDay { home_id, day, .. } = seen.value
-  household = access.own_household(db, user, home_id)
-  saved = access.booking(db, household, home_id, day) else fail already_canceled()
+  saved = find(db, access.own_household(db, user, home_id), day)
   seen.check_unchanged(BookedDay { home_id, day, work: saved.work() })
   if day <= db.building.today(tx.now) {
     fail calls.invalid("{days.label(day)} has already begun, so it stays counted.")
@@ -124,8 +128,13 @@ export mutation cancel(user: User, edit db: State, edit tx: Tx, seen: Seen<Booke
   db.bookings.remove((home_id, day))
 }
 
-pub fn already_canceled() -> calls.CallError {
-  calls.not_found("That day has already been canceled.")
+// Finds a household's own work, to change or cancel it.
+pub fn find(db: State, household: Household, day: Day) -> Booking {
+  if access.booking(db, household, household.home_id, day) is some(saved) and not saved.is_stopped {
+    return saved
+  }
+
+  fail calls.not_found("That day has already been canceled.")
 }
 
 pub fn already_passed(day: Day) -> calls.CallError {

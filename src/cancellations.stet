@@ -7,7 +7,7 @@ import ./access
 import ./bookings { BookedDay }
 import ./cancellation_mail
 import ./roles { Role }
-import ./rows { Cancellation, Reason }
+import ./rows { Booking, Cancellation, Reason }
 import ./state { State }
 
 pub data Notice { key day: Day, reason: Reason }
@@ -20,12 +20,18 @@ export mutation overrule(
   reason: Reason,
 ) {
   BookedDay { home_id, day, .. } = seen.value
-  saved = access.booking(db, access.managed(staff, home_id), home_id, day)
-    else fail bookings.already_canceled()
+  saved = bookings.find(db, access.managed(staff, home_id), day)
   seen.check_unchanged(BookedDay { home_id, day, work: saved.work() })
-  if day < db.building.today(tx.now) { fail bookings.already_passed(day) }
+  today = db.building.today(tx.now)
+  if day < today { fail bookings.already_passed(day) }
 
-  db.bookings.remove((home_id, day))
+  // The neighbors may have heard today's work already, so it stays counted.
+  if day == today {
+    db.bookings.put((home_id, day), Private(home_id, Booking { ..saved, is_stopped: true }))
+  } else {
+    db.bookings.remove((home_id, day))
+  }
+
   db.cancellations.put((home_id, day), Private(home_id, Cancellation { reason }))
   cancellation_mail.queue(db, edit tx, home_id, day)
 }

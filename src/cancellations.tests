@@ -1,13 +1,17 @@
+import calls { Edit }
 import test_tabs { css }
-import server/scenarios { becomes_true, checkpoint, kill, set_peer, start, stored_rows, wait }
+import server/scenarios {
+  TestClient, becomes_true, checkpoint, kill, move_clock, set_peer, start, stored_rows, wait,
+}
 import ../share/days { march }
 import ../share/work { Work }
 import ./bookings { book_march, seen_in_march, try_march }
 import ./building { change_rules }
 import ./homes { home_named, laid_out }
 import ./main { play }
-import ./people { id_of, resident }
-import ./calendar
+import ./people { Resident, id_of, resident }
+import ./calendar { Calendar }
+import ./overview
 
 with scenarios
 
@@ -188,5 +192,122 @@ test "stopping today's work doesn't give the neighbors another noisy day" {
     manager.send(Server.cancellations.overrule(seen_in_march(ann, 5), "Stopped at noon"))
     expect bo.client.send(Server.calendar.of_home(bo.home, 0)).noisy_this_week == 1
     expect try_march(cy, [6]).starts_with("Sat, Mar 6 would give 2B more than 1 noisy day")
+  })
+}
+
+fn calendar_of(manager: TestClient, name: Str) -> Calendar {
+  manager.send(Server.calendar.of_home(home_named(manager, name).id, 0))
+}
+
+// Ann has booked March 1 to 3 for 2A, and a manager has just stopped the 3rd. Returns them both.
+pub fn stopped_at_noon() -> (TestClient, Resident) {
+  manager = laid_out()
+  ann = resident(manager, "ann", "2A")
+  book_march(ann, [1, 2, 3])
+  move_clock(51h)
+  manager.send(Server.cancellations.overrule(seen_in_march(ann, 3), "Stopped at noon"))
+  (manager, ann)
+}
+
+test "a stopped day stays counted, its home is told, and it can't be changed or canceled again" {
+  play(() => {
+    since = checkpoint()
+    (manager, ann) = stopped_at_noon()
+    expect ann.client.send(Server.cancellations.notices(ann.home))
+      == [Notice { day: march(3), reason: "Stopped at noon" }]
+    expect calendar_of(manager, "2B").noisy_this_week == 3
+    expect try_march(resident(manager, "cy", "2C"), [4]).contains("2B more than 3 noisy days")
+    expect ann.client.send(Server.bookings.upcoming(ann.home)).is_empty()
+    expect manager.send(Server.overview.upcoming()).is_empty()
+
+    refusal = "That day has already been canceled."
+    editing = Server.bookings.change(ann.home, march(3), Edit.of(Work {}, Work { hours: :morning }))
+    for client in [ann.client, manager] {
+      expect client.send(editing) fails e and e.message == refusal
+    }
+
+    expect ann.client.send(Server.bookings.cancel(seen_in_march(ann, 3))) fails e
+      and e.message == refusal
+    expect manager.send(Server.cancellations.overrule(seen_in_march(ann, 3), "No")) fails e
+      and e.message == refusal
+
+    wait(1m)
+    expect since.outgoing_calls("MAIL ann@example.com")
+        .count(it => it.contains("canceled the work in 2A on Wed, Mar 3"))
+      == 1
+  })
+}
+
+test "a stopped day can be shared" {
+  play(() => {
+    (manager, _) = stopped_at_noon()
+    book_march(resident(manager, "cy", "2C"), [3])
+    expect ["2B", "1C"].map(name => calendar_of(manager, name).noisy_this_week) == [3, 1]
+  })
+}
+
+test "booking a stopped day again replaces its job, and counts once" {
+  work = each(Work {}, Work { kind: :sanding })
+  play(() => {
+    (manager, ann) = stopped_at_noon()
+    book_march(ann, [3], work)
+    expect ann.client.send(Server.cancellations.notices(ann.home)).is_empty()
+    shown = calendar_of(manager, "2B")
+    expect shown.noisy_this_week == 3
+    expect shown.heard_today.map(job => (job.home, job.work)) == [("2A", work)]
+    expect try_march(ann, [3]) == "2A has already booked Wed, Mar 3."
+  })
+}
+
+test "a stopped day can't be booked again once it has been made a quiet day" {
+  play(() => {
+    (manager, ann) = stopped_at_noon()
+    change_rules(manager, rules => { rules.quiet_days = [:wednesday] })
+    expect try_march(ann, [3]) == "Wed, Mar 3 is a quiet day in this building."
+  })
+}
+
+test "a manager who books and cancels their own home each day still runs out of days" {
+  play(() => {
+    manager = laid_out()
+    own = Resident { client: manager, home: home_named(manager, "2A").id }
+    _ = manager.send(Server.people.set_home(id_of(manager, "admin"), Edit.of(none, some(own.home))))
+    for date in 1..=3 {
+      book_march(own, [date])
+      manager.send(Server.cancellations.overrule(seen_in_march(own, date), "Done"))
+      move_clock(24h)
+    }
+
+    expect try_march(own, [4]).starts_with("Thu, Mar 4 would give")
+    move_clock(24h * 4)
+    kill()
+    start([])
+    shown = manager.send(Server.calendar.of_home(home_named(manager, "2B").id, -1))
+    expect shown.jobs.map(job => job.day) == [1, 2, 3].map(march)
+    expect shown.weeks[..2].map(week => week.noisy_days) == [3, 0] and shown.noisy_this_week == 0
+  })
+}
+
+test "canceling a later day frees it" {
+  play(() => {
+    manager = laid_out()
+    ann = resident(manager, "ann", "2A")
+    book_march(ann, [2, 3, 4])
+    manager.send(Server.cancellations.overrule(seen_in_march(ann, 2), "No"))
+    shown = calendar_of(manager, "2B")
+    expect shown.noisy_this_week == 2 and shown.jobs.map(job => job.day) == [3, 4].map(march)
+    expect try_march(resident(manager, "cy", "2C"), [5]) == "booked"
+  })
+}
+
+test "stopped work keeps its home from being removed" {
+  play(() => {
+    manager = laid_out()
+    home = home_named(manager, "2A")
+    empty = Resident { client: manager, home: home.id }
+    book_march(empty, [1])
+    manager.send(Server.cancellations.overrule(seen_in_march(empty, 1), "No"))
+    expect manager.send(Server.homes.remove(Seen.of(home))) fails e
+      and e.message == "2A has had work booked, so it can't be removed."
   })
 }

@@ -150,6 +150,12 @@ pub fn Block.check_home(self, model: Model, place: Place) {
       .map(job => (march(job.date), Text(names[job.place])))
       .sorted()
 
+  expect @manager.send(Server.bookings.upcoming(id)).map(own => own.booked.day)
+    == model.jobs
+      .filter(it => it.place == place and it.date >= model.today)
+      .map(it => march(it.date))
+      .sorted()
+
   expect @manager.send(Server.cancellations.notices(id)).map(notice => notice.day)
     == model.notices
       .filter(it => it.place == place and it.date >= model.today)
@@ -157,7 +163,15 @@ pub fn Block.check_home(self, model: Model, place: Place) {
       .sorted()
 }
 
-fn Block.check_warnings(self, model: Model) {
+fn Block.check_overview(self, model: Model) {
+  expect @manager.send(Server.overview.upcoming()).map(it => (it.booked.day, it.home)).sorted()
+    == model.jobs
+      .filter(it => it.date >= model.today)
+      .map(it => (march(it.date), Text(names[it.place])))
+      .sorted()
+  expect @manager.send(Server.overview.week(0)).loads.map(it => (it.home, it.noisy_days)).sorted()
+    == [0, 1, 2, 3].map(home => (Text(names[home]), model.noisy_days(home, week_of(model.today))))
+
   var over = List<(Text, Day, Int)>()
   for week in week_of(model.today)..2 {
     for home in 0..4 {
@@ -270,7 +284,7 @@ test "the server agrees with the model as days, walls and limits change" (rounds
       block.try_booking(edit model, residents[place], place, [first, second])
       block.try_change(edit model, residents, change)
       for home in 0..4 { block.check_home(model, home) }
-      block.check_warnings(model)
+      block.check_overview(model)
     }
   })
 }

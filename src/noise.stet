@@ -1,5 +1,5 @@
 // How noise is counted, and the one way to add to it. Nothing here is stored: every count comes
-// from the bookings and the walls as they are now.
+// from the bookings, stopped or not, and the walls as they are now.
 import calls
 import server/private_rows { Private }
 import ../share/days { Day }
@@ -123,7 +123,7 @@ pub fn reserve_all(edit db: State, home_id: Str, chosen: [Day], booking: Booking
   claim if succeeds { had_room(old db, db, home_id, chosen) }
   claim if would_fit(old db, home_id, chosen) { succeeds }
   claim if succeeds {
-    every day in chosen { db.bookings.row((home_id, day))?.owner == home_id }
+    every day in chosen { db.bookings.row((home_id, day)) == Private(home_id, booking) }
   }
 
   // No home in the building goes from within its limit to past it, given that its walls are
@@ -140,7 +140,7 @@ pub fn reserve_all(edit db: State, home_id: Str, chosen: [Day], booking: Booking
   for done, day in chosen {
     invariant changes_only(old db, db, home_id, chosen[..done])
     invariant every earlier in chosen[..done] {
-      db.bookings.row((home_id, earlier))?.owner == home_id
+      db.bookings.row((home_id, earlier)) == Private(home_id, booking)
     }
 
     invariant had_room(old db, db, home_id, chosen[..done])

@@ -64,7 +64,7 @@ export query overloads(_: Staff, db: State, now: Now) -> List<Load> {
   found.sorted_by(load => load.monday)
 }
 
-// Every booking from today on.
+// All the work from today on.
 export query upcoming(staff: Staff, db: State, now: Now) -> List<ListedBooking> {
   today = db.building.today(now)
   var found = List<ListedBooking>()
@@ -72,6 +72,7 @@ export query upcoming(staff: Staff, db: State, now: Now) -> List<ListedBooking> 
     neighbors = db.neighbors_of(home_id)
     for day in db.booked_days(home_id, today) {
       booking = access.booking(db, access.managed(staff, home_id), home_id, day) else continue
+      if booking.is_stopped { continue }
       found.push(ListedBooking {
         booked: BookedDay { home_id, day, work: booking.work() },
         date: days.to_date(day),

@@ -23,7 +23,7 @@ export query for_home(user: User, db: State, now: Now, home_id: Text) -> Planner
     home: db.home_name(home_id),
     today,
     quiet_days: db.building.quiet_days,
-    booked: span.filter(day => db.bookings.has((home_id, day))),
+    booked: span.filter(day => access.has_work(db, home_id, day)),
     neighbors: neighbors.sorted_by(neighbor => (Int(neighbor.side), neighbor.name[..])),
   }
 }

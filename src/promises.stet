@@ -1,5 +1,6 @@
 // What NOTES.md promises, said of the saved rows alone. Only proofs use this file. Its definitions
 // call none of the code that they judge, so they can't share its slips.
+import server/private_rows
 import ../share/days { Day }
 import ./noise
 import ./state { State }
@@ -49,15 +50,15 @@ pub proof fn no_week_is_spoiled(before: State, after: State, home_id: Str, day: 
     or noisy_days(after, home_id, day) <= noisy_days(before, home_id, day)
 }
 
-// The other way to hear too much is for a day to be forgotten. So a home that has had a noisy day,
-// today or earlier, still has it, unless it has lost one of its walls.
+// The other way to hear too much is for a day to be forgotten. So if a home no longer hears a day
+// that a home beside it had booked, that day hasn't begun.
 pub spec fn remembers_noise(before: State, after: State, now: Moment) -> Bool {
-  every home_id: Text {
-    every day: Day {
-      if is_noisy(before, home_id, day) and day <= before.building.today(now) {
-        is_noisy(after, home_id, day) or any other_id: Text {
-          share_a_wall(before, home_id, other_id) and not share_a_wall(after, home_id, other_id)
-        }
+  every key: (Text, Day) {
+    every home_id: Text {
+      if before.bookings.row(key) is not none
+          and share_a_wall(after, home_id, key.0)
+          and not is_noisy(after, home_id, key.1) {
+        key.1 > before.building.today(now)
       }
     }
   }
@@ -156,11 +157,17 @@ pub spec fn has_no_strays(db: State) -> Bool {
     }
 }
 
-// A notice is for a day that isn't booked, and is kept where its home can read it.
+pub spec fn has_work(db: State, key: (Text, Day)) -> Bool {
+  db.bookings.row(key) is some(row)
+    and row.read(private_rows.read_as(key.0)) is some(booking)
+    and not booking.is_stopped
+}
+
+// A notice is for a day that's free or stopped, and is kept where its home can read it.
 pub spec fn has_fitting_notices(db: State) -> Bool {
   every key: (Text, Day) {
     if db.cancellations.row(key) is some(row) {
-      row.owner == key.0 and db.homes.row(key.0) is not none and db.bookings.row(key) is none
+      row.owner == key.0 and db.homes.row(key.0) is not none and not has_work(db, key)
     }
   }
 }

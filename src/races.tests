@@ -2,7 +2,7 @@
 // runs each generated input in an order of its own. Without it, a server's steps don't interleave.
 import concurrency_check { Timing }
 import tasks
-import server/scenarios { TestClient, wait }
+import server/scenarios { TestClient, move_clock, wait }
 import ../share/days { march }
 import ../share/work { Work }
 import ./building { change_rules }
@@ -81,13 +81,25 @@ test "calls that overlap get the answers that they would have got one at a time"
   callers: [[Step; 4]; 3],
 ) {
   set_time_limit(5m)
+  check_overlapping(callers, 1)
+}
+
+test "calls that overlap while today's work is being stopped get those answers too" (
+  callers: [[Step; 4]; 3],
+) {
+  set_time_limit(5m)
+  check_overlapping(callers, 2)
+}
+
+fn check_overlapping(callers: [[Step; 4]; 3], today: Int) {
   play(() => {
     block = small_block()
     residents = names.map(name => resident(block.manager, "in-{name.lower_ascii()}", name).client)
     change_rules(block.manager, rules => { rules.weekly_limit = 2 })
 
     // Each home starts with the 2nd, so there's work to cancel, and one day left to race for.
-    var model = Model { limit: 2 }
+    move_clock(24h * (today - 1))
+    var model = Model { today, limit: 2 }
     for place in 0..4 {
       first = Step.book(place, 2, 2)
       expect block.answer(residents, first) == model.answer(first)

@@ -64,7 +64,13 @@ pub ResidentIndexes is store.Indexes<Text, Text> {
 // ## Bookings
 
 // One home's work on one day.
-pub data Booking { kind: Kind, hours: Hours, note: Note, booker_id: Text }
+pub data Booking {
+  kind: Kind,
+  hours: Hours,
+  note: Note,
+  booker_id: Text,
+  is_stopped: Bool = false,  // A manager canceled it once its day had begun, so it's still counted.
+}
 
 pub fn Booking.new(work: Work, booker_id: Str) -> Booking {
   Booking { kind: work.kind, hours: work.hours, note: work.note, booker_id }

@@ -1,5 +1,6 @@
 // The tests that `State.rules` and `State.invariants` make of every change. Each compares the State
 // before the change with the State after it.
+import ./access { has_work }
 import ./noise
 import ./promises
 import ./state { State }
@@ -19,9 +20,12 @@ pub fn keeps_to_limits(before: State, after: State) -> Bool {
   })
 }
 
+// Replacing a stopped job is booking its day.
 pub fn books_only_open_days(before: State, after: State, now: Moment) -> Bool {
-  after.bookings.all_changes(before.bookings, ((_, day), old_row, _) => {
-    old_row is not none or (day >= before.building.today(now) and not before.building.is_quiet(day))
+  after.bookings.all_changes(before.bookings, ((home_id, day), _, new_row) => {
+    new_row is none
+      or has_work(before, home_id, day)
+      or (day >= before.building.today(now) and not before.building.is_quiet(day))
   })
 }
 
@@ -33,7 +37,19 @@ pub fn leaves_the_past(before: State, after: State, now: Moment) -> Bool {
   })
 }
 
-// The two rules above go by today's date, so moving that back would be a way around both.
+// A stopped job is only ever written in place of today's work, along with its notice.
+pub fn stops_only_todays_work(before: State, after: State, now: Moment, is_manager: Bool) -> Bool {
+  after.bookings.all_changes(before.bookings, ((home_id, day), _, new_row) => {
+    new_row is none
+      or has_work(after, home_id, day)
+      or (is_manager
+        and has_work(before, home_id, day)
+        and day == before.building.today(now)
+        and after.cancellations.has((home_id, day)))
+  })
+}
+
+// The rules above go by today's date, so moving that back would be a way around them.
 pub fn never_turns_back(before: State, after: State, now: Moment) -> Bool {
   after.building == before.building or after.building.today(now) >= before.building.today(now)
 }
@@ -69,8 +85,8 @@ pub fn changes_only_own_request(
 
 // The notice has to be written in the same change, so one from an earlier time won't do.
 pub fn explains_cancellations(before: State, after: State, user_id: Str) -> Bool {
-  after.bookings.all_changes(before.bookings, (key, _, new_row) => {
-    new_row is not none
+  after.bookings.all_changes(before.bookings, (key, _, _) => {
+    has_work(after, key.0, key.1)
       or before.residents.get(user_id) == key.0
       or (after.cancellations.has(key) and not before.cancellations.has(key))
   })
@@ -80,7 +96,7 @@ pub fn writes_only_true_notices(before: State, after: State, is_manager: Bool) -
   after.cancellations.all_changes(before.cancellations, (key, old_row, new_row) => {
     old_row is not none
       or new_row is none
-      or (is_manager and before.bookings.has(key) and not after.bookings.has(key))
+      or (is_manager and has_work(before, key.0, key.1) and not has_work(after, key.0, key.1))
   })
 }
 
@@ -89,7 +105,7 @@ pub fn leaves_notices(before: State, after: State, now: Moment) -> Bool {
   after.cancellations.all_changes(before.cancellations, ((home_id, day), old_row, new_row) => {
     old_row is none
       or (new_row is none
-        and (after.bookings.has((home_id, day))
+        and (has_work(after, home_id, day)
           or not after.homes.has(home_id)
           or day < before.building.today(now)))
   })
@@ -131,11 +147,11 @@ pub fn homes_exist(before: State, after: State) -> Bool {
 pub fn notices_fit(before: State, after: State) -> Bool {
   State { homes, bookings, cancellations, .. } = after
   cancellations.all_changes(before.cancellations, (key, _, row) => {
-    row is none or (row?.owner == key.0 and homes.has(key.0) and not bookings.has(key))
+    row is none or (row?.owner == key.0 and homes.has(key.0) and not has_work(after, key.0, key.1))
   })
     and bookings.all_changes(
       before.bookings,
-      (key, _, row) => row is none or not cancellations.has(key),
+      (key, _, _) => not (cancellations.has(key) and has_work(after, key.0, key.1)),
     )
     and homes.all_changes(
       before.homes,

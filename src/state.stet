@@ -84,6 +84,12 @@ pub State is saved_state.Stored {
     )
     proved require kept_past
 
+    kept_stopped = tx.keeps_rule(
+      "only a manager stops work, on its day, and it then stays as it is until it's booked again",
+      rules.stops_only_todays_work(before, after, tx.now, is_manager),
+    )
+    proved require kept_stopped
+
     kept_today =
       tx.keeps_rule("today never moves back", rules.never_turns_back(before, after, tx.now))
     proved require kept_today
@@ -145,7 +151,7 @@ pub State is saved_state.Stored {
     checks.guard_rule("a wall has a different home on each side", has_two_sides)
     checks.guard_rule("every resident and booking has a home", rules.homes_exist(before, after))
     checks.guard_rule(
-      "a notice is its home's, and its day isn't booked",
+      "a notice is its home's, and its day has no work",
       rules.notices_fit(before, after),
     )
     checks.guard_rule(

@@ -30,6 +30,12 @@ fn force(edit current: State, home_id: Str, date: Int) {
   current.bookings.put((home_id, march(date)), Private(home_id, Booking(Work {}, "")))
 }
 
+// Marks a day as stopped, with no notice.
+fn stop(edit current: State, home_id: Str, date: Int, work: Work = Work {}) {
+  stopped = Booking { ..Booking(work, ""), is_stopped: true }
+  current.bookings.put((home_id, march(date)), Private(home_id, stopped))
+}
+
 fn tell(edit current: State, home_id: Str, date: Int, reason: Reason = "No power") {
   current.cancellations.put((home_id, march(date)), Private(home_id, Cancellation { reason }))
 }
@@ -208,6 +214,46 @@ test "a notice from an earlier time doesn't tell a home of a new cancellation" {
   (before, after) =
     change(it => force(edit it, "A", 15), it => it.bookings.remove(("A", march(15))))
   expect not rules.explains_cancellations(before, after, "max")
+}
+
+test "only a manager stops work, only on its own day, and only with a notice" {
+  (role, date, is_told) = (each(0, manager), each(2, 3, 4), each(false, true))
+  (before, after) = change(
+    _ => {},
+    it => {
+      stop(edit it, "A", date)
+      if is_told { tell(edit it, "A", date) }
+    },
+  )
+  is_right = role == manager and date == 3 and is_told
+  expect rules.stops_only_todays_work(before, after, now(), role == manager) == is_right
+  expect is_allowed("ann", role, current => { current = copy after }) == is_right
+}
+
+fn stop_today(edit current: State) {
+  stop(edit current, "A", 3)
+  tell(edit current, "A", 3)
+}
+
+test "stopped work isn't changed, and keeps its notice for the day" {
+  (before, after) = change(stop_today, it => stop(edit it, "A", 3, Work { kind: :sanding }))
+  expect not rules.stops_only_todays_work(before, after, now(), true)
+
+  (_, untold) = change(stop_today, it => it.cancellations.remove(("A", march(3))))
+  expect not rules.leaves_notices(before, untold, now())
+}
+
+test "replacing stopped work is booking it, so the day has to be open and its notice has to go" {
+  is_quiet = each(false, true)
+  (before, after) = change(
+    it => {
+      stop_today(edit it)
+      if is_quiet { it.building.quiet_days = [:wednesday] }
+    },
+    it => force(edit it, "A", 3),
+  )
+  expect rules.books_only_open_days(before, after, now()) != is_quiet
+  expect not rules.notices_fit(before, after)
 }
 
 test "a notice is only written by a manager, as they cancel that day" {
