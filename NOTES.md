@@ -36,6 +36,7 @@ Who may do what
 - A home has at most one booking on a day. Its hours are for the neighbors to plan by, and a morning counts as a whole noisy day.
 - Days can be booked from today to 180 days ahead. "Today" is by the building's time zone, which is UTC until a manager sets it. If a new zone's date is later, today moves on at once. If it's earlier, today stays where it is until that zone catches up.
 - A manager can cancel today's work, which stops it. The day stays counted, even if it was booked by mistake, and can be shared or suggested like any noisy day. Canceling a later day frees it.
+- The calendars of the home and its neighbors keep a stopped job, marked "Stopped". Today's outlook reads "Stopped" in place of "Noisy" if every job that's heard was stopped. The manager's form says beforehand that today will stay counted.
 - Stopped work is in no list of coming work. The drawing of the building still counts it among its home's own days.
 - A home can book its stopped day again, unless that has become a quiet day. The new job replaces the stopped one.
 - The reason for a manager's cancellation stays on the home's calendar until the day has passed, or is booked again for that home. Its residents are also mailed a link to it. A mail that was held up is still sent after the day has passed.

@@ -49,11 +49,16 @@ fieldset[name=code] { display: contents }
 .day.past { opacity: .5 }
 .job { display: flex; align-items: center; gap: .25rem; padding: .05rem .25rem; border-radius: 5px; color: var(--noise-ink); font-size: .8rem }
 .job > span { overflow: hidden; text-overflow: ellipsis; white-space: nowrap }
+.job:has(small) { flex-wrap: wrap; row-gap: 0 }
+.job:has(small) > span { flex: 1 }
+.job small { flex-basis: 100%; color: var(--foreground); font-size: inherit; overflow-wrap: anywhere }
 .job.own { background: var(--primary); color: var(--primary-foreground) }
+.job.own small { color: inherit }
 .list small { overflow-wrap: anywhere; white-space: normal }
 .list .date { flex: none; align-self: start; width: 6.25rem; font-weight: 600 }
 
 @media (max-width: 48rem) {
   .day { min-height: 3.5rem; padding: .15rem .1rem }
   .job { gap: .1rem; padding-inline: .1rem; font-size: .7rem }
+  .job small { font-size: min(.7rem, 2.4vw) }
 }

@@ -132,6 +132,32 @@ test "a neighbor can't tell why a day was canceled, or whether a manager did it"
   })
 }
 
+test "a neighbor can't tell why work was stopped, and the next home along can't tell that it was"
+    with scenarios {
+  set_time_limit(5m)
+  is_next_door = each(true, false)
+  two_worlds.run(play, worlds => {
+    manager = laid_out()
+    ann = resident(manager, "ann", "2A")
+    outsider = resident(manager, "bo", if is_next_door { "2B" } else { "2C" })
+    mal = asking_newcomer("mal")
+    book_march(ann, [1, 3])
+    seen = seen_in_march(ann, 1)
+    _ = worlds.secretly_either(
+      owner: ann.client,
+      outsiders: [copy outsider.client, mal],
+      () => manager.post_call(Server.cancellations.overrule(seen, "Your rent is late")),
+      () => if is_next_door {
+        manager.post_call(Server.cancellations.overrule(seen, "No permit"))
+      } else {
+        manager.post_call(Server.bookings.change(ann.home, march(1), Edit.of(Work {}, Work {})))
+      },
+    )
+
+    try_other_writes(outsider.client, ann)
+  })
+}
+
 // These writes take a whole record, which two_worlds can't aim at the secret.
 fn try_other_writes(outsider: TestClient, target: Resident) {
   seen = seen_in_march(target, 3)

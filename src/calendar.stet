@@ -6,7 +6,7 @@ import ./access { Household }
 import ./noise
 import ./state { State }
 
-pub data Job { day: Day, home: Text, side: Side, work: Work }
+pub data Job { day: Day, home: Text, side: Side, work: Work, is_stopped: Bool }
 pub data Week { key monday: Day, noisy_days: Int }
 
 pub data Calendar {
@@ -56,7 +56,13 @@ fn jobs_on(db: State, household: Household, day: Day) -> List<Job> {
   for source_id in db.neighbors_of(household.home_id) + [household.home_id] {
     booking = access.booking(db, household, source_id, day) else continue
     side = db.side_of(source_id, household.home_id)
-    jobs.push(Job { day, home: db.home_name(source_id), side, work: booking.work() })
+    jobs.push(Job {
+      day,
+      home: db.home_name(source_id),
+      side,
+      work: booking.work(),
+      is_stopped: booking.is_stopped,
+    })
   }
 
   jobs.sorted_by(job => (Int(job.side), job.home[..]))

@@ -1,8 +1,9 @@
 import calls
 import test_tabs { css }
-import server/scenarios { anonymous, becomes_true, wait }
+import server/scenarios { anonymous, becomes_true, move_clock, wait }
 import ./account { joined }
 import ./bookings { book_march, try_march }
+import ./cancellations { stopped_at_noon }
 import ./homes { change_home, laid_out }
 import ./main { play }
 import ./people { Resident, id_of, resident }
@@ -109,5 +110,39 @@ test "a home's own limit shows on its calendar, and in its neighbor's planner" w
     planning.click("Mon, Mar 8")
     expect planning.texts(css(".effect .meter")) == ["1 of 3", "1 of 1", "1 of 3"]
     expect planning.is_disabled("Thu, Mar 4") and planning.is_disabled("Tue, Mar 9")
+  })
+}
+
+test "a neighbor's calendar keeps a stopped job, and says so, with no reason" with test_tabs {
+  play(() => {
+    (manager, _) = stopped_at_noon()
+    tab = resident(manager, "bo", "2B").client.open_tab("/")
+    marks = css(`[aria-label="Wed, Mar 3"] .job`, showing: "Stopped")
+    expect tab.texts(css(".stats dd"))
+      == ["Stopped", "Drilling in 2A (Stopped)", "3 of 3", "None booked"]
+    expect tab.count(marks) == 1 and tab.texts(css(".job small")) == ["Stopped"]
+    expect tab.is_visible("No neighbor has work coming in these weeks.")
+    expect not tab.received_text().contains("at noon")
+
+    book_march(resident(manager, "cy", "2C"), [3], Work { kind: :sanding })
+    expect becomes_true(5s, () => tab.texts(css("#coming .date")) == ["Wed, Mar 3"])
+    expect tab.texts(css(".stats dd"))[..3]
+      == ["Noisy", "Drilling in 2A (Stopped) and Sanding in 2C", "3 of 3"]
+
+    move_clock(24h)
+    tab.reload()
+    expect tab.texts(css(".stats dd"))[..2] == ["Quiet", "3 of 3"] and tab.count(marks) == 1
+  })
+}
+
+test "the word Stopped fits in its day, on one line, on a phone" with test_tabs {
+  play(() => {
+    (_, ann) = stopped_at_noon()
+    tab = ann.client.open_tab("/")
+    tab.resize(360, 800)
+    (word, day) =
+      (tab.bounding_box(css(".job small")), tab.bounding_box(css(`[aria-label="Wed, Mar 3"]`)))
+    expect day.x <= word.x and word.x + word.width <= day.x + day.width
+    expect word.height < 20.0 and not tab.overflows_horizontally(css(".job small"))
   })
 }

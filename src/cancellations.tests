@@ -254,7 +254,8 @@ test "booking a stopped day again replaces its job, and counts once" {
     expect ann.client.send(Server.cancellations.notices(ann.home)).is_empty()
     shown = calendar_of(manager, "2B")
     expect shown.noisy_this_week == 3
-    expect shown.heard_today.map(job => (job.home, job.work)) == [("2A", work)]
+    expect shown.heard_today.map(job => (job.home, job.work, job.is_stopped))
+      == [("2A", work, false)]
     expect try_march(ann, [3]) == "2A has already booked Wed, Mar 3."
   })
 }
@@ -284,6 +285,7 @@ test "a manager who books and cancels their own home each day still runs out of 
     start([])
     shown = manager.send(Server.calendar.of_home(home_named(manager, "2B").id, -1))
     expect shown.jobs.map(job => job.day) == [1, 2, 3].map(march)
+      and shown.jobs.all(job => job.is_stopped)
     expect shown.weeks[..2].map(week => week.noisy_days) == [3, 0] and shown.noisy_this_week == 0
   })
 }
@@ -309,5 +311,40 @@ test "stopped work keeps its home from being removed" {
     manager.send(Server.cancellations.overrule(seen_in_march(empty, 1), "No"))
     expect manager.send(Server.homes.remove(Seen.of(home))) fails e
       and e.message == "2A has had work booked, so it can't be removed."
+  })
+}
+
+test "the form says that today will stay counted, even if it was opened the night before"
+    with test_tabs {
+  play(() => {
+    manager = laid_out()
+    book_march(resident(manager, "ann", "2A"), [2])
+    move_clock(14h + 59m)
+    office = manager.open_tab("/bookings")
+    office.click("Cancel 2A on Tue, Mar 2")
+    warning = "today will stay counted"
+    expect not office.has_text(css("dialog form"), warning)
+    expect becomes_true(70s, () => office.has_text(css("dialog form"), warning))
+
+    office.type("Reason", "Booked by mistake")
+    office.click("Cancel the day")
+    expect office.is_visible("No work is booked.")
+      and calendar_of(manager, "2B").noisy_this_week == 1
+  })
+}
+
+test "a home books its stopped day again from the planner" with test_tabs {
+  play(() => {
+    (_, ann) = stopped_at_noon()
+    tab = ann.client.open_tab("/")
+    today = css(`[aria-label="Wed, Mar 3"] .job`)
+    expect tab.has_text(today, "Stopped") and tab.is_visible("Stopped at noon")
+    expect tab.is_visible("You have no days booked.")
+
+    tab.click("Book days")
+    tab.click("Wed, Mar 3")
+    expect tab.texts(css(".effect .meter")) == ["3 of 3", "3 of 3", "3 of 3"]
+    tab.click("Book 1 day")
+    expect tab.texts(today) == ["2A Drilling"] and not tab.is_visible("Stopped at noon")
   })
 }

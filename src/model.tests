@@ -150,6 +150,11 @@ pub fn Block.check_home(self, model: Model, place: Place) {
       .map(job => (march(job.date), Text(names[job.place])))
       .sorted()
 
+  expect shown.jobs.all(
+    job => job.is_stopped
+      == model.stopped.any(it => (march(it.date), Text(names[it.place])) == (job.day, job.home))
+  )
+
   expect @manager.send(Server.bookings.upcoming(id)).map(own => own.booked.day)
     == model.jobs
       .filter(it => it.place == place and it.date >= model.today)

@@ -25,6 +25,7 @@ pub data BuildingWeek { monday: Day, loads: List<Load> }
 pub data ListedBooking {
   booked: BookedDay,
   date: time.Date,
+  is_today: Bool,
   home: Text,
   booker: Text,
   heard_by: Text,
@@ -76,6 +77,7 @@ export query upcoming(staff: Staff, db: State, now: Now) -> List<ListedBooking> 
       found.push(ListedBooking {
         booked: BookedDay { home_id, day, work: booking.work() },
         date: days.to_date(day),
+        is_today: day == today,
         home: db.home_name(home_id),
         booker: account.name_of(db, booking.booker_id),
         heard_by: names(db, neighbors),

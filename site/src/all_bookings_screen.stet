@@ -27,7 +27,9 @@ view AllBookingsScreen() at "/bookings" in Shell {
   <title>"Bookings"</title>
   <hgroup><h1>"Bookings"</h1><p>"All the work in the building, from today on."</p></hgroup>
   <Overloads loads={@over}>
-    <p>"A home only gets a day back once every job that it hears then is canceled."</p>
+    <p>
+      "A home only gets a day back once every job that it hears then is canceled, before that day begins."
+    </p>
   </Overloads>
   <BookingTable upcoming={@upcoming} on.cancel={@canceling_id = value}/>
   if @canceling is some(row) {
@@ -91,6 +93,11 @@ view CancelDialog(row: ListedBooking, on.close) {
       }
     >
       <h2>"Cancel {row.home}'s work on {days.label(row.booked.day)}?"</h2>
+      if row.is_today {
+        <p class="alert warning">
+          "This stops the work, but today will stay counted as a noisy day for the adjoining homes, even if it was booked by mistake."
+        </p>
+      }
       <Field
         label="Reason"
         hint="Everyone who lives in {row.home} will be told."

@@ -43,13 +43,20 @@ view CalendarScreen(home_id: Text, edit week: WeekOffset = 0) at "/homes/{home_i
     </WeekGrid>
   </div>
   <div class="columns">
-    <ComingUp jobs={@shown.jobs.filter(job => job.side != :own and job.day >= @shown.today)}/>
+    <ComingUp
+      jobs={@shown.jobs.filter(
+        job => job.side != :own and job.day >= @shown.today and not job.is_stopped
+      )}
+    />
     <OwnWork upcoming={@upcoming}/>
   </div>
 }
 
 view Outlook(shown: Calendar) {
-  live sources = shown.heard_today.map(job => "{job.work.kind.title} in {job.home}")
+  live sources = shown.heard_today.map(job => {
+    source = "{job.work.kind.title} in {job.home}"
+    if job.is_stopped { "{source} (Stopped)" } else { source }
+  })
 
   <dl class="stats">
     <div>
@@ -57,7 +64,9 @@ view Outlook(shown: Calendar) {
       if @sources.is_empty() {
         <dd class="success">"Quiet"</dd>
       } else {
-        <dd class="warning">"Noisy"</dd>
+        <dd class="warning">
+          if shown.heard_today.all(job => job.is_stopped) { "Stopped" } else { "Noisy" }
+        </dd>
         <dd>{locale.list(@sources)}</dd>
       }
     </div>
@@ -97,6 +106,7 @@ view CalendarDay(shown: Calendar, day: Day) {
       >
         <SideIcon side={job.side}/>
         <span><b>{job.home}</b><span class="wide-only">" {job.work.kind.title}"</span></span>
+        if job.is_stopped { <small>"Stopped"</small> }
       </span>
     }
   </div>
