@@ -348,3 +348,22 @@ test "a home books its stopped day again from the planner" with test_tabs {
     expect tab.texts(today) == ["2A Drilling"] and not tab.is_visible("Stopped at noon")
   })
 }
+
+// ## Who reads a reason
+
+test "a new tenant isn't sent why the last tenant's day was canceled" {
+  play(() => {
+    manager = laid_out()
+    ann = resident(manager, "ann", "2A")
+    book_march(ann, [15])
+    manager.send(
+      Server.cancellations.overrule(seen_in_march(ann, 15), "Ann is behind with the rent")
+    )
+    _ = manager.send(Server.people.set_home(id_of(manager, "ann"), Edit.of(some(ann.home), none)))
+    dee = resident(manager, "dee", "2A")
+
+    reading = Server.cancellations.notices(dee.home)
+    expect dee.client.send(reading).map(notice => notice.day) == [march(15)]
+    expect not dee.client.post_call(reading).contains("behind with the rent")
+  })
+}
