@@ -158,6 +158,27 @@ test "a neighbor can't tell why work was stopped, and the next home along can't 
   })
 }
 
+test "someone who moves in can't tell why a day was canceled before they came" with scenarios {
+  set_time_limit(5m)
+  date = each(1, 15)
+  two_worlds.run(play, worlds => {
+    manager = laid_out()
+    (ann, dee) = (resident(manager, "ann", "2A"), asking_newcomer("dee"))
+    book_march(ann, [date, 3])
+    seen = seen_in_march(ann, date)
+    _ = worlds.secretly_either(
+      owner: manager,
+      outsiders: [copy dee, asking_newcomer("mal")],
+      () => manager.post_call(Server.cancellations.overrule(seen, "Your rent is late")),
+      () => manager.post_call(Server.cancellations.overrule(seen, "No permit")),
+    )
+
+    _ = manager.send(Server.people.set_home(id_of(manager, "dee"), Edit.of(none, some(ann.home))))
+    expect dee.send(Server.cancellations.notices(ann.home)).size == 1
+    try_other_writes(dee, ann)
+  })
+}
+
 // These writes take a whole record, which two_worlds can't aim at the secret.
 fn try_other_writes(outsider: TestClient, target: Resident) {
   seen = seen_in_march(target, 3)

@@ -367,3 +367,57 @@ test "a new tenant isn't sent why the last tenant's day was canceled" {
     expect not dee.client.post_call(reading).contains("behind with the rent")
   })
 }
+
+// One of three people, and one of two homes that adjoin.
+type Tenant = Int where 0 <= it < 3
+type Side = Int where 0 <= it < 2
+
+// Each turn moves someone, and then books and cancels one of three days, of which the 1st is today.
+data Turn { tenant: Tenant, moves_to: Side?, side: Side, is_restarted: Bool }
+data Written { side: Side, date: Int, reason: Text, lived_there: List<Int> }
+
+test "a reason is sent to just the managers, and those who live there and did when it was written" (
+  turns: [Turn; 8],
+) {
+  set_time_limit(5m)
+  play(() => {
+    manager = laid_out()
+    ids = ["2A", "2B"].map(name => home_named(manager, name).id)
+    logins = ["ann", "al", "dee"]
+    clients = logins.map(login => resident(manager, login, "2A").client)
+    var lives_in: List<Side?> = [0, 0, 0]
+    var written = List<Written>()
+    for number, turn in turns {
+      Turn { tenant, moves_to, side, is_restarted } = turn
+      moving = Edit.of(lives_in[tenant].map(it => copy ids[it]), moves_to.map(it => copy ids[it]))
+      _ = manager.send(Server.people.set_home(id_of(manager, logins[tenant]), moving))
+      lives_in[tenant] = moves_to
+
+      (office, date, reason) =
+        (Resident { client: manager, home: ids[side] }, 1 + number % 3, "Reason {number}")
+      book_march(office, [date])
+      manager.send(Server.cancellations.overrule(seen_in_march(office, date), reason))
+      written.retain(it => (it.side, it.date) != (side, date))
+      written.push(Written {
+        side,
+        date,
+        reason,
+        lived_there: [0, 1, 2].filter(who => lives_in[who] == side),
+      })
+
+      if is_restarted {
+        kill()
+        start([])
+      }
+
+      for note in written {
+        reading = Server.cancellations.notices(ids[note.side])
+        expect manager.post_call(reading).contains(note.reason)
+        for who, client in clients {
+          expect client.post_call(reading).contains(note.reason)
+            == (lives_in[who] == note.side and note.lived_there.has(who))
+        }
+      }
+    }
+  })
+}
