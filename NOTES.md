@@ -1,8 +1,7 @@
 # Notes
 
 ## Open questions
-The owner has answered this, and the program doesn't follow the answer yet.
-- **Should new residents see what was written before they came?** They do, since it belongs to the home: the notes on past work, and the reason for any canceled day that's still to come, which may be about the last tenant. The alternative is to show each person only what's been written since they moved in.
+None.
 
 ## Rules that must always hold
 Noise
@@ -24,6 +23,7 @@ Who may do what
 - Only a **manager** changes the building's settings, its homes, what adjoins what, and who lives where. A manager sees every home's calendar and can book for any home, under the same limits. A manager who cancels another home's day has to say why, and that home is told.
 - An **admin** is a manager who also gives out roles.
 - A notice of a cancellation is only written by the manager who cancels that day. Nobody rewords it, or takes it away while it's due to be shown.
+- Nobody but a manager is sent a cancellation's reason unless they live in that home, and were listed as living there when it was written.
 - A request for a home is the newcomer's own. Nobody else writes it, and no other resident or newcomer can end it.
 
 ## Other rules
@@ -39,7 +39,9 @@ Who may do what
 - The calendars of the home and its neighbors keep a stopped job, marked "Stopped". Today's outlook reads "Stopped" in place of "Noisy" if every job that's heard was stopped. The manager's form says beforehand that today will stay counted.
 - Stopped work is in no list of coming work. The drawing of the building still counts it among its home's own days.
 - A home can book its stopped day again, unless that has become a quiet day. The new job replaces the stopped one.
-- The reason for a manager's cancellation stays on the home's calendar until the day has passed, or is booked again for that home. Its residents are also mailed a link to it. A mail that was held up is still sent after the day has passed.
+- The notice of a manager's cancellation stays on the home's calendar until the day has passed, or is booked again for that home. Its residents are also mailed a link to it. A mail that was held up is still sent after the day has passed.
+- Someone who moved in after a cancellation sees its notice with no reason. Someone who moves out and back reads the reason again. A reason that was saved with no record of who lived there is for managers alone.
+- Notes on work stay with the home, and new residents read them.
 - A home isn't told when one of its own residents cancels. Managers are trusted to say who lives where.
 - Making a weekday quiet leaves the bookings that are already on it.
 - Up to four days are suggested from the weeks on the screen. Each can be booked, and at least one adjoining home already hears work on it. Those that disturb the fewest other homes come first, and then the earliest.

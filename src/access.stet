@@ -6,7 +6,7 @@ import server/private_rows
 import ../share/days { Day }
 import ./promises
 import ./roles { Role }
-import ./rows { Booking, Cancellation }
+import ./rows { Booking, Reason }
 import ./state { State }
 
 pub fn is_manager(user: User) -> Bool { user.role >= Role.manager.rank() }
@@ -64,11 +64,12 @@ pub fn has_work(db: State, home_id: Str, day: Day) -> Bool {
   stored.read(private_rows.read_as(home_id)) is some(found) and not found.is_stopped
 }
 
-pub fn cancellation(db: State, reader: Household, day: Day) -> Cancellation? {
-  claim if result is some(found) {
-    db.cancellations.row((reader.home_id, day)) == private_rows.Private(reader.home_id, found)
-  }
+// A reason is for the managers, and for those who live in the home and did when it was written.
+pub fn reason(db: State, user: User, home_id: Str, day: Day) -> Reason? {
+  claim result == promises.reason_for(db, user, (home_id, day))
 
-  stored = try db.cancellations.get((reader.home_id, day))
-  stored.read(private_rows.read_as(reader.home_id))
+  stored = try db.cancellations.get((home_id, day))
+  notice = try stored.read(private_rows.read_as(home_id))
+  is_theirs = lives_in(db, user, home_id) and notice.resident_ids.has(user.id)
+  if is_manager(user) or is_theirs { notice.reason } else { none }
 }

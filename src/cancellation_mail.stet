@@ -22,7 +22,7 @@ Letters is jobs.Queue {
 }
 
 pub fn queue(db: State, edit tx: Tx, home_id: Str, day: Day) {
-  for user_id in db.residents.all_with_key(it => it.home, home_id).keys() {
+  for user_id in db.residents_of(home_id) {
     Letters {}.add(edit tx, home_id, Letter { user_id, home_id, day })
   }
 }

@@ -6,11 +6,13 @@ import ../share/days { Day }
 import ./access
 import ./bookings { BookedDay }
 import ./cancellation_mail
+import ./promises
 import ./roles { Role }
 import ./rows { Booking, Cancellation, Reason }
 import ./state { State }
 
-pub data Notice { key day: Day, reason: Reason }
+// It has no reason for someone who moved in after it was written.
+pub data Notice { key day: Day, reason: Reason? }
 
 export mutation overrule(
   staff: Staff,
@@ -32,7 +34,8 @@ export mutation overrule(
     db.bookings.remove((home_id, day))
   }
 
-  db.cancellations.put((home_id, day), Private(home_id, Cancellation { reason }))
+  notice = Cancellation { reason, resident_ids: db.residents_of(home_id) }
+  db.cancellations.put((home_id, day), Private(home_id, notice))
   cancellation_mail.queue(db, edit tx, home_id, day)
 }
 
@@ -44,13 +47,12 @@ export query notices(user: User, db: State, now: Now, home_id: Text) -> List<Not
 
   claim if succeeds {
     every notice in result {
-      db.cancellations.row((home_id, notice.day))
-        == Private(home_id, Cancellation { reason: notice.reason })
+      db.cancellations.row((home_id, notice.day)) is not none
+        and notice.reason == promises.reason_for(db, user, (home_id, notice.day))
     }
   }
 
-  household = access.household(db, user, home_id)
+  _ = access.household(db, user, home_id)
   keys = db.cancellations.all().under(home_id).from((home_id, db.building.today(now))).keys()
-  keys.filter_map(((_, day)) => access.cancellation(db, household, day)
-    .map(it => Notice { day, reason: it.reason }))
+  keys.map(((_, day)) => Notice { day, reason: access.reason(db, user, home_id, day) })
 }

@@ -421,3 +421,34 @@ test "a reason is sent to just the managers, and those who live there and did wh
     }
   })
 }
+
+test "a new tenant sees the old notice with no reason, and later ones in full" with test_tabs {
+  (rent, water) = ("Ann is behind with the rent", "The water is off")
+  play(() => {
+    manager = laid_out()
+    (ann, al) = (resident(manager, "ann", "2A"), resident(manager, "al", "2A"))
+    reading = Server.cancellations.notices(ann.home)
+    book_march(ann, [15, 16])
+    manager.send(Server.cancellations.overrule(seen_in_march(ann, 15), rent))
+    _ = manager.send(Server.people.set_home(id_of(manager, "ann"), Edit.of(some(ann.home), none)))
+    dee = resident(manager, "dee", "2A")
+    for client in [al.client, manager] {
+      expect client.send(reading) == [Notice { day: march(15), reason: rent }]
+    }
+
+    expect ann.client.send(reading) fails e and e.kind is :forbidden
+    tab = dee.client.open_tab("/")
+    expect tab.texts(css(".alert")) == ["A manager canceled your work on Mon, Mar 15."]
+
+    manager.send(Server.cancellations.overrule(seen_in_march(dee, 16), water))
+    expect becomes_true(5s, () => tab.texts(css(".alert p")) == [water])
+    expect not tab.received_text().contains(rent)
+    kill()
+    start([])
+    expect dee.client.send(reading).map(it => it.reason) == [none, some(water)]
+    expect al.client.send(reading).map(it => it.reason) == [some(rent), some(water)]
+
+    _ = manager.send(Server.people.set_home(id_of(manager, "ann"), Edit.of(none, some(ann.home))))
+    expect ann.client.send(reading).map(it => it.reason) == [some(rent), none]
+  })
+}

@@ -1,8 +1,11 @@
 // What NOTES.md promises, said of the saved rows alone. Only proofs use this file. Its definitions
 // call none of the code that they judge, so they can't share its slips.
+import server/backend { User }
 import server/private_rows
 import ../share/days { Day }
 import ./noise
+import ./roles { Role }
+import ./rows { Cancellation, Reason }
 import ./state { State }
 
 // ## The weekly limit
@@ -122,6 +125,35 @@ pub proof fn neighbors_are_everyone(before: State, after: State) {
 
   counting_is_right(before)
   counting_is_right(after)
+}
+
+// ## Reasons
+
+pub spec fn notice_at(db: State, key: (Text, Day)) -> Cancellation? {
+  row = try db.cancellations.row(key)
+  row.read(private_rows.read_as(key.0))
+}
+
+// A new notice lists just the people who live in its home as it's written.
+pub spec fn records_who_lived_there(before: State, after: State) -> Bool {
+  every key: (Text, Day) {
+    if before.cancellations.row(key) is none and notice_at(after, key) is some(notice) {
+      every user_id: Text {
+        notice.resident_ids.has(user_id) == (before.residents.row(user_id) == key.0)
+      }
+    }
+  }
+}
+
+// What this person may be told of why a day was canceled.
+pub spec fn reason_for(db: State, user: User, key: (Text, Day)) -> Reason? {
+  notice = try notice_at(db, key)
+  if user.role >= Role.manager.rank()
+      or (db.residents.row(user.id) == key.0 and notice.resident_ids.has(user.id)) {
+    notice.reason
+  } else {
+    none
+  }
 }
 
 // ## A valid State

@@ -128,6 +128,7 @@ pub State is saved_state.Stored {
     if not tx.skips_proof {
       proved require if promises.is_valid(before) { is_told }
       proved require if promises.is_valid(before) { leaves_notices }
+      proved require promises.records_who_lived_there(before, after)
 
       // `invariants` would refuse a change that broke this. Here it's proved that none does.
       proved require if promises.is_valid(before) { promises.is_valid(after) }
@@ -190,6 +191,10 @@ pub fn State.side_of(self, other_id: Str, seen_from_id: Str) -> Side {
   if other_id == seen_from_id { return :own }
   rise = (@homes.get(other_id)?.floor else 0) - (@homes.get(seen_from_id)?.floor else 0)
   if rise > 0 { :above } else if rise < 0 { :below } else { :beside }
+}
+
+pub fn State.residents_of(self, home_id: Str) -> List<Text> {
+  @residents.all_with_key(it => it.home, home_id).keys()
 }
 
 pub fn State.is_lived_in(self, home_id: Str) -> Bool {

@@ -271,6 +271,11 @@ test "nobody rewords a notice, or erases one whose day is still to come" {
   expect is_allowed(user_id, role, current => current.cancellations.remove(("A", march(1))))
 }
 
+test "nobody adds a reader to a notice" {
+  shared = Private("A", Cancellation { reason: "No power", resident_ids: ["cy"] })
+  expect not is_allowed("max", manager, it => it.cancellations.put(("A", march(15)), shared))
+}
+
 test "today's notice stays until the day is over, unless its home is removed" {
   is_home_removed = each(false, true)
   (before, after) = change(
