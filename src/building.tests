@@ -8,6 +8,7 @@ import ./main { play }
 import ./people { resident }
 import ./cancellations
 import ./planning
+import ./calendar
 
 pub fn change_rules(manager: TestClient, change: fn(edit Settings)) {
   saved = manager.send(Server.building.settings())
@@ -55,6 +56,18 @@ test "the rules aren't changed by a resident, from an old screen or to a made-up
 
     change_rules(admin, rules => { rules.weekly_limit = 1 })
     expect admin.send(raise) fails e and e.code == "changed_elsewhere"
+  })
+}
+
+test "a quiet day that's named more than once is saved once" with scenarios {
+  play(() => {
+    manager = laid_out()
+    change_rules(manager, rules => { rules.quiet_days = [:sunday, :saturday, :sunday, :sunday] })
+    expect manager.send(Server.building.settings()).quiet_days == [:sunday, :saturday]
+
+    change_rules(manager, rules => { rules.quiet_days = List.filled(5000, Weekday.sunday) })
+    bo = resident(manager, "bo", "2B")
+    expect bo.client.send(Server.calendar.of_home(bo.home, 0)).quiet_days == [:sunday]
   })
 }
 
