@@ -54,6 +54,12 @@ pub fn never_turns_back(before: State, after: State, now: Moment) -> Bool {
   after.building == before.building or after.building.today(now) >= before.building.today(now)
 }
 
+// An earlier release may have saved repeats, so this only looks at a list that has changed.
+pub fn names_quiet_days_once(before: State, after: State) -> Bool {
+  quiet_days = after.building.quiet_days
+  quiet_days == before.building.quiet_days or Set.of(quiet_days).size == quiet_days.size
+}
+
 // ## Who changes what
 
 pub fn leaves_building(before: State, after: State) -> Bool {

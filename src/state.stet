@@ -94,6 +94,10 @@ pub State is saved_state.Stored {
       tx.keeps_rule("today never moves back", rules.never_turns_back(before, after, tx.now))
     proved require kept_today
 
+    kept_quiet_days =
+      tx.keeps_rule("a quiet day is saved once", rules.names_quiet_days_once(before, after))
+    proved require kept_quiet_days
+
     kept_own_bookings = tx.keeps_rule(
       "only its residents and the managers change a home's bookings",
       is_manager or rules.changes_only_own_bookings(before, after, tx.user_id),

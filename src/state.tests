@@ -77,6 +77,16 @@ test "only a manager changes the house rules" {
   expect not is_allowed("ann", current => { current.building.weekly_limit = 7 })
 }
 
+test "nobody saves a quiet day twice" {
+  expect is_allowed("max", manager, it => it.building.quiet_days.push(:saturday))
+  expect not is_allowed("max", manager, it => it.building.quiet_days.push(:sunday))
+}
+
+test "repeats that an earlier release saved don't stop other changes" {
+  (before, after) = change(it => it.building.quiet_days.push(:sunday), it => force(edit it, "C", 8))
+  expect rules.names_quiet_days_once(before, after)
+}
+
 test "a wall has a different home on each side" {
   neighbors = each("B C", "A B", "B Z", "").words().list().map(id => Text(id))
   expect not is_allowed("max", manager, current => current.homes.put("A", Home {
