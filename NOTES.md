@@ -43,6 +43,7 @@ Who may do what
 - Someone who moved in after a cancellation sees its notice with no reason. Someone who moves out and back reads the reason again. A reason that was saved with no record of who lived there is for managers alone.
 - Notes on work stay with the home, and new residents read them.
 - A home isn't told when one of its own residents cancels. Managers are trusted to say who lives where.
+- A quiet day that's named more than once is saved once. Repeats in older data go when the house rules are next saved.
 - Making a weekday quiet leaves the bookings that are already on it.
 - Up to four days are suggested from the weeks on the screen. Each can be booked, and at least one adjoining home already hears work on it. Those that disturb the fewest other homes come first, and then the earliest.
 - Days that are chosen and not yet booked outlast a reload, Back and Forward. A link to "Book days" starts afresh.

@@ -32,7 +32,14 @@ export mutation change_settings(
   if not tzdata.names().has(time_zone) { fail calls.invalid("Choose a time zone from the list.") }
 
   today = db.building.today(tx.now)
-  db.building = Building { ..db.building, name, weekly_limit, quiet_days, time_zone }
+  db.building = Building {
+    ..db.building,
+    name,
+    weekly_limit,
+    quiet_days: Set.of(quiet_days).keys(),
+    time_zone,
+  }
+
   if db.building.today(tx.now) < today { db.building.earliest_today = today }
   Settings(db.building)
 }
