@@ -93,6 +93,22 @@ test "a resident takes a suggestion, sees what it means for each neighbor, and b
   })
 }
 
+// How many pixels from its left edge a part of each card begins.
+fn insets(tab: BrowserTab, card: Str, part: Str) -> List<Int> {
+  (cards, parts) = (tab.bounding_boxes(css(card)), tab.bounding_boxes(css("{card} {part}")))
+  List.filled_by(
+    cards.size,
+    i => (parts[i].x - cards[i].x).round().to_int() else panic("not a number"),
+  )
+}
+
+test "a suggestion that fits on one line is flush left with one that doesn't" with test_tabs {
+  play(() => {
+    (tab, _) = open_planner()
+    expect insets(tab, ".suggestions button", "b") == [11, 11, 11, 11]
+  })
+}
+
 test "the chosen days are still there after a look at the calendar" with test_tabs {
   play(() => {
     (tab, _) = open_planner()
