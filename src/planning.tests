@@ -109,6 +109,21 @@ test "a suggestion that fits on one line is flush left with one that doesn't" wi
   })
 }
 
+test "all of the planner's cards of a kind begin alike, however wide the window" with test_tabs {
+  set_time_limit(5m)
+  play(() => {
+    (tab, _) = open_planner()
+    for width in [360, 600, 900, 1400] {
+      tab.resize(width, 900)
+      suggested =
+        insets(tab, ".suggestions button", "b") + insets(tab, ".suggestions button", "small")
+      for found in [suggested, insets(tab, "button.day", ".day-number")] {
+        expect found.min() == found.max() and found[0] < 16
+      }
+    }
+  })
+}
+
 test "the chosen days are still there after a look at the calendar" with test_tabs {
   play(() => {
     (tab, _) = open_planner()
