@@ -3,7 +3,7 @@
 
 .suggestions { display: grid; grid-template-columns: repeat(auto-fill, minmax(9rem, 1fr)); gap: .5rem; align-content: start; min-height: 8.25rem; padding: .75rem; border-radius: var(--radius); background: var(--muted) }
 .suggestions :is(h3, p) { display: flex; grid-column: 1 / -1; align-items: center; gap: .35rem }
-.suggestions button { display: grid; align-content: start; padding: .5rem .65rem; border: 1px solid var(--noise); border-radius: 8px; background: var(--card) }
+.suggestions button { display: grid; place-content: start; padding: .5rem .65rem; border: 1px solid var(--noise); border-radius: 8px; background: var(--card) }
 .suggestions button:hover { background: var(--noise-soft) }
 
 .day { text-align: start }
