@@ -45,9 +45,12 @@ export mutation book(
     }
   }
 
-  // Each replaces any job that was stopped on it.
+  // Each replaces any job that was stopped on it, and other stopped jobs stay so.
   claim if succeeds {
-    every day in chosen { promises.has_work(db, (home_id, day)) }
+    every key: (Text, Day) {
+      promises.has_work(db, key)
+        == (promises.has_work(old db, key) or (key.0 == home_id and chosen.has(key.1)))
+    }
   }
 
   proof if promises.is_valid(db) { promises.counting_is_right(db) }
