@@ -54,6 +54,10 @@ export mutation book(
   }
 
   proof if promises.is_valid(db) { promises.counting_is_right(db) }
+  prove if promises.is_valid(db) and promises.is_bearable(db, home_id, chosen) {
+    noise.would_fit(db, home_id, chosen)
+  }
+
   _ = access.household(db, user, home_id)
   today = db.building.today(tx.now)
   for day in chosen { check_is_open(db, home_id, day, today) }
