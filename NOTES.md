@@ -5,25 +5,27 @@ None.
 
 ## Rules that must always hold
 Noise
-- No booking pushes a home past its weekly limit, even when several people book at the same moment. A home that is at or over its limit gets no new noisy day that week.
+- No booking or move pushes a home past its weekly limit, even when several people book or move at the same moment. A home that is at or over its limit gets no new noisy day that week, unless the same move takes away enough others to leave it within its limit.
 - A week is Monday to Sunday.
 - A booked day counts against every adjoining home, whoever booked it. A home's own work doesn't count against it.
 - Two jobs on the same day are one noisy day for a home that hears both.
 - If one home adjoins another, the other adjoins it. No home adjoins itself.
-- Nobody books a day that has passed, or one of the building's quiet days.
+- Nobody books a day that has passed or one of the building's quiet days, or moves work to one.
 - Once a day has begun, no cancellation takes it out of any home's count, whoever makes it.
 - A resident can't cancel a day once it has begun, and nobody can change or cancel one that has passed or been stopped.
+- Nobody moves work off a day that has begun.
+- A move never loses, adds or alters a job. Either every picked job is on its new day with its kind, hours, note and booker, or everything is as it was.
 - No change moves today back, not even a new time zone.
 - Every booking, notice and resident belongs to a home that exists.
 
 Who may do what
 - A **visitor** can only sign in, join or reset a password.
 - A **newcomer** has an account and no home. They can tell the managers where they live, and see nothing of the building but its name.
-- A **resident** books, changes and cancels work for their own home only. They see the work of their own home and of those that adjoin it. To plan, they also see each adjoining home's limit and which of its days are noisy, but not whose work that is or what it is. They never see another household's names or email addresses, or why its day was canceled.
-- Only a **manager** changes the building's settings, its homes, what adjoins what, and who lives where. A manager sees every home's calendar and can book for any home, under the same limits. A manager who cancels another home's day has to say why, and that home is told.
+- A **resident** books, changes, moves and cancels work for their own home only. They see the work of their own home and of those that adjoin it. To plan, they also see each adjoining home's limit and which of its days are noisy, but not whose work that is or what it is. They never see another household's names or email addresses, why its day was canceled, or who moved its work and why.
+- Only a **manager** changes the building's settings, its homes, what adjoins what, and who lives where. A manager sees every home's calendar and can book and move work for any home, under the same limits. A manager who cancels or moves another home's work has to say why, and that home is told.
 - An **admin** is a manager who also gives out roles.
-- A notice of a cancellation is only written by the manager who cancels that day. Nobody rewords it, or takes it away while it's due to be shown.
-- Nobody but a manager is sent a cancellation's reason unless they live in that home, and were listed as living there when it was written.
+- A notice is only written by the manager who cancels that day's work, or moves it away. Nobody rewords it, or takes it away while it's due to be shown.
+- Nobody but a manager is sent the reason for a cancellation or a move unless they live in that home, and were listed as living there when it was written.
 - A request for a home is the newcomer's own. Nobody else writes it, and no other resident or newcomer can end it.
 
 ## Other rules
@@ -35,17 +37,18 @@ Who may do what
 - Several days that are booked together are all saved, or none is.
 - A home has at most one booking on a day. Its hours are for the neighbors to plan by, and a morning counts as a whole noisy day.
 - Days can be booked from today to 180 days ahead. "Today" is by the building's time zone, which is UTC until a manager sets it. If a new zone's date is later, today moves on at once. If it's earlier, today stays where it is until that zone catches up.
-- A manager can cancel today's work, which stops it. The day stays counted, even if it was booked by mistake, and can be shared or suggested like any noisy day. Canceling a later day frees it.
+- A manager can cancel today's work, which stops it. The day stays counted, even if it was booked by mistake, and can be shared, or suggested to other homes, like any noisy day. Canceling a later day frees it.
 - The calendars of the home and its neighbors keep a stopped job, marked "Stopped". Today's outlook reads "Stopped" in place of "Noisy" if every job that's heard was stopped. The manager's form says beforehand that today will stay counted.
 - Stopped work is in no list of coming work. The drawing of the building still counts it among its home's own days.
 - A home can book its stopped day again, unless that has become a quiet day. The new job replaces the stopped one.
 - The notice of a manager's cancellation stays on the home's calendar until the day has passed, or is booked again for that home. Its residents are also mailed a link to it. A mail that was held up is still sent after the day has passed.
-- Someone who moved in after a cancellation sees its notice with no reason. Someone who moves out and back reads the reason again. A reason that was saved with no record of who lived there is for managers alone.
+- Someone who moved in after a cancellation or a move sees its notice with no reason. Someone who moves out and back reads the reason again. A reason that was saved with no record of who lived there is for managers alone.
 - Notes on work stay with the home, and new residents read them.
-- A home isn't told when one of its own residents cancels. Managers are trusted to say who lives where.
+- A home isn't told when one of its own residents cancels or moves work. Managers are trusted to say who lives where.
 - A quiet day that's named more than once is saved once. Repeats in older data go when the house rules are next saved.
 - Making a weekday quiet leaves the bookings that are already on it.
 - Up to four days are suggested from the weeks on the screen. Each can be booked, and at least one adjoining home already hears work on it. Those that disturb the fewest other homes come first, and then the earliest.
+- A home is never offered a day that it has a manager's notice for, as a suggestion or as one of the earliest days that fit. It can still choose that day by hand.
 - Days that are chosen and not yet booked outlast a reload, Back and Forward. A link to "Book days" starts afresh.
 - Bookings belong to the home. Everyone who lives there can change them, and they stay when someone moves out. A person lives in at most one home.
 - A manager's form starts with the home that a newcomer had asked for when it was opened. If they then ask for another, the form says so, and its choice stays.
@@ -54,3 +57,14 @@ Who may do what
 - Homes on the same floor are shown as sharing a wall, and others as above or below.
 - No two homes have the same name, whatever its case.
 - A home can't be removed while anyone lives in it or it has bookings, even past or stopped ones.
+
+Moving work
+- Someone picks one or more of a home's days after today, and as many new days. The earliest job goes to the earliest new day, and so on, and the pairs are shown first. A day that's named twice counts once.
+- A move is accepted just when the new days could be booked if the old ones had been canceled. That goes for a picked job that would stay on its day too. A new day ends its notice, and replaces a stopped job.
+- It's refused if the numbers of days differ, if nothing would move, or if a picked job's day has begun. It's also refused if that job has been changed, moved or canceled since it was picked, even if the day now looks the same, until it's picked again.
+- A refusal says why. If neighbors lack room, it names each of them, with the first day that's too much for it. What was picked and chosen stays on the screen, and outlasts a reload.
+- While work is being moved, the planner's verdicts, suggestions and weeks are as if the picked days were gone.
+- "Earliest days that fit" goes through the days in order, from the one that's named or else from today if that has passed. It takes each that fits along with those already taken, and skips Saturday and Sunday unless weekends will do. They replace the chosen days. If there aren't enough within the 180 days, it says so and leaves the choice alone.
+- A manager can also start from the Bookings screen. Unless they live in that home, they give one reason, and each old day that's left without work gets a notice of where its job went. That lasts as a cancellation's does, and isn't updated if the job moves again.
+- Each resident gets one mail for such a move, with a link to the calendar and no reason. One that was held up is still sent if the old days have been booked again, but not to someone who has left.
+- Under "Coming your way", a job whose day changed says where it last was. It keeps that through an edit, and through a move that leaves it on its day.
