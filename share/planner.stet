@@ -11,6 +11,7 @@ pub data Planner {
   today: Day,
   quiet_days: List<Weekday>,
   booked: List<Day>,
+  notice_days: List<Day>,  // A manager took its work off these, so they're never offered.
   neighbors: List<Neighbor>,
 }
 
@@ -72,7 +73,7 @@ pub fn Planner.suggestions(self, chosen: [Day], among: [Day]) -> List<Day> {
     }
   }
 
-  // None has passed, is quiet or is booked already.
+  // None has passed, is quiet, is booked already or has a manager's notice.
   claim every day in result { among.has(day) and @is_worth_adding(chosen, day) }
 
   // The list is only short if there's nothing more to suggest, and no better day is left out.
@@ -84,9 +85,13 @@ pub fn Planner.suggestions(self, chosen: [Day], among: [Day]) -> List<Day> {
     }
   }
 
-  var found = among.filter(
-    day => not chosen.has(day) and @verdict(chosen, day) is :open(sharing) and sharing > 0
-  )
+  var found = among.filter(day => {
+    not chosen.has(day)
+      and not @notice_days.has(day)
+      and @verdict(chosen, day) is :open(sharing)
+      and sharing > 0
+  })
+
   prove found.size == among.count(day => @is_worth_adding(chosen, day))
   found.sort_by(day => (-@sharing(day), day))
   found.truncate(most_suggestions)
@@ -112,6 +117,7 @@ spec fn Neighbor.week_with(self, chosen: [Day], day: Day) -> Int {
 
 spec fn Planner.is_worth_adding(self, chosen: [Day], day: Day) -> Bool {
   not chosen.has(day)
+    and not @notice_days.has(day)
     and @can_book(chosen, day)
     and any neighbor in @neighbors { neighbor.noisy_days.has(day) }
 }

@@ -12,6 +12,7 @@ fn sample() -> Planner {
     today: march(2),
     quiet_days: [:sunday],
     booked: [march(9)],
+    notice_days: [],
     neighbors: neighbors.list(),
   }
 }
@@ -34,6 +35,12 @@ test "the days that the most neighbors hear anyway come first, and then the earl
   month = days.through(march(1), march(31))
   expect sample().suggestions([], month.reversed()) == [4, 3, 10, 16].map(march)
   expect sample().suggestions([march(4), march(11)], month) == [3, 16, 22].map(march)
+}
+
+test "a day with a manager's notice gives its place to the next best, and can still be chosen" {
+  plan = Planner { ..sample(), notice_days: [march(4)] }
+  expect plan.suggestions([], days.through(march(1), march(31))) == [3, 10, 16, 22].map(march)
+  expect plan.verdict([], march(4)) == :open(2)
 }
 
 test "a home with no neighbors can book any day, and is suggested none" {

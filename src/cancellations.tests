@@ -333,6 +333,18 @@ test "the form says that today will stay counted, even if it was opened the nigh
   })
 }
 
+test "a stopped day is suggested to other homes, and not to the one that was stopped"
+    with test_tabs {
+  play(() => {
+    (manager, ann) = stopped_at_noon()
+    for (booker, best) in [(ann, ""), (resident(manager, "cy", "2C"), "Wed, Mar 3")] {
+      tab = booker.client.open_tab("/homes/{booker.home}/book")
+      expect tab.texts(css(".suggestions b")).join(" ") == best
+      expect not tab.is_disabled("Wed, Mar 3")
+    }
+  })
+}
+
 test "a home books its stopped day again from the planner" with test_tabs {
   play(() => {
     (_, ann) = stopped_at_noon()

@@ -106,6 +106,7 @@ fn Model.suggestions(self, place: Place) -> List<Int> {
     sharing = [0, 1, 2, 3].count(
       home => @adjoins(home, place) and @heard(home).any(job => job.date == date)
     )
+    if @notices.has(Job { place, date }) { continue }
     if sharing > 0 and @can_book(place, [date]) { ranked.push((-sharing, date)) }
   }
 

@@ -24,6 +24,7 @@ export query for_home(user: User, db: State, now: Now, home_id: Text) -> Planner
     today,
     quiet_days: db.building.quiet_days,
     booked: span.filter(day => access.has_work(db, home_id, day)),
+    notice_days: span.filter(day => db.cancellations.has((home_id, day))),
     neighbors: neighbors.sorted_by(neighbor => (Int(neighbor.side), neighbor.name[..])),
   }
 }

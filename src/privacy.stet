@@ -64,8 +64,9 @@ pub fn hides_other_people(
   proof_only(identical(before, after))
 }
 
-// Nor does any notice, outside the list of them. A proof can't compare two walks of a table, so
-// `cancellations.notices` has claims of its own.
+// Nor does any notice, outside the list of them, except that a home's planner knows which of its own
+// days have one. A proof can't compare two walks of a table, so `cancellations.notices` has claims
+// of its own.
 pub fn hides_notices(
   edit db: State,
   user: User,
@@ -79,6 +80,10 @@ pub fn hides_notices(
 
   if user.role >= Role.manager.rank() { return proof_only(true) }
   if query is :notices { return proof_only(true) }
+  if query is :planner and db.residents.get(user.id) == key.0 and not db.cancellations.has(key) {
+    return proof_only(true)
+  }
+
   before = reply_to(db, user, now, home_id, query)
   db.cancellations.put(key, Private(key.0, notice))
   after = reply_to(db, user, now, home_id, query)
