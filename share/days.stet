@@ -46,6 +46,9 @@ pub fn through(first: Day, last: Day) -> List<Day> {
   List.filled_by(last - first + 1, i => Day(first + i))
 }
 
+// Each of these days once, from the earliest.
+pub fn in_order(listed: [Day]) -> List<Day> { Set.of(listed).keys().sorted() }
+
 // The Mondays of `count` weeks in a row, of which the first is `offset` weeks from today's.
 pub fn mondays(today: Day, offset: WeekOffset, count: Size) -> List<Day> {
   List.filled_by(count, i => Day(monday(today) + 7 * (offset + i)))

@@ -9,6 +9,7 @@ import ./account { joined, mailed_code, signed_in }
 import ./bookings { book_march, seen_in_march }
 import ./homes { Details, ListedHome, change_home, home_named, laid_out }
 import ./main { play }
+import ./moves { picks_in_march }
 import ./people { Resident, id_of, invited, resident }
 import ./planning
 import ./cancellations
@@ -260,10 +261,11 @@ fn make_last_changes(admin: TestClient, name: Str, user: Resident) {
   work = Work { note: "{name}'s kitchen" }
   shorter = Edit.of(work, Work { ..work, hours: :morning })
 
-  book_march(user, [3, 4, 10, 11, 12], work)
+  book_march(user, [3, 4, 10, 11, 12, 17], work)
   admin.send(Server.cancellations.overrule(seen_in_march(user, 10, work), "Ask {name}'s builder"))
   user.client.send(Server.bookings.cancel(seen_in_march(user, 11, work)))
   _ = user.client.send(Server.bookings.change(user.home, march(12), shorter))
+  user.client.send(Server.moves.move(user.home, picks_in_march(user, [17]), [march(18)]))
   admin.send(Server.people.withdraw(due_id))
   _ = admin.send(Server.people.set_home(old_id, Edit.of(none, some(user.home))))
   _ = admin.send(Server.homes.change(spare_id, Edit.of(spare, moved)))

@@ -14,7 +14,12 @@ import ./state { State }
 pub type ChosenDays = List<Day> where 1 <= it.size <= days_ahead + 1, "Choose the days to book."
 
 pub data BookedDay { home_id: Text, day: Day, work: Work }
-pub data OwnBooking { booked: BookedDay, may_cancel: Bool }
+
+// A job as it was when someone picked it to move.
+pub data Pick { day: Day, revision: Text }
+
+// It has no `pick` once its day has begun.
+pub data OwnBooking { booked: BookedDay, may_cancel: Bool, pick: Pick? }
 
 // A mutation is one transaction, and they take effect one at a time. So if one of the days is
 // refused none is saved, and whoever books second is checked against whoever booked first.
@@ -61,7 +66,8 @@ export mutation book(
   _ = access.household(db, user, home_id)
   today = db.building.today(tx.now)
   for day in chosen { check_is_open(db, home_id, day, today) }
-  noise.reserve_all(edit db, home_id, chosen, Booking(work, user.id))
+  booking = Booking(work, user.id, revision: tx.new_id())
+  noise.reserve_all(edit db, home_id, chosen, chosen.map(_ => booking))
   for day in chosen {
     invariant every key: (Text, Day) {
       identical(db.cancellations.row(key), (old db).cancellations.row(key))
@@ -72,13 +78,13 @@ export mutation book(
   }
 }
 
-spec fn is_open(db: State, home_id: Str, day: Day, today: Day) -> Bool {
+pub spec fn is_open(db: State, home_id: Str, day: Day, today: Day) -> Bool {
   today <= day <= today + 180
     and not db.building.is_quiet(day)
     and not promises.has_work(db, (home_id, day))
 }
 
-fn check_is_open(db: State, home_id: Str, day: Day, today: Day) {
+pub fn check_is_open(db: State, home_id: Str, day: Day, today: Day) {
   date = days.label(day)
   if day < today { fail already_passed(day) }
   if day > today + days_ahead {
@@ -104,6 +110,7 @@ export query upcoming(user: User, db: State, now: Now, home_id: Text) -> List<Ow
     some(OwnBooking {
       booked: BookedDay { home_id, day, work: booking.work() },
       may_cancel: day > today and access.lives_in(db, user, home_id),
+      pick: if day > today { Pick { day, revision: booking.revision } } else { none },
     })
   })
 }
@@ -119,7 +126,10 @@ export mutation change(
   saved = find(db, access.household(db, user, home_id), day)
   if day < db.building.today(tx.now) { fail already_passed(day) }
   typed = details.over(saved.work())
-  db.bookings.put((home_id, day), Private(home_id, Booking(typed, saved.booker_id)))
+  if typed == saved.work() { return typed }
+  Work { kind, hours, note } = typed
+  changed = Booking { ..saved, kind, hours, note, revision: tx.new_id() }
+  db.bookings.put((home_id, day), Private(home_id, changed))
   typed
 }
 

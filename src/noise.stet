@@ -116,14 +116,21 @@ proof fn fits_in_turn(before: State, after: State, home_id: Str, chosen: [Day], 
   }
 }
 
-// Books the days in turn, so that each is checked against those before it.
-pub fn reserve_all(edit db: State, home_id: Str, chosen: [Day], booking: Booking) {
+// Books the days in turn, each with its own job, so that each is checked against those before it.
+pub fn reserve_all(edit db: State, home_id: Str, chosen: [Day], jobs: [Booking]) {
+  proved require jobs.size == chosen.size
+  proved require every i in 0..chosen.size {
+    every j in 0..i { chosen[i] != chosen[j] or identical(jobs[i], jobs[j]) }
+  }
+
   claim spares_neighbors(old db, db, home_id)
   claim changes_only(old db, db, home_id, chosen)
   claim if succeeds { had_room(old db, db, home_id, chosen) }
   claim if would_fit(old db, home_id, chosen) { succeeds }
   claim if succeeds {
-    every day in chosen { db.bookings.row((home_id, day)) == Private(home_id, booking) }
+    every i in 0..chosen.size {
+      db.bookings.row((home_id, chosen[i])) == Private(home_id, jobs[i])
+    }
   }
 
   // No home in the building goes from within its limit to past it, given that its walls are
@@ -139,8 +146,8 @@ pub fn reserve_all(edit db: State, home_id: Str, chosen: [Day], booking: Booking
 
   for done, day in chosen {
     invariant changes_only(old db, db, home_id, chosen[..done])
-    invariant every earlier in chosen[..done] {
-      db.bookings.row((home_id, earlier)) == Private(home_id, booking)
+    invariant every i in 0..done {
+      db.bookings.row((home_id, chosen[i])) == Private(home_id, jobs[i])
     }
 
     invariant had_room(old db, db, home_id, chosen[..done])
@@ -152,7 +159,7 @@ pub fn reserve_all(edit db: State, home_id: Str, chosen: [Day], booking: Booking
       if would_fit(old db, home_id, chosen) { fits_in_turn(old db, db, home_id, chosen, id, day) }
     }
 
-    reserve(edit db, home_id, day, booking)
+    reserve(edit db, home_id, day, jobs[done])
   }
 }
 
@@ -181,6 +188,15 @@ fn reserve(edit db: State, home_id: Str, day: Day, booking: Booking) {
   } by {
     a_day_counts_once(old db, db, other, day, week)
   }
+}
+
+// The first of these days, which are in order, that a home would have no room to hear.
+pub fn first_too_many(db: State, home_id: Str, chosen: [Day]) -> Day? {
+  chosen.first_where(day => {
+    count = days.week_of(day)
+      .count(other => hears(db, home_id, other) or (other <= day and chosen.has(other)))
+    not hears(db, home_id, day) and count > limit_of(db, home_id)
+  })
 }
 
 fn too_noisy(db: State, home_id: Str, day: Day) -> calls.CallError {

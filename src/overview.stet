@@ -89,6 +89,6 @@ export query upcoming(staff: Staff, db: State, now: Now) -> List<ListedBooking> 
   found
 }
 
-fn names(db: State, home_ids: [Text]) -> Text {
+pub fn names(db: State, home_ids: [Text]) -> Text {
   home_ids.map(id => db.home_name(id)).sorted_by(name => text_order.sort_key(name)).join(", ")
 }

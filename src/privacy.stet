@@ -64,9 +64,9 @@ pub fn hides_other_people(
   proof_only(identical(before, after))
 }
 
-// Nor does any notice, outside the list of them, except that a home's planner knows which of its own
-// days have one. A proof can't compare two walks of a table, so `cancellations.notices` has claims
-// of its own.
+// Nor does any notice, outside the list of them, except that a home's planner knows which of its
+// own days have one. A proof can't compare two walks of a table, so `cancellations.notices` has
+// claims of its own.
 pub fn hides_notices(
   edit db: State,
   user: User,

@@ -9,6 +9,7 @@ import ./calendar
 import ./cancellation_mail
 import ./cancellations
 import ./homes
+import ./moves
 import ./overview
 import ./people
 import ./planning
@@ -30,6 +31,7 @@ pub fn add(edit router: backend.Router) {
   calendar.add_routes(edit router)
   cancellations.add_routes(edit router)
   homes.add_routes(edit router)
+  moves.add_routes(edit router)
   overview.add_routes(edit router)
   people.add_routes(edit router)
   planning.add_routes(edit router)

@@ -70,10 +70,14 @@ pub data Booking {
   note: Note,
   booker_id: Text,
   is_stopped: Bool = false,  // A manager canceled it once its day had begun, so it's still counted.
+
+  // This is new each time that a job is booked, edited or moved, so a job that was picked can be
+  // told from one that looks the same.
+  revision: Text = "",
 }
 
-pub fn Booking.new(work: Work, booker_id: Str) -> Booking {
-  Booking { kind: work.kind, hours: work.hours, note: work.note, booker_id }
+pub fn Booking.new(work: Work, booker_id: Str, revision: Str = "") -> Booking {
+  Booking { kind: work.kind, hours: work.hours, note: work.note, booker_id, revision }
 }
 
 pub fn Booking.work(self) -> Work { Work { kind: @kind, hours: @hours, note: @note } }

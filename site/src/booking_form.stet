@@ -15,7 +15,7 @@ pub view BookingForm(home_id: Text, plan: Planner, edit chosen: List<Day>) {
   var draft = Draft<Work>.blank()
 
   // They come from the address, which can list them in any order, and more than once.
-  live in_order = Set.of(@chosen).keys().sorted()
+  live in_order = days.in_order(@chosen)
   live count = @in_order.size.with_noun("day", "days")
   live problems = @in_order.filter_map(day => problem(plan, @chosen, day))
 
