@@ -73,3 +73,12 @@ pub fn reason(db: State, user: User, home_id: Str, day: Day) -> Reason? {
   is_theirs = lives_in(db, user, home_id) and notice.resident_ids.has(user.id)
   if is_manager(user) or is_theirs { notice.reason } else { none }
 }
+
+// Where a notice says that its day's work went. The neighbors see that too, so it's no more private
+// than the notice's key.
+pub fn moved_to(db: State, home_id: Str, day: Day) -> Day? {
+  claim result == promises.notice_at(db, (home_id, day))?.moved_to
+
+  stored = try db.cancellations.get((home_id, day))
+  stored.read(private_rows.read_as(home_id))?.moved_to
+}

@@ -133,6 +133,27 @@ test "a neighbor can't tell why a day was canceled, or whether a manager did it"
   })
 }
 
+test "a neighbor can't tell who moved work, or why" with scenarios {
+  set_time_limit(5m)
+  is_own_choice = each(false, true)
+  two_worlds.run(play, worlds => {
+    manager = laid_out()
+    (ann, bo) = (resident(manager, "ann", "2A"), resident(manager, "bo", "2B"))
+    mal = asking_newcomer("mal")
+    book_march(ann, [3, 4])
+    picked = picks_in_march(ann, [4])
+    mover = if is_own_choice { ann.client } else { manager }
+    _ = worlds.secretly_either(
+      owner: ann.client,
+      outsiders: [copy bo.client, mal],
+      () => manager.post_call(Server.moves.move(ann.home, picked, [march(5)], "Your rent is late")),
+      () => mover.post_call(Server.moves.move(ann.home, picked, [march(5)], "No permit")),
+    )
+
+    try_other_writes(bo.client, ann)
+  })
+}
+
 test "a neighbor can't tell why work was stopped, and the next home along can't tell that it was"
     with scenarios {
   set_time_limit(5m)
@@ -184,6 +205,7 @@ test "someone who moves in can't tell why a day was canceled before they came" w
 fn try_other_writes(outsider: TestClient, target: Resident) {
   seen = seen_in_march(target, 3)
   _ = outsider.post_call(Server.bookings.cancel(seen))
+  _ = outsider.post_call(Server.moves.move(target.home, picks_in_march(target, [3]), [march(16)]))
   _ = outsider.post_call(Server.cancellations.overrule(seen, "No"))
   _ = outsider.post_call(
     Server.bookings.change(target.home, march(3), Edit.of(Work {}, Work { kind: :other }))

@@ -1,4 +1,4 @@
-// Mails a home's residents when a manager cancels one of its days, since they may have builders
+// Mails a home's residents when a manager cancels or moves its work, since they may have builders
 // coming and no reason to open the app.
 import error
 import json { Json }
@@ -7,10 +7,12 @@ import server/backend { Tx }
 import server/jobs
 import server/mail
 import ../share/days { Day }
+import ./access
 import ./mail_settings
 import ./state { database, State }
 
-data Letter { user_id: Text, home_id: Text, day: Day }
+// `day` is the one that was canceled. It's none for a move, which gets one mail for all its days.
+data Letter { user_id: Text, home_id: Text, day: Day? }
 
 Letter is Json { is_saved = true }
 
@@ -21,7 +23,7 @@ Letters is jobs.Queue {
   Value = Letter
 }
 
-pub fn queue(db: State, edit tx: Tx, home_id: Str, day: Day) {
+pub fn queue(db: State, edit tx: Tx, home_id: Str, day: Day?) {
   for user_id in db.residents_of(home_id) {
     Letters {}.add(edit tx, home_id, Letter { user_id, home_id, day })
   }
@@ -35,11 +37,20 @@ fn send(job: jobs.Job<Letter>) {
   db = database.state()
   member = database.members().get(user_id) else return
 
-  // They may have left, or booked the day again, while this was waiting.
-  if member.disabled
-      or db.residents.get(user_id) != home_id
-      or not db.cancellations.has((home_id, day)) {
-    return
+  // They may have left, or booked the canceled day again, while this was waiting.
+  if member.disabled or db.residents.get(user_id) != home_id { return }
+  if day is some(canceled) and not is_still_canceled(db, home_id, canceled) { return }
+
+  home = db.home_name(home_id)
+  (subject, news) = match day.map(days.label) {
+    some(date) => (
+      "Your noisy work on {date} has been canceled",
+      "A manager has canceled the work in {home} on {date}.\n\nYour calendar says why:",
+    )
+    none => (
+      "Your noisy work has been moved",
+      "A manager has moved work in {home} to other days.\n\nYour calendar has the new days:",
+    )
   }
 
   mailer = mail_settings.mailer()
@@ -49,9 +60,14 @@ fn send(job: jobs.Job<Letter>) {
   message = smtp.Mail {
     sender: smtp.Mailbox { name: "", address: mailer.sender },
     to: [smtp.Mailbox { name: "", address }],
-    subject: "Your noisy work on {days.label(day)} has been canceled",
-    text: "A manager has canceled the work in {db.home_name(home_id)} on {days.label(day)}.\n\nYour calendar says why:\n{link}\n",
+    subject,
+    text: "{news}\n{link}\n",
   }
 
   jobs.require_sent(mail.try_send_smtp(mailer.relay, "", message))
+}
+
+// A notice of a move means that the day was booked again in between.
+fn is_still_canceled(db: State, home_id: Str, day: Day) -> Bool {
+  db.cancellations.has((home_id, day)) and access.moved_to(db, home_id, day) is none
 }

@@ -12,7 +12,7 @@ import ./rows { Booking, Cancellation, Reason }
 import ./state { State }
 
 // It has no reason for someone who moved in after it was written.
-pub data Notice { key day: Day, reason: Reason? }
+pub data Notice { key day: Day, reason: Reason?, moved_to: Day? = none }
 
 export mutation overrule(
   staff: Staff,
@@ -49,10 +49,15 @@ export query notices(user: User, db: State, now: Now, home_id: Text) -> List<Not
     every notice in result {
       db.cancellations.row((home_id, notice.day)) is not none
         and notice.reason == promises.reason_for(db, user, (home_id, notice.day))
+        and notice.moved_to == promises.notice_at(db, (home_id, notice.day))?.moved_to
     }
   }
 
   _ = access.household(db, user, home_id)
   keys = db.cancellations.all().under(home_id).from((home_id, db.building.today(now))).keys()
-  keys.map(((_, day)) => Notice { day, reason: access.reason(db, user, home_id, day) })
+  keys.map(((_, day)) => Notice {
+    day,
+    reason: access.reason(db, user, home_id, day),
+    moved_to: access.moved_to(db, home_id, day),
+  })
 }

@@ -1,12 +1,14 @@
 // Moving booked work to other days, in one step.
 import calls
 import server/backend { Tx, User }
+import server/private_rows { Private }
 import ../share/days { Day, days_ahead }
 import ./access { Household }
 import ./bookings { ChosenDays, Pick }
+import ./cancellation_mail
 import ./noise
 import ./overview
-import ./rows { Booking }
+import ./rows { Booking, Cancellation, Reason }
 import ./state { State }
 
 pub type Picks = List<Pick> where 1 <= it.size <= days_ahead + 1, "Pick the work to move."
@@ -20,8 +22,9 @@ export mutation move(
   home_id: Text,
   picked: Picks,
   chosen: ChosenDays,
+  reason: Reason? = none,
 ) {
-  household = access.own_household(db, user, home_id)
+  household = access.household(db, user, home_id)
   today = db.building.today(tx.now)
   for pick in picked { check_is_movable(db, household, pick, today) }
   (old_days, new_days) = (days.in_order(picked.map(pick => pick.day)), days.in_order(chosen))
@@ -47,6 +50,21 @@ export mutation move(
   }
 
   for day in new_days { db.cancellations.remove((home_id, day)) }
+
+  if access.lives_in(db, user, home_id) { return }
+  why = reason else fail calls.invalid("Say why, in up to 200 characters.", field: "reason")
+  leave_notices(edit db, home_id, old_days, new_days, why)
+  cancellation_mail.queue(db, edit tx, home_id, none)
+}
+
+// Each old day that's left without work says where its job went.
+fn leave_notices(edit db: State, home_id: Str, old_days: [Day], new_days: [Day], reason: Reason) {
+  resident_ids = db.residents_of(home_id)
+  for i, day in old_days {
+    if new_days.has(day) { continue }
+    notice = Cancellation { reason, resident_ids, moved_to: new_days[i] }
+    db.cancellations.put((home_id, day), Private(home_id, notice))
+  }
 }
 
 fn check_is_movable(db: State, household: Household, pick: Pick, today: Day) {

@@ -1,14 +1,17 @@
 import calls { Edit }
-import server/scenarios { TestClient, checkpoint, kill, move_clock, start, stored_rows, wait }
+import test_tabs { css }
+import server/scenarios {
+  TestClient, becomes_true, checkpoint, kill, move_clock, set_peer, start, stored_rows, wait,
+}
 import ../share/days { march }
 import ../share/work { Work }
 import ./bookings { book_march, seen_in_march }
 import ./building { change_rules }
 import ./calendar
-import ./cancellations
+import ./cancellations { Notice }
 import ./homes { change_home, home_named, laid_out }
 import ./main { play }
-import ./people { Resident, resident }
+import ./people { Resident, id_of, resident }
 import ./rows { Limit }
 
 with scenarios
@@ -34,9 +37,10 @@ pub fn picks_in_march(mover: Resident, dates: [Int]) -> List<Pick> {
 }
 
 // Returns why the move was refused, or "moved". A refusal has to leave everything as it was.
-fn try_picks(mover: Resident, picked: [Pick], dates: [Int]) -> Text {
+fn try_picks(mover: Resident, picked: [Pick], dates: [Int], reason: Reason? = none) -> Text {
   before = (stored_rows("bookings"), stored_rows("cancellations"))
-  mover.client.send(Server.moves.move(mover.home, picked.list(), dates.map(march))) catch refusal {
+  moving = Server.moves.move(mover.home, picked.list(), dates.map(march), reason)
+  mover.client.send(moving) catch refusal {
     expect (stored_rows("bookings"), stored_rows("cancellations")) == before
     return copy refusal.message
   }
@@ -44,8 +48,8 @@ fn try_picks(mover: Resident, picked: [Pick], dates: [Int]) -> Text {
   "moved"
 }
 
-pub fn try_moving(mover: Resident, from: [Int], to: [Int]) -> Text {
-  try_picks(mover, picks_in_march(mover, from), to)
+pub fn try_moving(mover: Resident, from: [Int], to: [Int], reason: Reason? = none) -> Text {
+  try_picks(mover, picks_in_march(mover, from), to, reason: reason)
 }
 
 // A home's coming work, such as "8 drilling, 9 sanding".
@@ -118,7 +122,11 @@ test "a move is refused, and changes nothing, unless its jobs can move and its d
     (manager, ann) = kitchen()
     book_march(ann, [1])
     change_rules(manager, rules => { rules.quiet_days = [:sunday] })
-    expect try_moving(ann, [1], [2]) == "Mon, Mar 1 has already begun, so its work can't be moved."
+    for client in [ann.client, manager] {
+      expect try_moving(Resident { client, home: ann.home }, [1], [2], reason: "No")
+        == "Mon, Mar 1 has already begun, so its work can't be moved."
+    }
+
     expect try_moving(ann, [8], [9]) == "2A has already booked Tue, Mar 9."
     expect try_moving(ann, [8], [14]) == "Sun, Mar 14 is a quiet day in this building."
     expect try_moving(ann, [8], [183]) == "Mon, Aug 30 is more than 180 days away."
@@ -204,5 +212,97 @@ test "once a limit is lowered, a day can be moved out of a week that's over it, 
     expect manager.send(Server.overview.overloads()).size == 3
     expect try_moving(ann, [10], [15]) == "moved"
     expect manager.send(Server.overview.overloads()).is_empty()
+  })
+}
+
+// ## A manager's move
+
+pub const water: Reason = "The water is off on Monday"
+
+test "a manager has to say why, and the home is told once, until it has work on that day again"
+    with test_tabs {
+  play(() => {
+    (manager, ann) = kitchen()
+    (_, bo) = (resident(manager, "al", "2A"), resident(manager, "bo", "2B"))
+    office = Resident { client: manager, home: ann.home }
+    wait(1m)
+    since = checkpoint()
+    expect try_moving(office, [8, 9, 10], [9, 10, 11]) == "Say why, in up to 200 characters."
+    expect try_moving(office, [8, 9, 10], [9, 10, 11], reason: water) == "moved"
+    wait(1m)
+    expect since.outgoing_calls("MAIL").size == 2
+    for name in ["ann", "al"] {
+      [letter] = since.outgoing_calls("MAIL {name}@example.com") else panic("not one mail")
+      expect letter.contains("A manager has moved work in 2A") and not letter.contains(water)
+      expect letter.contains("https://app.example/homes/{ann.home}")
+    }
+
+    told = "A manager moved your work on Mon, Mar 8 to Tue, Mar 9."
+    tab = ann.client.open_tab("/")
+    expect tab.texts(css(".alert b")) == [told] and tab.texts(css(".alert p")) == [water]
+    newer = resident(manager, "dee", "2A").client.open_tab("/")
+    expect newer.texts(css(".alert")) == [told]
+    for outsider in [newer, bo.client.open_tab("/")] {
+      expect not outsider.received_text().contains(water)
+    }
+
+    expect try_moving(ann, [11], [8]) == "moved"
+    expect becomes_true(5s, () => tab.count(css(".alert")) == 0)
+  })
+}
+
+test "each day that's left has a notice of its own job, until it has passed, and there's one mail" {
+  play(() => {
+    (manager, ann) = kitchen()
+    wait(1m)
+    since = checkpoint()
+    office = Resident { client: manager, home: ann.home }
+    expect try_moving(office, [8, 9, 10], [2, 9, 15], reason: water) == "moved"
+    wait(1m)
+    expect since.outgoing_calls("MAIL").size == 1
+
+    reading = Server.cancellations.notices(ann.home)
+    expect ann.client.send(reading) == [
+      Notice { day: march(8), reason: water, moved_to: march(2) },
+      Notice { day: march(10), reason: water, moved_to: march(15) },
+    ]
+    move_clock(24h * 8)
+    expect ann.client.send(reading).map(notice => notice.day) == [march(10)]
+  })
+}
+
+test "a manager who lives in the home moves its work as a resident does" {
+  reason = each(none, some(water))
+  play(() => {
+    (manager, ann) = kitchen()
+    _ = manager.send(Server.people.set_home(id_of(manager, "admin"), Edit.of(none, some(ann.home))))
+    wait(1m)
+    since = checkpoint()
+    expect try_moving(Resident { client: manager, home: ann.home }, [8], [15], reason: reason)
+      == "moved"
+    wait(1m)
+    expect stored_rows("cancellations").is_empty() and since.outgoing_calls("MAIL").is_empty()
+  })
+}
+
+test "a move's mail waits for the relay, and doesn't bring back a cancellation's that had lapsed" {
+  play(() => {
+    (manager, ann) = kitchen()
+    _ = resident(manager, "al", "2A")
+    wait(1m)
+    set_peer("smtp", :down)
+    manager.send(Server.cancellations.overrule(seen_in_march(ann, 8, drilling), "No"))
+    book_march(ann, [8])
+    expect try_moving(Resident { client: manager, home: ann.home }, [8], [15], reason: water)
+      == "moved"
+    _ = manager.send(Server.people.set_home(id_of(manager, "al"), Edit.of(some(ann.home), none)))
+    kill()
+    set_peer("smtp", :ok)
+    since = checkpoint()
+    start([])
+    wait(15m)
+
+    [letter] = since.outgoing_calls("MAIL") else panic("not one mail")
+    expect letter.contains("ann@example.com") and letter.contains("has moved work in 2A")
   })
 }

@@ -105,7 +105,7 @@ pub State is saved_state.Stored {
     proved require kept_own_bookings
 
     kept_true_notices = tx.keeps_rule(
-      "a notice is only written by a manager, as they cancel that day",
+      "a notice is only written by a manager, as they take that day's work away",
       rules.writes_only_true_notices(before, after, is_manager),
     )
     proved require kept_true_notices
@@ -123,7 +123,7 @@ pub State is saved_state.Stored {
     proved require kept_requests
 
     is_told = rules.explains_cancellations(before, after, tx.user_id)
-    tx.guard_rule("a home is told when someone else cancels its day", is_told)
+    tx.guard_rule("a home is told when someone else cancels or moves its work", is_told)
 
     leaves_notices = rules.leaves_notices(before, after, tx.now)
     tx.guard_rule("a notice stays as it was written for as long as it's needed", leaves_notices)

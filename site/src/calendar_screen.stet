@@ -27,7 +27,11 @@ view CalendarScreen(home_id: Text, edit week: WeekOffset = 0) at "/homes/{home_i
   for notice in @notices {
     <div class="alert danger" role="status">
       <div>
-        <b>"A manager canceled your work on {days.label(notice.day)}."</b>
+        if notice.moved_to is some(new_day) {
+          <b>"A manager moved your work on {days.label(notice.day)} to {days.label(new_day)}."</b>
+        } else {
+          <b>"A manager canceled your work on {days.label(notice.day)}."</b>
+        }
         if notice.reason is some(reason) { <p>{reason}</p> }
       </div>
     </div>
