@@ -6,7 +6,7 @@ import ./access { Household }
 import ./noise
 import ./state { State }
 
-pub data Job { day: Day, home: Text, side: Side, work: Work, is_stopped: Bool }
+pub data Job { day: Day, home: Text, side: Side, work: Work, is_stopped: Bool, moved_from: Day? }
 pub data Week { key monday: Day, noisy_days: Int }
 
 pub data Calendar {
@@ -62,6 +62,7 @@ fn jobs_on(db: State, household: Household, day: Day) -> List<Job> {
       side,
       work: booking.work(),
       is_stopped: booking.is_stopped,
+      moved_from: booking.moved_from,
     })
   }
 

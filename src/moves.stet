@@ -40,7 +40,11 @@ export mutation move(
   revision = tx.new_id()
   jobs = List.filled_by(old_days.size, i => {
     job = bookings.find(db, household, old_days[i])
-    if new_days[i] == old_days[i] { job } else { Booking { ..job, revision } }
+    if new_days[i] == old_days[i] {
+      job
+    } else {
+      Booking { ..job, revision, moved_from: old_days[i] }
+    }
   })
 
   for day in old_days { db.bookings.remove((home_id, day)) }

@@ -87,6 +87,7 @@ test "a partner moves the kitchen a day later, and each job keeps its details an
       ]
     heard = bo.client.send(Server.calendar.of_home(bo.home, 0)).jobs
     expect heard.map(job => job.day) == [9, 10, 11].map(march) and weeks_of_2b(manager) == [0, 3, 0]
+    expect heard.filter_map(job => job.moved_from) == [8, 9, 10].map(march)
 
     wait(1m)
     expect ann.client.send(Server.cancellations.notices(ann.home)).is_empty()
@@ -102,6 +103,8 @@ test "an old day that a neighbor still hears from another home makes no room" {
       == "Thu, Mar 11 would be a noisy day too many for 2B. Nothing was moved."
     expect try_moving(ann, [8, 9, 10], [8, 11, 12]) == "moved"
     expect work_of(ann) == "8 drilling, 11 sanding, 12 sawing"
+    expect ann.client.send(Server.calendar.of_home(ann.home, 0)).jobs.map(job => job.moved_from)
+      == [none, some(march(9)), some(march(10))]
   })
 }
 
@@ -212,6 +215,29 @@ test "once a limit is lowered, a day can be moved out of a week that's over it, 
     expect manager.send(Server.overview.overloads()).size == 3
     expect try_moving(ann, [10], [15]) == "moved"
     expect manager.send(Server.overview.overloads()).is_empty()
+  })
+}
+
+test "a neighbor reads at once where a job last was, and that outlasts an edit" with test_tabs {
+  play(() => {
+    (manager, ann) = kitchen()
+    tab = resident(manager, "bo", "2B").client.open_tab("/")
+    marks = css("#coming .moved")
+    expect tab.count(marks) == 0 and try_moving(ann, [8, 9, 10], [9, 10, 11]) == "moved"
+    expect becomes_true(5s, () => tab.count(marks) == 3)
+    expect tab.has_text(css("#coming li:first-child"), "Drilling in 2A")
+    expect tab.texts(css("#coming li:first-child :is(b, small)"))
+      == ["Tue, Mar 9", "Morning · Tiles off", "Moved from Mon, Mar 8"]
+
+    // The drilling is edited and stays on its day, the sanding moves again, and the 11th is new.
+    _ = ann.client.send(Server.bookings.change(ann.home, march(9), Edit.of(drilling, Work {})))
+    expect try_moving(ann, [9, 10], [9, 15]) == "moved"
+    ann.client.send(Server.bookings.cancel(seen_in_march(ann, 11, Work { kind: :sawing })))
+    book_march(ann, [11])
+    expect becomes_true(
+      5s,
+      () => tab.texts(marks) == ["Moved from Mon, Mar 8", "Moved from Wed, Mar 10"],
+    )
   })
 }
 

@@ -74,6 +74,7 @@ pub data Booking {
   // This is new each time that a job is booked, edited or moved, so a job that was picked can be
   // told from one that looks the same.
   revision: Text = "",
+  moved_from: Day? = none,  // the day that it was last on
 }
 
 pub fn Booking.new(work: Work, booker_id: Str, revision: Str = "") -> Booking {

@@ -130,6 +130,7 @@ view ComingUp(jobs: List<Job>) {
           <div>
             "{job.work.kind.title} in {job.home}, {job.side.title}"
             <small>{job.work.details()}</small>
+            if job.moved_from is some(old_day) { <small class="moved">"Moved from {days.label(old_day)}"</small> }
           </div>
         </li>
       }
