@@ -98,6 +98,20 @@ pub fn Planner.suggestions(self, chosen: [Day], among: [Day]) -> List<Day> {
   found
 }
 
+// Goes through the days from `first`, and takes each that fits along with those already taken.
+// Returns none if there aren't `count` of them.
+pub fn Planner.earliest(self, first: Day, count: Size, will_weekends_do: Bool) -> List<Day>? {
+  var taken = List<Day>()
+  for day in days.through(@today, @today + days_ahead) {
+    if taken.size == count { break }
+    if day < first or @notice_days.has(day) { continue }
+    if days.weekday(day) is :saturday | :sunday and not will_weekends_do { continue }
+    if @verdict(taken, day) is :open(_) { taken.push(day) }
+  }
+
+  if taken.size == count { taken } else { none }
+}
+
 // ## What the claims mean
 // These are written from NOTES.md. They call none of the code above, so they don't share its slips.
 

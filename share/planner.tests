@@ -49,3 +49,16 @@ test "a home with no neighbors can book any day, and is suggested none" {
   expect week.all(day => alone.verdict(week, day) == :open(0))
   expect alone.suggestions([], week).is_empty()
 }
+
+test "the earliest days skip any that's past, full, booked, quiet or has a notice" {
+  expect sample().earliest(march(-30), 4, false) == [3, 4, 8, 15].map(march)
+  expect Planner { ..sample(), notice_days: [march(3)] }.earliest(march(2), 1, false) == [march(4)]
+  expect sample().earliest(march(20), 2, false) == [22, 23].map(march)
+  expect sample().earliest(march(20), 2, true) == [20, 22].map(march)
+}
+
+test "the earliest days end with the last that can be booked" {
+  plan = Planner { ..sample(), quiet_days: [] }
+  expect plan.earliest(march(181), 2, true) == [181, 182].map(march)
+  expect plan.earliest(march(181), 3, true) is none and plan.earliest(march(999), 1, true) is none
+}

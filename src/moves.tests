@@ -12,6 +12,7 @@ import ./cancellations { Notice }
 import ./homes { change_home, home_named, laid_out }
 import ./main { play }
 import ./people { Resident, id_of, resident }
+import ./planning
 import ./rows { Limit }
 
 with scenarios
@@ -238,6 +239,36 @@ test "a neighbor reads at once where a job last was, and that outlasts an edit" 
       5s,
       () => tab.texts(marks) == ["Moved from Mon, Mar 8", "Moved from Wed, Mar 10"],
     )
+  })
+}
+
+// ## Planning a move
+
+test "the planner's figures are as if the picked days were gone" {
+  play(() => {
+    (manager, ann) = kitchen()
+    book_march(resident(manager, "cy", "2C"), [8])
+    plan = ann.client.send(Server.planning.for_home(ann.home, [8, 9, 10].map(march)))
+    expect [8, 9, 10].map(date => plan.already_hearing(march(date)).join(" ")) == ["2B", "", ""]
+    expect plan.suggestions([], days.through(march(1), march(35))) == [march(8)]
+    expect plan.earliest(march(9), 3, false) == [9, 10, 15].map(march)
+    expect plan.earliest(march(12), 3, false) == [12, 15, 16].map(march)
+    expect plan.earliest(march(12), 3, true) == [12, 13, 15].map(march)
+    expect plan.earliest(march(180), 3, true) is none
+
+    partly = ann.client.send(Server.planning.for_home(ann.home, [march(9)]))
+    expect [8, 9, 10].map(date => partly.verdict([], march(date))) == [:booked, :open(0), :booked]
+  })
+}
+
+test "the planner leaves out no day that has begun, and nobody else's work" {
+  play(() => {
+    (manager, ann) = kitchen()
+    book_march(ann, [1, 2])
+    book_march(resident(manager, "cy", "2C"), [3])
+    move_clock(24h)
+    expect ann.client.send(Server.planning.for_home(ann.home, [1, 2, 3].map(march)))
+      == ann.client.send(Server.planning.for_home(ann.home))
   })
 }
 

@@ -1,14 +1,18 @@
 // What a resident needs to know to choose days.
 import server/backend { Now, User }
-import ../share/days { days_ahead }
+import ../share/days { Day, days_ahead }
 import ../share/planner { Neighbor, Planner }
 import ./access
 import ./noise
 import ./state { State }
 
-export query for_home(user: User, db: State, now: Now, home_id: Text) -> Planner {
+// The figures are as if the home's work on the days in `moving` were gone.
+export query for_home(user: User, db: State, now: Now, home_id: Text, moving: List<Day> = []) -> Planner {
   _ = access.household(db, user, home_id)
   today = db.building.today(now)
+
+  // A day that has begun stays counted, and so doesn't give away who else worked on it.
+  gone = Set.of(moving.filter(day => day > today))
 
   // The days of this week that have passed still count toward its limit.
   span = days.through(days.monday(today), today + days_ahead)
@@ -16,14 +20,16 @@ export query for_home(user: User, db: State, now: Now, home_id: Text) -> Planner
     name: db.home_name(id),
     side: db.side_of(id, home_id),
     limit: noise.limit_of(db, id),
-    noisy_days: span.filter(day => noise.hears(db, id, day)),
+    noisy_days: span.filter(day => {
+      if gone.has(day) { noise.hears_others(db, id, day, home_id) } else { noise.hears(db, id, day) }
+    }),
   })
 
   Planner {
     home: db.home_name(home_id),
     today,
     quiet_days: db.building.quiet_days,
-    booked: span.filter(day => access.has_work(db, home_id, day)),
+    booked: span.filter(day => access.has_work(db, home_id, day) and not gone.has(day)),
     notice_days: span.filter(day => db.cancellations.has((home_id, day))),
     neighbors: neighbors.sorted_by(neighbor => (Int(neighbor.side), neighbor.name[..])),
   }

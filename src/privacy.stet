@@ -16,7 +16,7 @@ import ./rows { Cancellation, HomeName, UserName }
 import ./state { State }
 
 // Every query that doesn't take `Staff`. Add a case for each new one.
-pub type Query = me | calendar(WeekOffset) | upcoming | notices | planner
+pub type Query = me | calendar(WeekOffset) | upcoming | notices | planner(List<Day>)
 
 type Reply =
   | me(Me)
@@ -33,7 +33,7 @@ fn reply_to(db: State, user: User, now: Now, home_id: Text, query: Query) -> Rep
     :calendar(offset) => Reply.calendar(calendar.of_home(user, db, now, home_id, offset))
     :upcoming => Reply.upcoming(bookings.upcoming(user, db, now, home_id))
     :notices => Reply.notices(cancellations.notices(user, db, now, home_id))
-    :planner => Reply.planner(planning.for_home(user, db, now, home_id))
+    :planner(moving) => Reply.planner(planning.for_home(user, db, now, home_id, moving))
   } catch failure {
     match failure {
       CallError(refusal) => Reply.refused(refusal)
@@ -80,7 +80,7 @@ pub fn hides_notices(
 
   if user.role >= Role.manager.rank() { return proof_only(true) }
   if query is :notices { return proof_only(true) }
-  if query is :planner and db.residents.get(user.id) == key.0 and not db.cancellations.has(key) {
+  if query is :planner(_) and db.residents.get(user.id) == key.0 and not db.cancellations.has(key) {
     return proof_only(true)
   }
 
