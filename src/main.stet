@@ -19,7 +19,12 @@ import ./routes
 import ./state { database }
 
 // Only these functions can look inside a private row.
-claim never uses private_rows.read_as except [access.booking, access.has_work, access.moved_to, access.reason]
+claim never uses private_rows.read_as except [
+  access.booking,
+  access.has_work,
+  access.moved_to,
+  access.reason,
+]
 
 fn main() {
   system.private_file_modes()  // so that this machine's other users can't read what it saves

@@ -1,5 +1,5 @@
 import calls { Edit }
-import test_tabs { css }
+import test_tabs { BrowserTab, css }
 import server/scenarios {
   TestClient, becomes_true, checkpoint, kill, move_clock, set_peer, start, stored_rows, wait,
 }
@@ -361,5 +361,154 @@ test "a move's mail waits for the relay, and doesn't bring back a cancellation's
 
     [letter] = since.outgoing_calls("MAIL") else panic("not one mail")
     expect letter.contains("ann@example.com") and letter.contains("has moved work in 2A")
+  })
+}
+
+// ## Through the page
+
+// Ticks these days in a home's list of its own work, and goes on to the planner.
+fn start_moving(client: TestClient, home_id: Str, dates: [Int]) -> BrowserTab {
+  tab = client.open_tab("/homes/{home_id}")
+  for date in dates { tab.click("Pick {days.label(march(date))}") }
+  tab.click("Move {dates.size.with_noun("day", "days")}")
+  tab
+}
+
+fn choose(tab: BrowserTab, dates: [Int]) {
+  for date in dates { tab.click(days.label(march(date))) }
+}
+
+fn pairs(tab: BrowserTab) -> List<Text> { tab.texts(css(".pairs b")) }
+
+fn captions(tab: BrowserTab, dates: [Int]) -> List<Text> {
+  dates.map(date => tab.texts(css("#verdict-{march(date)}")).join(""))
+}
+
+test "a resident picks work, sees the planner without it, checks the pairs, and moves it"
+    with test_tabs {
+  play(() => {
+    (manager, ann) = kitchen()
+    book_march(resident(manager, "cy", "2C"), [8])
+    tab = start_moving(ann.client, ann.home, [10, 8, 9])
+    expect captions(tab, [8, 9, 10]) == ["Noisy for 2B", "", ""]
+    expect tab.texts(css(".suggestions b")) == ["Mon, Mar 8"] and not tab.is_visible("Reason")
+
+    choose(tab, [9, 10])
+    expect captions(tab, [11]) == ["Full for 2B"] and tab.is_disabled("Move 3 days")
+    expect tab.is_visible("Choose 1 more day, so that each job has one.")
+    choose(tab, [8])
+    expect tab.is_visible("Those are the same days, so nothing would move.")
+      and tab.is_disabled("Move 3 days")
+    choose(tab, [9, 10, 12, 11, 15])
+    expect tab.is_visible("Drop 1 day, so that each job has just one.")
+      and tab.is_disabled("Move 3 days")
+    tab.click("Drop Mon, Mar 15")
+
+    tab.reload()
+    expect pairs(tab)
+      == ["Mon, Mar 8 stays", "Tue, Mar 9 → Thu, Mar 11", "Wed, Mar 10 → Fri, Mar 12"]
+    expect tab.texts(css(".pairs small"))
+      == ["Drilling · Morning · Tiles off", "Sanding · All day", "Sawing · All day"]
+    expect tab.texts(css(".effect .meter")) == ["3 of 3", "3 of 3", "3 of 3"]
+      and tab.count(css(".pips .heard")) == 1
+    tab.click("Move 3 days")
+    expect tab.is_visible("The work has been moved.")
+    expect tab.texts(css("#own .date")) == ["Mon, Mar 8", "Thu, Mar 11", "Fri, Mar 12"]
+
+    // Once they're moved, they aren't offered again.
+    tab.back()
+    expect pairs(tab).is_empty() and tab.is_visible("Tick the work to move.")
+  })
+}
+
+test "today's work can't be picked, and a ticked job that's canceled isn't counted" with test_tabs {
+  play(() => {
+    (_, ann) = kitchen()
+    book_march(ann, [1])
+    tab = ann.client.open_tab("/")
+    expect not tab.is_visible("Pick Mon, Mar 1") and tab.is_disabled("Move")
+    for label in [
+      "Pick Mon, Mar 8", "Pick Tue, Mar 9", "Cancel Tue, Mar 9", "Cancel the day", "Move 1 day",
+    ] {
+      tab.click(label)
+    }
+
+    expect pairs(tab) == ["Mon, Mar 8 → …"]
+    expect tab.texts(css(".work-to-move label"))
+      == ["Drilling on Mon, Mar 8", "Sawing on Wed, Mar 10"]
+  })
+}
+
+test "a job that's changed at any time after its tick has to be picked again, even after a reload"
+    with test_tabs {
+  is_early = each(false, true)
+  play(() => {
+    (_, ann) = kitchen()
+    tab = ann.client.open_tab("/")
+    tab.click("Pick Mon, Mar 8")
+    if not is_early { tab.click("Move 1 day") }
+    _ = ann.client.send(
+      Server.bookings.change(ann.home, march(8), Edit.of(drilling, Work { note: "Tiles on" }))
+    )
+    wait(5s)
+    if is_early { tab.click("Move 1 day") }
+    choose(tab, [16])
+    tab.reload()
+    expect tab.is_visible("This work has been changed since you picked it.")
+      and tab.is_disabled("Move 1 day")
+    expect tab.texts(css(".pairs small")) == ["Drilling · All day · Tiles on"]
+
+    tab.click("Pick Mon, Mar 8 again")
+    tab.click("Move 1 day")
+    expect work_of(ann) == "9 sanding, 10 sawing, 16 drilling"
+  })
+}
+
+test "a picked job that's canceled, or whose day begins, can be left out" with test_tabs {
+  play(() => {
+    (_, ann) = kitchen()
+    tab = start_moving(ann.client, ann.home, [8, 9, 10])
+    choose(tab, [15])
+    ann.client.send(Server.bookings.cancel(seen_in_march(ann, 9, Work { kind: :sanding })))
+    move_clock(24h * 7)
+    tab.reload()
+    expect tab.texts(css(".pairs .alert p")) == [
+      "This day has already begun, so its work can't be moved.",
+      "This work has been canceled or moved since you picked it.",
+    ]
+
+    for label in ["Leave out Mon, Mar 8", "Leave out Tue, Mar 9", "Move 1 day"] { tab.click(label) }
+    expect work_of(ann) == "8 drilling, 15 sawing"
+  })
+}
+
+test "a move that's overtaken on its way says who lacks room, and the choice stays" with test_tabs {
+  play(() => {
+    (manager, ann) = kitchen()
+    cy = resident(manager, "cy", "2C")
+    tab = start_moving(ann.client, ann.home, [8, 9, 10])
+    choose(tab, [9, 10, 11])
+    tab.set_network(:late_request(2s))
+    tab.click("Move 3 days")
+    book_march(cy, [8])
+    expect becomes_true(
+      10s,
+      () => tab.has_text(css("form.card"), "Thu, Mar 11 would be a noisy day too many for 2B."),
+    )
+    expect pairs(tab)
+      == ["Mon, Mar 8 → Tue, Mar 9", "Tue, Mar 9 → Wed, Mar 10", "Wed, Mar 10 → Thu, Mar 11"]
+    expect work_of(ann) == "8 drilling, 9 sanding, 10 sawing"
+  })
+}
+
+test "a move goes through once, whatever the network does" with test_tabs {
+  play(() => {
+    (_, ann) = kitchen()
+    tab = start_moving(ann.client, ann.home, [8, 9, 10])
+    choose(tab, [9, 10, 11])
+    tab.set_network(each(:lost_request(1), :lost_reply(1), :repeat(5s)))
+    tab.click("Move 3 days")
+    wait(45s)
+    expect tab.texts(css("#own .date")) == ["Tue, Mar 9", "Wed, Mar 10", "Thu, Mar 11"]
   })
 }

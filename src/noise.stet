@@ -13,7 +13,8 @@ pub fn hears(db: State, home_id: Str, day: Day) -> Bool {
 
 // Whether it would still hear work on that day if one home's were gone.
 pub fn hears_others(db: State, home_id: Str, day: Day, source_id: Str) -> Bool {
-  db.neighbors_of(home_id).any(neighbor => neighbor != source_id and db.bookings.has((neighbor, day)))
+  db.neighbors_of(home_id)
+    .any(neighbor => neighbor != source_id and db.bookings.has((neighbor, day)))
 }
 
 // How many noisy days a home has in the week that `day` is in.

@@ -7,7 +7,13 @@ import ./noise
 import ./state { State }
 
 // The figures are as if the home's work on the days in `moving` were gone.
-export query for_home(user: User, db: State, now: Now, home_id: Text, moving: List<Day> = []) -> Planner {
+export query for_home(
+  user: User,
+  db: State,
+  now: Now,
+  home_id: Text,
+  moving: List<Day> = [],
+) -> Planner {
   _ = access.household(db, user, home_id)
   today = db.building.today(now)
 
@@ -21,7 +27,11 @@ export query for_home(user: User, db: State, now: Now, home_id: Text, moving: Li
     side: db.side_of(id, home_id),
     limit: noise.limit_of(db, id),
     noisy_days: span.filter(day => {
-      if gone.has(day) { noise.hears_others(db, id, day, home_id) } else { noise.hears(db, id, day) }
+      if gone.has(day) {
+        noise.hears_others(db, id, day, home_id)
+      } else {
+        noise.hears(db, id, day)
+      }
     }),
   })
 

@@ -7,6 +7,7 @@ import ./all_bookings_screen
 import ./booking_screen
 import ./building_screen
 import ./calendar_screen
+import ./move_screen
 import ./people_screen
 import ./reset_screens
 import ./settings_screen

@@ -17,7 +17,6 @@ pub view BookingForm(home_id: Text, plan: Planner, edit chosen: List<Day>) {
   // They come from the address, which can list them in any order, and more than once.
   live in_order = days.in_order(@chosen)
   live count = @in_order.size.with_noun("day", "days")
-  live problems = @in_order.filter_map(day => problem(plan, @chosen, day))
 
   <form
     class="card"
@@ -32,35 +31,48 @@ pub view BookingForm(home_id: Text, plan: Planner, edit chosen: List<Day>) {
     }
   >
     <h2>"Your booking"</h2>
-    <div class="row chosen">
-      if @chosen.is_empty() { <p class="muted">"Choose days in the calendar."</p> }
-      for day in @in_order {
-        <button
-          type="button"
-          class="small"
-          aria-label="Drop {days.label(day)}"
-          on.click={@chosen.retain(it => it != day)}
-        >
-          {days.label(day)}<Icon name={icons.x}/>
-        </button>
-      }
-    </div>
-    for text in @problems { <p class="alert danger" role="alert">{text}</p> }
-    if not plan.neighbors.is_empty() {
-      for monday in Set.of(@in_order.map(days.monday)) {
-        <Effect plan={plan} chosen={@chosen} monday={monday}/>
-      }
-    }
+    <ChosenDays plan={plan} chosen={edit @chosen}/>
     <WorkFields draft={edit @draft}/>
     if @chosen.has(plan.today) {
       <small class="hint">
         "Today has begun, so once it's booked only a manager can cancel it."
       </small>
     }
-    <button class="primary" disabled={@chosen.is_empty() or not @problems.is_empty()}>
+    <button class="primary" disabled={@chosen.is_empty() or not are_open(plan, @chosen)}>
       if @chosen.is_empty() { "Book" } else { "Book {@count}" }
     </button>
   </form>
+}
+
+pub fn are_open(plan: Planner, chosen: [Day]) -> Bool {
+  chosen.all(day => plan.verdict(chosen, day) is :open(_))
+}
+
+// The days that are chosen, what's wrong with any of them, and what they do to the neighbors'
+// weeks.
+pub view ChosenDays(plan: Planner, edit chosen: List<Day>) {
+  live in_order = days.in_order(@chosen)
+  live problems = @in_order.filter_map(day => problem(plan, @chosen, day))
+
+  <div class="row chosen">
+    if @chosen.is_empty() { <p class="muted">"Choose days in the calendar."</p> }
+    for day in @in_order {
+      <button
+        type="button"
+        class="small"
+        aria-label="Drop {days.label(day)}"
+        on.click={@chosen.retain(it => it != day)}
+      >
+        {days.label(day)}<Icon name={icons.x}/>
+      </button>
+    }
+  </div>
+  for text in @problems { <p class="alert danger" role="alert">{text}</p> }
+  if not plan.neighbors.is_empty() {
+    for monday in Set.of(@in_order.map(days.monday)) {
+      <Effect plan={plan} chosen={@chosen} monday={monday}/>
+    }
+  }
 }
 
 // A day that was open when it was chosen may not be by now.

@@ -15,11 +15,6 @@ view BookingScreen(
   edit chosen: List<Day> = [],
 ) at "/homes/{home_id}/book" in Shell {
   live plan = await Server.planning.for_home(home_id)
-  live mondays = days.mondays(@plan.today, @week, weeks_shown)
-
-  fn toggle(day: Day) {
-    if @chosen.has(day) { @chosen.retain(it => it != day) } else { @chosen.push(day) }
-  }
 
   <title>"Book days for {@plan.home}"</title>
   <hgroup>
@@ -27,20 +22,30 @@ view BookingScreen(
     <p>"A day that a neighbor hears work on anyway takes nothing more from their week."</p>
   </hgroup>
   <div class="planner">
-    <div class="stack">
-      <WeekPager mondays={@mondays} offset={edit @week} has_past={false}/>
-      <Suggestions
-        plan={@plan}
-        best={@plan.suggestions(@chosen, days.in_weeks(@mondays))}
-        on.pick={toggle(value)}
-      />
-      <WeekGrid mondays={@mondays}>
-        view cell(day) {
-          <DayButton plan={@plan} chosen={@chosen} day={day} on.toggle={toggle(day)}/>
-        }
-      </WeekGrid>
-    </div>
+    <DayChooser plan={@plan} week={edit @week} chosen={edit @chosen}/>
     <BookingForm home_id={home_id} plan={@plan} chosen={edit @chosen}/>
+  </div>
+}
+
+pub view DayChooser(plan: Planner, edit week: WeekOffset, edit chosen: List<Day>) {
+  live mondays = days.mondays(plan.today, @week, weeks_shown)
+
+  fn toggle(day: Day) {
+    if @chosen.has(day) { @chosen.retain(it => it != day) } else { @chosen.push(day) }
+  }
+
+  <div class="stack">
+    <WeekPager mondays={@mondays} offset={edit @week} has_past={false}/>
+    <Suggestions
+      plan={plan}
+      best={plan.suggestions(@chosen, days.in_weeks(@mondays))}
+      on.pick={toggle(value)}
+    />
+    <WeekGrid mondays={@mondays}>
+      view cell(day) {
+        <DayButton plan={plan} chosen={@chosen} day={day} on.toggle={toggle(day)}/>
+      }
+    </WeekGrid>
   </div>
 }
 

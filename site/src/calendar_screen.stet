@@ -53,7 +53,7 @@ view CalendarScreen(home_id: Text, edit week: WeekOffset = 0) at "/homes/{home_i
         job => job.side != :own and job.day >= @shown.today and not job.is_stopped
       )}
     />
-    <OwnWork upcoming={@upcoming}/>
+    <OwnWork home_id={home_id} upcoming={@upcoming}/>
   </div>
 }
 
@@ -130,7 +130,9 @@ view ComingUp(jobs: List<Job>) {
           <div>
             "{job.work.kind.title} in {job.home}, {job.side.title}"
             <small>{job.work.details()}</small>
-            if job.moved_from is some(old_day) { <small class="moved">"Moved from {days.label(old_day)}"</small> }
+            if job.moved_from is some(old_day) {
+              <small class="moved">"Moved from {days.label(old_day)}"</small>
+            }
           </div>
         </li>
       }

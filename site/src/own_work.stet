@@ -1,24 +1,53 @@
-// A home's own bookings, to change or cancel.
+// A home's own bookings, to change, cancel or pick for a move.
 import calls
 import editing { Draft }
+import router
 import widgets/dialog
 import ../../share/days
-import ../../src/bookings { BookedDay, OwnBooking }
+import ../../src/bookings { BookedDay, OwnBooking, Pick }
 import ./booking_form { WorkFields }
+import ./picks
 
-pub view OwnWork(upcoming: List<OwnBooking>) {
+pub view OwnWork(home_id: Text, upcoming: List<OwnBooking>) {
+  var ticked: List<Pick> = []
+
+  // A job that leaves the list takes its box with it.
+  live picked = @ticked.filter(pick => upcoming.any(own => own.pick?.day == pick.day))
+
   <section id="own">
     <h2>"Your own work"</h2>
     if upcoming.is_empty() { <p class="empty">"You have no days booked."</p> }
     <ul class="list" tabindex="-1">
       for own in upcoming key own.booked.day {
-        <OwnRow booked={own.booked} may_cancel={own.may_cancel}/>
+        <OwnRow booked={own.booked} may_cancel={own.may_cancel}>
+          if own.pick is some(pick) {
+            <input
+              type="checkbox"
+              aria-label="Pick {days.label(pick.day)}"
+              checked={@picked.any(it => it.day == pick.day)}
+              on.change={@ticked = picks.toggled(@picked, pick)}
+            />
+          }
+        </OwnRow>
       }
     </ul>
+    if upcoming.any(own => own.pick is not none) {
+      <div class="row start-move">
+        <button
+          disabled={@picked.is_empty()}
+          on.click={router.push(picks.move_screen(home_id, @picked))}
+        >
+          if @picked.is_empty() { "Move" } else { "Move {@picked.size.with_noun("day", "days")}" }
+        </button>
+        if @picked.is_empty() {
+          <span class="muted">"Tick the work to move to other days."</span>
+        }
+      </div>
+    }
   </section>
 }
 
-view OwnRow(booked: BookedDay, may_cancel: Bool) {
+view OwnRow(booked: BookedDay, may_cancel: Bool, children: view()) {
   live date = days.label(booked.day)
   live decision = calls.deciding_on(booked)
   var is_editing = false
@@ -37,7 +66,7 @@ view OwnRow(booked: BookedDay, may_cancel: Bool) {
   }
 
   <li>
-    <b class="date">{@date}</b>
+    <label class="pick">children()<b class="date">{@date}</b></label>
     <div>{booked.work.kind.title}<small>{booked.work.details()}</small></div>
     if may_cancel {
       <button class="link" aria-label="Cancel {@date}" on.click={cancel()}>"Cancel"</button>

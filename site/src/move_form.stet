@@ -1,0 +1,132 @@
+// The card beside the planner, which pairs each picked job with its new day, and moves them.
+import router
+import widgets/toasts
+import ../../share/days { Day }
+import ../../share/planner { Planner }
+import ../../src/bookings { OwnBooking, Pick }
+import ../../src/moves
+import ./booking_form { ChosenDays }
+import ./layout { Field }
+import ./picks
+
+pub view MoveForm(
+  home_id: Text,
+  plan: Planner,
+  upcoming: List<OwnBooking>,
+  needs_reason: Bool,
+  picked: List<Pick>,
+  edit chosen: List<Day>,
+  on.pick: List<Pick>,
+) {
+  live new_days = days.in_order(@chosen)
+  live count = picked.size.with_noun("day", "days")
+  live next_step = still_to_do(picked.map(pick => pick.day), @new_days)
+  live are_current = picked.all(pick => upcoming.any(own => own.pick == pick))
+
+  <form
+    class="card"
+    on.submit={
+      // allow(unchecked-edit): the reason is new, and the server checks each pick's revision.
+      await Server.moves.move(home_id, copy picked, @new_days, form)
+      @chosen = []
+      await on.pick([])
+      toasts.show("The work has been moved.", kind: :success)
+      router.push("/homes/{home_id}")
+    }
+  >
+    <h2>"Your move"</h2>
+    <ul class="pairs">
+      for i, pick in picked key pick.day {
+        <Pair
+          pick={pick}
+          saved={upcoming.first_where(own => own.booked.day == pick.day)}
+          new_day={@new_days.get(i)}
+          has_begun={pick.day <= plan.today}
+          on.replace={on.pick(picks.without(picked, pick.day) + value)}
+        />
+      }
+    </ul>
+    <ChosenDays plan={plan} chosen={edit @chosen}/>
+    if needs_reason {
+      <Field label="Reason" hint="Everyone who lives in {plan.home} will be told." name="reason"/>
+    }
+    if @chosen.has(plan.today) {
+      <small class="hint">
+        "Today has begun, so work that's moved to it can't be moved again."
+      </small>
+    }
+    if @next_step is some(text) { <p class="muted next-step" role="status">{text}</p> }
+    <button
+      class="primary"
+      disabled={
+        @next_step is not none or not @are_current or not booking_form.are_open(plan, @chosen)
+      }
+    >
+      if picked.is_empty() { "Move" } else { "Move {@count}" }
+    </button>
+  </form>
+}
+
+fn still_to_do(old_days: [Day], new_days: [Day]) -> Text? {
+  missing = old_days.size - new_days.size
+  if old_days.is_empty() { return "Tick the work to move." }
+  if missing > 0 {
+    return "Choose {missing.with_noun("more day", "more days")}, so that each job has one."
+  }
+
+  if missing < 0 {
+    return "Drop {(-missing).with_noun("day", "days")}, so that each job has just one."
+  }
+
+  if new_days == old_days { "Those are the same days, so nothing would move." } else { none }
+}
+
+// One job and where it would go. If it's no longer as it was picked, `on.replace` is given what to
+// pick in its place, which may be nothing.
+view Pair(pick: Pick, saved: OwnBooking?, new_day: Day?, has_begun: Bool, on.replace: List<Pick>) {
+  live date = days.label(pick.day)
+
+  <li>
+    <b>
+      match new_day {
+        some(day) if day == pick.day => "{@date} stays"
+        some(day) => "{@date} → {days.label(day)}"
+        none => "{@date} → …"
+      }
+    </b>
+    if saved is some(own) {
+      <small class="detail">"{own.booked.work.kind.title} · {own.booked.work.details()}"</small>
+    }
+    if saved?.pick != pick {
+      <div class="alert danger stack" role="alert">
+        if saved?.pick is some(current) {
+          <p>"This work has been changed since you picked it."</p>
+          <button
+            type="button"
+            class="small"
+            aria-label="Pick {@date} again"
+            on.click={on.replace([current])}
+          >
+            "Pick it again"
+          </button>
+        } else {
+          <p>
+            if has_begun {
+              "This day has already begun, so its work can't be moved."
+            } else {
+              "This work has been canceled or moved since you picked it."
+            }
+          </p>
+          <button
+            type="button"
+            class="small"
+            aria-label="Leave out {@date}"
+            on.click={on.replace([])}
+          >
+            "Leave it out"
+          </button>
+        }
+      </div>
+    }
+  </li>
+}

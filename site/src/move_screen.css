@@ -1,0 +1,1 @@
+.work-to-move { max-height: 11rem; overflow-y: auto }

@@ -1,0 +1,3 @@
+.list .pick { display: grid; flex: none; grid-template-columns: 1.1rem auto; gap: .5rem; align-self: start; font-size: inherit }
+.pick .date { grid-column: 2 }
+.start-move { margin-top: .75rem }
