@@ -512,3 +512,51 @@ test "a move goes through once, whatever the network does" with test_tabs {
     expect tab.texts(css("#own .date")) == ["Tue, Mar 9", "Wed, Mar 10", "Thu, Mar 11"]
   })
 }
+
+fn ask_for_earliest(tab: BrowserTab, first: Str) -> Text {
+  tab.type("Not before", first)
+  tab.click("Earliest days that fit")
+  tab.texts(css(".chosen button")).join("; ")
+}
+
+test "the earliest days that fit replace the choice if there are enough, and nothing is saved"
+    with test_tabs {
+  play(() => {
+    (manager, ann) = kitchen()
+    book_march(resident(manager, "cy", "2C"), [8])
+    tab = start_moving(ann.client, ann.home, [8, 9, 10])
+    choose(tab, [22])
+    expect ask_for_earliest(tab, "2027-03-09") == "Tue, Mar 9; Wed, Mar 10; Mon, Mar 15"
+    expect ask_for_earliest(tab, "2027-03-12") == "Fri, Mar 12; Mon, Mar 15; Tue, Mar 16"
+    tab.click("Weekends will do")
+    expect ask_for_earliest(tab, "2027-03-12") == "Fri, Mar 12; Sat, Mar 13; Mon, Mar 15"
+
+    too_few = "There aren't enough days that fit. Sat, Aug 28 is the last that can be booked."
+    expect ask_for_earliest(tab, "2027-08-27") == "Fri, Mar 12; Sat, Mar 13; Mon, Mar 15"
+    expect tab.is_visible(too_few) and work_of(ann) == "8 drilling, 9 sanding, 10 sawing"
+
+    // The calendar turns to the days that were found.
+    expect ask_for_earliest(tab, "2027-08-26") == "Thu, Aug 26; Fri, Aug 27; Sat, Aug 28"
+    expect not tab.is_visible(too_few) and tab.count(css(".day[aria-pressed=true]")) == 3
+    tab.click("Move 3 days")
+    expect work_of(ann) == "179 drilling, 180 sanding, 181 sawing"
+  })
+}
+
+test "a stopped day isn't offered to its own home's move, but can be chosen by hand"
+    with test_tabs {
+  play(() => {
+    manager = laid_out()
+    ann = resident(manager, "ann", "2A")
+    book_march(ann, [1, 8])
+    manager.send(Server.cancellations.overrule(seen_in_march(ann, 1), "No"))
+    tab = start_moving(ann.client, ann.home, [8])
+    expect tab.count(css(".suggestions b")) == 0
+    expect ask_for_earliest(tab, "2027-03-01") == "Tue, Mar 2"
+
+    choose(tab, [2, 1])
+    tab.click("Move 1 day")
+    expect tab.texts(css(".job.own")) == ["2A Drilling"] and tab.count(css(".alert")) == 0
+    expect weeks_of_2b(manager) == [1, 0, 0]
+  })
+}

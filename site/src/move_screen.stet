@@ -1,9 +1,13 @@
 // Where someone chooses new days for work that's booked.
-import ../../share/days { Day, WeekOffset }
+import calls
+import time
+import ../../share/days { Day, WeekOffset, days_ahead }
+import ../../share/planner { Planner }
 import ../../src/account
 import ../../src/bookings
 import ../../src/planning
 import ./booking_screen { DayChooser }
+import ./layout { Field }
 import ./move_form { MoveForm }
 import ./picks
 import ./shell { Shell }
@@ -41,6 +45,14 @@ view MoveScreen(
       </label>
     }
   </fieldset>
+  <EarliestDays
+    plan={@plan}
+    count={@jobs.size}
+    on.find={
+      @chosen = value
+      @week = WeekOffset((days.monday(value[0]) - days.monday(@plan.today)) / 7)
+    }
+  />
   <div class="planner">
     <DayChooser plan={@plan} week={edit @week} chosen={edit @chosen}/>
     <MoveForm
@@ -53,4 +65,23 @@ view MoveScreen(
       on.pick={@picked = picks.write(value)}
     />
   </div>
+}
+
+view EarliestDays(plan: Planner, count: Size, on.find: List<Day>) {
+  fn find(first: time.Date, will_weekends_do: Bool) {
+    found = plan.earliest(days.from_date(first), count, will_weekends_do) else {
+      last = days.label(plan.today + days_ahead)
+      fail calls.invalid("There aren't enough days that fit. {last} is the last that can be booked.")
+    }
+
+    on.find(found)
+  }
+
+  <form class="earliest" data-never-store="" on.submit={find(form)}>
+    <div class="row">
+      <Field label="Not before" type="date" name="first" required/>
+      <label><input type="checkbox" name="will_weekends_do"/>"Weekends will do"</label>
+      <button disabled={count == 0}>"Earliest days that fit"</button>
+    </div>
+  </form>
 }
