@@ -41,6 +41,10 @@
 .sign-in-again::backdrop { background: var(--background) }
 fieldset[name=code] { display: contents }
 
+/* The planner and its card, for booking and for moving. */
+.planner { display: grid; grid-template-columns: minmax(0, 1fr); gap: 2rem; align-items: start }
+@media (min-width: 60rem) { .planner { grid-template-columns: minmax(0, 1fr) 21rem } }
+
 /* A day, in the calendar and in the planner. */
 .day { display: grid; grid-template-columns: minmax(0, 1fr); gap: 3px; align-content: start; min-height: 4.75rem; padding: .35rem; border: 1px solid var(--border); border-radius: 8px; background: var(--card) }
 .day.closed { background: repeating-linear-gradient(135deg, var(--muted) 0 3px, var(--card) 2px 8px) }

@@ -540,6 +540,7 @@ test "the earliest days that fit replace the choice if there are enough, and not
     expect not tab.is_visible(too_few) and tab.count(css(".day[aria-pressed=true]")) == 3
     tab.click("Move 3 days")
     expect work_of(ann) == "179 drilling, 180 sanding, 181 sawing"
+    expect not tab.screen().contains("may not have been saved")
   })
 }
 
@@ -558,5 +559,67 @@ test "a stopped day isn't offered to its own home's move, but can be chosen by h
     tab.click("Move 1 day")
     expect tab.texts(css(".job.own")) == ["2A Drilling"] and tab.count(css(".alert")) == 0
     expect weeks_of_2b(manager) == [1, 0, 0]
+  })
+}
+
+test "a manager starts from the Bookings screen, adds more of that home's work, and says why"
+    with test_tabs {
+  play(() => {
+    (manager, ann) = kitchen()
+    book_march(ann, [1])
+    office = manager.open_tab("/bookings")
+    expect not office.is_visible("Move 2A on Mon, Mar 1")
+    for label in ["Move 2A on Tue, Mar 9", "Drilling on Mon, Mar 8", "Sawing on Wed, Mar 10"] {
+      office.click(label)
+    }
+
+    choose(office, [9, 10, 11])
+    office.type("Reason", " ")
+    office.click("Move 3 days")
+    expect office.is_visible("Say why, in up to 200 characters.") and pairs(office).size == 3
+
+    office.type("Reason", water)
+    office.click("Move 3 days")
+    expect office.texts(css(".alert p")) == [water]
+    expect work_of(ann) == "1 drilling, 9 drilling, 10 sanding, 11 sawing"
+  })
+}
+
+test "a move that's half made outlasts a reload or a detour, which picks nothing afresh"
+    with test_tabs {
+  is_reload = each(false, true)
+  play(() => {
+    (manager, ann) = kitchen()
+    office = start_moving(manager, ann.home, [9, 10])
+    for label in ["Drilling on Mon, Mar 8", "Sawing on Wed, Mar 10"] { office.click(label) }
+    choose(office, [15, 16])
+    office.type("Reason", water)
+    wait(2s)
+    if not is_reload { office.click("Bookings") }
+    _ = ann.client.send(Server.bookings.change(ann.home, march(8), Edit.of(drilling, Work {})))
+    if is_reload { office.reload() } else { office.back() }
+
+    expect pairs(office) == ["Mon, Mar 8 → Mon, Mar 15", "Tue, Mar 9 → Tue, Mar 16"]
+    expect office.is_visible("Pick Mon, Mar 8 again") and office.value("Reason") == water
+  })
+}
+
+test "work can be moved on a phone, with nothing off the side of the screen" with test_tabs {
+  set_time_limit(5m)
+  play(() => {
+    (manager, ann) = kitchen()
+    tab = manager.open_tab("/homes/{ann.home}")
+    tab.resize(360, 800)
+    for label in ["Pick Mon, Mar 8", "Pick Tue, Mar 9"] { tab.click(label) }
+    expect not tab.overflows_horizontally(css("main"))
+    tab.click("Move 2 days")
+    expect ask_for_earliest(tab, "2027-03-15") == "Mon, Mar 15; Tue, Mar 16"
+    for box in tab.bounding_boxes(css("main :is(input, button, li)")) {
+      expect box.x >= 0.0 and box.x + box.width <= 360.0
+    }
+
+    tab.type("Reason", water)
+    tab.click("Move 2 days")
+    expect work_of(ann) == "10 sawing, 15 drilling, 16 sanding"
   })
 }

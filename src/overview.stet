@@ -26,6 +26,7 @@ pub data ListedBooking {
   booked: BookedDay,
   date: time.Date,
   is_today: Bool,
+  revision: Text,
   home: Text,
   booker: Text,
   heard_by: Text,
@@ -78,6 +79,7 @@ export query upcoming(staff: Staff, db: State, now: Now) -> List<ListedBooking> 
         booked: BookedDay { home_id, day, work: booking.work() },
         date: days.to_date(day),
         is_today: day == today,
+        revision: booking.revision,
         home: db.home_name(home_id),
         booker: account.name_of(db, booking.booker_id),
         heard_by: names(db, neighbors),

@@ -1,12 +1,15 @@
-// The managers' list of all the work that's coming, where they can cancel a day.
+// The managers' list of all the work that's coming, where they can cancel a day or start a move.
 import calls
+import router
 import extra/data_table { DataTable }
 import widgets/dialog
 import ../../share/days
+import ../../src/bookings { Pick }
 import ../../src/cancellations
 import ../../src/overview { ListedBooking }
 import ./layout { Field }
 import ./overloads { Overloads }
+import ./picks
 import ./shell { Shell }
 
 fn id_of(row: ListedBooking) -> Text { "{row.booked.home_id} {row.booked.day}" }
@@ -46,7 +49,7 @@ view BookingTable(upcoming: List<ListedBooking>, on.cancel: Text) {
     ]),
     data_table.column("booker", "Booked by"),
     data_table.column("heard_by", "Heard by", cell_class: "wrap"),
-    data_table.actions_column("Actions", width: 90),
+    data_table.actions_column("Actions", width: 160),
   ]
   live table = data_table.table(upcoming, id_of, @columns, default_sort: "date")
 
@@ -68,13 +71,25 @@ view BookingTable(upcoming: List<ListedBooking>, on.cancel: Text) {
           </div>
         }
         "actions" => {
-          <button
-            class="small"
-            aria-label="Cancel {row.home} on {date}"
-            on.click={on.cancel(id_of(row))}
-          >
-            "Cancel"
-          </button>
+          pick = Pick { day: row.booked.day, revision: row.revision }
+          <div class="row row-actions">
+            if not row.is_today {
+              <button
+                class="small"
+                aria-label="Move {row.home} on {date}"
+                on.click={router.push(picks.move_screen(row.booked.home_id, [pick]))}
+              >
+                "Move"
+              </button>
+            }
+            <button
+              class="small"
+              aria-label="Cancel {row.home} on {date}"
+              on.click={on.cancel(id_of(row))}
+            >
+              "Cancel"
+            </button>
+          </div>
         }
         else => "{@table.cell_text(row, field)}"
       }

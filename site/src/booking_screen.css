@@ -1,6 +1,3 @@
-.planner { display: grid; grid-template-columns: minmax(0, 1fr); gap: 2rem; align-items: start }
-@media (min-width: 60rem) { .planner { grid-template-columns: minmax(0, 1fr) 21rem } }
-
 .suggestions { display: grid; grid-template-columns: repeat(auto-fill, minmax(9rem, 1fr)); gap: .5rem; align-content: start; min-height: 8.25rem; padding: .75rem; border-radius: var(--radius); background: var(--muted) }
 .suggestions :is(h3, p) { display: flex; grid-column: 1 / -1; align-items: center; gap: .35rem }
 .suggestions button { display: grid; place-content: start; padding: .5rem .65rem; border: 1px solid var(--noise); border-radius: 8px; background: var(--card) }

@@ -25,6 +25,7 @@ pub view MoveForm(
 
   <form
     class="card"
+    key={home_id}
     on.submit={
       // allow(unchecked-edit): the reason is new, and the server checks each pick's revision.
       await Server.moves.move(home_id, copy picked, @new_days, form)

@@ -1,3 +1,3 @@
-.work-to-move { max-height: 11rem; overflow-y: auto }
-.earliest .row { --gap: .5rem 1rem; align-items: end }
-.earliest label:has([type=checkbox]) { padding-block: .5rem }
+.work-to-move { max-width: none; max-height: 11rem; overflow-y: auto }
+.earliest { --gap: .5rem 1rem; align-items: end; padding-block: .5rem }
+.earliest > label { padding-block: .4rem }

@@ -1,5 +1,4 @@
 // Where someone chooses new days for work that's booked.
-import calls
 import time
 import ../../share/days { Day, WeekOffset, days_ahead }
 import ../../share/planner { Planner }
@@ -28,33 +27,28 @@ view MoveScreen(
     <h1>"Move work for {@plan.home}"</h1>
     <p>"Choose a new day for each job. The calendar is shown as if their old days were gone."</p>
   </hgroup>
-  <fieldset class="choices work-to-move">
-    <legend>"Work to move"</legend>
-    if @upcoming.all(own => own.pick is none) {
-      <p class="muted">"No work is booked after today."</p>
-    }
-    for own in @upcoming key own.booked.day {
-      pick = own.pick else continue
-      <label>
-        <input
-          type="checkbox"
-          checked={@jobs.any(it => it.day == pick.day)}
-          on.change={@picked = picks.write(picks.toggled(@jobs, pick))}
-        />
-        "{own.booked.work.kind.title} on {days.label(pick.day)}"
-      </label>
-    }
-  </fieldset>
-  <EarliestDays
-    plan={@plan}
-    count={@jobs.size}
-    on.find={
-      @chosen = value
-      @week = WeekOffset((days.monday(value[0]) - days.monday(@plan.today)) / 7)
-    }
-  />
   <div class="planner">
-    <DayChooser plan={@plan} week={edit @week} chosen={edit @chosen}/>
+    <div class="stack">
+      <fieldset class="choices work-to-move">
+        <legend>"Work to move"</legend>
+        if @upcoming.all(own => own.pick is none) {
+          <p class="muted">"No work is booked after today."</p>
+        }
+        for own in @upcoming key own.booked.day {
+          pick = own.pick else continue
+          <label>
+            <input
+              type="checkbox"
+              checked={@jobs.any(it => it.day == pick.day)}
+              on.change={@picked = picks.write(picks.toggled(@jobs, pick))}
+            />
+            "{own.booked.work.kind.title} on {days.label(pick.day)}"
+          </label>
+        }
+      </fieldset>
+      <EarliestDays plan={@plan} count={@jobs.size} week={edit @week} chosen={edit @chosen}/>
+      <DayChooser plan={@plan} week={edit @week} chosen={edit @chosen}/>
+    </div>
     <MoveForm
       home_id={home_id}
       plan={@plan}
@@ -67,21 +61,34 @@ view MoveScreen(
   </div>
 }
 
-view EarliestDays(plan: Planner, count: Size, on.find: List<Day>) {
-  fn find(first: time.Date, will_weekends_do: Bool) {
-    found = plan.earliest(days.from_date(first), count, will_weekends_do) else {
-      last = days.label(plan.today + days_ahead)
-      fail calls.invalid("There aren't enough days that fit. {last} is the last that can be booked.")
+// This isn't a form, since the page would then warn after the move that its date wasn't saved.
+view EarliestDays(plan: Planner, count: Size, edit week: WeekOffset, edit chosen: List<Day>) {
+  var first: time.Date? = none
+  var will_weekends_do = false
+  var failed_search: (time.Date?, Bool, Size)? = none
+  live search = (@first, @will_weekends_do, count)
+
+  fn find() {
+    date = @first else return
+    found = plan.earliest(days.from_date(date), count, @will_weekends_do) else {
+      @failed_search = @search
+      return
     }
 
-    on.find(found)
+    earliest = found.first() else return
+    @failed_search = none
+    @week = WeekOffset((days.monday(earliest) - days.monday(plan.today)) / 7)
+    @chosen = found
   }
 
-  <form class="earliest" data-never-store="" on.submit={find(form)}>
-    <div class="row">
-      <Field label="Not before" type="date" name="first" required/>
-      <label><input type="checkbox" name="will_weekends_do"/>"Weekends will do"</label>
-      <button disabled={count == 0}>"Earliest days that fit"</button>
-    </div>
-  </form>
+  <div class="row earliest">
+    <Field label="Not before" type="date" value={edit @first} on.keydown.enter={find()}/>
+    <label><input type="checkbox" checked={edit @will_weekends_do}/>"Weekends will do"</label>
+    <button disabled={@first is none or count == 0} on.click={find()}>"Earliest days that fit"</button>
+  </div>
+  if @failed_search == @search {
+    <p class="alert danger" role="alert">
+      "There aren't enough days that fit. {days.label(plan.today + days_ahead)} is the last that can be booked."
+    </p>
+  }
 }

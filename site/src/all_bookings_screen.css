@@ -1,0 +1,1 @@
+.row-actions { --gap: .4rem; flex-wrap: nowrap; justify-content: end }
