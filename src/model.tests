@@ -5,14 +5,15 @@ import server/scenarios { TestClient, kill, move_clock, start }
 import ../share/days { Day, Weekday, march }
 import ../share/work { Work }
 import ./account { signed_in }
-import ./bookings { BookedDay }
+import ./bookings { BookedDay, Pick }
 import ./building { change_rules }
 import ./calendar
 import ./cancellations
 import ./homes { change_home }
 import ./main { play }
+import ./moves { picks_in_march }
 import ./overview
-import ./people { resident }
+import ./people { Resident, resident }
 import ./planning
 import ./rows { Limit }
 
@@ -35,6 +36,8 @@ pub data Model {
   jobs: List<Job> = [],
   stopped: List<Job> = [],
   notices: List<Job> = [],
+  moved_from: Map<Job, Int> = Map(),  // the date that a job was last on
+  moved_to: Map<Job, Int> = Map(),    // the date that a notice names
 }
 
 fn week_of(date: Int) -> Int { (date - 1) / 7 }
@@ -61,6 +64,7 @@ pub fn Model.book(edit self, place: Place, dates: [Int]) -> Bool {
     after.jobs.push(job)
     after.stopped.retain(it => it != job)
     after.notices.retain(it => it != job)
+    _ = (after.moved_from.swap_remove(job), after.moved_to.swap_remove(job))
   }
 
   for home in 0..4 {
@@ -85,6 +89,30 @@ pub fn Model.overrule(edit self, job: Job) -> Bool {
   @jobs.retain(it => it != job)
   if job.date == @today { @stopped.push(job) }
   @notices.push(job)
+  true
+}
+
+// Cancels the old dates and books the new ones, or else does neither.
+pub fn Model.move(edit self, place: Place, from: [Int], to: [Int], is_told: Bool = false) -> Bool {
+  (old_dates, new_dates) = (Set.of(from).keys().sorted(), Set.of(to).keys().sorted())
+  if old_dates.size != new_dates.size or old_dates == new_dates { return false }
+  var after = copy self
+  for date in old_dates {
+    if not after.cancel(Job { place, date }) { return false }
+  }
+
+  if not after.book(place, new_dates) { return false }
+  for i, date in old_dates {
+    job = Job { place, date }
+    last = if new_dates[i] == date { @moved_from.get(job) } else { some(date) }
+    if last is some(known) { after.moved_from[Job { place, date: new_dates[i] }] = known }
+    if is_told and not new_dates.has(date) {
+      after.notices.push(job)
+      after.moved_to[job] = new_dates[i]
+    }
+  }
+
+  self = after
   true
 }
 
@@ -113,6 +141,20 @@ fn Model.suggestions(self, place: Place) -> List<Int> {
   ranked.sorted()[..min(4, ranked.size)].map(it => it.1)
 }
 
+// The model has only two weeks, so this may give fewer than `count`.
+fn Model.earliest(self, place: Place, first: Int, count: Int, has_weekends: Bool) -> List<Int> {
+  var taken = List<Int>()
+  for date in first..=14 {
+    if @notices.has(Job { place, date }) or (not has_weekends and date is 6 | 7 | 13 | 14) {
+      continue
+    }
+
+    if taken.size < count and @can_book(place, taken + [date]) { taken.push(date) }
+  }
+
+  taken
+}
+
 // ## The server
 
 pub data Block { manager: TestClient, ids: List<Text> }
@@ -126,6 +168,11 @@ pub fn small_block() -> Block {
 
 pub fn Block.seen(self, job: Job) -> Seen<BookedDay> {
   Seen.of(BookedDay { home_id: @ids[job.place], day: march(job.date), work: Work {} })
+}
+
+// Picks these dates as they are now. One that isn't offered gets a made-up pick.
+pub fn Block.picks(self, place: Place, dates: [Int]) -> List<Pick> {
+  picks_in_march(Resident { client: @manager, home: @ids[place] }, dates)
 }
 
 // A 500 would mean that only `State.rules` had stopped the call, so it's not a refusal.
@@ -156,17 +203,23 @@ pub fn Block.check_home(self, model: Model, place: Place) {
       == model.stopped.any(it => (march(it.date), Text(names[it.place])) == (job.day, job.home))
   )
 
+  for job in shown.jobs {
+    source = names.find(job.home) else panic("no such home")
+    expect job.moved_from
+      == model.moved_from.get(Job { place: Place(source), date: job.day - march(1) + 1 }).map(march)
+  }
+
   expect @manager.send(Server.bookings.upcoming(id)).map(own => own.booked.day)
     == model.jobs
       .filter(it => it.place == place and it.date >= model.today)
       .map(it => march(it.date))
       .sorted()
 
-  expect @manager.send(Server.cancellations.notices(id)).map(notice => notice.day)
+  expect @manager.send(Server.cancellations.notices(id)).map(it => (it.day, it.moved_to))
     == model.notices
       .filter(it => it.place == place and it.date >= model.today)
-      .map(it => march(it.date))
-      .sorted()
+      .sorted_by(it => it.date)
+      .map(it => (march(it.date), model.moved_to.get(it).map(march)))
 }
 
 fn Block.check_overview(self, model: Model) {
@@ -204,8 +257,11 @@ type Change =
   | pass_days(Place)
   | restart
 
-// Each round tries a booking, and then changes something else.
-data Round { place: Place, first: Date, second: Date, change: Change }
+// This names a job by its position too, and takes up to three of that home's from there on.
+data Move { job: u8, to: [Date; 3], more: u8, is_by_manager: Bool, has_weekends: Bool }
+
+// Each round tries a booking and a move, and then changes something else.
+data Round { place: Place, first: Date, second: Date, move: Move, change: Change }
 
 fn Block.try_booking(self, edit model: Model, booker: TestClient, place: Place, dates: [Int]) {
   chosen = dates.map(march)
@@ -217,6 +273,31 @@ fn Block.try_booking(self, edit model: Model, booker: TestClient, place: Place, 
   expect chosen.all(day => plan.verdict(chosen, day) is :open(_)) == is_allowed
   expect is_accepted(() => booker.send(Server.bookings.book(@ids[place], chosen, Work {})))
     == is_allowed
+}
+
+fn Block.try_move(self, edit model: Model, residents: [TestClient], move: Move) {
+  first = model.jobs.get(move.job % max(model.jobs.size, 1)) else Job { place: 0, date: 14 }
+  place = first.place
+  later = model.jobs.filter(it => it.place == place and it.date > first.date).map(it => it.date)
+  from = [first.date] + later[..min(later.size, move.more % 3)]
+  to = move.to[..from.size].map(date => Int(date))
+  mover = if move.is_by_manager { @manager } else { residents[place] }
+
+  var without = copy model
+  for date in from { _ = without.cancel(Job { place, date }) }
+  plan = mover.send(Server.planning.for_home(@ids[place], from.map(march)))
+  chosen = to.map(march)
+  expect chosen.all(day => plan.verdict(chosen, day) is :open(_)) == without.can_book(place, to)
+  expect plan.suggestions([], days.through(march(1), march(14)))
+    == without.suggestions(place).map(march)
+  earliest =
+    plan.earliest(chosen[0], from.size, move.has_weekends) else panic("later weeks are empty")
+  expect earliest.filter(day => day <= march(14))
+    == without.earliest(place, to[0], from.size, move.has_weekends).map(march)
+
+  moving = Server.moves.move(@ids[place], @picks(place, from), chosen, "No")
+  expect is_accepted(() => mover.send(moving))
+    == model.move(place, from, to, is_told: move.is_by_manager)
 }
 
 fn Block.try_overruling(self, edit model: Model, job: Job) {
@@ -286,8 +367,9 @@ test "the server agrees with the model as days, walls and limits change" (rounds
     residents = names.map(name => resident(block.manager, "in-{name.lower_ascii()}", name).client)
     var model = Model {}
     for round in rounds {
-      Round { place, first, second, change } = round
+      Round { place, first, second, move, change } = round
       block.try_booking(edit model, residents[place], place, [first, second])
+      block.try_move(edit model, residents, move)
       block.try_change(edit model, residents, change)
       for home in 0..4 { block.check_home(model, home) }
       block.check_overview(model)

@@ -4,7 +4,7 @@ import server/scenarios {
   TestClient, becomes_true, checkpoint, kill, move_clock, set_peer, start, stored_rows, wait,
 }
 import ../share/days { march }
-import ../share/work { Work }
+import ../share/work { Note, Work }
 import ./bookings { book_march, seen_in_march }
 import ./building { change_rules }
 import ./calendar
@@ -242,6 +242,25 @@ test "a neighbor reads at once where a job last was, and that outlasts an edit" 
   })
 }
 
+test "the most that can be picked is moved at once, through the page and a reload" with test_tabs {
+  set_time_limit(5m)
+  play(() => {
+    manager = laid_out()
+    change_rules(manager, rules => { rules.weekly_limit = 7 })
+    ann = resident(manager, "ann", "2A")
+    dates = List.filled_by(180, i => i + 2)
+    book_march(ann, dates, Work { note: Note("é".repeat(200)) })
+    picked = picks_in_march(ann, dates).map(it => "{it.day}-{it.revision}").join("_")
+    tab = ann.client.open_tab("/homes/{ann.home}/move?picked={picked}")
+    tab.click("Weekends will do")
+    _ = ask_for_earliest(tab, "2027-03-01")
+    tab.reload()
+    tab.click("Move 180 days")
+    expect ann.client.send(Server.bookings.upcoming(ann.home)).map(own => own.booked.day)
+      == dates.map(date => march(date - 1))
+  })
+}
+
 // ## Planning a move
 
 test "the planner's figures are as if the picked days were gone" {
@@ -339,6 +358,25 @@ test "a manager who lives in the home moves its work as a resident does" {
       == "moved"
     wait(1m)
     expect stored_rows("cancellations").is_empty() and since.outgoing_calls("MAIL").is_empty()
+  })
+}
+
+test "a move is saved whole and once, with its notice, even if the server crashes or its disk fails" {
+  set_time_limit(5m)
+  play(() => {
+    (manager, ann) = kitchen()
+    same_call = manager.with_header("idempotency-key", "kitchen")
+    moving =
+      Server.moves.move(ann.home, picks_in_march(ann, [8, 9, 10]), [9, 10, 11].map(march), water)
+    reading = Server.cancellations.notices(ann.home)
+    reply = simulate(() => same_call.post_call(moving))
+    saved = (work_of(ann), ann.client.send(reading).size)
+    moved = (Text("9 drilling, 10 sanding, 11 sawing"), 1)
+    expect saved == moved
+      or (saved == ("8 drilling, 9 sanding, 10 sawing", 0) and reply.end is not :status(200))
+
+    same_call.send(moving)
+    expect (work_of(ann), ann.client.send(reading).size) == moved
   })
 }
 

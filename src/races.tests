@@ -8,8 +8,9 @@ import ../share/work { Work }
 import ./building { change_rules }
 import ./main { play }
 import ./model { Block, Job, Model, Place, is_accepted, names, small_block }
+import ./moves { kitchen, picks_in_march, weeks_of_2b, work_of }
 import ./people { resident }
-import ./bookings
+import ./bookings { book_march }
 import ./cancellations
 import ./calendar
 
@@ -34,6 +35,51 @@ test "of two homes that race for a neighbor's last day, exactly one gets it" (de
     expect won[0] != won[1]
     job = if won[0] { Job { place: 1, date: 2 } } else { Job { place: 2, date: 3 } }
     block.check_home(Model { limit: 1, jobs: [job] }, 0)
+  })
+}
+
+test "of a move and a booking or another move that race for a neighbor's last day, one gets it" (
+  delays: [Delay; 2],
+  is_other_a_move: Bool,
+) {
+  set_time_limit(5m)
+  play(() => {
+    (manager, ann) = kitchen()
+    cy = resident(manager, "cy", "2C")
+    book_march(cy, [15, 16, 22])
+    moving = Server.moves.move(ann.home, picks_in_march(ann, [10]), [march(17)])
+    other = if is_other_a_move {
+      Server.moves.move(cy.home, picks_in_march(cy, [22]), [march(18)])
+    } else {
+      Server.bookings.book(cy.home, [march(18)], Work {})
+    }
+
+    won = simulate(only: [], () => tasks.map_index(2, i => {
+      wait(1us * delays[i])
+      is_accepted(() => if i == 0 { ann.client.send(moving) } else { cy.client.send(other) })
+    }))
+
+    expect won[0] != won[1] and weeks_of_2b(manager)[2] == 3
+    expect work_of(ann) == "8 drilling, 9 sanding, {if won[0] { 17 } else { 10 }} sawing"
+  })
+}
+
+test "of a resident and a manager who move the same jobs at once, just one does" (
+  delays: [Delay; 2],
+) {
+  set_time_limit(5m)
+  play(() => {
+    (manager, ann) = kitchen()
+    (movers, picked) = ([ann.client, manager], picks_in_march(ann, [8, 9]))
+    won = simulate(only: [], () => tasks.map_index(2, i => {
+      wait(1us * delays[i])
+      moving = Server.moves.move(ann.home, picked, [march(9), march(15 + i)], "No")
+      is_accepted(() => movers[i].send(moving))
+    }))
+
+    expect won[0] != won[1]
+    expect work_of(ann) == "9 drilling, 10 sawing, {if won[0] { 15 } else { 16 }} sanding"
+    expect ann.client.send(Server.cancellations.notices(ann.home)).is_empty() == won[0]
   })
 }
 
