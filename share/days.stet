@@ -47,7 +47,14 @@ pub fn through(first: Day, last: Day) -> List<Day> {
 }
 
 // Each of these days once, from the earliest.
-pub fn in_order(listed: [Day]) -> List<Day> { Set.of(listed).keys().sorted() }
+pub fn in_order(listed: [Day]) -> List<Day> {
+  claim every day: Day { result.has(day) == listed.has(day) }
+  claim every i in 0..result.size {
+    every j in 0..i { result[j] < result[i] }
+  }
+
+  Set.of(listed).keys().sorted()
+}
 
 // The Mondays of `count` weeks in a row, of which the first is `offset` weeks from today's.
 pub fn mondays(today: Day, offset: WeekOffset, count: Size) -> List<Day> {

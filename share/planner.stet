@@ -99,17 +99,36 @@ pub fn Planner.suggestions(self, chosen: [Day], among: [Day]) -> List<Day> {
 }
 
 // Goes through the days from `first`, and takes each that fits along with those already taken.
-// Returns none if there aren't `count` of them.
-pub fn Planner.earliest(self, first: Day, count: Size, will_weekends_do: Bool) -> List<Day>? {
+// It stops at `count` of them, and gives fewer if the days that can be booked run out.
+pub fn Planner.earliest(self, first: Day, count: Size, will_weekends_do: Bool) -> List<Day> {
+  claim result.size <= count
+  claim every i in 1..result.size { result[i - 1] < result[i] }
+  claim every day in result { @is_offered(result, day, first, will_weekends_do) }
+
+  // Until there are enough, a day is only passed over if it won't do along with those before it.
+  claim every day: Day {
+    if not result.has(day) and (result.size < count or any later in result { later > day }) {
+      not @is_offered(result.filter(it => it < day), day, first, will_weekends_do)
+    }
+  }
+
   var taken = List<Day>()
-  for day in days.through(@today, @today + days_ahead) {
+  for done, day in days.through(@today, @today + days_ahead) {
+    invariant every earlier in taken { earlier < @today + done }
+    invariant every other: Day {
+      if other < @today + done and not taken.has(other) {
+        not @is_offered(taken.filter(it => it < other), other, first, will_weekends_do)
+      }
+    }
+
     if taken.size == count { break }
+    prove taken.filter(it => it < day) == taken
     if day < first or @notice_days.has(day) { continue }
     if days.weekday(day) is :saturday | :sunday and not will_weekends_do { continue }
     if @verdict(taken, day) is :open(_) { taken.push(day) }
   }
 
-  if taken.size == count { taken } else { none }
+  taken
 }
 
 // ## What the claims mean
@@ -134,6 +153,13 @@ spec fn Planner.is_worth_adding(self, chosen: [Day], day: Day) -> Bool {
     and not @notice_days.has(day)
     and @can_book(chosen, day)
     and any neighbor in @neighbors { neighbor.noisy_days.has(day) }
+}
+
+spec fn Planner.is_offered(self, chosen: [Day], day: Day, first: Day, has_weekends: Bool) -> Bool {
+  day >= first
+    and (has_weekends or day % 7 < 5)
+    and not @notice_days.has(day)
+    and @can_book(chosen, day)
 }
 
 spec fn Planner.disturbed_by(self, day: Day) -> Int {

@@ -60,5 +60,6 @@ test "the earliest days skip any that's past, full, booked, quiet or has a notic
 test "the earliest days end with the last that can be booked" {
   plan = Planner { ..sample(), quiet_days: [] }
   expect plan.earliest(march(181), 2, true) == [181, 182].map(march)
-  expect plan.earliest(march(181), 3, true) is none and plan.earliest(march(999), 1, true) is none
+  expect plan.earliest(march(181), 3, true) == [181, 182].map(march)
+  expect plan.earliest(march(999), 1, true).is_empty()
 }

@@ -290,8 +290,7 @@ fn Block.try_move(self, edit model: Model, residents: [TestClient], move: Move) 
   expect chosen.all(day => plan.verdict(chosen, day) is :open(_)) == without.can_book(place, to)
   expect plan.suggestions([], days.through(march(1), march(14)))
     == without.suggestions(place).map(march)
-  earliest =
-    plan.earliest(chosen[0], from.size, move.has_weekends) else panic("later weeks are empty")
+  earliest = plan.earliest(chosen[0], from.size, move.has_weekends)
   expect earliest.filter(day => day <= march(14))
     == without.earliest(place, to[0], from.size, move.has_weekends).map(march)
 

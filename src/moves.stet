@@ -8,6 +8,8 @@ import ./bookings { ChosenDays, Pick }
 import ./cancellation_mail
 import ./noise
 import ./overview
+import ./promises
+import ./roles { Role }
 import ./rows { Booking, Cancellation, Reason }
 import ./state { State }
 
@@ -24,9 +26,54 @@ export mutation move(
   chosen: ChosenDays,
   reason: Reason? = none,
 ) {
+  spec from = days.in_order(picked.map(pick => pick.day))
+  spec to = days.in_order(chosen)
+  spec start = (old db).building.today(old tx.now)
+  spec is_resident = (old db).residents.get(user.id) == home_id
+
+  claim if succeeds { promises.moves_just(old db, db, home_id, from, to) }
+
+  // Nobody moves work off a day that has begun, or work that isn't as they picked it.
+  claim if succeeds {
+    every pick in picked { is_movable(old db, home_id, pick, start) }
+  }
+
+  // A move is accepted just when it's allowed, and its days could be booked without the old ones.
+  claim if promises.is_valid(old db) {
+    succeeds
+      == ((old db).homes.has(home_id)
+        and (is_resident or (user.role >= Role.manager.rank() and reason is not none))
+        and (every pick in picked { is_movable(old db, home_id, pick, start) })
+        and from.size == to.size
+        and from != to
+        and (every day in to { is_open_without(old db, home_id, from, day, start) })
+        and promises.is_bearable_without(old db, home_id, from, to))
+  }
+
+  // A manager's move leaves a notice of where each job went, and a resident's leaves none.
+  claim if succeeds and not is_resident {
+    every i in 0..from.size {
+      to.has(from[i])
+        or (promises.notice_at(db, (home_id, from[i])) is some(notice)
+          and notice.moved_to == to[i]
+          and notice.reason == reason)
+    }
+  }
+
+  claim if succeeds and is_resident {
+    every key: (Text, Day) {
+      (old db).cancellations.has(key) or not db.cancellations.has(key)
+    }
+  }
+
   household = access.household(db, user, home_id)
   today = db.building.today(tx.now)
-  for pick in picked { check_is_movable(db, household, pick, today) }
+  for done, pick in picked {
+    invariant every earlier in picked[..done] { is_movable(db, home_id, earlier, today) }
+
+    check_is_movable(db, household, pick, today)
+  }
+
   (old_days, new_days) = (days.in_order(picked.map(pick => pick.day)), days.in_order(chosen))
   if new_days.size != old_days.size {
     wanted = old_days.size.with_noun("new day", "new days")
@@ -37,23 +84,9 @@ export mutation move(
     fail calls.invalid("Those are the same days, so nothing would move.")
   }
 
-  revision = tx.new_id()
-  jobs = List.filled_by(old_days.size, i => {
-    job = bookings.find(db, household, old_days[i])
-    if new_days[i] == old_days[i] {
-      job
-    } else {
-      Booking { ..job, revision, moved_from: old_days[i] }
-    }
-  })
-
-  for day in old_days { db.bookings.remove((home_id, day)) }
-  for day in new_days { bookings.check_is_open(db, home_id, day, today) }
-  noise.reserve_all(edit db, home_id, new_days, jobs) catch calls.CallError(_) {
-    fail no_room(db, home_id, new_days)
-  }
-
-  for day in new_days { db.cancellations.remove((home_id, day)) }
+  prove every day in old_days { day > today and promises.has_work(db, (home_id, day)) }
+  relocate(edit db, household, old_days, new_days, today, tx.new_id())
+  bookings.end_notices(edit db, home_id, new_days)
 
   if access.lives_in(db, user, home_id) { return }
   why = reason else fail calls.invalid("Say why, in up to 200 characters.", field: "reason")
@@ -61,17 +94,112 @@ export mutation move(
   cancellation_mail.queue(db, edit tx, home_id, none)
 }
 
+// Takes the jobs off their old days, and books them on the new ones as any booking would be.
+fn relocate(
+  edit db: State,
+  household: Household,
+  old_days: [Day],
+  new_days: [Day],
+  today: Day,
+  revision: Str,
+) {
+  spec home = household.home_id
+  proved require old_days.size == new_days.size
+  proved require every i in 0..new_days.size {
+    every j in 0..i { new_days[j] < new_days[i] }
+  }
+
+  proved require every day in old_days { promises.has_work(db, (home, day)) }
+
+  spec are_open = every day in new_days { is_open_without(old db, home, old_days, day, today) }
+  claim identical(db, State { ..old db, bookings: db.bookings })
+  claim if succeeds {
+    are_open and promises.moves_just(old db, db, home, old_days, new_days)
+  }
+
+  claim if succeeds {
+    every day in new_days { promises.has_work(db, (home, day)) }
+  }
+
+  claim if succeeds { noise.is_fair_exchange(old db, db, home, new_days) }
+  claim if promises.has_whole_walls(old db) {
+    succeeds == (are_open and promises.is_bearable_without(old db, home, old_days, new_days))
+  }
+
+  home_id = household.home_id
+  var jobs = List<Booking>()
+  for done, day in old_days {
+    invariant jobs.size == done
+    invariant every i in 0..done {
+      promises.job_at(db, (home_id, old_days[i])) is some(was)
+        and promises.is_carried(was, jobs[i], old_days[i], new_days[i])
+    }
+
+    job = bookings.find(db, household, day)
+    jobs.push(
+      if new_days[done] == day { job } else { Booking { ..job, revision, moved_from: day } }
+    )
+  }
+
+  for done, day in old_days {
+    invariant promises.cancels_just(old db, db, home_id, old_days[..done])
+
+    db.bookings.remove((home_id, day))
+  }
+
+  spec canceled = db
+  proof promises.canceling_is_going_without(old db, db, home_id, old_days, new_days)
+  proof if promises.has_whole_walls(db) { promises.fitting_is_bearable(db, home_id, new_days) }
+  for done, day in new_days {
+    invariant every earlier in new_days[..done] {
+      is_open_without(old db, home_id, old_days, earlier, today)
+    }
+
+    bookings.check_is_open(db, home_id, day, today)
+  }
+
+  noise.reserve_all(edit db, home_id, new_days, jobs) catch calls.CallError(_) {
+    fail no_room(db, home_id, new_days)
+  }
+
+  proof noise.canceling_first_is_fair(old db, canceled, db, home_id, new_days)
+  proof if promises.has_whole_walls(canceled) {
+    noise.what_was_booked_fit(canceled, db, home_id, new_days)
+  }
+}
+
 // Each old day that's left without work says where its job went.
 fn leave_notices(edit db: State, home_id: Str, old_days: [Day], new_days: [Day], reason: Reason) {
+  proved require old_days.size == new_days.size
+  claim identical(db, State { ..old db, cancellations: db.cancellations })
+  claim promises.tells_just(old db, db, home_id, old_days, new_days, old_days.size, reason)
+
   resident_ids = db.residents_of(home_id)
-  for i, day in old_days {
+  for done, day in old_days {
+    invariant promises.tells_just(old db, db, home_id, old_days, new_days, done, reason)
+
     if new_days.has(day) { continue }
-    notice = Cancellation { reason, resident_ids, moved_to: new_days[i] }
+    notice = Cancellation { reason, resident_ids, moved_to: new_days[done] }
     db.cancellations.put((home_id, day), Private(home_id, notice))
   }
 }
 
+spec fn is_movable(db: State, home_id: Str, pick: Pick, today: Day) -> Bool {
+  pick.day > today
+    and promises.job_at(db, (home_id, pick.day)) is some(job)
+    and job.revision == pick.revision
+    and not job.is_stopped
+}
+
+spec fn is_open_without(db: State, home_id: Str, gone: [Day], day: Day, today: Day) -> Bool {
+  today <= day <= today + 180
+    and not db.building.is_quiet(day)
+    and (gone.has(day) or not promises.has_work(db, (home_id, day)))
+}
+
 fn check_is_movable(db: State, household: Household, pick: Pick, today: Day) {
+  claim succeeds == is_movable(db, household.home_id, pick, today)
+
   date = days.label(pick.day)
   if pick.day <= today {
     fail calls.invalid("{date} has already begun, so its work can't be moved.")
@@ -80,7 +208,7 @@ fn check_is_movable(db: State, household: Household, pick: Pick, today: Day) {
   saved = access.booking(db, household, household.home_id, pick.day)
     else fail calls.not_found("The work on {date} has been canceled or moved since you picked it.")
 
-  if saved.revision != pick.revision {
+  if saved.revision != pick.revision or saved.is_stopped {
     fail calls.invalid("The work on {date} has been changed since you picked it.")
   }
 }

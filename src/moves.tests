@@ -273,7 +273,7 @@ test "the planner's figures are as if the picked days were gone" {
     expect plan.earliest(march(9), 3, false) == [9, 10, 15].map(march)
     expect plan.earliest(march(12), 3, false) == [12, 15, 16].map(march)
     expect plan.earliest(march(12), 3, true) == [12, 13, 15].map(march)
-    expect plan.earliest(march(180), 3, true) is none
+    expect plan.earliest(march(180), 3, true) == [180, 181].map(march)
 
     partly = ann.client.send(Server.planning.for_home(ann.home, [march(9)]))
     expect [8, 9, 10].map(date => partly.verdict([], march(date))) == [:booked, :open(0), :booked]

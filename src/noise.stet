@@ -122,6 +122,63 @@ proof fn fits_in_turn(before: State, after: State, home_id: Str, chosen: [Day], 
   }
 }
 
+// In the weeks of these days, each home that adjoins this one is within its limit, or else heard
+// work on that day already and is no worse off.
+pub spec fn is_fair_exchange(before: State, after: State, home_id: Str, chosen: [Day]) -> Bool {
+  every neighbor in before.neighbors_of(home_id) {
+    every day in chosen {
+      count_in_week(after, neighbor, day) <= limit_of(before, neighbor)
+        or (hears(before, neighbor, day)
+          and count_in_week(after, neighbor, day) <= count_in_week(before, neighbor, day))
+    }
+  }
+}
+
+// Canceling only takes noise away, so days that had room afterwards are a fair exchange.
+pub proof fn canceling_first_is_fair(
+  before: State,
+  canceled: State,
+  after: State,
+  home_id: Str,
+  chosen: [Day],
+) {
+  require identical(canceled.homes, before.homes) and identical(canceled.building, before.building)
+  require every key: (Text, Day) {
+    if canceled.bookings.has(key) { before.bookings.has(key) }
+  }
+
+  require spares_neighbors(canceled, after, home_id) and had_room(canceled, after, home_id, chosen)
+
+  claim is_fair_exchange(before, after, home_id, chosen)
+
+  prove every id: Text {
+    every day: Day {
+      if hears(canceled, id, day) { hears(before, id, day) }
+    }
+  }
+
+  prove every id: Text {
+    every day: Day {
+      count_in_week(canceled, id, day) <= count_in_week(before, id, day)
+    }
+  }
+}
+
+// Days that were booked one after another also fit together.
+pub proof fn what_was_booked_fit(before: State, after: State, home_id: Str, chosen: [Day]) {
+  require changes_only(before, after, home_id, chosen) and had_room(before, after, home_id, chosen)
+  require every day in chosen { after.bookings.has((home_id, day)) }
+  require every id in before.neighbors_of(home_id) { before.adjoins(id, home_id) }
+
+  claim would_fit(before, home_id, chosen)
+
+  prove every id in before.neighbors_of(home_id) {
+    every day: Day {
+      hears(after, id, day) == (hears(before, id, day) or chosen.has(day))
+    }
+  }
+}
+
 // Books the days in turn, each with its own job, so that each is checked against those before it.
 pub fn reserve_all(edit db: State, home_id: Str, chosen: [Day], jobs: [Booking]) {
   proved require jobs.size == chosen.size

@@ -5,7 +5,7 @@ import server/private_rows
 import ../share/days { Day }
 import ./noise
 import ./roles { Role }
-import ./rows { Cancellation, Reason }
+import ./rows { Booking, Cancellation, Reason }
 import ./state { State }
 
 // ## The weekly limit
@@ -125,6 +125,140 @@ pub proof fn neighbors_are_everyone(before: State, after: State) {
 
   counting_is_right(before)
   counting_is_right(after)
+}
+
+// ## Moves
+
+pub spec fn job_at(db: State, key: (Text, Day)) -> Booking? {
+  row = try db.bookings.row(key)
+  row.read(private_rows.read_as(key.0))
+}
+
+// The same work, by the same booker, is going ahead on its new day, and says where it last was.
+pub spec fn is_carried(was: Booking, job: Booking, from: Day, to: Day) -> Bool {
+  not was.is_stopped
+    and not job.is_stopped
+    and job.kind == was.kind
+    and job.hours == was.hours
+    and job.note == was.note
+    and job.booker_id == was.booker_id
+    and job.moved_from == if from == to { was.moved_from } else { some(from) }
+}
+
+// No job is lost, added or altered. Each is on the day that it's paired with, which had no other
+// work. The days that are left are empty, and every other day of every home is as it was.
+pub spec fn moves_just(before: State, after: State, home_id: Str, from: [Day], to: [Day]) -> Bool {
+  from.size == to.size
+    and (every i in 0..from.size {
+      job_at(before, (home_id, from[i])) is some(was)
+        and job_at(after, (home_id, to[i])) is some(job)
+        and is_carried(was, job, from[i], to[i])
+    })
+    and (every day in to { from.has(day) or not has_work(before, (home_id, day)) })
+    and every key: (Text, Day) {
+      if key.0 != home_id or not (from.has(key.1) or to.has(key.1)) {
+        identical(after.bookings.row(key), before.bookings.row(key))
+      } else {
+        to.has(key.1) or after.bookings.row(key) is none
+      }
+    }
+}
+
+// Whether a home would hear work on that day if another's days in `gone` were canceled.
+pub spec fn is_noisy_without(
+  db: State,
+  home_id: Str,
+  day: Day,
+  mover_id: Str,
+  gone: [Day],
+) -> Bool {
+  any source_id: Text {
+    share_a_wall(db, home_id, source_id)
+      and db.bookings.row((source_id, day)) is not none
+      and not (source_id == mover_id and gone.has(day))
+  }
+}
+
+// Whether the neighbors could bear the new days, if the old ones were canceled.
+pub spec fn is_bearable_without(db: State, mover_id: Str, gone: [Day], chosen: [Day]) -> Bool {
+  every home_id: Text {
+    every day in chosen {
+      if share_a_wall(db, home_id, mover_id)
+          and not is_noisy_without(db, home_id, day, mover_id, gone) {
+        can_bear(
+          db,
+          home_id,
+          days.week_of(day).count(
+            other => is_noisy_without(db, home_id, other, mover_id, gone) or chosen.has(other)
+          ),
+        )
+      }
+    }
+  }
+}
+
+pub spec fn cancels_just(before: State, after: State, home_id: Str, gone: [Day]) -> Bool {
+  identical(after, State { ..before, bookings: after.bookings }) and every key: (Text, Day) {
+    if key.0 == home_id and gone.has(key.1) {
+      after.bookings.row(key) is none
+    } else {
+      identical(after.bookings.row(key), before.bookings.row(key))
+    }
+  }
+}
+
+// That's just what a booking would be asked, once they had been.
+pub proof fn canceling_is_going_without(
+  db: State,
+  canceled: State,
+  mover_id: Str,
+  gone: [Day],
+  chosen: [Day],
+) {
+  require cancels_just(db, canceled, mover_id, gone)
+
+  claim is_bearable(canceled, mover_id, chosen) == is_bearable_without(db, mover_id, gone, chosen)
+
+  prove every id: Text {
+    every day: Day {
+      is_noisy(canceled, id, day) == is_noisy_without(db, id, day, mover_id, gone)
+    }
+  }
+}
+
+pub proof fn fitting_is_bearable(db: State, home_id: Str, chosen: [Day]) {
+  require has_whole_walls(db)
+
+  claim noise.would_fit(db, home_id, chosen) == is_bearable(db, home_id, chosen)
+
+  counting_is_right(db)
+}
+
+// Of the first `count` old days, each that's left without work has a notice of where its job went,
+// for those who live there now. No other notice has changed.
+pub spec fn tells_just(
+  before: State,
+  after: State,
+  home_id: Str,
+  from: [Day],
+  to: [Day],
+  count: Int,
+  reason: Reason,
+) -> Bool {
+  require 0 <= count <= from.size and from.size == to.size
+
+  every key: (Text, Day) {
+    if key.0 == home_id and from[..count].has(key.1) and not to.has(key.1) {
+      notice_at(after, key) is some(notice)
+        and notice.reason == reason
+        and (any i in 0..count { from[i] == key.1 and notice.moved_to == to[i] })
+        and every user_id: Text {
+          notice.resident_ids.has(user_id) == (before.residents.row(user_id) == home_id)
+        }
+    } else {
+      identical(after.cancellations.row(key), before.cancellations.row(key))
+    }
+  }
 }
 
 // ## Reasons

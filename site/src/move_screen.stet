@@ -70,7 +70,8 @@ view EarliestDays(plan: Planner, count: Size, edit week: WeekOffset, edit chosen
 
   fn find() {
     date = @first else return
-    found = plan.earliest(days.from_date(date), count, @will_weekends_do) else {
+    found = plan.earliest(days.from_date(date), count, @will_weekends_do)
+    if found.size < count {
       @failed_search = @search
       return
     }
@@ -84,7 +85,9 @@ view EarliestDays(plan: Planner, count: Size, edit week: WeekOffset, edit chosen
   <div class="row earliest">
     <Field label="Not before" type="date" value={edit @first} on.keydown.enter={find()}/>
     <label><input type="checkbox" checked={edit @will_weekends_do}/>"Weekends will do"</label>
-    <button disabled={@first is none or count == 0} on.click={find()}>"Earliest days that fit"</button>
+    <button disabled={@first is none or count == 0} on.click={find()}>
+      "Earliest days that fit"
+    </button>
   </div>
   if @failed_search == @search {
     <p class="alert danger" role="alert">
