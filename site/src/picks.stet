@@ -24,3 +24,8 @@ pub fn without(picked: [Pick], day: Day) -> List<Pick> { picked.filter(pick => p
 pub fn toggled(picked: [Pick], pick: Pick) -> List<Pick> {
   if picked.any(it => it.day == pick.day) { without(picked, pick.day) } else { picked + [pick] }
 }
+
+test "an address keeps a job that was saved with no revision, and skips what isn't a pick" {
+  picked: List<Pick> = [Pick { day: 8, revision: "" }, Pick { day: 9, revision: "0a" }]
+  expect read(write(picked)) == picked and read("9-0a_x-1_99999-1_7_8-_9-0a") == picked
+}
