@@ -1,7 +1,7 @@
 # Notes
 
 ## Open questions
-None.
+- Is it right that "Cancel all" leaves today's work? Its ticket asks for every job under "Your own work", and that list includes today's. But a resident can't cancel a day once it has begun, and that rule was kept. So it cancels the later days, and the question says that today's work stays.
 
 ## Rules that must always hold
 Noise
@@ -15,6 +15,7 @@ Noise
 - A resident can't cancel a day once it has begun, and nobody can change or cancel one that has passed or been stopped.
 - Nobody moves work off a day that has begun.
 - A move never loses, adds or alters a job. Either every picked job is on its new day with its kind, hours, note and booker, or everything is as it was.
+- "Cancel all" cancels every day that the resident agreed to, or none. It never cancels a job that they weren't asked about, or another home's.
 - No change moves today back, not even a new time zone.
 - Every booking, notice and resident belongs to a home that exists.
 
@@ -68,3 +69,11 @@ Moving work
 - A manager can also start from the Bookings screen. Unless they live in that home, they give one reason, and each old day that's left without work gets a notice of where its job went. That lasts as a cancellation's does, and isn't updated if the job moves again.
 - Each resident gets one mail for such a move, with a link to the calendar and no reason. One that was held up is still sent if the old days have been booked again, but not to someone who has left.
 - Under "Coming your way", a job whose day changed says where it last was. It keeps that through an edit, and through a move that leaves it on its day.
+
+Canceling all of a home's work
+- "Cancel all" cancels each of the home's jobs after today, ticked or not, whoever booked it and however far ahead it is. It's only shown to those who live in the home, and only if there's such a job. A manager who lives elsewhere is refused.
+- It asks once, with the number of days and the first and last of them, and afterwards says how many went. Today's work is in neither number.
+- Each press asks about the work as it's saved then, even if the screen was behind.
+- It's refused if any of the home's work, today's included, has been booked, edited, moved, canceled or stopped since the question was shown, even if the list now looks the same. Saving an edit that changes nothing doesn't count.
+- It's also refused if one of its days has begun since the question was shown.
+- It makes no notice or mail, and the home's notices stay.
