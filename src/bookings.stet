@@ -69,6 +69,7 @@ export mutation book(
   booking = Booking(work, user.id, revision: tx.new_id())
   noise.reserve_all(edit db, home_id, chosen, chosen.map(_ => booking))
   end_notices(edit db, home_id, chosen)
+  db.count_work_change(home_id)
 }
 
 // A notice goes once its day has work again.
@@ -145,6 +146,7 @@ export mutation change(
   Work { kind, hours, note } = typed
   changed = Booking { ..saved, kind, hours, note, revision: tx.new_id() }
   db.bookings.put((home_id, day), Private(home_id, changed))
+  db.count_work_change(home_id)
   typed
 }
 
@@ -158,6 +160,7 @@ export mutation cancel(user: User, edit db: State, edit tx: Tx, seen: Seen<Booke
   }
 
   db.bookings.remove((home_id, day))
+  db.count_work_change(home_id)
 }
 
 // Finds a household's own work, to change or cancel it.

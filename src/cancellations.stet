@@ -34,6 +34,7 @@ export mutation overrule(
     db.bookings.remove((home_id, day))
   }
 
+  db.count_work_change(home_id)
   notice = Cancellation { reason, resident_ids: db.residents_of(home_id) }
   db.cancellations.put((home_id, day), Private(home_id, notice))
   cancellation_mail.queue(db, edit tx, home_id, day)

@@ -162,7 +162,7 @@ test "a home whose only day was canceled can be removed, and its notice goes wit
     manager.send(Server.cancellations.overrule(Seen.of(booked), "No"))
     expect stored_rows("cancellations").size == 1
     manager.send(Server.homes.remove(Seen.of(home)))
-    expect stored_rows("cancellations").is_empty()
+    expect stored_rows("cancellations").is_empty() and stored_rows("work_changes").is_empty()
   })
 }
 

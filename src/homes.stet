@@ -89,6 +89,7 @@ export mutation remove(_: Staff, edit db: State, seen: Seen<ListedHome>) {
 
   put(edit db, id, Home { ..home, neighbors: [] })
   db.homes.remove(id)
+  db.work_changes.remove(id)
   for key in db.cancellations.all().under(id).keys() {
     invariant every other: (Text, Day) {
       identical(db.cancellations.row(other), (old db).cancellations.row(other))

@@ -87,6 +87,7 @@ export mutation move(
   prove every day in old_days { day > today and promises.has_work(db, (home_id, day)) }
   relocate(edit db, household, old_days, new_days, today, tx.new_id())
   bookings.end_notices(edit db, home_id, new_days)
+  db.count_work_change(home_id)
 
   if access.lives_in(db, user, home_id) { return }
   why = reason else fail calls.invalid("Say why, in up to 200 characters.", field: "reason")

@@ -75,6 +75,17 @@ pub fn changes_only_own_bookings(before: State, after: State, user_id: Str) -> B
   )
 }
 
+// So while a home's count is the same, nobody has touched its work.
+pub fn counts_work_changes(before: State, after: State) -> Bool {
+  after.bookings.all_changes(before.bookings, ((home_id, _), _, _) => {
+    after.changes_to_work(home_id) > before.changes_to_work(home_id)
+  })
+    and after.work_changes.all_changes(before.work_changes, (home_id, _, _) => {
+      after.changes_to_work(home_id) >= before.changes_to_work(home_id)
+        or not after.homes.has(home_id)
+    })
+}
+
 // A request is the asker's own word. Others can only end it, and only if they're managers.
 pub fn changes_only_own_request(
   before: State,

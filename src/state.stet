@@ -28,6 +28,10 @@ pub type State {
   // By home id and day. Counting noise needs only the keys, and each row is private to its home.
   pub bookings: store.Table<(Text, Day), Private<Booking>> = store.Table(),
   pub cancellations: store.Table<(Text, Day), Private<Cancellation>> = store.Table(),
+
+  // How many times each home's bookings have changed, by home id. A job's own revision goes with
+  // it, so only this can tell that a day was booked and then canceled.
+  pub work_changes: store.Table<Text, Int> = store.Table(),
 }
 
 pub State is store.Tables
@@ -62,6 +66,7 @@ pub State is saved_state.Stored {
       requests: _,
       bookings: _,
       cancellations: _,
+      work_changes: _,
     } = after
 
     is_manager = tx.role >= Role.manager.rank()
@@ -103,6 +108,12 @@ pub State is saved_state.Stored {
       is_manager or rules.changes_only_own_bookings(before, after, tx.user_id),
     )
     proved require kept_own_bookings
+
+    kept_count = tx.keeps_rule(
+      "each change to a home's bookings is counted, and the count never goes back",
+      rules.counts_work_changes(before, after),
+    )
+    proved require kept_count
 
     kept_true_notices = tx.keeps_rule(
       "a notice is only written by a manager, as they take that day's work away",
@@ -209,4 +220,10 @@ pub fn State.has_bookings(self, home_id: Str) -> Bool { @bookings.count_under(ho
 
 pub fn State.booked_days(self, home_id: Str, first: Day) -> List<Day> {
   @bookings.all().under(home_id).from((home_id, first)).map(row => row.key().1)
+}
+
+pub fn State.changes_to_work(self, home_id: Str) -> Int { @work_changes.get(home_id) else 0 }
+
+pub fn State.count_work_change(edit self, home_id: Str) {
+  @work_changes.put(home_id, @changes_to_work(home_id) + 1)
 }

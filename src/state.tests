@@ -40,12 +40,14 @@ fn tell(edit current: State, home_id: Str, date: Int, reason: Reason = "No power
   current.cancellations.put((home_id, march(date)), Private(home_id, Cancellation { reason }))
 }
 
-// Returns whether the rules let `user_id` make this edit.
+// Returns whether the rules let `user_id` make this edit. It's counted as a change to every home's
+// work, so that the rule on counting doesn't refuse it and hide a slip in another.
 fn is_allowed(user_id: Str, role: Int = 0, make_edit: fn(edit State)) -> Bool {
   before = sample()
   var after = copy before
   var tx = saved_state.fake_tx(user_id, now(), role)
   make_edit(edit after)
+  for home_id in ["A", "B", "C", "Z"] { after.count_work_change(home_id) }
   saved_state.run_rules(before, after, edit tx)
   tx.broken_rule is none  // It's an Error, whose text() is the rule's message, or else its name.
 }
@@ -189,6 +191,32 @@ test "only its residents and the managers change a home's bookings" {
   expect not is_allowed("max", manager, current => force(edit current, "Z", 8))
   expect not is_allowed(each("cy", ""), current => force(edit current, "A", 8))
   expect not is_allowed("cy", current => current.bookings.remove(("A", march(4))))
+}
+
+test "a change to a home's bookings has to be counted, for that home" {
+  (counted, date) = (each("A", "C"), each(4, 8))
+  (before, after) = change(
+    _ => {},
+    it => {
+      if date == 4 { it.bookings.remove(("A", march(4))) } else { force(edit it, "A", date) }
+      it.count_work_change(counted)
+    },
+  )
+  var tx = saved_state.fake_tx("ann", now(), 0)
+  saved_state.run_rules(before, after, edit tx)
+  expect (tx.broken_rule is none) == (counted == "A")
+}
+
+test "a home's count of changes never goes back, and only goes with that home" {
+  is_home_removed = each(false, true)
+  (before, after) = change(
+    it => it.count_work_change("B"),
+    it => {
+      it.work_changes.remove("B")
+      if is_home_removed { it.homes.remove("B") }
+    },
+  )
+  expect rules.counts_work_changes(before, after) == is_home_removed
 }
 
 test "nobody takes away a day that has begun, even a manager" {
