@@ -6,7 +6,8 @@ import server/two_worlds
 import ../share/days { march }
 import ../share/work { Work }
 import ./account { joined, mailed_code, signed_in }
-import ./bookings { book_march, seen_in_march }
+import ./bookings { LaterWork, book_march, seen_in_march }
+import ./cancel_all { asked_of }
 import ./homes { Details, ListedHome, change_home, home_named, laid_out }
 import ./main { play }
 import ./moves { picks_in_march }
@@ -62,12 +63,13 @@ test "someone two doors away can't tell whose work their neighbor hears, or what
     change_home(manager, "2B", home => home.neighbors.push(above))
     _ = worlds.secretly_either(
       owner: manager,
-      outsiders: [copy cy.client, mal],
+      outsiders: [copy cy.client, copy mal],
       () => manager.post_call(Server.bookings.book(left, [march(3)], Work { note: "We're away" })),
       () => manager.post_call(Server.bookings.book(above, [march(3)], Work { kind: :sawing })),
     )
 
     expect cy.client.send(Server.planning.for_home(cy.home)).already_hearing(march(3)) == ["2B"]
+    for outsider in [cy.client, mal] { try_canceling_all(outsider, left) }
   })
 }
 
@@ -84,13 +86,14 @@ test "a neighbor can't tell the name or the address of whoever booked the work" 
     mal = asking_newcomer("mal")
     _ = worlds.secretly_either(
       owner: manager,
-      outsiders: [copy bo.client, mal],
+      outsiders: [copy bo.client, copy mal],
       () => move_in_and_book(manager, "Ann", "ann", home),
       () => move_in_and_book(manager, other_name, other_login, home),
     )
 
     expect bo.client.send(Server.calendar.of_home(bo.home, 0)).jobs.size == 1
     try_other_writes(bo.client, Resident { client: manager, home })
+    try_canceling_all(mal, home)
   }, except: signing_in)
 }
 
@@ -205,11 +208,18 @@ test "someone who moves in can't tell why a day was canceled before they came" w
 fn try_other_writes(outsider: TestClient, target: Resident) {
   seen = seen_in_march(target, 3)
   _ = outsider.post_call(Server.bookings.cancel(seen))
+  try_canceling_all(outsider, target.home)
   _ = outsider.post_call(Server.moves.move(target.home, picks_in_march(target, [3]), [march(16)]))
   _ = outsider.post_call(Server.cancellations.overrule(seen, "No"))
   _ = outsider.post_call(
     Server.bookings.change(target.home, march(3), Edit.of(Work {}, Work { kind: :other }))
   )
+}
+
+// The guess is right for a home that has only ever booked March 3.
+fn try_canceling_all(outsider: TestClient, home_id: Text) {
+  guess = LaterWork { home_id, days: [march(3)], changes: 1 }
+  _ = outsider.post_call(Server.bookings.cancel_all(Seen.of(guess)))
 }
 
 test "a newcomer can't tell whether any work is booked" with scenarios {
@@ -283,6 +293,8 @@ fn make_last_changes(admin: TestClient, name: Str, user: Resident) {
   work = Work { note: "{name}'s kitchen" }
   shorter = Edit.of(work, Work { ..work, hours: :morning })
 
+  book_march(user, [22, 23], work)
+  user.client.send(Server.bookings.cancel_all(asked_of(user)))
   book_march(user, [3, 4, 10, 11, 12, 17], work)
   admin.send(Server.cancellations.overrule(seen_in_march(user, 10, work), "Ask {name}'s builder"))
   user.client.send(Server.bookings.cancel(seen_in_march(user, 11, work)))

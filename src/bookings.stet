@@ -21,6 +21,11 @@ pub data Pick { day: Day, revision: Text }
 // It has no `pick` once its day has begun.
 pub data OwnBooking { booked: BookedDay, may_cancel: Bool, pick: Pick? }
 
+// All of a home's days after today, in order, and how many times its work had changed by then.
+pub data LaterWork { home_id: Text, days: List<Day>, changes: Int }
+
+pub data CancelAllQuestion { later: LaterWork, leaves_today: Bool }
+
 // A mutation is one transaction, and they take effect one at a time. So if one of the days is
 // refused none is saved, and whoever books second is checked against whoever booked first.
 export mutation book(
@@ -161,6 +166,49 @@ export mutation cancel(user: User, edit db: State, edit tx: Tx, seen: Seen<Booke
 
   db.bookings.remove((home_id, day))
   db.count_work_change(home_id)
+}
+
+// What a resident is asked to agree to before `cancel_all`.
+export query cancel_all_question(
+  user: User,
+  db: State,
+  now: Now,
+  home_id: Text,
+) -> CancelAllQuestion {
+  household = access.own_household(db, user, home_id)
+  today = db.building.today(now)
+  CancelAllQuestion {
+    later: later_work(db, household, today),
+    leaves_today: access.has_work(db, home_id, today),
+  }
+}
+
+// Today's work stays, for the same reason as in `cancel`.
+export mutation cancel_all(user: User, edit db: State, edit tx: Tx, seen: Seen<LaterWork>) {
+  LaterWork { home_id, days: agreed, .. } = seen.value
+  household = access.own_household(db, user, home_id)
+  today = db.building.today(tx.now)
+  if agreed.first_where(day => day <= today) is some(begun) {
+    fail calls.invalid("{days.label(begun)} has already begun, so nothing was canceled.")
+  }
+
+  seen.check_unchanged(
+    later_work(db, household, today),
+    message: "The work has changed since you were asked, so nothing was canceled.",
+  )
+  if agreed.is_empty() { fail calls.invalid("There's no work to cancel.") }
+
+  for day in agreed { db.bookings.remove((home_id, day)) }
+  db.count_work_change(home_id)
+}
+
+fn later_work(db: State, household: Household, today: Day) -> LaterWork {
+  home_id = household.home_id
+  LaterWork {
+    home_id,
+    days: db.booked_days(home_id, today + 1),
+    changes: db.changes_to_work(home_id),
+  }
 }
 
 // Finds a household's own work, to change or cancel it.

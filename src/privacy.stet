@@ -6,7 +6,7 @@ import server/backend { Now, User }
 import server/private_rows { Private }
 import ../share/days { Day, WeekOffset }
 import ./account { Me }
-import ./bookings { OwnBooking }
+import ./bookings { CancelAllQuestion, OwnBooking }
 import ./calendar { Calendar }
 import ./cancellations { Notice }
 import ./planning
@@ -16,12 +16,13 @@ import ./rows { Cancellation, HomeName, UserName }
 import ./state { State }
 
 // Every query that doesn't take `Staff`. Add a case for each new one.
-pub type Query = me | calendar(WeekOffset) | upcoming | notices | planner(List<Day>)
+pub type Query = me | calendar(WeekOffset) | upcoming | cancel_all_question | notices | planner(List<Day>)
 
 type Reply =
   | me(Me)
   | calendar(Calendar)
   | upcoming(List<OwnBooking>)
+  | cancel_all_question(CancelAllQuestion)
   | notices(List<Notice>)
   | planner(Planner)
   | refused(CallError)
@@ -32,6 +33,8 @@ fn reply_to(db: State, user: User, now: Now, home_id: Text, query: Query) -> Rep
     :me => Reply.me(account.me(user, db))
     :calendar(offset) => Reply.calendar(calendar.of_home(user, db, now, home_id, offset))
     :upcoming => Reply.upcoming(bookings.upcoming(user, db, now, home_id))
+    :cancel_all_question =>
+      Reply.cancel_all_question(bookings.cancel_all_question(user, db, now, home_id))
     :notices => Reply.notices(cancellations.notices(user, db, now, home_id))
     :planner(moving) => Reply.planner(planning.for_home(user, db, now, home_id, moving))
   } catch failure {
