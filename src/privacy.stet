@@ -16,7 +16,13 @@ import ./rows { Cancellation, HomeName, UserName }
 import ./state { State }
 
 // Every query that doesn't take `Staff`. Add a case for each new one.
-pub type Query = me | calendar(WeekOffset) | upcoming | cancel_all_question | notices | planner(List<Day>)
+pub type Query =
+  | me
+  | calendar(WeekOffset)
+  | upcoming
+  | cancel_all_question
+  | notices
+  | planner(List<Day>)
 
 type Reply =
   | me(Me)

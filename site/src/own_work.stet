@@ -3,6 +3,7 @@ import calls
 import editing { Draft }
 import router
 import widgets/dialog
+import widgets/toasts
 import ../../share/days
 import ../../src/bookings { BookedDay, OwnBooking, Pick }
 import ./booking_form { WorkFields }
@@ -14,7 +15,41 @@ pub view OwnWork(home_id: Text, upcoming: List<OwnBooking>) {
   // A job that leaves the list takes its box with it.
   live picked = @ticked.filter(pick => upcoming.any(own => own.pick?.day == pick.day))
 
-  <section id="own">
+  action cancel_all() {
+    skip if running
+
+    question = await Server.bookings.cancel_all_question(home_id)
+    later = question.later.days
+    (some(first), some(last)) = (later.first(), later.last()) else {
+      toasts.show("There's no work left to cancel.")
+      return
+    }
+
+    count = later.size.with_noun("day", "days")
+    is_sure = await dialog.confirm(
+      if first == last {
+        "Cancel {days.label(first)}?"
+      } else {
+        "Cancel {count}, from {days.label(first)} to {days.label(last)}?"
+      },
+      detail: if question.leaves_today {
+        "Today's work has already begun, so it stays. Someone else may take the room that the rest leaves."
+      } else {
+        "Someone else may then take the room that this leaves."
+      },
+      accept: "Cancel the work",
+      decline: "Keep it",
+      is_destructive: true,
+    )
+    if not is_sure { return }
+
+    // allow(unchecked-edit): no refresh changes `question`, so it's just what they were asked.
+    await Server.bookings.cancel_all(calls.Seen.of(question.later))
+    @ticked = []
+    toasts.show("You've canceled {count}.", kind: :success)
+  }
+
+  <section id="own" tabindex="-1">
     <h2>"Your own work"</h2>
     if upcoming.is_empty() { <p class="empty">"You have no days booked."</p> }
     <ul class="list" tabindex="-1">
@@ -31,7 +66,8 @@ pub view OwnWork(home_id: Text, upcoming: List<OwnBooking>) {
         </OwnRow>
       }
     </ul>
-    if upcoming.any(own => own.pick is not none) {
+    // A question goes with its button, so that stays until it's answered, even if the work has gone.
+    if upcoming.any(own => own.pick is not none) or cancel_all.running {
       <div class="row start-move">
         <button
           disabled={@picked.is_empty()}
@@ -39,6 +75,9 @@ pub view OwnWork(home_id: Text, upcoming: List<OwnBooking>) {
         >
           if @picked.is_empty() { "Move" } else { "Move {@picked.size.with_noun("day", "days")}" }
         </button>
+        if upcoming.any(own => own.may_cancel) or cancel_all.running {
+          <button on.click={cancel_all()}>"Cancel all"</button>
+        }
         if @picked.is_empty() {
           <span class="muted">"Tick the work to move to other days."</span>
         }
