@@ -158,6 +158,21 @@ test "it's only for those who live in the home, and so for a manager once they d
   })
 }
 
+test "every day is canceled or none is, even if the server crashes or its disk fails" {
+  set_time_limit(5m)
+  play(() => {
+    (_, ann) = kitchen()
+    same_call = ann.client.with_header("idempotency-key", "called-off")
+    canceling = Server.bookings.cancel_all(asked_of(ann))
+    reply = simulate(() => same_call.post_call(canceling))
+    left = work_of(ann)
+    expect left == "" or (left == whole_kitchen and reply.end is not :status(200))
+
+    same_call.send(canceling)
+    expect work_of(ann) == ""
+  })
+}
+
 // ## Through the page
 
 // Presses the button, and returns the question.

@@ -84,6 +84,14 @@ pub fn Model.cancel(edit self, job: Job) -> Bool {
   true
 }
 
+// Today's job stays, since its day has begun.
+fn Model.cancel_all(edit self, place: Place) -> Bool {
+  count = @jobs.size
+  today = @today
+  @jobs.retain(it => it.place != place or it.date <= today)
+  @jobs.size < count
+}
+
 pub fn Model.overrule(edit self, job: Job) -> Bool {
   if not @jobs.has(job) or job.date < @today { return false }
   @jobs.retain(it => it != job)
@@ -248,6 +256,7 @@ fn Block.check_overview(self, model: Model) {
 // A cancellation names a job by its position, since a random home and date are seldom booked.
 type Change =
   | cancel(u8)
+  | cancel_all(Place)
   | overrule(u8)
   | book_today(Place, is_stopped: Bool)
   | toggle_wall(Place, Place)
@@ -310,6 +319,14 @@ fn Block.try_change(self, edit model: Model, residents: [TestClient], change: Ch
       job = model.jobs.get(n % max(model.jobs.size, 1)) else Job { place: 0, date: 14 }
       canceling = Server.bookings.cancel(@seen(job))
       expect is_accepted(() => residents[job.place].send(canceling)) == model.cancel(job)
+    }
+    :cancel_all(place) => {
+      question = residents[place].send(Server.bookings.cancel_all_question(@ids[place]))
+      own = model.jobs.filter(it => it.place == place).map(it => it.date).sorted()
+      expect question.later.days == own.filter(date => date > model.today).map(march)
+      expect question.leaves_today == own.has(model.today)
+      canceling = Server.bookings.cancel_all(Seen.of(question.later))
+      expect is_accepted(() => residents[place].send(canceling)) == model.cancel_all(place)
     }
     :overrule(n) => {
       job = model.jobs.get(n % max(model.jobs.size, 1)) else Job { place: 0, date: 14 }

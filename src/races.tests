@@ -6,6 +6,7 @@ import server/scenarios { TestClient, move_clock, wait }
 import ../share/days { march }
 import ../share/work { Work }
 import ./building { change_rules }
+import ./cancel_all { asked_of }
 import ./main { play }
 import ./model { Block, Job, Model, Place, is_accepted, names, small_block }
 import ./moves { kitchen, picks_in_march, weeks_of_2b, work_of }
@@ -81,6 +82,42 @@ test "of a resident and a manager who move the same jobs at once, just one does"
     expect work_of(ann) == "9 drilling, 10 sawing, {if won[0] { 15 } else { 16 }} sanding"
     expect ann.client.send(Server.cancellations.notices(ann.home)).is_empty() == won[0]
   })
+}
+
+test "canceling all while a partner books, moves or cancels all takes just the agreed days, or none" (
+  delays: [Delay; 2],
+  rival: Rival,
+) {
+  set_time_limit(5m)
+  play(() => {
+    (manager, ann) = kitchen()
+    al = resident(manager, "al", "2A")
+    canceling = Server.bookings.cancel_all(asked_of(ann))
+    other = match rival {
+      :book => Server.bookings.book(al.home, [march(15)], Work {})
+      :move => Server.moves.move(al.home, picks_in_march(al, [9]), [march(15)])
+      :cancel_all => Server.bookings.cancel_all(asked_of(al))
+    }
+
+    won = simulate(only: [], () => tasks.map_index(2, i => {
+      wait(1us * delays[i])
+      is_accepted(() => if i == 0 { ann.client.send(canceling) } else { al.client.send(other) })
+    }))
+
+    expect (won[1], work_of(ann)) == outcome(rival, won[0])
+  })
+}
+
+type Rival = book | move | cancel_all
+
+// Whether the partner's call is accepted too, and what work is left.
+table outcome(rival: Rival, is_canceled: Bool) -> (Bool, Text) {
+  :book       | true  => (true, "15 drilling")
+  :book       | false => (true, "8 drilling, 9 sanding, 10 sawing, 15 drilling")
+  :move       | true  => (false, "")
+  :move       | false => (true, "8 drilling, 10 sawing, 15 sanding")
+  :cancel_all | true  => (false, "")
+  :cancel_all | false => (true, "")
 }
 
 // With so few days, the calls often get in each other's way.
