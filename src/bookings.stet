@@ -175,6 +175,11 @@ export query cancel_all_question(
   now: Now,
   home_id: Text,
 ) -> CancelAllQuestion {
+  claim succeeds == (db.homes.has(home_id) and db.residents.get(user.id) == home_id)
+  claim if succeeds {
+    result.later.home_id == home_id and is_current(db, result.later, db.building.today(now))
+  }
+
   household = access.own_household(db, user, home_id)
   today = db.building.today(now)
   CancelAllQuestion {
@@ -185,6 +190,31 @@ export query cancel_all_question(
 
 // Today's work stays, for the same reason as in `cancel`.
 export mutation cancel_all(user: User, edit db: State, edit tx: Tx, seen: Seen<LaterWork>) {
+  spec asked = seen.value
+  spec start = (old db).building.today(old tx.now)
+
+  // It's accepted just when a resident agrees to all of their later days, and nothing has changed.
+  claim succeeds
+    == ((old db).homes.has(asked.home_id)
+      and (old db).residents.get(user.id) == asked.home_id
+      and not asked.days.is_empty()
+      and is_current(old db, asked, start))
+
+  // Those days go. Every other job stays as it was, and so does every notice.
+  claim if succeeds {
+    promises.cancels_just(
+      State { ..old db, work_changes: db.work_changes },
+      db,
+      asked.home_id,
+      asked.days,
+    )
+  }
+
+  // No day is left behind to tell the neighbors to expect noise.
+  claim if succeeds {
+    every day: Day { day <= start or not db.bookings.has((asked.home_id, day)) }
+  }
+
   LaterWork { home_id, days: agreed, .. } = seen.value
   household = access.own_household(db, user, home_id)
   today = db.building.today(tx.now)
@@ -192,23 +222,50 @@ export mutation cancel_all(user: User, edit db: State, edit tx: Tx, seen: Seen<L
     fail calls.invalid("{days.label(begun)} has already begun, so nothing was canceled.")
   }
 
+  current = later_work(db, household, today)
+  proof if is_current(db, asked, today) {
+    same_members_sorted(agreed, current.days, (a, b) => a < b)
+  }
+
   seen.check_unchanged(
-    later_work(db, household, today),
+    current,
     message: "The work has changed since you were asked, so nothing was canceled.",
   )
   if agreed.is_empty() { fail calls.invalid("There's no work to cancel.") }
 
-  for day in agreed { db.bookings.remove((home_id, day)) }
+  for done, day in agreed {
+    invariant promises.cancels_just(old db, db, home_id, agreed[..done])
+
+    db.bookings.remove((home_id, day))
+  }
+
   db.count_work_change(home_id)
 }
 
 fn later_work(db: State, household: Household, today: Day) -> LaterWork {
+  claim result.home_id == household.home_id and is_current(db, result, today)
+
   home_id = household.home_id
+  keys = db.bookings.all().under(home_id).after((home_id, today)).keys()
+  prove every key in keys { key.0 == home_id }
+  prove every key in keys { key.1 > today }
+  prove every key in keys { db.bookings.has(key) }
   LaterWork {
     home_id,
-    days: db.booked_days(home_id, today + 1),
+    days: days.in_order(keys.map(key => key.1)),
     changes: db.changes_to_work(home_id),
   }
+}
+
+// It has the home's count of changes, and each of its booked days after today, once and in order.
+spec fn is_current(db: State, later: LaterWork, today: Day) -> Bool {
+  later.changes == (db.work_changes.row(later.home_id) else 0)
+    and (every day: Day {
+      later.days.has(day) == (day > today and db.bookings.has((later.home_id, day)))
+    })
+    and every i in 0..later.days.size {
+      every j in 0..i { later.days[j] < later.days[i] }
+    }
 }
 
 // Finds a household's own work, to change or cancel it.

@@ -66,7 +66,7 @@ pub view OwnWork(home_id: Text, upcoming: List<OwnBooking>) {
         </OwnRow>
       }
     </ul>
-    // A question goes with its button, so that stays until it's answered, even if the work has gone.
+    // Removing a button withdraws its question, so Cancel all stays until that's been answered.
     if upcoming.any(own => own.pick is not none) or cancel_all.running {
       <div class="row start-move">
         <button
