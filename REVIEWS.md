@@ -48,3 +48,51 @@ README.md or NOTES.md allows each of these. Each was tried, and could hurt someo
 - **One oddity:** a reload while either question about canceling is open says "Your last change may not have been saved", though nothing was agreed to.
 
 Data from earlier releases and a real mail relay weren't tried.
+
+## 2027-01-08, second review, at ab8b574
+
+This one looked where the first didn't: mail, older data, accounts, the managers' forms, tablets, and what happens while a save is on its way. It found three small bugs. None loses a saved booking, shows anything to the wrong person, or takes a home past its limit. No code has changed since the first review, so its four are still open.
+
+The cases are in the same building, on Monday, March 1, 2027, with Ann in 2A.
+
+### Bugs, worst first
+
+**1. The mail about a manager's cancellation or move is never sent if it's held up for three days, or meets a full mailbox.**
+- Input: Ann has March 22 and 23. The mail relay is down. A manager cancels March 22, and moves March 23 to March 25. The relay comes back 74 hours later, as after a long weekend. In a scene, that's `set_peer("smtp", :down)`, `wait(74h)` and `set_peer("smtp", :ok)`.
+- Right answer: Ann gets both mails. NOTES.md says that residents are mailed, and that a mail that was held up is still sent, even after its day has passed. It gives no time limit, and here the work is still 18 days off.
+- What it did: she got neither, even after a restart and another day. With an outage of 70 hours she got both. The notices are on her calendar, but nothing tells her to look, so her builders would still come. The manager had read "Everyone who lives in 2A will be told", and only the server's log says otherwise.
+- The built server also gave up for good after one answer of `552 5.2.2 mailbox full`, though the mailbox had room three seconds later.
+
+**2. Days that are chosen while a booking or a move is being saved are shown as part of it, and then thrown away.**
+- Input: on a slow connection, Ann chooses March 15, presses "Book 1 day", and then chooses March 16 before the answer comes. In a scene, put `tab.set_network(:late_request(6s), only: "bookings/book")` before the press. It was also seen in Chromium against the built server, with a delay of three seconds, on other dates.
+- Right answer: either the calendar takes no presses until the save is over, as the form doesn't, or March 16 is still chosen afterwards. NOTES.md says that days that are chosen and not yet booked outlast a reload, Back and Forward.
+- What it did: the form that was being sent listed both days, and read "Book 2 days". Only March 15 was booked, and Back led to an empty planner. The only sign was a brief "You've booked 1 day." Likewise, a day that she dropped during the wait left the form, and was booked.
+- A move gives no sign at all. She pressed "Move 1 day" for March 8 to March 15, and then changed the new day. The form read "Mon, Mar 8 → Tue, Mar 16", and then "The work has been moved." The job was on March 15.
+
+**3. On a tablet, the header doesn't fit for a manager who lives in the building.**
+- Input: a manager called Ann Lee is listed in 2A, and the building has its default name. She opens a screen in Chromium at 820 pixels wide, as on an upright iPad.
+- Right answer: the header fits, as it does at 768 pixels, and as it does at 820 for a resident or for a manager with no home.
+- What it did: the page became 865 pixels wide, and most of "Sign out" was off the side. The building's name broke into four lines, and lost its first above the top of the screen. Her initials overlapped "Rules". It overflowed at each width that was tried from 769 to 860.
+- With the names "Alder Court Residents Association" and "Annabel Lee-Richardson", and one newcomer waiting, the page was 1,012 pixels wide. Her initials covered half of "Rules" even in a window of 1,200.
+
+### For the owner to decide
+Nothing in README.md or NOTES.md rules these out. Each was tried, and could hurt someone.
+- **A wall that's typed and not picked isn't saved, with no warning.** A manager typed "2C" under "Shares a wall or a floor with" for 2A, and pressed Save without picking it from the list. The form closed as usual, and the two homes didn't adjoin, so neither is protected from the other.
+- **A home can undo a manager's cancellation at once.** A manager stopped today's work with "No permit". Ann booked today again a minute later, and no manager was told. Booking a later day again also took its notice away.
+- **A reason can go before anyone has read it.** A manager stopped Ann's work at 18:00, and her mail said "Your calendar says why". At 07:00 the next morning it had no notice. The notice of a move from March 2 to March 15 was gone on March 3.
+- **One home can take all of a neighbor's room for half a year.** 2A booked every Friday, Saturday and Sunday, which is 77 days, in one call. 2C was then refused each Monday or Tuesday that was tried, and would have to share 2A's days.
+- **A new quiet day doesn't show the managers what's booked on it.** After Monday was made quiet, the Bookings screen listed Ann's Monday with no mark or warning, though a lower limit gets one.
+- **A manager can book for a home without a word.** One booked today for 2A, with no notice or mail. That day stays counted against 2A's neighbors, even if it was the wrong home.
+- **A new tenant reads the last tenant's notes,** such as "Key is under the mat".
+- **A newcomer isn't told that their request was turned down.** One asked for "Apt 3B", which is no home's name, so the manager's form opened on "None". Save ended the request with no mail, and the newcomer just had the empty form again.
+
+### What else was tried, with no bug found
+- **Older data:** built servers from 64148d5, 46c6e9a, 1cc1368 and 919aa60 each saved people, bookings, notices and a repeated quiet day, and were killed with pages open. This release opened each one's data, and moved and canceled the old work. Each earlier release then refused that data, and left it usable. Mail that 64148d5 and 1cc1368 had queued was sent.
+- **Mail, from the built server to a small SMTP relay on the same machine:** a deferral, a sending limit and a refusal to relay were each tried again after five minutes. One resident's bad or deferred address didn't hold up their partner's mail. A home called "Süd 2A", and a SITE_URL that ends in a slash, came out right.
+- **Accounts:** joining with an invited address, a short password or an expired code. Inviting a member, or an invited address in capitals. Two admins who demote each other at once, which leaves one. A new ADMIN_EMAIL, and one that's a manager's.
+- **The managers' forms:** a home that's removed while it's chosen in an invitation or a review, limits of 0 and 2.5, a reason of one wide space, and canceling a day while offline. With 1,560 homes, a home's form opened and saved in under a second each.
+- **Residents' screens:** a calendar and a planner left open over midnight, leaving the screen before a booking or a move is refused, changing weeks or picks during an outage, and a browser in German or Arabic.
+
+The People screen's search finds nothing for "invited", which its rows show. That's the first review's bug 2 on another screen.
+
+A relay with TLS or a login wasn't tried. Nor were README.md's Docker and backup steps, or the verifying of a release, which need tools that weren't installed.
