@@ -1,7 +1,7 @@
 # Notes
 
 ## Open questions
-- Is it right that "Cancel all" leaves today's work? Its ticket asks for every job under "Your own work", and that list includes today's. But a resident can't cancel a day once it has begun, and that rule was kept. So it cancels the later days, and the question says that today's work stays.
+None.
 
 ## Rules that must always hold
 Noise
@@ -45,7 +45,8 @@ Who may do what
 - The notice of a manager's cancellation stays on the home's calendar until the day has passed, or is booked again for that home. Its residents are also mailed a link to it. A mail that was held up is still sent after the day has passed.
 - Someone who moved in after a cancellation or a move sees its notice with no reason. Someone who moves out and back reads the reason again. A reason that was saved with no record of who lived there is for managers alone.
 - Notes on work stay with the home, and new residents read them.
-- A home isn't told when one of its own residents cancels or moves work. Managers are trusted to say who lives where.
+- A home isn't told when one of its own residents moves work, or cancels it from the home's calendar. Managers are trusted to say who lives where.
+- Cancel on the Bookings screen always asks for a reason and tells the home, even if that manager lives there.
 - A quiet day that's named more than once is saved once. Repeats in older data go when the house rules are next saved.
 - Making a weekday quiet leaves the bookings that are already on it.
 - Up to four days are suggested from the weeks on the screen. Each can be booked, and at least one adjoining home already hears work on it. Those that disturb the fewest other homes come first, and then the earliest.
@@ -71,7 +72,7 @@ Moving work
 - Under "Coming your way", a job whose day changed says where it last was. It keeps that through an edit, and through a move that leaves it on its day.
 
 Canceling all of a home's work
-- "Cancel all" cancels each of the home's jobs after today, ticked or not, whoever booked it and however far ahead it is. It's only shown to those who live in the home, and only if there's such a job. A manager who lives elsewhere is refused.
+- "Cancel all" cancels each of the home's jobs after today, ticked or not, whoever booked it and however far ahead it is. It leaves today's work, which has begun. It's only shown to those who live in the home, and only if there's such a job. A manager who lives elsewhere is refused.
 - It asks once, with the number of days and the first and last of them, and afterwards says how many went. Today's work is in neither number.
 - Each press asks about the work as it's saved then, even if the screen was behind.
 - It's refused if any of the home's work, today's included, has been booked, edited, moved, canceled or stopped since the question was shown, even if the list now looks the same. Saving an edit that changes nothing doesn't count.

@@ -40,6 +40,26 @@ test "a manager cancels a day, and its home is told why until it books that day 
   })
 }
 
+test "Cancel on the Bookings screen takes a reason and tells the home, even the manager's own"
+    with test_tabs {
+  play(() => {
+    manager = laid_out()
+    ann = resident(manager, "ann", "2A")
+    _ = manager.send(Server.people.set_home(id_of(manager, "admin"), Edit.of(none, some(ann.home))))
+    book_march(ann, [8])
+    (office, since) = (manager.open_tab("/bookings"), checkpoint())
+    office.click("Cancel 2A on Mon, Mar 8")
+    office.type("Reason", "The power will be off.")
+    office.click("Cancel the day")
+    wait(1m)
+    expect ann.client.send(Server.cancellations.notices(ann.home))
+      == [Notice { day: march(8), reason: "The power will be off." }]
+    for name in ["ann", "admin"] {
+      expect since.outgoing_calls("MAIL {name}@example.com").size == 1
+    }
+  })
+}
+
 test "the form for canceling a day doesn't open by itself when that day is booked again"
     with test_tabs {
   play(() => {
