@@ -1,8 +1,9 @@
 import test_tabs { BrowserTab, css, role }
 import server/scenarios { TestClient, anonymous, wait }
 import ./account { joined, signed_in }
+import ./bookings { book_march, try_march }
 import ./main { play }
-import ./people { invited }
+import ./people { invited, resident }
 
 // Lays out the building that most scenes use, and returns its manager.
 //
@@ -212,7 +213,54 @@ test "a home's form saves just the walls that it shows, whichever home is remove
   })
 }
 
+const wall_box = "Shares a wall or a floor with"
+const not_picked = "Pick a home from the list, or clear this text."
+
+test "a home isn't saved while a wall is typed and not picked" with scenarios, test_tabs {
+  play(() => {
+    manager = laid_out()
+    book_march(resident(manager, "di", "3C"), [15, 16, 17])
+    tab = manager.open_tab("/building")
+    tab.click("Edit 2A")
+    tab.type("Its own weekly limit", "2")
+    tab.type(wall_box, "2C")
+    tab.click("Save")
+    expect tab.is_visible(not_picked)
+    expect tab.value(wall_box) == "2C" and tab.value("Its own weekly limit") == "2"
+    expect adjoining(manager, "2A") == "1A 2B 3A"
+      and home_named(manager, "2A").details.own_limit is none
+
+    choose_neighbor(tab, "2C")
+    expect not tab.is_visible(not_picked)
+    tab.click("Save")
+    expect adjoining(manager, "2A") == "1A 2B 2C 3A"
+      and home_named(manager, "2A").details.own_limit == 2
+    expect try_march(resident(manager, "ann", "2A"), [18])
+      .starts_with("Thu, Mar 18 would give 2C more than 3 noisy days")
+  })
+}
+
+test "a home isn't added while a wall is typed and not picked, unless it's just a space"
+    with scenarios, test_tabs {
+  play(() => {
+    manager = laid_out()
+    tab = manager.open_tab("/building")
+    tab.click("Add a home")
+    tab.type("Name", "4A")
+    tab.type("Floor", "4")
+    for typed in ["3A", "9Z"] {
+      tab.type(wall_box, typed)
+      tab.click("Add")
+      expect tab.is_visible(not_picked) and manager.send(Server.homes.list()).size == 9
+    }
+
+    tab.type(wall_box, " ")
+    tab.click("Add")
+    expect home_named(manager, "4A").details == Details { name: "4A", floor: 4 }
+  })
+}
+
 fn choose_neighbor(tab: BrowserTab, name: Str) {
-  tab.type("Shares a wall or a floor with", name)
+  tab.type(wall_box, name)
   tab.click(role(:option, name))
 }
