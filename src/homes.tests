@@ -260,6 +260,58 @@ test "a home isn't added while a wall is typed and not picked, unless it's just 
   })
 }
 
+// The last two are just spaces.
+const wall_texts: List<Text> = ["3C", "3", "2B", "9Z", " 3c ", "", " \u{3000}"]
+
+type WallText = Int where 0 <= it < 7
+type WallStep = enter_text(WallText) | dismiss_text(WallText) | pick | remove_chip | backspace
+
+fn wall_chips(tab: BrowserTab) -> Text {
+  ["1A", "1B", "1C", "2B", "2C", "3A", "3B", "3C"]
+    .filter(name => tab.is_visible("Remove: {name}"))
+    .join(" ")
+}
+
+test "whatever is done with the walls, a home's form saves all that it shows, or stays and says why" (
+  is_new: Bool,
+  rounds: [[WallStep; 2]; 3],
+) with scenarios, test_tabs {
+  set_time_limit(5m)
+  play(() => {
+    manager = laid_out()
+    tab = manager.open_tab("/building")
+    tab.click(if is_new { "Add a home" } else { "Edit 2A" })
+    tab.type("Name", "Loft")
+    before = manager.send(Server.homes.list())
+    for steps in rounds {
+      for step in steps {
+        match step {
+          :enter_text(i) => tab.type(wall_box, wall_texts[i])
+          :dismiss_text(i) => {
+            tab.type(wall_box, wall_texts[i])
+            if tab.count(role(:option)) > 0 { tab.press("escape") }
+          }
+          :pick => if tab.texts(role(:option)).first() is some(name) {
+            tab.click(role(:option, name))
+          }
+          :remove_chip => if tab.is_visible("Remove: 3A") { tab.press_in("Remove: 3A", "enter") }
+          :backspace => tab.press_in(wall_box, "backspace")
+        }
+      }
+
+      (chips, typed) = (wall_chips(tab), tab.value(wall_box))
+      tab.press_in("Name", "enter")
+      if typed.chars.all(c => c is ' ' | '\u{3000}') {
+        expect tab.count(css("dialog form")) == 0 and adjoining(manager, "Loft") == chips
+        return
+      }
+
+      expect tab.is_visible(not_picked) and manager.send(Server.homes.list()) == before
+      expect (wall_chips(tab), tab.value(wall_box), tab.value("Name")) == (chips, typed, "Loft")
+    }
+  })
+}
+
 fn choose_neighbor(tab: BrowserTab, name: Str) {
   tab.type(wall_box, name)
   tab.click(role(:option, name))
