@@ -19,6 +19,9 @@ Noise
 - No change moves today back, not even a new time zone.
 - Every booking, notice and resident belongs to a home that exists.
 
+Saving and telling
+- No wall that was typed, or day that was chosen, is dropped from a save without the person being told.
+
 Who may do what
 - A **visitor** can only sign in, join or reset a password.
 - A **newcomer** has an account and no home. They can tell the managers where they live, and see nothing of the building but its name.
@@ -56,6 +59,7 @@ Who may do what
 - A manager's form starts with the home that a newcomer had asked for when it was opened. If they then ask for another, the form says so, and its choice stays.
 - Inviting someone again replaces their name and role. It only replaces their home if one is chosen.
 - A newcomer's request ends when a manager sets their home, even to none, or disables them.
+- A home's form isn't saved while the box for its walls has text other than spaces, even if that's a home's name. It stays as it is, and says to pick a home from the list or clear the text.
 - Homes on the same floor are shown as sharing a wall, and others as above or below.
 - No two homes have the same name, whatever its case.
 - A home can't be removed while anyone lives in it or it has bookings, even past or stopped ones.

@@ -267,7 +267,7 @@ type WallText = Int where 0 <= it < 7
 type WallStep = enter_text(WallText) | dismiss_text(WallText) | pick | remove_chip | backspace
 
 fn wall_chips(tab: BrowserTab) -> Text {
-  ["1A", "1B", "1C", "2B", "2C", "3A", "3B", "3C"]
+  ["1A", "1B", "1C", "2A", "2B", "2C", "3A", "3B", "3C"]
     .filter(name => tab.is_visible("Remove: {name}"))
     .join(" ")
 }

@@ -2,6 +2,7 @@
 import calls
 import editing { Draft }
 import text_search
+import unicode
 import widgets/combobox
 import widgets/dialog
 import ../../src/homes { Details, ListedHome }
@@ -98,6 +99,13 @@ view HomeFields(edit home: Draft<Details>, others: List<ListedHome>) {
     .filter(id => not others.any(other => other.id == id))
     .map(id => combobox.Option { value: id, label: "Removed home" })
 
+  // Only the homes that were picked are saved, so text that's left in the box stops the form.
+  live wall_problem: Text? = if unicode.trim(@search).is_empty() {
+    none
+  } else {
+    "Pick a home from the list, or clear this text."
+  }
+
   <div class="field-row">
     <Field label="Name" value={edit @home.name} required/>
     <Field label="Floor" type="number" value={edit @home.floor} required/>
@@ -108,6 +116,8 @@ view HomeFields(edit home: Draft<Details>, others: List<ListedHome>) {
       id="neighbors"
       chosen={@options.filter(option => @chosen_ids.has(option.value)) + @removed}
       options={@options.filter(option => text_search.contains(option.label, @search))}
+      form-part={edit @home.neighbors}
+      form-problem={@wall_problem}
       on.search={@search = value}
       on.change={@home.neighbors.set(value.map(option => option.value))}
     />
