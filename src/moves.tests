@@ -1,7 +1,8 @@
 import calls { Edit }
 import test_tabs { BrowserTab, css }
 import server/scenarios {
-  TestClient, becomes_true, checkpoint, kill, move_clock, set_peer, start, stored_rows, wait,
+  TestClient, becomes_true, checkpoint, kill, move_clock, set_disk_fault, set_peer, start,
+  stored_rows, wait,
 }
 import ../share/days { march }
 import ../share/work { Note, Work }
@@ -12,7 +13,7 @@ import ./cancellations { Notice }
 import ./homes { change_home, home_named, laid_out }
 import ./main { play }
 import ./people { Resident, id_of, resident }
-import ./planning
+import ./planning { try_pressing }
 import ./rows { Limit }
 
 with scenarios
@@ -548,6 +549,31 @@ test "a move goes through once, whatever the network does" with test_tabs {
     tab.click("Move 3 days")
     wait(45s)
     expect tab.texts(css("#own .date")) == ["Tue, Mar 9", "Wed, Mar 10", "Thu, Mar 11"]
+  })
+}
+
+test "nothing on the screen changes a move that's being saved" with test_tabs {
+  play(() => {
+    (manager, ann) = kitchen()
+    book_march(resident(manager, "cy", "2C"), [17])
+    tab = start_moving(ann.client, ann.home, [8])
+    tab.type("Not before", "2027-03-22")
+    choose(tab, [15])
+    set_disk_fault(:slow(6s))
+    tab.click("Move 1 day")
+    for label in [
+      "Mon, Mar 15",
+      "Tue, Mar 16",
+      "Add Wed, Mar 17",
+      "Sanding on Tue, Mar 9",
+      "Earliest days that fit",
+    ] {
+      try_pressing(tab, label)
+      expect pairs(tab) == ["Mon, Mar 8 → Mon, Mar 15"]
+    }
+
+    expect becomes_true(10s, () => tab.is_visible("The work has been moved."))
+    expect work_of(ann) == "9 sanding, 10 sawing, 15 drilling"
   })
 }
 

@@ -1,5 +1,5 @@
 import test_tabs { BrowserTab, css }
-import server/scenarios { becomes_true, kill, move_clock, start, wait }
+import server/scenarios { becomes_true, kill, move_clock, set_disk_fault, start, wait }
 import ../share/days { march }
 import ../share/work { Work }
 import ./bookings { book_march }
@@ -237,5 +237,51 @@ test "a booking goes through once, whatever the network does" with test_tabs {
     tab.click("Book 1 day")
     wait(45s)
     expect tab.texts(css(".job.own")) == ["2C Drilling"]
+  })
+}
+
+// ## While a booking is being saved
+
+// A button that's disabled takes no press.
+pub fn try_pressing(tab: BrowserTab, target: Str) {
+  if not tab.is_disabled(target) { tab.click(target) }
+}
+
+// Returns Ann's planner with March 15 and 16 chosen, and Cy, who lives on the other side of 2B.
+fn two_days_chosen() -> (BrowserTab, Resident) {
+  manager = laid_out()
+  (ann, cy) = (resident(manager, "ann", "2A"), resident(manager, "cy", "2C"))
+  tab = ann.client.open_tab("/homes/{ann.home}/book")
+  for label in ["Mon, Mar 15", "Tue, Mar 16"] { tab.click(label) }
+  (tab, cy)
+}
+
+test "the calendar can't change the days of a booking that's being saved" with test_tabs {
+  play(() => {
+    (tab, _) = two_days_chosen()
+    set_disk_fault(:slow(6s))
+    tab.click("Book 2 days")
+    for label in ["Tue, Mar 16", "Wed, Mar 17"] { try_pressing(tab, label) }
+    expect tab.texts(css(".chosen button")) == ["Mon, Mar 15", "Tue, Mar 16"]
+    expect becomes_true(10s, () => tab.texts(css("#own .date")) == ["Mon, Mar 15", "Tue, Mar 16"])
+  })
+}
+
+test "once a slow booking is refused, its days are still chosen and can be changed" with test_tabs {
+  play(() => {
+    (tab, cy) = two_days_chosen()
+    tab.set_network(:late_request(6s), only: "bookings/book")
+    tab.click("Book 2 days")
+    try_pressing(tab, "Tue, Mar 16")
+    book_march(cy, [17, 18, 19])
+    wait(10s)
+    expect tab.has_text(css("form"), "would give 2B more than 3 noisy days")
+    expect tab.texts(css(".chosen button")) == ["Mon, Mar 15", "Tue, Mar 16"]
+
+    for label in ["Drop Mon, Mar 15", "Tue, Mar 16", "Wed, Mar 17", "Book 1 day"] {
+      tab.click(label)
+    }
+
+    expect tab.texts(css("#own .date")) == ["Wed, Mar 17"]
   })
 }
