@@ -13,7 +13,7 @@ import ./cancellations { Notice }
 import ./homes { change_home, home_named, laid_out }
 import ./main { play }
 import ./people { Resident, id_of, resident }
-import ./planning { try_pressing }
+import ./planning { press_all_while_saving, try_pressing }
 import ./rows { Limit }
 
 with scenarios
@@ -574,6 +574,33 @@ test "nothing on the screen changes a move that's being saved" with test_tabs {
 
     expect becomes_true(10s, () => tab.is_visible("The work has been moved."))
     expect work_of(ann) == "9 sanding, 10 sawing, 15 drilling"
+  })
+}
+
+test "whatever is pressed meanwhile, a move is saved as it was shown, or fails and stays so"
+    with test_tabs {
+  set_time_limit(5m)
+  is_saved = each(true, false)
+  play(() => {
+    (manager, ann) = kitchen()
+    book_march(resident(manager, "cy", "2C"), [17])
+    tab = start_moving(ann.client, ann.home, [8, 9])
+    tab.type("Not before", "2027-03-22")
+    choose(tab, [15, 16])
+    press_all_while_saving(tab, "Move 2 days", is_saved, () => {
+      (pairs(tab) + tab.texts(css(".work-to-move label:has(:checked)"))).join("; ")
+    })
+
+    if is_saved {
+      expect work_of(ann) == "10 sawing, 15 drilling, 16 sanding"
+    } else {
+      expect pairs(tab) == ["Mon, Mar 8 → Mon, Mar 15", "Tue, Mar 9 → Tue, Mar 16"]
+      for label in ["Sanding on Tue, Mar 9", "Earliest days that fit", "Move 1 day"] {
+        tab.click(label)
+      }
+
+      expect work_of(ann) == "9 sanding, 10 sawing, 22 drilling"
+    }
   })
 }
 

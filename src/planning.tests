@@ -1,3 +1,4 @@
+import test_server
 import test_tabs { BrowserTab, css }
 import server/scenarios { becomes_true, kill, move_clock, set_disk_fault, start, wait }
 import ../share/days { march }
@@ -283,5 +284,58 @@ test "once a slow booking is refused, its days are still chosen and can be chang
     }
 
     expect tab.texts(css("#own .date")) == ["Wed, Mar 17"]
+  })
+}
+
+// Presses a button that saves, and then every control on that screen, whatever it is, checking that
+// `shown` never changes. It does so again after half a minute, when a busy form's own buttons come
+// back. The save then succeeds or fails.
+pub fn press_all_while_saving(tab: BrowserTab, button: Str, is_saved: Bool, shown: fn() -> Text) {
+  (before, always) = (shown(), test_server.every_time)
+  tab.set_network(
+    if is_saved { :lost_reply(always) } else { :lost_request(always) },
+    only: "/_calls/",
+  )
+  tab.click(button)
+  for _ in 0..2 {
+    tab.focus("Sign out")
+    for _ in 0..tab.count(css("main :is(a, button, input, select)")) {
+      tab.press("tab")
+      if tab.count(css("main :focus")) == 0 { break }
+      tab.press(if tab.count(css("[type=checkbox]:focus")) == 1 { "space" } else { "enter" })
+      expect shown() == before
+    }
+
+    // This one is in the header, and leads to the screen that it's on.
+    if tab.count(css("nav [aria-current]")) == 1 { tab.click(css("nav [aria-current]")) }
+    expect shown() == before
+    wait(40s)
+  }
+
+  tab.set_network(:ok)
+  wait(1m)
+}
+
+test "whatever is pressed meanwhile, a booking is saved as it was shown, or fails and stays so"
+    with test_tabs {
+  set_time_limit(5m)
+  is_saved = each(true, false)
+  play(() => {
+    (tab, cy) = two_days_chosen()
+    book_march(cy, [17, 38])  // so that these weeks and the later ones each have a suggestion
+    wait(5s)
+    press_all_while_saving(
+      tab,
+      "Book 2 days",
+      is_saved,
+      () => tab.texts(css(".chosen button")).join("; "),
+    )
+    if is_saved {
+      expect tab.texts(css("#own .date")) == ["Mon, Mar 15", "Tue, Mar 16"]
+    } else {
+      expect tab.texts(css(".chosen button")) == ["Mon, Mar 15", "Tue, Mar 16"]
+      for label in ["Drop Tue, Mar 16", "Book 1 day"] { tab.click(label) }
+      expect tab.texts(css("#own .date")) == ["Mon, Mar 15"]
+    }
   })
 }
