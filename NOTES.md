@@ -55,6 +55,7 @@ Who may do what
 - Up to four days are suggested from the weeks on the screen. Each can be booked, and at least one adjoining home already hears work on it. Those that disturb the fewest other homes come first, and then the earliest.
 - A home is never offered a day that it has a manager's notice for, as a suggestion or as one of the earliest days that fit. It can still choose that day by hand.
 - Days that are chosen and not yet booked outlast a reload, Back and Forward. A link to "Book days" starts afresh.
+- From the press that books or moves until that succeeds or fails, nothing on the screen changes the chosen days or the ticked jobs, not even the link to "Book days". After a failure they're still there, and can be changed.
 - Bookings belong to the home. Everyone who lives there can change them, and they stay when someone moves out. A person lives in at most one home.
 - A manager's form starts with the home that a newcomer had asked for when it was opened. If they then ask for another, the form says so, and its choice stays.
 - Inviting someone again replaces their name and role. It only replaces their home if one is chosen.

@@ -11,7 +11,7 @@ import ../../src/bookings
 import ./layout { Field }
 import ./weeks { Meter, SideIcon }
 
-pub view BookingForm(home_id: Text, plan: Planner, edit chosen: List<Day>) {
+pub view BookingForm(home_id: Text, plan: Planner, is_saving: Bool, edit chosen: List<Day>) {
   var draft = Draft<Work>.blank()
 
   // They come from the address, which can list them in any order, and more than once.
@@ -31,7 +31,7 @@ pub view BookingForm(home_id: Text, plan: Planner, edit chosen: List<Day>) {
     }
   >
     <h2>"Your booking"</h2>
-    <ChosenDays plan={plan} chosen={edit @chosen}/>
+    <ChosenDays plan={plan} is_saving={is_saving} chosen={edit @chosen}/>
     <WorkFields draft={edit @draft}/>
     if @chosen.has(plan.today) {
       <small class="hint">
@@ -50,7 +50,7 @@ pub fn are_open(plan: Planner, chosen: [Day]) -> Bool {
 
 // The days that are chosen, what's wrong with any of them, and what they do to the neighbors'
 // weeks.
-pub view ChosenDays(plan: Planner, edit chosen: List<Day>) {
+pub view ChosenDays(plan: Planner, is_saving: Bool, edit chosen: List<Day>) {
   live in_order = days.in_order(@chosen)
   live problems = @in_order.filter_map(day => problem(plan, @chosen, day))
 
@@ -61,6 +61,7 @@ pub view ChosenDays(plan: Planner, edit chosen: List<Day>) {
         type="button"
         class="small"
         aria-label="Drop {days.label(day)}"
+        disabled={is_saving}
         on.click={@chosen.retain(it => it != day)}
       >
         {days.label(day)}<Icon name={icons.x}/>

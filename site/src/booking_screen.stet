@@ -3,6 +3,7 @@ import icons { Icon }
 import locale
 import ../../share/days { Day, WeekOffset, weeks_shown }
 import ../../share/planner { Planner, Verdict }
+import ../../src/bookings
 import ../../src/planning
 import ./booking_form { BookingForm }
 import ./shell { Shell }
@@ -15,6 +16,15 @@ view BookingScreen(
   edit chosen: List<Day> = [],
 ) at "/homes/{home_id}/book" in Shell {
   live plan = await Server.planning.for_home(home_id)
+  live saving = Server.bookings.book.pending_for(home_id)
+  live is_saving = @saving is not none
+
+  // The controls are disabled during a save, but the link to "Book days" changes the address too.
+  task keep_days_being_saved {
+    restart on @chosen
+
+    if @saving is some(sent) { @chosen = sent.chosen }
+  }
 
   <title>"Book days for {@plan.home}"</title>
   <hgroup>
@@ -22,12 +32,12 @@ view BookingScreen(
     <p>"A day that a neighbor hears work on anyway takes nothing more from their week."</p>
   </hgroup>
   <div class="planner">
-    <DayChooser plan={@plan} week={edit @week} chosen={edit @chosen}/>
-    <BookingForm home_id={home_id} plan={@plan} chosen={edit @chosen}/>
+    <DayChooser plan={@plan} is_saving={@is_saving} week={edit @week} chosen={edit @chosen}/>
+    <BookingForm home_id={home_id} plan={@plan} is_saving={@is_saving} chosen={edit @chosen}/>
   </div>
 }
 
-pub view DayChooser(plan: Planner, edit week: WeekOffset, edit chosen: List<Day>) {
+pub view DayChooser(plan: Planner, is_saving: Bool, edit week: WeekOffset, edit chosen: List<Day>) {
   live mondays = days.mondays(plan.today, @week, weeks_shown)
 
   fn toggle(day: Day) {
@@ -39,17 +49,18 @@ pub view DayChooser(plan: Planner, edit week: WeekOffset, edit chosen: List<Day>
     <Suggestions
       plan={plan}
       best={plan.suggestions(@chosen, days.in_weeks(@mondays))}
+      is_saving={is_saving}
       on.pick={toggle(value)}
     />
     <WeekGrid mondays={@mondays}>
       view cell(day) {
-        <DayButton plan={plan} chosen={@chosen} day={day} on.toggle={toggle(day)}/>
+        <DayButton plan={plan} chosen={@chosen} day={day} is_saving={is_saving} on.toggle={toggle(day)}/>
       }
     </WeekGrid>
   </div>
 }
 
-view Suggestions(plan: Planner, best: List<Day>, on.pick: Day) {
+view Suggestions(plan: Planner, best: List<Day>, is_saving: Bool, on.pick: Day) {
   <div class="suggestions">
     <h3><Icon name={icons.lightbulb}/>"Good days to share"</h3>
     if best.is_empty() {
@@ -57,7 +68,7 @@ view Suggestions(plan: Planner, best: List<Day>, on.pick: Day) {
     }
     for day in best {
       names = plan.already_hearing(day)
-      <button class="plain" aria-label="Add {days.label(day)}" on.click={on.pick(day)}>
+      <button class="plain" aria-label="Add {days.label(day)}" disabled={is_saving} on.click={on.pick(day)}>
         <b>{days.label(day)}</b>
         <small>
           if names.size == plan.neighbors.size {
@@ -71,7 +82,7 @@ view Suggestions(plan: Planner, best: List<Day>, on.pick: Day) {
   </div>
 }
 
-view DayButton(plan: Planner, chosen: List<Day>, day: Day, on.toggle) {
+view DayButton(plan: Planner, chosen: List<Day>, day: Day, is_saving: Bool, on.toggle) {
   live verdict = plan.verdict(chosen, day)
   live is_chosen = chosen.has(day)
 
@@ -85,7 +96,7 @@ view DayButton(plan: Planner, chosen: List<Day>, day: Day, on.toggle) {
     aria-label={days.label(day)}
     aria-describedby="verdict-{day}"
     aria-pressed={@is_chosen}
-    disabled={not @is_chosen and @verdict is not :open(_)}
+    disabled={is_saving or (not @is_chosen and @verdict is not :open(_))}
     on.click={on.toggle()}
   >
     <DayNumber day={day} today={plan.today}/>

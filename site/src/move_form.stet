@@ -14,6 +14,7 @@ pub view MoveForm(
   plan: Planner,
   upcoming: List<OwnBooking>,
   needs_reason: Bool,
+  is_saving: Bool,
   picked: List<Pick>,
   edit chosen: List<Day>,
   on.pick: List<Pick>,
@@ -43,11 +44,12 @@ pub view MoveForm(
           saved={upcoming.first_where(own => own.booked.day == pick.day)}
           new_day={@new_days.get(i)}
           has_begun={pick.day <= plan.today}
+          is_saving={is_saving}
           on.replace={on.pick(picks.without(picked, pick.day) + value)}
         />
       }
     </ul>
-    <ChosenDays plan={plan} chosen={edit @chosen}/>
+    <ChosenDays plan={plan} is_saving={is_saving} chosen={edit @chosen}/>
     if needs_reason {
       <Field label="Reason" hint="Everyone who lives in {plan.home} will be told." name="reason"/>
     }
@@ -84,7 +86,7 @@ fn still_to_do(old_days: [Day], new_days: [Day]) -> Text? {
 
 // One job and where it would go. If it's no longer as it was picked, `on.replace` is given what to
 // pick in its place, which may be nothing.
-view Pair(pick: Pick, saved: OwnBooking?, new_day: Day?, has_begun: Bool, on.replace: List<Pick>) {
+view Pair(pick: Pick, saved: OwnBooking?, new_day: Day?, has_begun: Bool, is_saving: Bool, on.replace: List<Pick>) {
   live date = days.label(pick.day)
 
   <li>
@@ -106,6 +108,7 @@ view Pair(pick: Pick, saved: OwnBooking?, new_day: Day?, has_begun: Bool, on.rep
             type="button"
             class="small"
             aria-label="Pick {@date} again"
+            disabled={is_saving}
             on.click={on.replace([current])}
           >
             "Pick it again"
@@ -122,6 +125,7 @@ view Pair(pick: Pick, saved: OwnBooking?, new_day: Day?, has_begun: Bool, on.rep
             type="button"
             class="small"
             aria-label="Leave out {@date}"
+            disabled={is_saving}
             on.click={on.replace([])}
           >
             "Leave it out"

@@ -4,6 +4,7 @@ import ../../share/days { Day, WeekOffset, days_ahead }
 import ../../share/planner { Planner }
 import ../../src/account
 import ../../src/bookings
+import ../../src/moves
 import ../../src/planning
 import ./booking_screen { DayChooser }
 import ./layout { Field }
@@ -21,6 +22,7 @@ view MoveScreen(
   live upcoming = await Server.bookings.upcoming(home_id)
   live me = await Server.account.me()
   live jobs = picks.read(@picked)
+  live is_saving = Server.moves.move.pending_for(home_id) is not none
 
   <title>"Move work for {@plan.home}"</title>
   <hgroup>
@@ -40,20 +42,22 @@ view MoveScreen(
             <input
               type="checkbox"
               checked={@jobs.any(it => it.day == pick.day)}
+              disabled={@is_saving}
               on.change={@picked = picks.write(picks.toggled(@jobs, pick))}
             />
             "{own.booked.work.kind.title} on {days.label(pick.day)}"
           </label>
         }
       </fieldset>
-      <EarliestDays plan={@plan} count={@jobs.size} week={edit @week} chosen={edit @chosen}/>
-      <DayChooser plan={@plan} week={edit @week} chosen={edit @chosen}/>
+      <EarliestDays plan={@plan} count={@jobs.size} is_saving={@is_saving} week={edit @week} chosen={edit @chosen}/>
+      <DayChooser plan={@plan} is_saving={@is_saving} week={edit @week} chosen={edit @chosen}/>
     </div>
     <MoveForm
       home_id={home_id}
       plan={@plan}
       upcoming={@upcoming}
       needs_reason={@me.home_id != home_id}
+      is_saving={@is_saving}
       picked={@jobs}
       chosen={edit @chosen}
       on.pick={@picked = picks.write(value)}
@@ -62,13 +66,14 @@ view MoveScreen(
 }
 
 // This isn't a form, since the page would then warn after the move that its date wasn't saved.
-view EarliestDays(plan: Planner, count: Size, edit week: WeekOffset, edit chosen: List<Day>) {
+view EarliestDays(plan: Planner, count: Size, is_saving: Bool, edit week: WeekOffset, edit chosen: List<Day>) {
   var first: time.Date? = none
   var will_weekends_do = false
   var failed_search: (time.Date?, Bool, Size)? = none
   live search = (@first, @will_weekends_do, count)
 
   fn find() {
+    if is_saving { return }
     date = @first else return
     found = plan.earliest(days.from_date(date), count, @will_weekends_do)
     if found.size < count {
@@ -85,7 +90,7 @@ view EarliestDays(plan: Planner, count: Size, edit week: WeekOffset, edit chosen
   <div class="row earliest">
     <Field label="Not before" type="date" value={edit @first} on.keydown.enter={find()}/>
     <label><input type="checkbox" checked={edit @will_weekends_do}/>"Weekends will do"</label>
-    <button disabled={@first is none or count == 0} on.click={find()}>
+    <button disabled={@first is none or count == 0 or is_saving} on.click={find()}>
       "Earliest days that fit"
     </button>
   </div>
