@@ -1,7 +1,9 @@
 import calls { Edit }
 import server/scenarios {
   Behavior, Checkpoint, TestClient, checkpoint, kill, set_peer, set_peer_behavior, start, wait,
+  listen_at, write, PeerResponse,
 }
+import ./account { joined }
 import ./bookings { book_march, seen_in_march }
 import ./cancellations
 import ./homes { laid_out }
@@ -76,5 +78,78 @@ test "a mail that meets a full mailbox is sent once there's room, and holds up n
     set_peer("smtp", :ok)
     wait(1h)
     expect subjects(since, "ann") == [canceled] and subjects(since, "al") == [canceled]
+  })
+}
+
+// ## Whatever the relay does
+
+// Deferrals, and refusals of the session, the login, the address and the mail.
+const codes = [421, 450, 452, 500, 530, 535, 550, 552, 553, 554]
+
+test "whatever the relay does for over 30 days, each mail arrives once when it's mended" {
+  set_time_limit(5m)
+  troubles: List<PeerResponse> = [:down, :stall] + codes.map(code => :status(code))
+  trouble = troubles[each(0..12)]
+  play(() => {
+    (manager, ann) = two_days_booked()
+    set_peer("smtp", trouble)
+    cancel_and_move(manager, ann)
+    wait(24h * 31, jumps: 31)
+    since = checkpoint()
+    set_peer("smtp", :ok)
+    wait(1h)
+    expect subjects(since, "ann") == both and subjects(since, "al") == both
+  })
+}
+
+// A manager books and cancels these days for a home, each of which mails its residents.
+fn cancel_each(manager: TestClient, home_id: Str, dates: [Int]) {
+  office = Resident { client: manager, home: home_id }
+  for date in dates {
+    book_march(office, [date])
+    cancel(manager, office, date)
+  }
+}
+
+const twelve_days = [2, 3, 4, 5, 6, 7, 8, 9, 10, 11, 12, 13]
+
+test "whatever the relay says to Ann's mail, however much of it, Al gets his at once" {
+  set_time_limit(5m)
+  code = codes[each(0..10)]
+  play(() => {
+    (manager, ann) = two_days_booked()
+    refuse_ann(code)
+    cancel_each(manager, ann.home, twelve_days)
+    wait(1s)
+    since = checkpoint()
+    cancel(manager, ann, 22)
+    wait(1s)
+    expect subjects(since, "al") == [canceled]
+  })
+}
+
+// Plays the relay on the server's next connection, and returns how it names the mail's reader.
+// The server is then left waiting for an answer.
+fn next_recipient(connection: Str) -> Text? {
+  listen_at(connection, 2525)
+  for answer in ["220 relay", "250 relay"] {
+    if write(connection, "{answer}\r\n", 1s).any(reply => reply.end is :refused) { return none }
+  }
+
+  copy (try write(connection, "250 ok\r\n", 1s).first()).body
+}
+
+test "however much of Ann's mail the relay hangs on, Al's is tried at once" {
+  play(() => {
+    manager = laid_out()
+    (ann, _) = (resident(manager, "ann", "2A"), joined("al"))
+    kill()
+    start(["SMTP=127.0.0.1:2525"])
+    listen_at("first", 2525)
+    cancel_each(manager, ann.home, twelve_days)
+    _ = manager.send(Server.people.set_home(id_of(manager, "al"), Edit.of(none, some(ann.home))))
+    cancel_each(manager, ann.home, [22])
+    named = List.filled_by(13, i => next_recipient("smtp {i}") else "")
+    for name in ["ann", "al"] { expect named.has("RCPT TO:<{name}@example.com>\r\n") }
   })
 }
