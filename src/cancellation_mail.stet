@@ -25,12 +25,17 @@ Letters is jobs.Queue {
 
 pub fn queue(db: State, edit tx: Tx, home_id: Str, day: Day?) {
   for user_id in db.residents_of(home_id) {
-    Letters {}.add(edit tx, home_id, Letter { user_id, home_id, day })
+    Letters {}.add(edit tx, user_id, Letter { user_id, home_id, day })
   }
 }
 
-// Sends what's queued until the server stops. A mail that can't be sent is tried again later.
-pub fn send_queued() { Letters {}.run_calls(database, :one_peer, send) }
+// Sends what's queued until the server stops. A mail is tried for as long as it's due, since even a
+// refusal may only mean a full mailbox. Each reader is paced apart, so none holds up another.
+pub fn send_queued() {
+  Letters {}.run_calls(database, :peer_per_owner, send, options: jobs.Options {
+    give_up: :not_ever,
+  })
+}
 
 fn send(job: jobs.Job<Letter>) {
   Letter { user_id, home_id, day } = job.value
