@@ -1,4 +1,6 @@
 import calls { Edit }
+import net
+import server/saved_state
 import server/scenarios {
   Behavior, Checkpoint, TestClient, checkpoint, kill, set_peer, set_peer_behavior, start, wait,
   listen_at, write, PeerResponse,
@@ -7,7 +9,7 @@ import ./account { joined }
 import ./bookings { book_march, seen_in_march }
 import ./cancellations
 import ./homes { laid_out }
-import ./main { play }
+import ./main { play, scene_settings }
 import ./moves { try_moving }
 import ./people { Resident, id_of, resident }
 
@@ -78,6 +80,39 @@ test "a mail that meets a full mailbox is sent once there's room, and holds up n
     set_peer("smtp", :ok)
     wait(1h)
     expect subjects(since, "ann") == [canceled] and subjects(since, "al") == [canceled]
+  })
+}
+
+fn either_build() -> u8 {
+  if Env.get("BUILD") != "old" { return main.main() }
+  send_as_before() catch _ { return 1 }
+  0
+}
+
+// Only sends mail, and gives it up as earlier releases did. A scene waits for it to listen.
+fn send_as_before() {
+  _listener = net.listen("127.0.0.1", 8090)
+  with saved_state.Store = database.open(state.store_options) {
+    Letters {}.run_calls(database, :one_peer, send)
+  }
+}
+
+test "mail that an earlier release gave up is sent after an upgrade, if it's still due" {
+  scenarios.run(either_build, settings: scene_settings().map(it => it[..]), () => {
+    (manager, ann) = two_days_booked()
+    since = checkpoint()
+    set_peer("smtp", :down)
+    cancel_and_move(manager, ann)
+    kill()
+    start(["BUILD=old"])
+    wait(80h)
+    expect since.was_logged("gave up")
+    kill()
+    start(["BUILD=new"])
+    _ = manager.send(Server.people.set_home(id_of(manager, "al"), Edit.of(some(ann.home), none)))
+    set_peer("smtp", :ok)
+    wait(1h)
+    expect subjects(since, "ann") == both and subjects(since, "al").is_empty()
   })
 }
 
