@@ -21,6 +21,7 @@ Noise
 
 Saving and telling
 - No wall that was typed, or day that was chosen, is dropped from a save without the person being told.
+- A mail about a manager's cancellation or move that's still due isn't given up within 30 days, whatever the relay answers. One that's stuck holds up nobody else's.
 
 Who may do what
 - A **visitor** can only sign in, join or reset a password.
@@ -45,7 +46,7 @@ Who may do what
 - The calendars of the home and its neighbors keep a stopped job, marked "Stopped". Today's outlook reads "Stopped" in place of "Noisy" if every job that's heard was stopped. The manager's form says beforehand that today will stay counted.
 - Stopped work is in no list of coming work. The drawing of the building still counts it among its home's own days.
 - A home can book its stopped day again, unless that has become a quiet day. The new job replaces the stopped one.
-- The notice of a manager's cancellation stays on the home's calendar until the day has passed, or is booked again for that home. Its residents are also mailed a link to it. A mail that was held up is still sent after the day has passed.
+- The notice of a manager's cancellation stays on the home's calendar until the day has passed, or is booked again for that home. Its residents are also mailed a link to it. A mail that was held up is still sent after the day has passed, but not once the day is booked again, or its reader has left the home or been disabled.
 - Someone who moved in after a cancellation or a move sees its notice with no reason. Someone who moves out and back reads the reason again. A reason that was saved with no record of who lived there is for managers alone.
 - Notes on work stay with the home, and new residents read them.
 - A home isn't told when one of its own residents moves work, or cancels it from the home's calendar. Managers are trusted to say who lives where.

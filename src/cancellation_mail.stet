@@ -2,10 +2,12 @@
 // coming and no reason to open the app.
 import error
 import json { Json }
+import logging
 import smtp
 import server/backend { Tx }
 import server/jobs
 import server/mail
+import server/rules
 import ../share/days { Day }
 import ./access
 import ./mail_settings
@@ -32,9 +34,18 @@ pub fn queue(db: State, edit tx: Tx, home_id: Str, day: Day?) {
 // Sends what's queued until the server stops. A mail is tried for as long as it's due, since even a
 // refusal may only mean a full mailbox. Each reader is paced apart, so none holds up another.
 pub fn send_queued() {
+  retry_given_up()
   Letters {}.run_calls(database, :peer_per_owner, send, options: jobs.Options {
     give_up: :not_ever,
   })
+}
+
+// Earlier releases gave mail up after three days or a refusal, and it may still be due.
+fn retry_given_up() {
+  if database.jobs().count_given_up(Letters {}) == 0 { return }
+  database.change(rules.no_caller(), (_, tx) => Letters {}.retry_all_now(edit tx)) catch e {
+    logging.warn("mail that was given up has to wait for the next start: {e}")
+  }
 }
 
 fn send(job: jobs.Job<Letter>) {
