@@ -635,6 +635,28 @@ test "the earliest days that fit replace the choice if there are enough, and not
   })
 }
 
+// Asks as soon as the button lets them, by that or by Enter, and returns the days that it chose.
+fn earliest_at_once(tab: BrowserTab, is_by_key: Bool = false) -> Text {
+  expect becomes_true(10s, () => tab.is_enabled("Earliest days that fit"))
+  if is_by_key { tab.press_in("Not before", "enter") } else { tab.click("Earliest days that fit") }
+  wait(5s)
+  tab.texts(css(".chosen button")).join("; ")
+}
+
+test "the earliest days go by the jobs that are ticked, even just after a tick on a slow connection"
+    with test_tabs {
+  play(() => {
+    (_, ann) = kitchen()
+    tab = start_moving(ann.client, ann.home, [8])
+    tab.type("Not before", "2027-03-09")
+    for earliest in ["Tue, Mar 9; Thu, Mar 11", "Thu, Mar 11"] {
+      tab.set_network(:late_reply(3s), only: "for_home")
+      tab.click("Sanding on Tue, Mar 9")
+      expect earliest_at_once(tab) == earliest
+    }
+  })
+}
+
 test "a stopped day isn't offered to its own home's move, but can be chosen by hand"
     with test_tabs {
   play(() => {
