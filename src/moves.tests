@@ -657,6 +657,47 @@ test "the earliest days go by the jobs that are ticked, even just after a tick o
   })
 }
 
+// One of the kitchen's jobs is ticked or unticked, and the server's answer to that may be late.
+type KitchenJob = Int where 0 <= it < 3
+data Tick { job: KitchenJob, is_late: Bool }
+
+// From March 8, with the kitchen's other jobs in place and a limit of 3, just as many days fit that
+// week as there are ticks. They're the first weekdays that no other job is on.
+fn earliest_by_hand(ticked: [Int]) -> Text {
+  free = [8, 9, 10, 11, 12].filter(date => date > 10 or ticked.has(date))
+  free[..ticked.size].map(date => days.label(march(date))).join("; ")
+}
+
+test "whatever is ticked, and however late the answers are, the earliest days are the same" (
+  rounds: [([Tick; 2], Tick?, Bool); 3],
+) with test_tabs {
+  set_time_limit(5m)
+  labels = ["Drilling on Mon, Mar 8", "Sanding on Tue, Mar 9", "Sawing on Wed, Mar 10"]
+  play(() => {
+    (_, ann) = kitchen()
+    tab = start_moving(ann.client, ann.home, [8])
+    tab.type("Not before", "2027-03-08")
+    for (ticks, third, is_by_key) in rounds {
+      for tick in ticks.list() + if third is some(it) { [it] } else { [] } {
+        if tick.is_late {
+          tab.set_network(:late_reply(3s), only: "for_home", optional: true)
+        }
+
+        tab.click(labels[tick.job])
+      }
+
+      ticked = [8, 9, 10].filter(date => tab.is_checked(labels[date - 8]))
+      if ticked.is_empty() { continue }
+
+      // Enter can be pressed sooner than the button, and may do nothing.
+      before = tab.texts(css(".chosen button")).join("; ")
+      tab.press_in("Not before", "enter")
+      expect [before, earliest_by_hand(ticked)].has(tab.texts(css(".chosen button")).join("; "))
+      expect earliest_at_once(tab, is_by_key: is_by_key) == earliest_by_hand(ticked)
+    }
+  })
+}
+
 test "a stopped day isn't offered to its own home's move, but can be chosen by hand"
     with test_tabs {
   play(() => {
