@@ -54,7 +54,13 @@ pub view DayChooser(plan: Planner, is_saving: Bool, edit week: WeekOffset, edit 
     />
     <WeekGrid mondays={@mondays}>
       view cell(day) {
-        <DayButton plan={plan} chosen={@chosen} day={day} is_saving={is_saving} on.toggle={toggle(day)}/>
+        <DayButton
+          plan={plan}
+          chosen={@chosen}
+          day={day}
+          is_saving={is_saving}
+          on.toggle={toggle(day)}
+        />
       }
     </WeekGrid>
   </div>
@@ -68,7 +74,12 @@ view Suggestions(plan: Planner, best: List<Day>, is_saving: Bool, on.pick: Day) 
     }
     for day in best {
       names = plan.already_hearing(day)
-      <button class="plain" aria-label="Add {days.label(day)}" disabled={is_saving} on.click={on.pick(day)}>
+      <button
+        class="plain"
+        aria-label="Add {days.label(day)}"
+        disabled={is_saving}
+        on.click={on.pick(day)}
+      >
         <b>{days.label(day)}</b>
         <small>
           if names.size == plan.neighbors.size {

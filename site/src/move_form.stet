@@ -86,7 +86,14 @@ fn still_to_do(old_days: [Day], new_days: [Day]) -> Text? {
 
 // One job and where it would go. If it's no longer as it was picked, `on.replace` is given what to
 // pick in its place, which may be nothing.
-view Pair(pick: Pick, saved: OwnBooking?, new_day: Day?, has_begun: Bool, is_saving: Bool, on.replace: List<Pick>) {
+view Pair(
+  pick: Pick,
+  saved: OwnBooking?,
+  new_day: Day?,
+  has_begun: Bool,
+  is_saving: Bool,
+  on.replace: List<Pick>,
+) {
   live date = days.label(pick.day)
 
   <li>
