@@ -16,6 +16,7 @@ Noise
 - Nobody moves work off a day that has begun.
 - A move never loses, adds or alters a job. Either every picked job is on its new day with its kind, hours, note and booker, or everything is as it was.
 - "Cancel all" cancels every day that the resident agreed to, or none. It never cancels a job that they weren't asked about, or another home's.
+- "Earliest days that fit" gives the same days on a slow connection as on a fast one.
 - No change moves today back, not even a new time zone.
 - Every booking, notice and resident belongs to a home that exists.
 
@@ -73,6 +74,7 @@ Moving work
 - A refusal says why. If neighbors lack room, it names each of them, with the first day that's too much for it. What was picked and chosen stays on the screen, and outlasts a reload.
 - While work is being moved, the planner's verdicts, suggestions and weeks are as if the picked days were gone.
 - "Earliest days that fit" goes through the days in order, from the one that's named or else from today if that has passed. It takes each that fits along with those already taken, and skips Saturday and Sunday unless weekends will do. They replace the chosen days. If there aren't enough within the 180 days, it says so and leaves the choice alone.
+- That button goes by the jobs that are ticked when it's pressed. After a tick, it's disabled until the server has answered.
 - A manager can also start from the Bookings screen. Unless they live in that home, they give one reason, and each old day that's left without work gets a notice of where its job went. That lasts as a cancellation's does, and isn't updated if the job moves again.
 - Each resident gets one mail for such a move, with a link to the calendar and no reason. One that was held up is still sent if the old days have been booked again, but not to someone who has left.
 - Under "Coming your way", a job whose day changed says where it last was. It keeps that through an edit, and through a move that leaves it on its day.

@@ -13,6 +13,7 @@ pub data Planner {
   booked: List<Day>,
   notice_days: List<Day>,  // A manager took its work off these, so they're never offered.
   neighbors: List<Neighbor>,
+  left_out: List<Day> = [],  // It has work on these too, but the figures are as if that were gone.
 }
 
 pub type Verdict =
@@ -46,6 +47,12 @@ pub fn Planner.verdict(self, chosen: [Day], day: Day) -> Verdict {
 
   full = @neighbors.filter(neighbor => not neighbor.has_room(chosen, day))
   if full.is_empty() { :open(@sharing(day)) } else { :full(full.map(neighbor => neighbor.name)) }
+}
+
+// Whether these are the figures for moving the work on just these days. A day that has begun is
+// never left out.
+pub fn Planner.is_for_moving(self, ticked: [Day]) -> Bool {
+  @left_out.all(day => ticked.has(day)) and not ticked.any(day => day > @today and @booked.has(day))
 }
 
 // The names of the adjoining homes that hear work on that day anyway.

@@ -698,6 +698,18 @@ test "whatever is ticked, and however late the answers are, the earliest days ar
   })
 }
 
+test "a ticked job that's canceled, or whose day begins, doesn't keep the earliest days waiting"
+    with test_tabs {
+  play(() => {
+    (_, ann) = kitchen()
+    tab = start_moving(ann.client, ann.home, [8, 9, 10])
+    ann.client.send(Server.bookings.cancel(seen_in_march(ann, 9, Work { kind: :sanding })))
+    move_clock(24h * 7)
+    wait(5s)
+    expect ask_for_earliest(tab, "2027-03-15") == "Mon, Mar 15; Tue, Mar 16; Wed, Mar 17"
+  })
+}
+
 test "a stopped day isn't offered to its own home's move, but can be chosen by hand"
     with test_tabs {
   play(() => {

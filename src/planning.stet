@@ -42,5 +42,6 @@ export query for_home(
     booked: span.filter(day => access.has_work(db, home_id, day) and not gone.has(day)),
     notice_days: span.filter(day => db.cancellations.has((home_id, day))),
     neighbors: neighbors.sorted_by(neighbor => (Int(neighbor.side), neighbor.name[..])),
+    left_out: span.filter(day => gone.has(day) and access.has_work(db, home_id, day)),
   }
 }

@@ -49,7 +49,13 @@ view MoveScreen(
           </label>
         }
       </fieldset>
-      <EarliestDays plan={@plan} count={@jobs.size} is_saving={@is_saving} week={edit @week} chosen={edit @chosen}/>
+      <EarliestDays
+        plan={@plan}
+        ticked={@jobs.map(pick => pick.day)}
+        is_saving={@is_saving}
+        week={edit @week}
+        chosen={edit @chosen}
+      />
       <DayChooser plan={@plan} is_saving={@is_saving} week={edit @week} chosen={edit @chosen}/>
     </div>
     <MoveForm
@@ -66,17 +72,26 @@ view MoveScreen(
 }
 
 // This isn't a form, since the page would then warn after the move that its date wasn't saved.
-view EarliestDays(plan: Planner, count: Size, is_saving: Bool, edit week: WeekOffset, edit chosen: List<Day>) {
+view EarliestDays(
+  plan: Planner,
+  ticked: List<Day>,
+  is_saving: Bool,
+  edit week: WeekOffset,
+  edit chosen: List<Day>,
+) {
   var first: time.Date? = none
   var will_weekends_do = false
-  var failed_search: (time.Date?, Bool, Size)? = none
-  live search = (@first, @will_weekends_do, count)
+  var failed_search: (time.Date?, Bool, List<Day>)? = none
+  live search = (@first, @will_weekends_do, ticked)
+
+  // After a tick, `plan` is the one for the earlier ticks until the server has answered.
+  live can_search = not ticked.is_empty() and plan.is_for_moving(ticked) and not is_saving
 
   fn find() {
-    if is_saving { return }
+    if not @can_search { return }
     date = @first else return
-    found = plan.earliest(days.from_date(date), count, @will_weekends_do)
-    if found.size < count {
+    found = plan.earliest(days.from_date(date), ticked.size, @will_weekends_do)
+    if found.size < ticked.size {
       @failed_search = @search
       return
     }
@@ -90,7 +105,7 @@ view EarliestDays(plan: Planner, count: Size, is_saving: Bool, edit week: WeekOf
   <div class="row earliest">
     <Field label="Not before" type="date" value={edit @first} on.keydown.enter={find()}/>
     <label><input type="checkbox" checked={edit @will_weekends_do}/>"Weekends will do"</label>
-    <button disabled={@first is none or count == 0 or is_saving} on.click={find()}>
+    <button disabled={@first is none or not @can_search} on.click={find()}>
       "Earliest days that fit"
     </button>
   </div>
