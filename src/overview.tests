@@ -1,9 +1,12 @@
 import test_tabs { css }
 import server/scenarios { TestClient, becomes_true, wait }
+import ../share/work { Work }
 import ./bookings { book_march }
+import ./building { change_rules }
 import ./homes { change_home, home_named, laid_out }
 import ./main { play }
-import ./people { resident }
+import ./moves { kitchen }
+import ./people { resident, search }
 
 with scenarios
 
@@ -67,5 +70,26 @@ test "the list has each coming job, who hears it, and whom it's too much for" wi
     expect tab.texts(css("tbody .danger")) == ["Over the limit: 3A"]
     expect tab.texts(css(".overloads li"))
       == ["3A has 2 noisy days in the week of Mar 1, and its limit is 1."]
+  })
+}
+
+// ## Searching
+
+test "the search finds a booking by its day, hours, kind, note or warning" with test_tabs {
+  play(() => {
+    (manager, _) = kitchen()
+    book_march(resident(manager, "di", "3C"), [18], Work { kind: :other })
+    tab = manager.open_tab("/bookings")
+    for words in ["Mon, Mar 8", "morning", "Tiles", "2027-03-08", "Mar 8, 2027 drilling"] {
+      expect search(tab, words, column: 1) == ["Mon, Mar 8"]
+    }
+
+    for words in ["Other work", "Thu"] { expect search(tab, words, column: 1) == ["Thu, Mar 18"] }
+    expect search(tab, "All day", column: 1) == ["Tue, Mar 9", "Wed, Mar 10", "Thu, Mar 18"]
+    expect search(tab, "Over the limit", column: 1).is_empty()
+
+    change_rules(manager, rules => { rules.weekly_limit = 2 })
+    wait(5s)
+    expect search(tab, "Over the limit", column: 1) == ["Mon, Mar 8", "Tue, Mar 9", "Wed, Mar 10"]
   })
 }

@@ -1,4 +1,4 @@
-import test_tabs { css, open_tab }
+import test_tabs { BrowserTab, css, open_tab }
 import server/scenarios { TestClient, anonymous, becomes_true, checkpoint, wait }
 import ./account { join_by_form, joined, mailed_code, signed_in }
 import ./homes { change_home, home_named, laid_out }
@@ -205,5 +205,26 @@ test "disabling a newcomer ends their request, and nobody else's" with scenarios
     manager.send(Server.people.set_disabled(id_of(manager, "mal"), true))
     asking = manager.send(Server.people.list()).filter(person => person.asked_for is not none)
     expect asking.map(person => person.name) == ["nat"]
+  })
+}
+
+// ## Searching
+
+// Searches the screen's table, and returns one column of the rows that are found.
+pub fn search(tab: BrowserTab, words: Str, column: Int) -> List<Text> {
+  tab.type(css("input[type=search]"), words)
+  wait(1s)
+  tab.texts(css("tbody tr:has(button) > :nth-child({column})"))
+}
+
+test "the search finds those who are invited or disabled" with scenarios, test_tabs {
+  play(() => {
+    manager = laid_out()
+    _ = (resident(manager, "ann", "2A"), invited("bo"))
+    manager.send(Server.people.set_disabled(id_of(manager, "ann"), true))
+    manager.send(Server.people.invite("Di", "di@example.com", :resident))
+    tab = manager.open_tab("/people")
+    expect search(tab, "invited", column: 2) == ["di@example.com"]
+    expect search(tab, "disabled", column: 2) == ["ann@example.com"]
   })
 }
