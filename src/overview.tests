@@ -6,7 +6,7 @@ import ./building { change_rules }
 import ./homes { change_home, home_named, laid_out }
 import ./main { play }
 import ./moves { kitchen }
-import ./people { resident, search }
+import ./people { check_rows_are_found, resident, search }
 
 with scenarios
 
@@ -91,5 +91,22 @@ test "the search finds a booking by its day, hours, kind, note or warning" with 
     change_rules(manager, rules => { rules.weekly_limit = 2 })
     wait(5s)
     expect search(tab, "Over the limit", column: 1) == ["Mon, Mar 8", "Tue, Mar 9", "Wed, Mar 10"]
+  })
+}
+
+// March 1 is today, and the last of these is in August.
+type Date = Int where 1 <= it <= 180
+
+test "whatever a booking's row shows finds it" (work: Work, date: Date, is_over_limit: Bool)
+    with test_tabs {
+  set_time_limit(5m)
+  play(() => {
+    manager = laid_out()
+    book_march(resident(manager, "ann", "2A"), [date, date + 1], work)
+    if is_over_limit {
+      change_home(manager, "3A", home => { home.own_limit = 1 })
+    }
+
+    check_rows_are_found(manager.open_tab("/bookings"), 2)
   })
 }

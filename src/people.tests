@@ -217,6 +217,39 @@ pub fn search(tab: BrowserTab, words: Str, column: Int) -> List<Text> {
   tab.texts(css("tbody tr:has(button) > :nth-child({column})"))
 }
 
+// Reads each row off the screen, apart from its initials and its last cell, which has the buttons.
+// All of those words have to find it, and so does each cell.
+pub fn check_rows_are_found(tab: BrowserTab, count: Int) {
+  rows = tab.texts(css("tbody tr"))
+  expect rows.size == count
+  for i, row in rows {
+    _ = search(tab, "", column: 1)
+    place = "tbody tr:nth-child({i + 1})"
+    var cells = tab.texts(css("{place} > :not(:last-child)"))
+    cells[0] = Text(cells[0][tab.texts(css("{place} .avatar")).join("").size..])
+    for words in cells + [cells.join(" ")] {
+      _ = search(tab, words, column: 1)
+      expect tab.texts(css("tbody tr")).has(row)
+    }
+  }
+}
+
+test "whatever a person's row shows finds it" with scenarios, test_tabs {
+  play(() => {
+    manager = laid_out()
+    _ = (resident(manager, "ann", "2A"), joined("bo"))
+    for role in Role.all {
+      manager.send(Server.people.invite("Zoë O'Day", "new-{role.name}@example.com", role))
+    }
+
+    for name in ["bo", "new-manager"] {
+      manager.send(Server.people.set_disabled(id_of(manager, name), true))
+    }
+
+    check_rows_are_found(manager.open_tab("/people"), 6)
+  })
+}
+
 test "the search finds those who are invited or disabled" with scenarios, test_tabs {
   play(() => {
     manager = laid_out()
