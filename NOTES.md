@@ -64,6 +64,7 @@ Who may do what
 - A newcomer's request ends when a manager sets their home, even to none, or disables them.
 - A home's form isn't saved while the box for its walls has text other than spaces, even if that's a home's name. It stays as it is, and says to pick a home from the list or clear the text.
 - Homes on the same floor are shown as sharing a wall, and others as above or below.
+- On the Bookings and People screens, any words that a row shows find it, apart from its buttons and initials. A booking is also found by its date as 2027-03-08, or with its year.
 - No two homes have the same name, whatever its case.
 - A home can't be removed while anyone lives in it or it has bookings, even past or stopped ones.
 

@@ -1,5 +1,6 @@
 // The managers' list of all the work that's coming, where they can cancel a day or start a move.
 import calls
+import fields
 import router
 import extra/data_table { DataTable }
 import widgets/dialog
@@ -40,52 +41,71 @@ view AllBookingsScreen() at "/bookings" in Shell {
   }
 }
 
+// The table searches a row's fields, so any words that a cell adds have to be one of those.
+data Row { listed: ListedBooking, day: Text, kind: Text, details: Text, warning: Text }
+
+Row is fields.Fields
+
+fn Row.new(listed: ListedBooking) -> Row {
+  Row {
+    listed,
+    day: days.label(listed.booked.day),
+    kind: listed.booked.work.kind.title,
+    details: listed.booked.work.details(),
+    warning: if listed.too_much_for.is_empty() {
+      ""
+    } else {
+      "Over the limit: {listed.too_much_for}"
+    },
+  }
+}
+
 view BookingTable(upcoming: List<ListedBooking>, on.cancel: Text) {
   live columns = [
-    data_table.column("date", "Day"),
-    data_table.column("home", "Home", filter: true),
-    data_table.column("booked.work.kind", "Work", cell_class: "wrap", also_shows: [
-      "booked.work.note",
+    data_table.column("listed.date", "Day", also_shows: ["day"]),
+    data_table.column("listed.home", "Home", filter: true),
+    data_table.column("listed.booked.work.kind", "Work", cell_class: "wrap", also_shows: [
+      "kind", "details",
     ]),
-    data_table.column("booker", "Booked by"),
-    data_table.column("heard_by", "Heard by", cell_class: "wrap"),
+    data_table.column("listed.booker", "Booked by"),
+    data_table.column("listed.heard_by", "Heard by", cell_class: "wrap", also_shows: ["warning"]),
     data_table.actions_column("Actions", width: 160),
   ]
-  live table = data_table.table(upcoming, id_of, @columns, default_sort: "date")
+  live rows = upcoming.map(listed => Row(listed))
+  live table =
+    data_table.table(@rows, row => id_of(row.listed), @columns, default_sort: "listed.date")
 
   <DataTable table={@table} label="Bookings" empty="No work is booked.">
     view cell(row, field) {
-      date = days.label(row.booked.day)
+      listed = row.listed
       match field {
-        "date" => "{date}"
-        "home" => <a href="/homes/{row.booked.home_id}">{row.home}</a>
-        "booked.work.kind" => <div>
-          {row.booked.work.kind.title}<small class="detail">{row.booked.work.details()}</small>
+        "listed.date" => "{row.day}"
+        "listed.home" => <a href="/homes/{listed.booked.home_id}">{listed.home}</a>
+        "listed.booked.work.kind" => <div>
+          {row.kind}<small class="detail">{row.details}</small>
         </div>
-        "heard_by" => {
+        "listed.heard_by" => {
           <div>
-            {row.heard_by}
-            if not row.too_much_for.is_empty() {
-              <small class="detail danger">"Over the limit: {row.too_much_for}"</small>
-            }
+            {listed.heard_by}
+            if not row.warning.is_empty() { <small class="detail danger">{row.warning}</small> }
           </div>
         }
         "actions" => {
-          pick = Pick { day: row.booked.day, revision: row.revision }
+          pick = Pick { day: listed.booked.day, revision: listed.revision }
           <div class="row row-actions">
-            if not row.is_today {
+            if not listed.is_today {
               <button
                 class="small"
-                aria-label="Move {row.home} on {date}"
-                on.click={router.push(picks.move_screen(row.booked.home_id, [pick]))}
+                aria-label="Move {listed.home} on {row.day}"
+                on.click={router.push(picks.move_screen(listed.booked.home_id, [pick]))}
               >
                 "Move"
               </button>
             }
             <button
               class="small"
-              aria-label="Cancel {row.home} on {date}"
-              on.click={on.cancel(id_of(row))}
+              aria-label="Cancel {listed.home} on {row.day}"
+              on.click={on.cancel(id_of(listed))}
             >
               "Cancel"
             </button>

@@ -1,5 +1,6 @@
 // The managers' list of accounts, where they say who lives where.
 import avatar { Avatar }
+import fields
 import icons { Icon }
 import extra/data_table { DataTable }
 import widgets/menus
@@ -48,29 +49,45 @@ view PeopleScreen() at "/people" in Shell {
   }
 }
 
+// The table searches a row's fields, so any words that a cell adds have to be one of those.
+data Row { person: Person, badges: List<Badge> }
+type Badge = invited | disabled
+
+Row is fields.Fields
+
+fn Row.new(person: Person) -> Row {
+  var badges = List<Badge>()
+  if person.is_invited { badges.push(:invited) }
+  if person.is_disabled { badges.push(:disabled) }
+  Row { person, badges }
+}
+
 view PeopleTable(everyone: List<Person>, is_admin: Bool, on.move: Text) {
   live columns = [
-    data_table.column("name", "Name"),
-    data_table.column("email", "Email"),
-    data_table.column("home", "Home"),
-    data_table.column("role", "Role", filter: true),
+    data_table.column("person.name", "Name", also_shows: ["badges"]),
+    data_table.column("person.email", "Email"),
+    data_table.column("person.home", "Home"),
+    data_table.column("person.role", "Role", filter: true),
     data_table.actions_column("Actions"),
   ]
-  live table = data_table.table(everyone, person => person.id, @columns, default_sort: "home")
+  live rows = everyone.map(person => Row(person))
+  live table = data_table.table(@rows, row => row.person.id, @columns, default_sort: "person.home")
 
   <DataTable table={@table} label="People">
-    view cell(person, field) {
+    view cell(row, field) {
+      person = row.person
       match field {
-        "name" => {
+        "person.name" => {
           <span class="row">
             <Avatar name={person.name}/>
             {person.name}
-            if person.is_invited { <span class="badge">"invited"</span> }
-            if person.is_disabled { <span class="badge danger">"disabled"</span> }
+            for badge in row.badges key badge {
+              <span class="badge" class.danger={badge is :disabled}>{badge.name}</span>
+            }
           </span>
         }
         "actions" => <PersonMenu person={person} is_admin={is_admin} on.move={on.move(person.id)}/>
-        else => "{@table.cell_text(person, field)}"
+        else => "{@table.cell_text(row, field)}"
       }
     }
   </DataTable>
