@@ -220,6 +220,17 @@ test "once a limit is lowered, a day can be moved out of a week that's over it, 
   })
 }
 
+test "work on a day that has become quiet stands, and can be moved off it but not onto it" {
+  play(() => {
+    (manager, ann) = kitchen()
+    change_rules(manager, rules => { rules.quiet_days = [:monday] })
+    expect work_of(ann) == "8 drilling, 9 sanding, 10 sawing"
+    expect try_moving(ann, [8, 9], [8, 11]) == "Mon, Mar 8 is a quiet day in this building."
+    expect try_moving(ann, [9], [11]) == "moved" and try_moving(ann, [8], [9]) == "moved"
+    expect work_of(ann) == "9 drilling, 10 sawing, 11 sanding"
+  })
+}
+
 test "a neighbor reads at once where a job last was, and that outlasts an edit" with test_tabs {
   play(() => {
     (manager, ann) = kitchen()
@@ -345,6 +356,24 @@ test "each day that's left has a notice of its own job, until it has passed, and
     ]
     move_clock(24h * 8)
     expect ann.client.send(reading).map(notice => notice.day) == [march(10)]
+  })
+}
+
+test "a notice stays as it was when its job moves again, and a neighbor reads where it last was"
+    with test_tabs {
+  play(() => {
+    (manager, ann) = kitchen()
+    office = Resident { client: manager, home: ann.home }
+    expect try_moving(office, [8], [15], reason: "Lift repair") == "moved"
+    expect try_moving(ann, [15], [22]) == "moved"
+
+    tab = ann.client.open_tab("/")
+    expect tab.texts(css(".alert b")) == ["A manager moved your work on Mon, Mar 8 to Mon, Mar 15."]
+    expect tab.texts(css(".alert p")) == ["Lift repair"]
+    next_door = resident(manager, "bo", "2B").client.open_tab("/")
+    expect next_door.has_text(css("#coming li:last-child"), "Drilling in 2A")
+    expect next_door.texts(css("#coming li:last-child :is(b, .moved)"))
+      == ["Mon, Mar 22", "Moved from Mon, Mar 15"]
   })
 }
 
@@ -475,6 +504,19 @@ test "today's work can't be picked, and a ticked job that's canceled isn't count
     expect pairs(tab) == ["Mon, Mar 8 → …"]
     expect tab.texts(css(".work-to-move label"))
       == ["Drilling on Mon, Mar 8", "Sawing on Wed, Mar 10"]
+  })
+}
+
+test "the form says that work which is moved to today can't be moved again" with test_tabs {
+  play(() => {
+    (_, ann) = kitchen()
+    tab = start_moving(ann.client, ann.home, [8])
+    hint = "Today has begun, so work that's moved to it can't be moved again."
+    expect not tab.is_visible(hint)
+    choose(tab, [1])
+    expect tab.is_visible(hint)
+    tab.click("Move 1 day")
+    expect work_of(ann) == "1 drilling, 9 sanding, 10 sawing"
   })
 }
 

@@ -73,6 +73,21 @@ test "the list has each coming job, who hears it, and whom it's too much for" wi
   })
 }
 
+test "the list is in order of day, which a press reverses, and a filter keeps" with test_tabs {
+  play(() => {
+    (manager, _) = kitchen()
+    book_march(resident(manager, "di", "3C"), [5, 32])
+    (tab, dates) = (manager.open_tab("/bookings"), css("tbody tr > :nth-child(1)"))
+    in_order: List<Text> = ["Fri, Mar 5", "Mon, Mar 8", "Tue, Mar 9", "Wed, Mar 10", "Thu, Apr 1"]
+    expect tab.texts(dates) == in_order
+    tab.click("Day")
+    expect tab.texts(dates) == in_order.reversed()
+    tab.click("Filter by Home")
+    tab.click(css("label", showing: "3C"))
+    expect tab.texts(dates) == ["Thu, Apr 1", "Fri, Mar 5"]
+  })
+}
+
 // ## Searching
 
 test "the search finds a booking by its day, hours, kind, note or warning" with test_tabs {

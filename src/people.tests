@@ -3,6 +3,7 @@ import server/scenarios { TestClient, anonymous, becomes_true, checkpoint, wait 
 import ./account { join_by_form, joined, mailed_code, signed_in }
 import ./homes { change_home, home_named, laid_out }
 import ./main { play }
+import ./moves { kitchen, work_of }
 import ./people
 import ./reset
 import ./roles { Role }
@@ -103,6 +104,50 @@ test "an invitation can come with a home, which is empty again if that's withdra
     manager.send(removing)
     expect manager.send(Server.people.invite("bo", "bo@example.com", :resident, home.id)) fails e
       and e.message == "That home has been removed."
+  })
+}
+
+test "inviting someone again replaces their name and role, and their home only if one is chosen"
+    with scenarios, test_tabs {
+  play(() => {
+    office = laid_out().open_tab("/people")
+    for (name, role, home, row) in [
+      ("Di", "resident", "3C", "D Di invited; di@example.com; 3C; Resident"),
+      ("Diana", "manager", "None", "D Diana invited; di@example.com; 3C; Manager"),
+      ("Diana", "manager", "1B", "D Diana invited; di@example.com; 1B; Manager"),
+    ] {
+      office.click("Invite someone")
+      office.type("Their name", name)
+      office.type("Their email", "di@example.com")
+      office.type("Their role", role)
+      office.type("Their home", home)
+      office.click("Invite")
+      expect row_of(office, "di") == row
+    }
+  })
+}
+
+// What the People screen shows for someone. Their name comes after its initial.
+fn row_of(office: BrowserTab, login: Str) -> Text {
+  row = "tbody tr:has([aria-label='Change {login}@example.com'])"
+  office.texts(css("{row} > :not(:last-child)")).join("; ")
+}
+
+test "someone who is disabled keeps their home and its work, and has them again once enabled"
+    with scenarios, test_tabs {
+  play(() => {
+    (manager, ann) = kitchen()
+    office = manager.open_tab("/people")
+    for label in ["Change ann@example.com", "Disable"] { office.click(label) }
+    expect ann.client.send(Server.account.me()) fails e and e.kind is :signed_out
+    expect row_of(office, "ann") == "a ann disabled; ann@example.com; 2A; Resident"
+    expect work_of(Resident { client: manager, home: ann.home })
+      == "8 drilling, 9 sanding, 10 sawing"
+
+    for label in ["Change ann@example.com", "Enable"] { office.click(label) }
+    expect row_of(office, "ann") == "a ann; ann@example.com; 2A; Resident"
+    expect signed_in("ann").open_tab("/").texts(css("#own .date"))
+      == ["Mon, Mar 8", "Tue, Mar 9", "Wed, Mar 10"]
   })
 }
 

@@ -202,6 +202,65 @@ test "the days of this week that have passed still count" with test_tabs {
   })
 }
 
+test "the form says that today can't be taken back, and its row can then only be edited"
+    with test_tabs {
+  play(() => {
+    ann = resident(laid_out(), "ann", "2A")
+    tab = ann.client.open_tab("/homes/{ann.home}/book")
+    hint = "Today has begun, so once it's booked only a manager can cancel it."
+    expect not tab.is_visible(hint)
+    tab.click("Mon, Mar 1")
+    expect tab.is_visible(hint)
+    tab.click("Book 1 day")
+    expect tab.texts(css("#own .date")) == ["Mon, Mar 1"] and tab.is_visible("Edit Mon, Mar 1")
+    expect tab.texts(css("#own button")) == ["Edit"] and tab.count(css("#own input")) == 0
+  })
+}
+
+test "chosen days that have passed, been booked or become quiet each say so, and can be dropped"
+    with test_tabs {
+  play(() => {
+    manager = laid_out()
+    (ann, al) = (resident(manager, "ann", "2A"), resident(manager, "al", "2A"))
+    tab = ann.client.open_tab("/homes/{ann.home}/book")
+    for label in ["Tue, Mar 2", "Thu, Mar 11", "Fri, Mar 12", "Mon, Mar 15"] { tab.click(label) }
+    book_march(al, [11])
+    change_rules(manager, rules => { rules.quiet_days = [:friday] })
+    move_clock(48h)
+    tab.reload()
+    expect tab.texts(css("form .alert")) == [
+      "Tue, Mar 2 has passed.",
+      "Thu, Mar 11 is booked now.",
+      "Fri, Mar 12 has become a quiet day.",
+    ]
+    expect tab.is_disabled("Book 4 days")
+
+    for label in ["Drop Tue, Mar 2", "Drop Thu, Mar 11", "Drop Fri, Mar 12", "Book 1 day"] {
+      tab.click(label)
+    }
+
+    expect tab.texts(css("#own .date")) == ["Thu, Mar 11", "Mon, Mar 15"]
+  })
+}
+
+test "a day that costs no neighbor anything is suggested first, once there's work to join"
+    with test_tabs {
+  play(() => {
+    manager = laid_out()
+    di = resident(manager, "di", "1A")
+    tab = di.client.open_tab("/homes/{di.home}/book")
+    nothing_to_join = "There's no other work that you could join in these weeks."
+    expect tab.is_visible(nothing_to_join)
+
+    book_march(resident(manager, "bo", "2B"), [10])
+    book_march(resident(manager, "cy", "1C"), [9])
+    expect becomes_true(5s, () => tab.texts(css(".suggestions b")) == ["Wed, Mar 10", "Tue, Mar 9"])
+    expect tab.texts(css(".suggestions small"))
+      == ["No extra noisy day for anyone", "Already noisy for 1B"]
+    expect not tab.is_visible(nothing_to_join)
+  })
+}
+
 test "a resident is told when someone else takes the room for a day that they've chosen"
     with test_tabs {
   play(() => {
