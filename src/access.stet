@@ -68,7 +68,7 @@ pub fn has_work(db: State, home_id: Str, day: Day) -> Bool {
 pub fn reason(db: State, user: User, home_id: Str, day: Day) -> Reason? {
   claim result == promises.reason_for(db, user, (home_id, day))
 
-  stored = try db.cancellations.get((home_id, day))
+  stored = try db.notices.get((home_id, day))
   notice = try stored.read(private_rows.read_as(home_id))
   is_theirs = lives_in(db, user, home_id) and notice.resident_ids.has(user.id)
   if is_manager(user) or is_theirs { notice.reason } else { none }
@@ -79,6 +79,6 @@ pub fn reason(db: State, user: User, home_id: Str, day: Day) -> Reason? {
 pub fn moved_to(db: State, home_id: Str, day: Day) -> Day? {
   claim result == promises.notice_at(db, (home_id, day))?.moved_to
 
-  stored = try db.cancellations.get((home_id, day))
+  stored = try db.notices.get((home_id, day))
   stored.read(private_rows.read_as(home_id))?.moved_to
 }

@@ -6,6 +6,7 @@ import ../share/days { Day, days_ahead }
 import ../share/work { Work }
 import ./access { Household }
 import ./noise
+import ./notices
 import ./promises
 import ./roles { Role }
 import ./rows { Booking }
@@ -73,30 +74,8 @@ export mutation book(
   for day in chosen { check_is_open(db, home_id, day, today) }
   booking = Booking(work, user.id, revision: tx.new_id())
   noise.reserve_all(edit db, home_id, chosen, chosen.map(_ => booking))
-  end_notices(edit db, home_id, chosen)
+  notices.end_for_days(edit db, home_id, chosen)
   db.count_work_change(home_id)
-}
-
-// A notice goes once its day has work again.
-pub fn end_notices(edit db: State, home_id: Str, booked: [Day]) {
-  claim ends_just(old db, db, home_id, booked)
-
-  for done, day in booked {
-    invariant ends_just(old db, db, home_id, booked[..done])
-
-    db.cancellations.remove((home_id, day))
-  }
-}
-
-spec fn ends_just(before: State, after: State, home_id: Str, booked: [Day]) -> Bool {
-  identical(after, State { ..before, cancellations: after.cancellations })
-    and every key: (Text, Day) {
-      if key.0 == home_id and booked.has(key.1) {
-        after.cancellations.row(key) is none
-      } else {
-        identical(after.cancellations.row(key), before.cancellations.row(key))
-      }
-    }
 }
 
 spec fn is_open(db: State, home_id: Str, day: Day, today: Day) -> Bool {

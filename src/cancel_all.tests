@@ -10,7 +10,8 @@ import ./account { joined }
 import ./bookings { LaterWork, book_march, seen_in_march, try_march }
 import ./building { change_rules }
 import ./calendar
-import ./cancellations { Notice }
+import ./cancellations
+import ./notices { ShownNotice }
 import ./homes { home_named, laid_out }
 import ./main { play }
 import ./moves { kitchen, try_moving, weeks_of_2b, work_of }
@@ -311,7 +312,7 @@ test "a single day is asked about by its date, and a manager's notice stays" wit
     tab.click("Cancel the work")
     expect tab.is_visible("You've canceled 1 day.") and tab.texts(css(".alert p")) == ["No power"]
     expect ann.client.send(Server.cancellations.notices(ann.home))
-      == [Notice { day: march(9), reason: "No power" }]
+      == [ShownNotice { day: march(9), reason: "No power" }]
   })
 }
 

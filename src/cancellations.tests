@@ -53,7 +53,7 @@ test "Cancel on the Bookings screen takes a reason and tells the home, even the 
     office.click("Cancel the day")
     wait(1m)
     expect ann.client.send(Server.cancellations.notices(ann.home))
-      == [Notice { day: march(8), reason: "The power will be off." }]
+      == [ShownNotice { day: march(8), reason: "The power will be off." }]
     for name in ["ann", "admin"] {
       expect since.outgoing_calls("MAIL {name}@example.com").size == 1
     }
@@ -234,7 +234,7 @@ test "a stopped day stays counted, its home is told, and it can't be changed or 
     since = checkpoint()
     (manager, ann) = stopped_at_noon()
     expect ann.client.send(Server.cancellations.notices(ann.home))
-      == [Notice { day: march(3), reason: "Stopped at noon" }]
+      == [ShownNotice { day: march(3), reason: "Stopped at noon" }]
     expect calendar_of(manager, "2B").noisy_this_week == 3
     expect try_march(resident(manager, "cy", "2C"), [4]).contains("2B more than 3 noisy days")
     expect ann.client.send(Server.bookings.upcoming(ann.home)).is_empty()
@@ -465,7 +465,7 @@ test "a new tenant sees the old notice with no reason, and later ones in full" w
     _ = manager.send(Server.people.set_home(id_of(manager, "ann"), Edit.of(some(ann.home), none)))
     dee = resident(manager, "dee", "2A")
     for client in [al.client, manager] {
-      expect client.send(reading) == [Notice { day: march(15), reason: rent }]
+      expect client.send(reading) == [ShownNotice { day: march(15), reason: rent }]
     }
 
     expect ann.client.send(reading) fails e and e.kind is :forbidden

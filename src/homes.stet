@@ -3,7 +3,7 @@ import calls { Edit, Seen }
 import unicode
 import extra/text_order
 import server/backend { Staff, Tx }
-import ../share/days { Day }
+import ./notices
 import ./promises
 import ./rows { Floor, Home, HomeName, Limit }
 import ./state { State }
@@ -90,14 +90,7 @@ export mutation remove(_: Staff, edit db: State, seen: Seen<ListedHome>) {
   put(edit db, id, Home { ..home, neighbors: [] })
   db.homes.remove(id)
   db.work_changes.remove(id)
-  for key in db.cancellations.all().under(id).keys() {
-    invariant every other: (Text, Day) {
-      identical(db.cancellations.row(other), (old db).cancellations.row(other))
-        or (db.cancellations.row(other) is none and other.0 == id)
-    }
-
-    db.cancellations.remove(key)
-  }
+  notices.end_for_home(edit db, id)
 }
 
 pub fn find(db: State, id: Str) -> Home {

@@ -1,16 +1,15 @@
 // Moving booked work to other days, in one step.
 import calls
 import server/backend { Tx, User }
-import server/private_rows { Private }
 import ../share/days { Day, days_ahead }
 import ./access { Household }
 import ./bookings { ChosenDays, Pick }
-import ./cancellation_mail
 import ./noise
+import ./notices
 import ./overview
 import ./promises
 import ./roles { Role }
-import ./rows { Booking, Cancellation, Reason }
+import ./rows { Booking, Reason }
 import ./state { State }
 
 pub type Picks = List<Pick> where 1 <= it.size <= days_ahead + 1, "Pick the work to move."
@@ -61,9 +60,7 @@ export mutation move(
   }
 
   claim if succeeds and is_resident {
-    every key: (Text, Day) {
-      (old db).cancellations.has(key) or not db.cancellations.has(key)
-    }
+    every key: (Text, Day) { (old db).notices.has(key) or not db.notices.has(key) }
   }
 
   household = access.household(db, user, home_id)
@@ -86,13 +83,12 @@ export mutation move(
 
   prove every day in old_days { day > today and promises.has_work(db, (home_id, day)) }
   relocate(edit db, household, old_days, new_days, today, tx.new_id())
-  bookings.end_notices(edit db, home_id, new_days)
+  notices.end_for_days(edit db, home_id, new_days)
   db.count_work_change(home_id)
 
   if access.lives_in(db, user, home_id) { return }
   why = reason else fail calls.invalid("Say why, in up to 200 characters.", field: "reason")
-  leave_notices(edit db, home_id, old_days, new_days, why)
-  cancellation_mail.queue(db, edit tx, home_id, none)
+  notices.tell_of_move(edit db, edit tx, home_id, old_days, new_days, why)
 }
 
 // Takes the jobs off their old days, and books them on the new ones as any booking would be.
@@ -166,22 +162,6 @@ fn relocate(
   proof noise.canceling_first_is_fair(old db, canceled, db, home_id, new_days)
   proof if promises.has_whole_walls(canceled) {
     noise.what_was_booked_fit(canceled, db, home_id, new_days)
-  }
-}
-
-// Each old day that's left without work says where its job went.
-fn leave_notices(edit db: State, home_id: Str, old_days: [Day], new_days: [Day], reason: Reason) {
-  proved require old_days.size == new_days.size
-  claim identical(db, State { ..old db, cancellations: db.cancellations })
-  claim promises.tells_just(old db, db, home_id, old_days, new_days, old_days.size, reason)
-
-  resident_ids = db.residents_of(home_id)
-  for done, day in old_days {
-    invariant promises.tells_just(old db, db, home_id, old_days, new_days, done, reason)
-
-    if new_days.has(day) { continue }
-    notice = Cancellation { reason, resident_ids, moved_to: new_days[done] }
-    db.cancellations.put((home_id, day), Private(home_id, notice))
   }
 }
 

@@ -9,7 +9,8 @@ import ../share/work { Note, Work }
 import ./bookings { book_march, seen_in_march }
 import ./building { change_rules }
 import ./calendar
-import ./cancellations { Notice }
+import ./cancellations
+import ./notices { ShownNotice }
 import ./homes { change_home, home_named, laid_out }
 import ./main { play }
 import ./people { Resident, id_of, resident }
@@ -351,8 +352,8 @@ test "each day that's left has a notice of its own job, until it has passed, and
 
     reading = Server.cancellations.notices(ann.home)
     expect ann.client.send(reading) == [
-      Notice { day: march(8), reason: water, moved_to: march(2) },
-      Notice { day: march(10), reason: water, moved_to: march(15) },
+      ShownNotice { day: march(8), reason: water, moved_to: march(2) },
+      ShownNotice { day: march(10), reason: water, moved_to: march(15) },
     ]
     move_clock(24h * 8)
     expect ann.client.send(reading).map(notice => notice.day) == [march(10)]

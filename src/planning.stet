@@ -40,7 +40,7 @@ export query for_home(
     today,
     quiet_days: db.building.quiet_days,
     booked: span.filter(day => access.has_work(db, home_id, day) and not gone.has(day)),
-    notice_days: span.filter(day => db.cancellations.has((home_id, day))),
+    notice_days: span.filter(day => db.notices.has((home_id, day))),
     neighbors: neighbors.sorted_by(neighbor => (Int(neighbor.side), neighbor.name[..])),
     left_out: span.filter(day => gone.has(day) and access.has_work(db, home_id, day)),
   }

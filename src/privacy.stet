@@ -8,11 +8,12 @@ import ../share/days { Day, WeekOffset }
 import ./account { Me }
 import ./bookings { CancelAllQuestion, OwnBooking }
 import ./calendar { Calendar }
-import ./cancellations { Notice }
+import ./cancellations
+import ./notices { ShownNotice }
 import ./planning
 import ../share/planner { Planner }
 import ./roles { Role }
-import ./rows { Cancellation, HomeName, UserName }
+import ./rows { Notice, HomeName, UserName }
 import ./state { State }
 
 // Every query that doesn't take `Staff`. Add a case for each new one.
@@ -29,7 +30,7 @@ type Reply =
   | calendar(Calendar)
   | upcoming(List<OwnBooking>)
   | cancel_all_question(CancelAllQuestion)
-  | notices(List<Notice>)
+  | notices(List<ShownNotice>)
   | planner(Planner)
   | refused(CallError)
   | failed(error.Error)
@@ -83,18 +84,18 @@ pub fn hides_notices(
   home_id: Text,
   query: Query,
   key: (Text, Day),
-  notice: Cancellation,
+  notice: Notice,
 ) -> ProofOnly<Bool> fails nothing {
   claim result
 
   if user.role >= Role.manager.rank() { return proof_only(true) }
   if query is :notices { return proof_only(true) }
-  if query is :planner(_) and db.residents.get(user.id) == key.0 and not db.cancellations.has(key) {
+  if query is :planner(_) and db.residents.get(user.id) == key.0 and not db.notices.has(key) {
     return proof_only(true)
   }
 
   before = reply_to(db, user, now, home_id, query)
-  db.cancellations.put(key, Private(key.0, notice))
+  db.notices.put(key, Private(key.0, notice))
   after = reply_to(db, user, now, home_id, query)
   proof_only(identical(before, after))
 }

@@ -5,7 +5,7 @@ import server/private_rows
 import ../share/days { Day }
 import ./noise
 import ./roles { Role }
-import ./rows { Booking, Cancellation, Reason }
+import ./rows { Booking, Notice, Reason }
 import ./state { State }
 
 // ## The weekly limit
@@ -234,6 +234,24 @@ pub proof fn fitting_is_bearable(db: State, home_id: Str, chosen: [Day]) {
   counting_is_right(db)
 }
 
+// ## Notices
+
+pub spec fn notice_at(db: State, key: (Text, Day)) -> Notice? {
+  row = try db.notices.row(key)
+  row.read(private_rows.read_as(key.0))
+}
+
+// A new notice lists just the people who live in its home as it's written.
+pub spec fn records_who_lived_there(before: State, after: State) -> Bool {
+  every key: (Text, Day) {
+    if before.notices.row(key) is none and notice_at(after, key) is some(notice) {
+      every user_id: Text {
+        notice.resident_ids.has(user_id) == (before.residents.row(user_id) == key.0)
+      }
+    }
+  }
+}
+
 // Of the first `count` old days, each that's left without work has a notice of where its job went,
 // for those who live there now. No other notice has changed.
 pub spec fn tells_just(
@@ -256,30 +274,12 @@ pub spec fn tells_just(
           notice.resident_ids.has(user_id) == (before.residents.row(user_id) == home_id)
         }
     } else {
-      identical(after.cancellations.row(key), before.cancellations.row(key))
+      identical(after.notices.row(key), before.notices.row(key))
     }
   }
 }
 
-// ## Reasons
-
-pub spec fn notice_at(db: State, key: (Text, Day)) -> Cancellation? {
-  row = try db.cancellations.row(key)
-  row.read(private_rows.read_as(key.0))
-}
-
-// A new notice lists just the people who live in its home as it's written.
-pub spec fn records_who_lived_there(before: State, after: State) -> Bool {
-  every key: (Text, Day) {
-    if before.cancellations.row(key) is none and notice_at(after, key) is some(notice) {
-      every user_id: Text {
-        notice.resident_ids.has(user_id) == (before.residents.row(user_id) == key.0)
-      }
-    }
-  }
-}
-
-// What this person may be told of why a day was canceled.
+// What this person may be told of a notice's reason.
 pub spec fn reason_for(db: State, user: User, key: (Text, Day)) -> Reason? {
   notice = try notice_at(db, key)
   if user.role >= Role.manager.rank()
@@ -332,7 +332,7 @@ pub spec fn has_work(db: State, key: (Text, Day)) -> Bool {
 // A notice is for a day that's free or stopped, and is kept where its home can read it.
 pub spec fn has_fitting_notices(db: State) -> Bool {
   every key: (Text, Day) {
-    if db.cancellations.row(key) is some(row) {
+    if db.notices.row(key) is some(row) {
       row.owner == key.0 and db.homes.row(key.0) is not none and not has_work(db, key)
     }
   }

@@ -6,10 +6,10 @@ import ./account_mail
 import ./bookings
 import ./building
 import ./calendar
-import ./cancellation_mail
 import ./cancellations
 import ./homes
 import ./moves
+import ./notice_mail
 import ./overview
 import ./people
 import ./planning
@@ -39,7 +39,7 @@ pub fn add(edit router: backend.Router) {
   backend.add_sign_out(edit router, database)
   router.background(() => account_mail.send_codes(database))
   router.background(() => account_mail.send_links(database))
-  router.background(() => cancellation_mail.send_queued())
+  router.background(() => notice_mail.send_queued())
 }
 
 // Says who sent each request.

@@ -87,7 +87,7 @@ pub type Reason = Text
   where not it.is_blank() and it.char_count() <= 200, "Say why, in up to 200 characters."
 
 // What a home is told when a manager cancels one of its days, or moves that day's work.
-pub data Cancellation {
+pub data Notice {
   reason: Reason,
   resident_ids: List<Text> = [],  // who lived there then, and so may read the reason
   moved_to: Day? = none,

@@ -45,7 +45,7 @@ pub fn stops_only_todays_work(before: State, after: State, now: Moment, is_manag
       or (is_manager
         and has_work(before, home_id, day)
         and day == before.building.today(now)
-        and after.cancellations.has((home_id, day)))
+        and after.notices.has((home_id, day)))
   })
 }
 
@@ -101,16 +101,16 @@ pub fn changes_only_own_request(
 // ## Notices
 
 // The notice has to be written in the same change, so one from an earlier time won't do.
-pub fn explains_cancellations(before: State, after: State, user_id: Str) -> Bool {
+pub fn gives_notice(before: State, after: State, user_id: Str) -> Bool {
   after.bookings.all_changes(before.bookings, (key, _, _) => {
     has_work(after, key.0, key.1)
       or before.residents.get(user_id) == key.0
-      or (after.cancellations.has(key) and not before.cancellations.has(key))
+      or (after.notices.has(key) and not before.notices.has(key))
   })
 }
 
 pub fn writes_only_true_notices(before: State, after: State, is_manager: Bool) -> Bool {
-  after.cancellations.all_changes(before.cancellations, (key, old_row, new_row) => {
+  after.notices.all_changes(before.notices, (key, old_row, new_row) => {
     old_row is not none
       or new_row is none
       or (is_manager and has_work(before, key.0, key.1) and not has_work(after, key.0, key.1))
@@ -118,8 +118,8 @@ pub fn writes_only_true_notices(before: State, after: State, is_manager: Bool) -
 }
 
 // A notice is never reworded. It can go once its day is over or booked again, or its home has gone.
-pub fn leaves_notices(before: State, after: State, now: Moment) -> Bool {
-  after.cancellations.all_changes(before.cancellations, ((home_id, day), old_row, new_row) => {
+pub fn keeps_notices(before: State, after: State, now: Moment) -> Bool {
+  after.notices.all_changes(before.notices, ((home_id, day), old_row, new_row) => {
     old_row is none
       or (new_row is none
         and (has_work(after, home_id, day)
@@ -162,8 +162,8 @@ pub fn homes_exist(before: State, after: State) -> Bool {
 }
 
 pub fn notices_fit(before: State, after: State) -> Bool {
-  State { homes, bookings, cancellations, .. } = after
-  cancellations.all_changes(before.cancellations, (key, _, row) => {
+  State { homes, bookings, notices: cancellations, .. } = after
+  cancellations.all_changes(before.notices, (key, _, row) => {
     row is none or (row?.owner == key.0 and homes.has(key.0) and not has_work(after, key.0, key.1))
   })
     and bookings.all_changes(

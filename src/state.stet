@@ -9,9 +9,7 @@ import ../share/days { Day }
 import ../share/work { Side }
 import ./promises
 import ./roles { Role }
-import ./rows {
-  Booking, Building, Cancellation, Home, HomeIndexes, HomeName, ResidentIndexes, UserName,
-}
+import ./rows { Booking, Building, Home, HomeIndexes, HomeName, Notice, ResidentIndexes, UserName }
 import ./rules
 
 pub type State {
@@ -27,14 +25,15 @@ pub type State {
 
   // By home id and day. Counting noise needs only the keys, and each row is private to its home.
   pub bookings: store.Table<(Text, Day), Private<Booking>> = store.Table(),
-  pub cancellations: store.Table<(Text, Day), Private<Cancellation>> = store.Table(),
+  pub notices: store.Table<(Text, Day), Private<Notice>> = store.Table(),
 
   // How many times each home's bookings have changed, by home id. A job's own revision goes with
   // it, so only this can tell that a day was booked and then canceled.
   pub work_changes: store.Table<Text, Int> = store.Table(),
 }
 
-pub State is store.Tables
+// The notices keep the name that they were first saved under.
+pub State is store.Tables { notices as "cancellations" }
 
 pub const database = saved_state.Database<State>.new()
 
@@ -65,7 +64,7 @@ pub State is saved_state.Stored {
       residents: _,
       requests: _,
       bookings: _,
-      cancellations: _,
+      notices: _,
       work_changes: _,
     } = after
 
@@ -133,16 +132,16 @@ pub State is saved_state.Stored {
     )
     proved require kept_requests
 
-    is_told = rules.explains_cancellations(before, after, tx.user_id)
+    is_told = rules.gives_notice(before, after, tx.user_id)
     tx.guard_rule("a home is told when someone else cancels or moves its work", is_told)
 
-    leaves_notices = rules.leaves_notices(before, after, tx.now)
-    tx.guard_rule("a notice stays as it was written for as long as it's needed", leaves_notices)
+    kept_notices = rules.keeps_notices(before, after, tx.now)
+    tx.guard_rule("a notice stays as it was written for as long as it's needed", kept_notices)
 
     // These proofs start from a valid State, which is all that `invariants` lets the server have.
     if not tx.skips_proof {
       proved require if promises.is_valid(before) { is_told }
-      proved require if promises.is_valid(before) { leaves_notices }
+      proved require if promises.is_valid(before) { kept_notices }
       proved require promises.records_who_lived_there(before, after)
 
       // `invariants` would refuse a change that broke this. Here it's proved that none does.

@@ -37,7 +37,7 @@ fn stop(edit current: State, home_id: Str, date: Int, work: Work = Work {}) {
 }
 
 fn tell(edit current: State, home_id: Str, date: Int, reason: Reason = "No power") {
-  current.cancellations.put((home_id, march(date)), Private(home_id, Cancellation { reason }))
+  current.notices.put((home_id, march(date)), Private(home_id, Notice { reason }))
 }
 
 // Returns whether the rules let `user_id` make this edit. It's counted as a change to every home's
@@ -251,7 +251,7 @@ test "a home is told when someone else cancels its day" {
 test "a notice from an earlier time doesn't tell a home of a new cancellation" {
   (before, after) =
     change(it => force(edit it, "A", 15), it => it.bookings.remove(("A", march(15))))
-  expect not rules.explains_cancellations(before, after, "max")
+  expect not rules.gives_notice(before, after, "max")
 }
 
 test "only a manager stops work, only on its own day, and only with a notice" {
@@ -277,8 +277,8 @@ test "stopped work isn't changed, and keeps its notice for the day" {
   (before, after) = change(stop_today, it => stop(edit it, "A", 3, Work { kind: :sanding }))
   expect not rules.stops_only_todays_work(before, after, now(), true)
 
-  (_, untold) = change(stop_today, it => it.cancellations.remove(("A", march(3))))
-  expect not rules.leaves_notices(before, untold, now())
+  (_, untold) = change(stop_today, it => it.notices.remove(("A", march(3))))
+  expect not rules.keeps_notices(before, untold, now())
 }
 
 test "replacing stopped work is booking it, so the day has to be open and its notice has to go" {
@@ -305,13 +305,13 @@ test "a notice is only written by a manager, as they cancel that day" {
 test "nobody rewords a notice, or erases one whose day is still to come" {
   (user_id, role) = each(("ann", 0), ("cy", 0), ("max", manager))
   expect not is_allowed(user_id, role, current => tell(edit current, "A", 15, "Never mind"))
-  expect not is_allowed(user_id, role, current => current.cancellations.remove(("A", march(15))))
-  expect is_allowed(user_id, role, current => current.cancellations.remove(("A", march(1))))
+  expect not is_allowed(user_id, role, current => current.notices.remove(("A", march(15))))
+  expect is_allowed(user_id, role, current => current.notices.remove(("A", march(1))))
 }
 
 test "nobody adds a reader to a notice" {
-  shared = Private("A", Cancellation { reason: "No power", resident_ids: ["cy"] })
-  expect not is_allowed("max", manager, it => it.cancellations.put(("A", march(15)), shared))
+  shared = Private("A", Notice { reason: "No power", resident_ids: ["cy"] })
+  expect not is_allowed("max", manager, it => it.notices.put(("A", march(15)), shared))
 }
 
 test "today's notice stays until the day is over, unless its home is removed" {
@@ -319,25 +319,25 @@ test "today's notice stays until the day is over, unless its home is removed" {
   (before, after) = change(
     it => tell(edit it, "B", 3),
     it => {
-      it.cancellations.remove(("B", march(3)))
+      it.notices.remove(("B", march(3)))
       if is_home_removed { it.homes.remove("B") }
     },
   )
-  expect rules.leaves_notices(before, after, now()) == is_home_removed
+  expect rules.keeps_notices(before, after, now()) == is_home_removed
 }
 
 test "booking a day again has to take its notice away" {
   expect not is_allowed("ann", current => force(edit current, "A", 15))
   expect is_allowed("ann", current => {
     force(edit current, "A", 15)
-    current.cancellations.remove(("A", march(15)))
+    current.notices.remove(("A", march(15)))
   })
 }
 
 test "a notice is kept where its home can read it, and goes with that home" {
   expect not is_allowed("max", manager, current => {
     current.bookings.remove(("A", march(4)))
-    current.cancellations.put(("A", march(4)), Private("C", Cancellation { reason: "No power" }))
+    current.notices.put(("A", march(4)), Private("C", Notice { reason: "No power" }))
   })
 
   (before, after) = each(

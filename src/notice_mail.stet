@@ -1,5 +1,5 @@
-// Mails a home's residents when a manager cancels or moves its work, since they may have builders
-// coming and no reason to open the app.
+// The mail that goes with a notice (src/notices.stet). Its readers may have builders coming, and no
+// reason to open the app.
 import error
 import json { Json }
 import logging
@@ -13,21 +13,30 @@ import ./access
 import ./mail_settings
 import ./state { database, State }
 
-// `day` is the one that was canceled. It's none for a move, which gets one mail for all its days.
-data Letter { user_id: Text, home_id: Text, day: Day? }
+// One reader's mail. It's saved while it waits, and a move's is saved as having no canceled day.
+data Letter { user_id: Text, home_id: Text, canceled_day: Day? }
 
-Letter is Json { is_saved = true }
+Letter is Json {
+  is_saved = true
+  canceled_day as "day"
+}
 
 data Letters {}
 
 Letters is jobs.Queue {
-  name = "cancellations"
+  name = "cancellations"  // Waiting mail is saved under this name, whatever it tells of.
   Value = Letter
 }
 
-pub fn queue(db: State, edit tx: Tx, home_id: Str, day: Day?) {
+pub fn queue_for_cancellation(db: State, edit tx: Tx, home_id: Str, day: Day) {
+  queue(db, edit tx, home_id, day)
+}
+
+pub fn queue_for_move(db: State, edit tx: Tx, home_id: Str) { queue(db, edit tx, home_id, none) }
+
+fn queue(db: State, edit tx: Tx, home_id: Str, canceled_day: Day?) {
   for user_id in db.residents_of(home_id) {
-    Letters {}.add(edit tx, user_id, Letter { user_id, home_id, day })
+    Letters {}.add(edit tx, user_id, Letter { user_id, home_id, canceled_day })
   }
 }
 
@@ -49,16 +58,16 @@ fn retry_given_up() {
 }
 
 fn send(job: jobs.Job<Letter>) {
-  Letter { user_id, home_id, day } = job.value
+  Letter { user_id, home_id, canceled_day } = job.value
   db = database.state()
   member = database.members().get(user_id) else return
 
   // They may have left, or booked the canceled day again, while this was waiting.
   if member.disabled or db.residents.get(user_id) != home_id { return }
-  if day is some(canceled) and not is_still_canceled(db, home_id, canceled) { return }
+  if canceled_day is some(day) and not is_still_canceled(db, home_id, day) { return }
 
   home = db.home_name(home_id)
-  (subject, news) = match day.map(days.label) {
+  (subject, news) = match canceled_day.map(days.label) {
     some(date) => (
       "Your noisy work on {date} has been canceled",
       "A manager has canceled the work in {home} on {date}.\n\nYour calendar says why:",
@@ -85,5 +94,5 @@ fn send(job: jobs.Job<Letter>) {
 
 // A notice of a move means that the day was booked again in between.
 fn is_still_canceled(db: State, home_id: Str, day: Day) -> Bool {
-  db.cancellations.has((home_id, day)) and access.moved_to(db, home_id, day) is none
+  db.notices.has((home_id, day)) and access.moved_to(db, home_id, day) is none
 }
