@@ -5,16 +5,19 @@ import server/scenarios { Reply, TestClient, anonymous, checkpoint }
 import server/two_worlds
 import ../share/days { march }
 import ../share/work { Work }
-import ./account { joined, mailed_code, signed_in }
-import ./bookings { LaterWork, book_march, seen_in_march }
-import ./cancel_all { asked_of }
-import ./homes { Details, ListedHome, change_home, home_named, laid_out }
-import ./main { play }
-import ./moves { picks_in_march }
-import ./people { Resident, id_of, invited, resident }
-import ./planning
-import ./cancellations
+import ./account
+import ./bookings { LaterWork }
 import ./calendar
+import ./cancellations
+import ./helpers {
+  Resident, asked_of, book_march, change_home, home_named, id_of, invited, joined, laid_out,
+  mailed_code, picks_in_march, resident, seen_in_march, signed_in,
+}
+import ./homes { Details, ListedHome }
+import ./main { play }
+import ./moves
+import ./people
+import ./planning
 import ./reset
 
 // This fails if a user can see or change what's another's, or use what's only for staff. It finds

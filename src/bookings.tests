@@ -2,26 +2,16 @@ import tasks
 import test_tabs { css }
 import server/scenarios { TestClient, anonymous, wait }
 import ../share/days { march }
-import ./account { joined }
-import ./building { change_rules }
-import ./homes { change_home, home_named, laid_out }
-import ./main { play }
-import ./people { Resident, resident }
-import ./races { Delay }
 import ./calendar
+import ./helpers {
+  book_march, change_home, change_rules, home_named, joined, laid_out, resident, seen_in_march,
+  try_march,
+}
+import ./homes
+import ./main { play }
+import ./races { Delay }
 
 with scenarios
-
-// Books these days of March for someone's own home.
-pub fn book_march(booker: Resident, dates: [Int], work: Work = Work {}) {
-  booker.client.send(Server.bookings.book(booker.home, dates.map(march), work))
-}
-
-// Returns why these days of March were refused, or "booked".
-pub fn try_march(booker: Resident, dates: [Int]) -> Text {
-  book_march(booker, dates) catch refusal { return copy refusal.message }
-  "booked"
-}
 
 test "days count against the home in between, whoever books them, and a shared day counts once" {
   play(() => {
@@ -110,10 +100,6 @@ test "only a home's own residents and the managers can book for it" {
 }
 
 // ## Changing and canceling
-
-pub fn seen_in_march(booker: Resident, date: Int, work: Work = Work {}) -> Seen<BookedDay> {
-  Seen.of(BookedDay { home_id: booker.home, day: march(date), work })
-}
 
 test "a canceled day makes room, unless another job still has it" {
   play(() => {

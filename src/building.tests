@@ -1,21 +1,15 @@
 import test_tabs { css }
-import server/scenarios { TestClient, kill, move_clock, start, wait }
+import server/scenarios { kill, move_clock, start, wait }
 import ../share/days { march }
-import ./account { joined, signed_in }
-import ./bookings { book_march, seen_in_march, try_march }
-import ./homes { home_named, laid_out }
-import ./main { play }
-import ./people { resident }
-import ./cancellations
-import ./planning
+import ./bookings
 import ./calendar
-
-pub fn change_rules(manager: TestClient, change: fn(edit Settings)) {
-  saved = manager.send(Server.building.settings())
-  var changed = copy saved
-  change(edit changed)
-  _ = manager.send(Server.building.change_settings(Edit.of(saved, changed)))
+import ./cancellations
+import ./helpers {
+  book_march, change_rules, home_named, joined, laid_out, resident, seen_in_march, signed_in,
+  try_march,
 }
+import ./main { play }
+import ./planning
 
 test "a manager sets the house rules, and they last through a restart" with scenarios, test_tabs {
   play(() => {

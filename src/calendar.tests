@@ -1,12 +1,12 @@
 import calls
 import test_tabs { css }
 import server/scenarios { anonymous, becomes_true, move_clock, wait }
-import ./account { joined }
-import ./bookings { book_march, try_march }
-import ./cancellations { stopped_at_noon }
-import ./homes { change_home, laid_out }
+import ./bookings
+import ./helpers {
+  Resident, book_march, change_home, id_of, joined, laid_out, resident, stopped_at_noon, try_march,
+}
 import ./main { play }
-import ./people { Resident, id_of, resident }
+import ./people
 
 with scenarios
 

@@ -6,40 +6,23 @@ import server/scenarios {
 }
 import ../share/days { march }
 import ../share/work { Work }
-import ./account { joined }
-import ./bookings { LaterWork, book_march, seen_in_march, try_march }
-import ./building { change_rules }
+import ./bookings { LaterWork }
 import ./calendar
 import ./cancellations
-import ./notices { ShownNotice }
-import ./homes { home_named, laid_out }
+import ./helpers {
+  Resident, asked_of, book_march, change_rules, home_named, id_of, joined, kitchen, laid_out,
+  resident, seen_in_march, try_agreeing, try_march, try_moving, weeks_of_2b, work_of,
+}
 import ./main { play }
-import ./moves { kitchen, try_moving, weeks_of_2b, work_of }
-import ./people { Resident, id_of, resident }
+import ./notices { ShownNotice }
+import ./page_helpers { fits_a_phone }
+import ./people
 
 with scenarios
 
 const sanding = Work { kind: :sanding }
 const whole_kitchen = "8 drilling, 9 sanding, 10 sawing"
 const has_changed = "The work has changed since you were asked, so nothing was canceled."
-
-// What someone would be asked to agree to now.
-pub fn asked_of(owner: Resident) -> Seen<LaterWork> {
-  Seen.of(owner.client.send(Server.bookings.cancel_all_question(owner.home)).later)
-}
-
-// Returns why it was refused, or "canceled". A refusal has to leave every job as it was, and the
-// notices stay either way.
-fn try_agreeing(caller: Resident, asked: Seen<LaterWork>) -> Text {
-  (jobs, notices) = (stored_rows("bookings"), stored_rows("cancellations"))
-  caller.client.send(Server.bookings.cancel_all(asked)) catch refusal {
-    expect stored_rows("bookings") == jobs and stored_rows("cancellations") == notices
-    return copy refusal.message
-  }
-
-  expect stored_rows("cancellations") == notices
-  "canceled"
-}
 
 test "the room is free for others at once, and another home's job on the same day stands" {
   play(() => {
@@ -342,11 +325,6 @@ test "it goes through once and says so, whatever the network does" with test_tab
     wait(45s)
     expect work_of(ann) == "8 drilling" and not tab.is_visible(has_changed)
   })
-}
-
-fn fits_a_phone(tab: BrowserTab, parts: Str) -> Bool {
-  boxes = tab.bounding_boxes(css(parts))
-  not boxes.is_empty() and boxes.all(box => box.x >= 0.0 and box.x + box.width <= 360.0)
 }
 
 test "all 180 days are canceled with one question on a phone, with nothing off the side"

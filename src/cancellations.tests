@@ -1,17 +1,20 @@
 import calls { Edit }
 import test_tabs { css }
 import server/scenarios {
-  TestClient, becomes_true, checkpoint, kill, move_clock, set_peer, start, stored_rows, wait,
+  becomes_true, checkpoint, kill, move_clock, set_peer, start, stored_rows, wait,
 }
 import ../share/days { march }
 import ../share/work { Work }
-import ./bookings { book_march, seen_in_march, try_march }
-import ./building { change_rules }
-import ./homes { home_named, laid_out }
+import ./bookings
+import ./calendar
+import ./helpers {
+  Resident, book_march, calendar_of, change_rules, home_named, id_of, laid_out, resident,
+  seen_in_march, stopped_at_noon, try_march, water,
+}
+import ./homes
 import ./main { play }
-import ./people { Resident, id_of, resident }
-import ./calendar { Calendar }
 import ./overview
+import ./people
 
 with scenarios
 
@@ -213,20 +216,6 @@ test "stopping today's work doesn't give the neighbors another noisy day" {
     expect bo.client.send(Server.calendar.of_home(bo.home, 0)).noisy_this_week == 1
     expect try_march(cy, [6]).starts_with("Sat, Mar 6 would give 2B more than 1 noisy day")
   })
-}
-
-fn calendar_of(manager: TestClient, name: Str) -> Calendar {
-  manager.send(Server.calendar.of_home(home_named(manager, name).id, 0))
-}
-
-// Ann has booked March 1 to 3 for 2A, and a manager has just stopped the 3rd. Returns them both.
-pub fn stopped_at_noon() -> (TestClient, Resident) {
-  manager = laid_out()
-  ann = resident(manager, "ann", "2A")
-  book_march(ann, [1, 2, 3])
-  move_clock(51h)
-  manager.send(Server.cancellations.overrule(seen_in_march(ann, 3), "Stopped at noon"))
-  (manager, ann)
 }
 
 test "a stopped day stays counted, its home is told, and it can't be changed or canceled again" {
@@ -455,7 +444,7 @@ test "a reason is sent to just the managers, and those who live there and did wh
 }
 
 test "a new tenant sees the old notice with no reason, and later ones in full" with test_tabs {
-  (rent, water) = ("Ann is behind with the rent", "The water is off")
+  rent = "Ann is behind with the rent"
   play(() => {
     manager = laid_out()
     (ann, al) = (resident(manager, "ann", "2A"), resident(manager, "al", "2A"))

@@ -1,32 +1,10 @@
 import test_tabs { BrowserTab, css, role }
 import server/scenarios { TestClient, anonymous, wait }
-import ./account { joined, signed_in }
-import ./bookings { book_march, try_march }
+import ./helpers {
+  book_march, change_home, home_named, invited, joined, laid_out, resident, signed_in, try_march,
+}
 import ./main { play }
-import ./people { invited, resident }
-
-// Lays out the building that most scenes use, and returns its manager.
-//
-//     3A 3B 3C
-//     2A 2B 2C
-//     1A 1B 1C
-pub fn laid_out() -> TestClient {
-  manager = signed_in("admin")
-  manager.send(Server.homes.lay_out(3, 3))
-  manager
-}
-
-pub fn home_named(manager: TestClient, name: Str) -> ListedHome {
-  listed = manager.send(Server.homes.list())
-  copy (listed.first_where(home => home.details.name == name) else panic("no such home"))
-}
-
-pub fn change_home(manager: TestClient, name: Str, make_edit: fn(edit Details)) {
-  home = home_named(manager, name)
-  var changed = copy home.details
-  make_edit(edit changed)
-  _ = manager.send(Server.homes.change(home.id, Edit.of(home.details, changed)))
-}
+import ./people
 
 fn adjoining(manager: TestClient, name: Str) -> Text {
   ids = copy home_named(manager, name).details.neighbors

@@ -1,19 +1,17 @@
 // A plain model of the building, written from SPEC.md and NOTES.md with none of the app's code, and
 // a test that takes the same steps in the model and on the server.
-import calls { Edit, Seen }
+import calls { Seen }
 import server/scenarios { TestClient, kill, move_clock, start }
 import ../share/days { Day, Weekday, march }
 import ../share/work { Work }
-import ./account { signed_in }
 import ./bookings { BookedDay, Pick }
-import ./building { change_rules }
 import ./calendar
 import ./cancellations
-import ./homes { change_home }
+import ./helpers { Resident, change_home, change_rules, picks_in_march, resident, signed_in }
+import ./homes
 import ./main { play }
-import ./moves { picks_in_march }
+import ./moves
 import ./overview
-import ./people { Resident, resident }
 import ./planning
 import ./rows { Limit }
 

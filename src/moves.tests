@@ -6,67 +6,21 @@ import server/scenarios {
 }
 import ../share/days { march }
 import ../share/work { Note, Work }
-import ./bookings { book_march, seen_in_march }
-import ./building { change_rules }
+import ./bookings
 import ./calendar
 import ./cancellations
-import ./notices { ShownNotice }
-import ./homes { change_home, home_named, laid_out }
+import ./helpers {
+  Resident, book_march, change_home, change_rules, drilling, id_of, kitchen, laid_out,
+  picks_in_march, resident, seen_in_march, try_moving, try_picks, water, weeks_of_2b, work_of,
+}
 import ./main { play }
-import ./people { Resident, id_of, resident }
-import ./planning { press_all_while_saving, try_pressing }
+import ./notices { ShownNotice }
+import ./page_helpers { captions, choose, press_all_while_saving, try_pressing }
+import ./people
+import ./planning
 import ./rows { Limit }
 
 with scenarios
-
-pub const drilling = Work { hours: :morning, note: "Tiles off" }
-
-// Ann has booked 2A's kitchen for March 8 to 10. Returns a manager and her.
-pub fn kitchen() -> (TestClient, Resident) {
-  manager = laid_out()
-  ann = resident(manager, "ann", "2A")
-  book_march(ann, [8], drilling)
-  book_march(ann, [9], Work { kind: :sanding })
-  book_march(ann, [10], Work { kind: :sawing })
-  (manager, ann)
-}
-
-// Picks these days of March as they are now. A day that isn't offered gets a made-up pick.
-pub fn picks_in_march(mover: Resident, dates: [Int]) -> List<Pick> {
-  offered = mover.client.send(Server.bookings.upcoming(mover.home)).filter_map(own => own.pick)
-  dates.map(date => {
-    offered.first_where(it => it.day == march(date)) else Pick { day: march(date), revision: "" }
-  })
-}
-
-// Returns why the move was refused, or "moved". A refusal has to leave everything as it was.
-fn try_picks(mover: Resident, picked: [Pick], dates: [Int], reason: Reason? = none) -> Text {
-  before = (stored_rows("bookings"), stored_rows("cancellations"))
-  moving = Server.moves.move(mover.home, picked.list(), dates.map(march), reason)
-  mover.client.send(moving) catch refusal {
-    expect (stored_rows("bookings"), stored_rows("cancellations")) == before
-    return copy refusal.message
-  }
-
-  "moved"
-}
-
-pub fn try_moving(mover: Resident, from: [Int], to: [Int], reason: Reason? = none) -> Text {
-  try_picks(mover, picks_in_march(mover, from), to, reason: reason)
-}
-
-// A home's coming work, such as "8 drilling, 9 sanding".
-pub fn work_of(owner: Resident) -> Text {
-  owner.client.send(Server.bookings.upcoming(owner.home))
-    .map(own => "{own.booked.day - march(1) + 1} {own.booked.work.kind.name}")
-    .join(", ")
-}
-
-// How many noisy days 2B has in each of the three weeks from March 1.
-pub fn weeks_of_2b(manager: TestClient) -> List<Int> {
-  shown = manager.send(Server.calendar.of_home(home_named(manager, "2B").id, 0))
-  shown.weeks[..3].map(week => week.noisy_days)
-}
 
 test "a partner moves the kitchen a day later, and each job keeps its details and its booker" {
   is_restarted = each(false, true)
@@ -306,8 +260,6 @@ test "the planner leaves out no day that has begun, and nobody else's work" {
 
 // ## A manager's move
 
-pub const water: Reason = "The water is off on Monday"
-
 test "a manager has to say why, and the home is told once, until it has work on that day again"
     with test_tabs {
   play(() => {
@@ -443,15 +395,7 @@ fn start_moving(client: TestClient, home_id: Str, dates: [Int]) -> BrowserTab {
   tab
 }
 
-fn choose(tab: BrowserTab, dates: [Int]) {
-  for date in dates { tab.click(days.label(march(date))) }
-}
-
 fn pairs(tab: BrowserTab) -> List<Text> { tab.texts(css(".pairs b")) }
-
-fn captions(tab: BrowserTab, dates: [Int]) -> List<Text> {
-  dates.map(date => tab.texts(css("#verdict-{march(date)}")).join(""))
-}
 
 test "a resident picks work, sees the planner without it, checks the pairs, and moves it"
     with test_tabs {

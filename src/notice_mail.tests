@@ -2,16 +2,15 @@ import calls { Edit }
 import net
 import server/saved_state
 import server/scenarios {
-  Behavior, Checkpoint, TestClient, checkpoint, kill, set_peer, set_peer_behavior, start, wait,
-  listen_at, write, PeerResponse,
+  Behavior, Checkpoint, PeerResponse, TestClient, checkpoint, kill, listen_at, set_peer,
+  set_peer_behavior, start, wait, write,
 }
-import ./account { joined }
-import ./bookings { book_march, seen_in_march }
 import ./cancellations
-import ./homes { laid_out }
+import ./helpers {
+  Resident, book_march, id_of, joined, laid_out, resident, seen_in_march, try_moving,
+}
 import ./main { play, scene_settings }
-import ./moves { try_moving }
-import ./people { Resident, id_of, resident }
+import ./people
 
 with scenarios
 

@@ -1,12 +1,9 @@
 import test_tabs { css }
 import server/scenarios { TestClient, becomes_true, wait }
 import ../share/work { Work }
-import ./bookings { book_march }
-import ./building { change_rules }
-import ./homes { change_home, home_named, laid_out }
+import ./helpers { book_march, change_home, change_rules, home_named, kitchen, laid_out, resident }
 import ./main { play }
-import ./moves { kitchen }
-import ./people { check_rows_are_found, resident, search }
+import ./page_helpers { check_rows_are_found, search }
 
 with scenarios
 

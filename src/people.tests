@@ -1,35 +1,16 @@
 import test_tabs { BrowserTab, css, open_tab }
-import server/scenarios { TestClient, anonymous, becomes_true, checkpoint, wait }
-import ./account { join_by_form, joined, mailed_code, signed_in }
-import ./homes { change_home, home_named, laid_out }
+import server/scenarios { anonymous, becomes_true, checkpoint, wait }
+import ./account
+import ./helpers {
+  Resident, change_home, home_named, id_of, invited, joined, kitchen, laid_out, mailed_code,
+  resident, signed_in, work_of,
+}
+import ./homes
 import ./main { play }
-import ./moves { kitchen, work_of }
+import ./page_helpers { check_rows_are_found, join_by_form, search }
 import ./people
 import ./reset
 import ./roles { Role }
-
-// Returns someone whom the admin has invited, and their account's id.
-pub fn invited(name: Str, role: Role = :resident) -> (TestClient, Text) {
-  (admin, since) = (signed_in("admin"), checkpoint())
-  admin.send(Server.people.invite(name, "{name}@example.com", role))
-  anonymous().send(Server.reset.set_password(mailed_code(name, since), "a-password"))
-  (signed_in(name), id_of(admin, name))
-}
-
-// Someone who is signed in, and the id of their home.
-pub data Resident { client: TestClient, home: Text }
-
-// Has someone join, and gives them the home with this name.
-pub fn resident(manager: TestClient, name: Str, home_name: Str) -> Resident {
-  (client, home) = (joined(name), home_named(manager, home_name).id)
-  _ = manager.send(Server.people.set_home(id_of(manager, name), Edit.of(none, some(home))))
-  Resident { client, home }
-}
-
-pub fn id_of(staff: TestClient, name: Str) -> Text {
-  everyone = staff.send(Server.people.list())
-  copy (everyone.first_where(it => it.email == "{name}@example.com") else panic("not listed")).id
-}
 
 test "an admin invites someone as a manager, demotes them, and disables them"
     with scenarios, test_tabs {
@@ -254,30 +235,6 @@ test "disabling a newcomer ends their request, and nobody else's" with scenarios
 }
 
 // ## Searching
-
-// Searches the screen's table, and returns one column of the rows that are found.
-pub fn search(tab: BrowserTab, words: Str, column: Int) -> List<Text> {
-  tab.type(css("input[type=search]"), words)
-  wait(1s)
-  tab.texts(css("tbody tr:has(button) > :nth-child({column})"))
-}
-
-// Reads each row off the screen, apart from its initials and its last cell, which has the buttons.
-// All of those words have to find it, and so does each cell.
-pub fn check_rows_are_found(tab: BrowserTab, count: Int) {
-  rows = tab.texts(css("tbody tr"))
-  expect rows.size == count
-  for i, row in rows {
-    _ = search(tab, "", column: 1)
-    place = "tbody tr:nth-child({i + 1})"
-    var cells = tab.texts(css("{place} > :not(:last-child)"))
-    cells[0] = Text(cells[0][tab.texts(css("{place} .avatar")).join("").size..])
-    for words in cells + [cells.join(" ")] {
-      _ = search(tab, words, column: 1)
-      expect tab.texts(css("tbody tr")).has(row)
-    }
-  }
-}
 
 test "whatever a person's row shows finds it" with scenarios, test_tabs {
   play(() => {

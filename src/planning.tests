@@ -1,13 +1,12 @@
-import test_server
 import test_tabs { BrowserTab, css }
 import server/scenarios { becomes_true, kill, move_clock, set_disk_fault, start, wait }
 import ../share/days { march }
 import ../share/work { Work }
-import ./bookings { book_march }
-import ./building { change_rules }
-import ./homes { laid_out }
+import ./bookings
+import ./helpers { Resident, book_march, change_rules, laid_out, resident }
+import ./homes
 import ./main { play }
-import ./people { Resident, resident }
+import ./page_helpers { press_all_while_saving, try_pressing }
 
 with scenarios
 
@@ -302,11 +301,6 @@ test "a booking goes through once, whatever the network does" with test_tabs {
 
 // ## While a booking is being saved
 
-// A button that's disabled takes no press.
-pub fn try_pressing(tab: BrowserTab, target: Str) {
-  if not tab.is_disabled(target) { tab.click(target) }
-}
-
 // Returns Ann's planner with March 15 and 16 chosen, and Cy, who lives on the other side of 2B.
 fn two_days_chosen() -> (BrowserTab, Resident) {
   manager = laid_out()
@@ -344,35 +338,6 @@ test "once a slow booking is refused, its days are still chosen and can be chang
 
     expect tab.texts(css("#own .date")) == ["Wed, Mar 17"]
   })
-}
-
-// Presses a button that saves, and then every control on that screen, whatever it is, checking that
-// `shown` never changes. It does so again after half a minute, when a busy form's own buttons come
-// back. The save then succeeds or fails.
-pub fn press_all_while_saving(tab: BrowserTab, button: Str, is_saved: Bool, shown: fn() -> Text) {
-  (before, always) = (shown(), test_server.every_time)
-  tab.set_network(
-    if is_saved { :lost_reply(always) } else { :lost_request(always) },
-    only: "/_calls/",
-  )
-  tab.click(button)
-  for _ in 0..2 {
-    tab.focus("Sign out")
-    for _ in 0..tab.count(css("main :is(a, button, input, select)")) {
-      tab.press("tab")
-      if tab.count(css("main :focus")) == 0 { break }
-      tab.press(if tab.count(css("[type=checkbox]:focus")) == 1 { "space" } else { "enter" })
-      expect shown() == before
-    }
-
-    // This one is in the header, and leads to the screen that it's on.
-    if tab.count(css("nav [aria-current]")) == 1 { tab.click(css("nav [aria-current]")) }
-    expect shown() == before
-    wait(40s)
-  }
-
-  tab.set_network(:ok)
-  wait(1m)
 }
 
 test "whatever is pressed meanwhile, a booking is saved as it was shown, or fails and stays so"

@@ -5,15 +5,15 @@ import tasks
 import server/scenarios { TestClient, move_clock, wait }
 import ../share/days { march }
 import ../share/work { Work }
-import ./building { change_rules }
-import ./cancel_all { asked_of }
+import ./bookings
+import ./calendar
+import ./cancellations
+import ./helpers {
+  asked_of, book_march, change_rules, kitchen, picks_in_march, resident, weeks_of_2b, work_of,
+}
 import ./main { play }
 import ./model { Block, Job, Model, Place, is_accepted, names, small_block }
-import ./moves { kitchen, picks_in_march, weeks_of_2b, work_of }
-import ./people { resident }
-import ./bookings { book_march }
-import ./cancellations
-import ./calendar
+import ./moves
 
 with scenarios
 
