@@ -1,11 +1,10 @@
 import tasks
 import test_tabs { css }
-import server/scenarios { TestClient, anonymous, wait }
+import server/scenarios { anonymous, wait }
 import ../share/days { march }
-import ./calendar
 import ./helpers {
-  book_march, change_home, change_rules, home_named, joined, laid_out, resident, seen_in_march,
-  try_march,
+  book_march, calendar_of, change_home, change_rules, home_named, joined, laid_out, resident,
+  seen_in_march, try_march,
 }
 import ./homes
 import ./main { play }
@@ -162,10 +161,6 @@ test "someone edits and cancels the days that their partner booked" with test_ta
 
 // ## At the same moment
 
-fn noisy_this_week(manager: TestClient, name: Str) -> Int {
-  manager.send(Server.calendar.of_home(home_named(manager, name).id, 0)).noisy_this_week
-}
-
 test "four neighbors of one home book four days at once, and exactly three get theirs" (
   delays: [Delay; 4],
 ) {
@@ -182,7 +177,7 @@ test "four neighbors of one home book four days at once, and exactly three get t
     })
 
     expect replies.map(reply => reply.status()).sorted() == [200, 200, 200, 400]
-    expect noisy_this_week(manager, "2B") == 3
+    expect calendar_of(manager, "2B").noisy_this_week == 3
   })
 }
 
@@ -202,7 +197,7 @@ test "two neighbors who race for a home's last day both get it if it's the same 
     })
 
     expect replies.all(reply => reply.status() == 200)
-    expect noisy_this_week(manager, "2B") == 3
+    expect calendar_of(manager, "2B").noisy_this_week == 3
   })
 }
 
@@ -214,10 +209,10 @@ test "a booking is saved whole and once, even if the server crashes or its disk 
     same_call = ann.client.with_header("idempotency-key", "kitchen")
     booking = Server.bookings.book(ann.home, [march(2), march(3)], Work {})
     reply = simulate(() => same_call.post_call(booking))
-    saved = noisy_this_week(manager, "2B")
+    saved = calendar_of(manager, "2B").noisy_this_week
     expect saved == 2 or (saved == 0 and reply.end is not :status(200))
 
     same_call.send(booking)
-    expect noisy_this_week(manager, "2B") == 2
+    expect calendar_of(manager, "2B").noisy_this_week == 2
   })
 }

@@ -7,11 +7,10 @@ import server/scenarios {
 import ../share/days { march }
 import ../share/work { Work }
 import ./bookings { LaterWork }
-import ./calendar
 import ./cancellations
 import ./helpers {
-  Resident, asked_of, book_march, change_rules, home_named, id_of, joined, kitchen, laid_out,
-  resident, seen_in_march, try_agreeing, try_march, try_moving, weeks_of_2b, work_of,
+  Resident, asked_of, book_march, change_rules, id_of, joined, kitchen, laid_out, noisy_weeks,
+  notices_of, resident, seen_in_march, stored_notices, try_agreeing, try_march, try_moving, work_of,
 }
 import ./main { play }
 import ./notices { ShownNotice }
@@ -32,8 +31,7 @@ test "the room is free for others at once, and another home's job on the same da
     expect try_march(cy, [11]).starts_with("Thu, Mar 11 would give 2B more than 3")
     expect try_agreeing(ann, asked_of(ann)) == "canceled"
 
-    below = manager.send(Server.calendar.of_home(home_named(manager, "1A").id, 0))
-    expect below.weeks[1].noisy_days == 0 and weeks_of_2b(manager) == [0, 1, 0]
+    expect noisy_weeks(manager, "1A")[1] == 0 and noisy_weeks(manager, "2B") == [0, 1, 0]
     expect try_march(cy, [11, 12]) == "booked"
     expect work_of(ann) == "" and work_of(cy) == "8 drilling, 11 drilling, 12 drilling"
   })
@@ -80,7 +78,7 @@ test "another home's work, an empty edit, a restart or a new day doesn't stop it
     start([])
     move_clock(24h)
     expect try_agreeing(ann, asked) == "canceled" and work_of(ann) == ""
-    expect weeks_of_2b(manager) == [1, 0, 0]
+    expect noisy_weeks(manager, "2B") == [1, 0, 0]
   })
 }
 
@@ -104,7 +102,7 @@ test "today's work stays counted, and nothing goes if a day begins before the an
     move_clock(15h)
     expect try_agreeing(ann, asked) == "Tue, Mar 2 has already begun, so nothing was canceled."
     expect try_agreeing(ann, asked_of(ann)) == "canceled"
-    expect work_of(ann) == "2 drilling" and weeks_of_2b(manager) == [2, 0, 0]
+    expect work_of(ann) == "2 drilling" and noisy_weeks(manager, "2B") == [2, 0, 0]
   })
 }
 
@@ -193,7 +191,7 @@ test "a partner declines and then agrees, and every job goes, ticked or not and 
     expect next_door.texts(css(".stats dd")) == ["Quiet", "0 of 3", "None booked"]
 
     wait(1m)
-    expect stored_rows("cancellations").is_empty() and since.outgoing_calls("MAIL").is_empty()
+    expect stored_notices().is_empty() and since.outgoing_calls("MAIL").is_empty()
     kill()
     start([])
     expect work_of(ann) == "" and stored_rows("bookings").is_empty()
@@ -280,7 +278,7 @@ test "a manager only has the button in the home that they live in, and gives no 
     expect not tab.is_visible("Reason")
     tab.click("Cancel the work")
     expect tab.is_visible("You've canceled 3 days.") and work_of(ann) == ""
-    expect stored_rows("cancellations").is_empty()
+    expect stored_notices().is_empty()
   })
 }
 
@@ -294,8 +292,7 @@ test "a single day is asked about by its date, and a manager's notice stays" wit
     expect ask(tab) == "Cancel Mon, Mar 8?"
     tab.click("Cancel the work")
     expect tab.is_visible("You've canceled 1 day.") and tab.texts(css(".alert p")) == ["No power"]
-    expect ann.client.send(Server.cancellations.notices(ann.home))
-      == [ShownNotice { day: march(9), reason: "No power" }]
+    expect notices_of(ann) == [ShownNotice { day: march(9), reason: "No power" }]
   })
 }
 

@@ -8,8 +8,8 @@ import ../share/work { Work }
 import ./bookings
 import ./calendar
 import ./helpers {
-  Resident, book_march, calendar_of, change_rules, home_named, id_of, laid_out, resident,
-  seen_in_march, stopped_at_noon, try_march, water,
+  Resident, book_march, calendar_of, change_rules, home_named, id_of, laid_out, notices_of,
+  resident, seen_in_march, stopped_at_noon, stored_notices, try_march, water,
 }
 import ./homes
 import ./main { play }
@@ -55,8 +55,7 @@ test "Cancel on the Bookings screen takes a reason and tells the home, even the 
     office.type("Reason", "The power will be off.")
     office.click("Cancel the day")
     wait(1m)
-    expect ann.client.send(Server.cancellations.notices(ann.home))
-      == [ShownNotice { day: march(8), reason: "The power will be off." }]
+    expect notices_of(ann) == [ShownNotice { day: march(8), reason: "The power will be off." }]
     for name in ["ann", "admin"] {
       expect since.outgoing_calls("MAIL {name}@example.com").size == 1
     }
@@ -183,9 +182,9 @@ test "a home whose only day was canceled can be removed, and its notice goes wit
     manager.send(Server.bookings.book(home.id, [march(3)], Work {}))
     booked = BookedDay { home_id: home.id, day: march(3), work: Work {} }
     manager.send(Server.cancellations.overrule(Seen.of(booked), "No"))
-    expect stored_rows("cancellations").size == 1
+    expect stored_notices().size == 1
     manager.send(Server.homes.remove(Seen.of(home)))
-    expect stored_rows("cancellations").is_empty() and stored_rows("work_changes").is_empty()
+    expect stored_notices().is_empty() and stored_rows("work_changes").is_empty()
   })
 }
 
@@ -222,8 +221,7 @@ test "a stopped day stays counted, its home is told, and it can't be changed or 
   play(() => {
     since = checkpoint()
     (manager, ann) = stopped_at_noon()
-    expect ann.client.send(Server.cancellations.notices(ann.home))
-      == [ShownNotice { day: march(3), reason: "Stopped at noon" }]
+    expect notices_of(ann) == [ShownNotice { day: march(3), reason: "Stopped at noon" }]
     expect calendar_of(manager, "2B").noisy_this_week == 3
     expect try_march(resident(manager, "cy", "2C"), [4]).contains("2B more than 3 noisy days")
     expect ann.client.send(Server.bookings.upcoming(ann.home)).is_empty()
@@ -260,7 +258,7 @@ test "booking a stopped day again replaces its job, and counts once" {
   play(() => {
     (manager, ann) = stopped_at_noon()
     book_march(ann, [3], work)
-    expect ann.client.send(Server.cancellations.notices(ann.home)).is_empty()
+    expect notices_of(ann).is_empty()
     shown = calendar_of(manager, "2B")
     expect shown.noisy_this_week == 3
     expect shown.heard_today.map(job => (job.home, job.work, job.is_stopped))

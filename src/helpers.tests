@@ -1,9 +1,9 @@
 // What the scenes share for setting up, calling the server and reading back what it has. Those for
 // a page are in page_helpers.tests, and `play` is in main.tests.
-import calls { Edit, Seen }
+import calls { Edit, ExportCall, Seen }
 import server/scenarios {
-  Checkpoint, Reply, TestClient, anonymous, as_user, becomes_true, checkpoint, last_as_reply,
-  move_clock, stored_rows,
+  Checkpoint, Reply, StoredRow, TestClient, anonymous, as_user, becomes_true, checkpoint,
+  last_as_reply, move_clock, stored_rows,
 }
 import ../share/days { march }
 import ../share/joining { anyone_may_join }
@@ -15,6 +15,7 @@ import ./calendar { Calendar }
 import ./cancellations
 import ./homes { Details, ListedHome }
 import ./moves
+import ./notices { ShownNotice }
 import ./people
 import ./reset
 import ./roles { Role }
@@ -112,10 +113,20 @@ pub fn book_march(booker: Resident, dates: [Int], work: Work = Work {}) {
   booker.client.send(Server.bookings.book(booker.home, dates.map(march), work))
 }
 
-// Returns why these days of March were refused, or "booked".
+// Sends a change, and returns `success` or why it was refused. A refusal has to leave every job and
+// every notice as it was.
+fn try_sending(caller: Resident, call: ExportCall<()>, success: Str) -> Text {
+  before = (stored_rows("bookings"), stored_notices())
+  caller.client.send(call) catch refusal {
+    expect (stored_rows("bookings"), stored_notices()) == before
+    return copy refusal.message
+  }
+
+  success
+}
+
 pub fn try_march(booker: Resident, dates: [Int]) -> Text {
-  book_march(booker, dates) catch refusal { return copy refusal.message }
-  "booked"
+  try_sending(booker, Server.bookings.book(booker.home, dates.map(march), Work {}), "booked")
 }
 
 // Picks these days of March as they are now. A day that isn't offered gets a made-up pick.
@@ -126,16 +137,9 @@ pub fn picks_in_march(mover: Resident, dates: [Int]) -> List<Pick> {
   })
 }
 
-// Returns why the move was refused, or "moved". A refusal has to leave everything as it was.
 pub fn try_picks(mover: Resident, picked: [Pick], dates: [Int], reason: Reason? = none) -> Text {
-  before = (stored_rows("bookings"), stored_rows("cancellations"))
   moving = Server.moves.move(mover.home, picked.list(), dates.map(march), reason)
-  mover.client.send(moving) catch refusal {
-    expect (stored_rows("bookings"), stored_rows("cancellations")) == before
-    return copy refusal.message
-  }
-
-  "moved"
+  try_sending(mover, moving, "moved")
 }
 
 pub fn try_moving(mover: Resident, from: [Int], to: [Int], reason: Reason? = none) -> Text {
@@ -151,17 +155,12 @@ pub fn asked_of(owner: Resident) -> Seen<LaterWork> {
   Seen.of(owner.client.send(Server.bookings.cancel_all_question(owner.home)).later)
 }
 
-// Returns why it was refused, or "canceled". A refusal has to leave every job as it was, and the
-// notices stay either way.
+// Answers the question of "Cancel all". The notices have to stay, even if it's accepted.
 pub fn try_agreeing(caller: Resident, asked: Seen<LaterWork>) -> Text {
-  (jobs, notices) = (stored_rows("bookings"), stored_rows("cancellations"))
-  caller.client.send(Server.bookings.cancel_all(asked)) catch refusal {
-    expect stored_rows("bookings") == jobs and stored_rows("cancellations") == notices
-    return copy refusal.message
-  }
-
-  expect stored_rows("cancellations") == notices
-  "canceled"
+  before = stored_notices()
+  answer = try_sending(caller, Server.bookings.cancel_all(asked), "canceled")
+  expect stored_notices() == before
+  answer
 }
 
 // ## Reading back
@@ -177,11 +176,17 @@ pub fn calendar_of(manager: TestClient, name: Str) -> Calendar {
   manager.send(Server.calendar.of_home(home_named(manager, name).id, 0))
 }
 
-// How many noisy days 2B has in each of the three weeks from March 1.
-pub fn weeks_of_2b(manager: TestClient) -> List<Int> {
-  shown = manager.send(Server.calendar.of_home(home_named(manager, "2B").id, 0))
-  shown.weeks[..3].map(week => week.noisy_days)
+// How many noisy days a home has in each of three weeks, from this one.
+pub fn noisy_weeks(manager: TestClient, name: Str) -> List<Int> {
+  calendar_of(manager, name).weeks[..3].map(week => week.noisy_days)
 }
+
+pub fn notices_of(reader: Resident) -> List<ShownNotice> {
+  reader.client.send(Server.cancellations.notices(reader.home))
+}
+
+// Their table is saved under its first name.
+pub fn stored_notices() -> List<StoredRow> { stored_rows("cancellations") }
 
 // ## Where several scenes start
 

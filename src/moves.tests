@@ -1,8 +1,7 @@
 import calls { Edit }
 import test_tabs { BrowserTab, css }
 import server/scenarios {
-  TestClient, becomes_true, checkpoint, kill, move_clock, set_disk_fault, set_peer, start,
-  stored_rows, wait,
+  TestClient, becomes_true, checkpoint, kill, move_clock, set_disk_fault, set_peer, start, wait,
 }
 import ../share/days { march }
 import ../share/work { Note, Work }
@@ -10,12 +9,13 @@ import ./bookings
 import ./calendar
 import ./cancellations
 import ./helpers {
-  Resident, book_march, change_home, change_rules, drilling, id_of, kitchen, laid_out,
-  picks_in_march, resident, seen_in_march, try_moving, try_picks, water, weeks_of_2b, work_of,
+  Resident, book_march, change_home, change_rules, drilling, id_of, kitchen, laid_out, noisy_weeks,
+  notices_of, picks_in_march, resident, seen_in_march, stored_notices, try_moving, try_picks, water,
+  work_of,
 }
 import ./main { play }
 import ./notices { ShownNotice }
-import ./page_helpers { captions, choose, press_all_while_saving, try_pressing }
+import ./page_helpers { captions, choose, fits_a_phone, press_all_while_saving, try_pressing }
 import ./people
 import ./planning
 import ./rows { Limit }
@@ -43,11 +43,12 @@ test "a partner moves the kitchen a day later, and each job keeps its details an
         (march(11), Work { kind: :sawing }, "ann"),
       ]
     heard = bo.client.send(Server.calendar.of_home(bo.home, 0)).jobs
-    expect heard.map(job => job.day) == [9, 10, 11].map(march) and weeks_of_2b(manager) == [0, 3, 0]
+    expect heard.map(job => job.day) == [9, 10, 11].map(march)
+      and noisy_weeks(manager, "2B") == [0, 3, 0]
     expect heard.filter_map(job => job.moved_from) == [8, 9, 10].map(march)
 
     wait(1m)
-    expect ann.client.send(Server.cancellations.notices(ann.home)).is_empty()
+    expect notices_of(ann).is_empty()
     expect since.outgoing_calls("MAIL").is_empty()
   })
 }
@@ -158,8 +159,8 @@ test "stopped work can't be moved, and work that's moved to its day replaces it"
     manager.send(Server.cancellations.overrule(seen_in_march(ann, 1), "No"))
     expect try_moving(ann, [1], [2]).starts_with("Mon, Mar 1 has already begun")
     expect try_moving(ann, [8], [1]) == "moved" and work_of(ann) == "1 sanding"
-    expect ann.client.send(Server.cancellations.notices(ann.home)).is_empty()
-    expect weeks_of_2b(manager) == [1, 0, 0]
+    expect notices_of(ann).is_empty()
+    expect noisy_weeks(manager, "2B") == [1, 0, 0]
   })
 }
 
@@ -340,7 +341,7 @@ test "a manager who lives in the home moves its work as a resident does" {
     expect try_moving(Resident { client: manager, home: ann.home }, [8], [15], reason: reason)
       == "moved"
     wait(1m)
-    expect stored_rows("cancellations").is_empty() and since.outgoing_calls("MAIL").is_empty()
+    expect stored_notices().is_empty() and since.outgoing_calls("MAIL").is_empty()
   })
 }
 
@@ -711,7 +712,7 @@ test "a stopped day isn't offered to its own home's move, but can be chosen by h
     choose(tab, [2, 1])
     tab.click("Move 1 day")
     expect tab.texts(css(".job.own")) == ["2A Drilling"] and tab.count(css(".alert")) == 0
-    expect weeks_of_2b(manager) == [1, 0, 0]
+    expect noisy_weeks(manager, "2B") == [1, 0, 0]
   })
 }
 
@@ -767,10 +768,7 @@ test "work can be moved on a phone, with nothing off the side of the screen" wit
     expect not tab.overflows_horizontally(css("main"))
     tab.click("Move 2 days")
     expect ask_for_earliest(tab, "2027-03-15") == "Mon, Mar 15; Tue, Mar 16"
-    for box in tab.bounding_boxes(css("main :is(input, button, li)")) {
-      expect box.x >= 0.0 and box.x + box.width <= 360.0
-    }
-
+    expect fits_a_phone(tab, "main :is(input, button, li)")
     tab.type("Reason", water)
     tab.click("Move 2 days")
     expect work_of(ann) == "10 sawing, 15 drilling, 16 sanding"

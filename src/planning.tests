@@ -6,7 +6,7 @@ import ./bookings
 import ./helpers { Resident, book_march, change_rules, laid_out, resident }
 import ./homes
 import ./main { play }
-import ./page_helpers { press_all_while_saving, try_pressing }
+import ./page_helpers { captions, press_all_while_saving, try_pressing }
 
 with scenarios
 
@@ -65,8 +65,6 @@ fn open_planner() -> (BrowserTab, Resident) {
   (tab, ann)
 }
 
-fn caption(tab: BrowserTab, date: Int) -> Text { tab.texts(css("#verdict-{march(date)}")).join("") }
-
 test "a resident takes a suggestion, sees what it means for each neighbor, and books"
     with test_tabs {
   play(() => {
@@ -74,7 +72,7 @@ test "a resident takes a suggestion, sees what it means for each neighbor, and b
     expect tab.texts(css(".suggestions b"))
       == ["Wed, Mar 10", "Tue, Mar 2", "Wed, Mar 3", "Thu, Mar 4"]
     expect tab.texts(css(".suggestions small"))[0] == "Already noisy for 3C and 2B"
-    expect [4, 5, 7, 8, 10].map(date => caption(tab, date))
+    expect captions(tab, [4, 5, 7, 8, 10])
       == ["Noisy for 2B", "Full for 2B", "Quiet day", "", "Noisy for 3C, 2B"]
     expect tab.is_disabled("Fri, Mar 5") and tab.is_disabled("Book")
 
@@ -196,7 +194,7 @@ test "the days of this week that have passed still count" with test_tabs {
     (tab, _) = open_planner()
     move_clock(24h * 4)
     tab.reload()
-    expect tab.is_disabled("Thu, Mar 4") and caption(tab, 5) == "Full for 2B"
+    expect tab.is_disabled("Thu, Mar 4") and captions(tab, [5]) == ["Full for 2B"]
     expect tab.texts(css(".suggestions b")) == ["Wed, Mar 10"]
   })
 }

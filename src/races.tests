@@ -9,7 +9,8 @@ import ./bookings
 import ./calendar
 import ./cancellations
 import ./helpers {
-  asked_of, book_march, change_rules, kitchen, picks_in_march, resident, weeks_of_2b, work_of,
+  asked_of, book_march, change_rules, kitchen, noisy_weeks, notices_of, picks_in_march, resident,
+  work_of,
 }
 import ./main { play }
 import ./model { Block, Job, Model, Place, is_accepted, names, small_block }
@@ -60,7 +61,7 @@ test "of a move and a booking or another move that race for a neighbor's last da
       is_accepted(() => if i == 0 { ann.client.send(moving) } else { cy.client.send(other) })
     }))
 
-    expect won[0] != won[1] and weeks_of_2b(manager)[2] == 3
+    expect won[0] != won[1] and noisy_weeks(manager, "2B")[2] == 3
     expect work_of(ann) == "8 drilling, 9 sanding, {if won[0] { 17 } else { 10 }} sawing"
   })
 }
@@ -80,7 +81,7 @@ test "of a resident and a manager who move the same jobs at once, just one does"
 
     expect won[0] != won[1]
     expect work_of(ann) == "9 drilling, 10 sawing, {if won[0] { 15 } else { 16 }} sanding"
-    expect ann.client.send(Server.cancellations.notices(ann.home)).is_empty() == won[0]
+    expect notices_of(ann).is_empty() == won[0]
   })
 }
 
