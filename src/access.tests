@@ -11,7 +11,7 @@ import ./calendar
 import ./cancellations
 import ./helpers {
   Resident, asked_of, book_march, change_home, home_named, id_of, invited, joined, laid_out,
-  mailed_code, picks_in_march, resident, seen_in_march, signed_in,
+  mailed_code, overrule, overruling, picks_in_march, resident, seen_in_march, set_home, signed_in,
 }
 import ./homes { Details, ListedHome }
 import ./main { play }
@@ -122,16 +122,15 @@ test "a neighbor can't tell why a day was canceled, or whether a manager did it"
     mal = asking_newcomer("mal")
     book_march(ann, [3, 4])
     book_march(bo, [3, 5])
-    manager.send(Server.cancellations.overrule(seen_in_march(bo, 5), "No power"))
-    seen = seen_in_march(ann, 3)
+    overrule(manager, bo, 5, reason: "No power")
     _ = worlds.secretly_either(
       owner: ann.client,
       outsiders: [copy bo.client, mal],
-      () => manager.post_call(Server.cancellations.overrule(seen, "Your rent is late")),
+      () => manager.post_call(overruling(ann, 3, reason: "Your rent is late")),
       () => if is_own_choice {
-        ann.client.post_call(Server.bookings.cancel(seen))
+        ann.client.post_call(Server.bookings.cancel(seen_in_march(ann, 3)))
       } else {
-        manager.post_call(Server.cancellations.overrule(seen, "No permit"))
+        manager.post_call(overruling(ann, 3, reason: "No permit"))
       },
     )
 
@@ -170,13 +169,12 @@ test "a neighbor can't tell why work was stopped, and the next home along can't 
     outsider = resident(manager, "bo", if is_next_door { "2B" } else { "2C" })
     mal = asking_newcomer("mal")
     book_march(ann, [1, 3])
-    seen = seen_in_march(ann, 1)
     _ = worlds.secretly_either(
       owner: ann.client,
       outsiders: [copy outsider.client, mal],
-      () => manager.post_call(Server.cancellations.overrule(seen, "Your rent is late")),
+      () => manager.post_call(overruling(ann, 1, reason: "Your rent is late")),
       () => if is_next_door {
-        manager.post_call(Server.cancellations.overrule(seen, "No permit"))
+        manager.post_call(overruling(ann, 1, reason: "No permit"))
       } else {
         manager.post_call(Server.bookings.change(ann.home, march(1), Edit.of(Work {}, Work {})))
       },
@@ -193,15 +191,14 @@ test "someone who moves in can't tell why a day was canceled before they came" w
     manager = laid_out()
     (ann, dee) = (resident(manager, "ann", "2A"), asking_newcomer("dee"))
     book_march(ann, [date, 3])
-    seen = seen_in_march(ann, date)
     _ = worlds.secretly_either(
       owner: manager,
       outsiders: [copy dee, asking_newcomer("mal")],
-      () => manager.post_call(Server.cancellations.overrule(seen, "Your rent is late")),
-      () => manager.post_call(Server.cancellations.overrule(seen, "No permit")),
+      () => manager.post_call(overruling(ann, date, reason: "Your rent is late")),
+      () => manager.post_call(overruling(ann, date, reason: "No permit")),
     )
 
-    _ = manager.send(Server.people.set_home(id_of(manager, "dee"), Edit.of(none, some(ann.home))))
+    set_home(manager, "dee", to: ann.home)
     expect dee.send(Server.cancellations.notices(ann.home)).size == 1
     try_other_writes(dee, ann)
   })
@@ -209,11 +206,10 @@ test "someone who moves in can't tell why a day was canceled before they came" w
 
 // These writes take a whole record, which two_worlds can't aim at the secret.
 fn try_other_writes(outsider: TestClient, target: Resident) {
-  seen = seen_in_march(target, 3)
-  _ = outsider.post_call(Server.bookings.cancel(seen))
+  _ = outsider.post_call(Server.bookings.cancel(seen_in_march(target, 3)))
   try_canceling_all(outsider, target.home)
   _ = outsider.post_call(Server.moves.move(target.home, picks_in_march(target, [3]), [march(16)]))
-  _ = outsider.post_call(Server.cancellations.overrule(seen, "No"))
+  _ = outsider.post_call(overruling(target, 3))
   _ = outsider.post_call(
     Server.bookings.change(target.home, march(3), Edit.of(Work {}, Work { kind: :other }))
   )
@@ -288,6 +284,7 @@ fn set_up_home(admin: TestClient, name: Str) -> Resident {
 }
 
 // Each of these only works once. They come last, so that everyone else can try them first.
+// That's also why the people are looked up before any of them, and not by `set_home`.
 fn make_last_changes(admin: TestClient, name: Str, user: Resident) {
   admin.send(Server.people.invite("due-{name}", "due-{name}@example.com", :resident))
   (due_id, old_id) = (id_of(admin, "due-{name}"), id_of(admin, "old-{name}"))
@@ -299,7 +296,7 @@ fn make_last_changes(admin: TestClient, name: Str, user: Resident) {
   book_march(user, [22, 23], work)
   user.client.send(Server.bookings.cancel_all(asked_of(user)))
   book_march(user, [3, 4, 10, 11, 12, 17], work)
-  admin.send(Server.cancellations.overrule(seen_in_march(user, 10, work), "Ask {name}'s builder"))
+  overrule(admin, user, 10, reason: "Ask {name}'s builder", work: work)
   user.client.send(Server.bookings.cancel(seen_in_march(user, 11, work)))
   _ = user.client.send(Server.bookings.change(user.home, march(12), shorter))
   user.client.send(Server.moves.move(user.home, picks_in_march(user, [17]), [march(18)]))

@@ -3,10 +3,9 @@ import server/scenarios { kill, move_clock, start, wait }
 import ../share/days { march }
 import ./bookings
 import ./calendar
-import ./cancellations
 import ./helpers {
-  book_march, change_rules, home_named, joined, laid_out, resident, seen_in_march, signed_in,
-  try_march,
+  book_march, change_rules, home_named, joined, laid_out, overrule, resident, seen_in_march,
+  signed_in, try_march,
 }
 import ./main { play }
 import ./planning
@@ -76,8 +75,7 @@ test "a change of time zone doesn't hand back noise that has been heard" with sc
     change_rules(manager, rules => { rules.time_zone = "America/Chicago" })
     expect ann.client.send(Server.bookings.cancel(seen_in_march(ann, 2))) fails e
       and e.message == "Tue, Mar 2 has already begun, so it stays counted."
-    expect manager.send(Server.cancellations.overrule(seen_in_march(ann, 1), "No")) fails e
-      and e.message == "Mon, Mar 1 has already passed."
+    expect overrule(manager, ann, 1) fails e and e.message == "Mon, Mar 1 has already passed."
     expect try_march(ann, [4]).starts_with("Thu, Mar 4 would give")
   })
 }

@@ -1,12 +1,11 @@
-import calls
 import test_tabs { css }
 import server/scenarios { anonymous, becomes_true, move_clock, wait }
 import ./bookings
 import ./helpers {
-  Resident, book_march, change_home, id_of, joined, laid_out, resident, stopped_at_noon, try_march,
+  Resident, book_march, change_home, joined, laid_out, resident, set_home, stopped_at_noon,
+  try_march,
 }
 import ./main { play }
-import ./people
 
 with scenarios
 
@@ -87,9 +86,7 @@ test "someone who is moved out loses the calendar, and their bookings stay" with
     ann = resident(manager, "ann", "2A")
     book_march(ann, [5])
     tab = ann.client.open_tab("/")
-    _ = manager.send(
-      Server.people.set_home(id_of(manager, "ann"), calls.Edit.of(some(ann.home), none))
-    )
+    set_home(manager, "ann", from: ann.home)
     expect becomes_true(5s, () => tab.is_visible("You aren't listed as living in that home."))
     expect try_march(ann, [6]) == "You aren't listed as living in that home."
     expect manager.send(Server.bookings.upcoming(ann.home)).size == 1

@@ -7,15 +7,14 @@ import server/scenarios {
 import ../share/days { march }
 import ../share/work { Work }
 import ./bookings { LaterWork }
-import ./cancellations
 import ./helpers {
-  Resident, asked_of, book_march, change_rules, id_of, joined, kitchen, laid_out, noisy_weeks,
-  notices_of, resident, seen_in_march, stored_notices, try_agreeing, try_march, try_moving, work_of,
+  Resident, asked_of, book_march, change_rules, joined, kitchen, laid_out, noisy_weeks, notices_of,
+  overrule, resident, seen_in_march, set_home, stored_notices, try_agreeing, try_march, try_moving,
+  work_of,
 }
 import ./main { play }
 import ./notices { ShownNotice }
 import ./page_helpers { fits_a_phone }
-import ./people
 
 with scenarios
 
@@ -58,7 +57,7 @@ test "it's refused after any change to the home's work, even one that has been u
       3 => {
         _ = al.client.send(Server.bookings.change(al.home, march(1), Edit.of(Work {}, sanding)))
       }
-      else => manager.send(Server.cancellations.overrule(seen_in_march(ann, 1), "No"))
+      else => overrule(manager, ann, 1)
     }
 
     expect asked_of(ann).value.days == asked.value.days
@@ -130,12 +129,12 @@ test "it's only for those who live in the home, and so for a manager once they d
     }
 
     expect anonymous().send(Server.bookings.cancel_all(asked)) fails e and e.kind is :signed_out
-    _ = manager.send(Server.people.set_home(id_of(manager, "ann"), Edit.of(some(ann.home), none)))
+    set_home(manager, "ann", from: ann.home)
     expect try_agreeing(ann, asked) == "You aren't listed as living in that home."
 
     at_home = Resident { client: manager, home: ann.home }
     expect work_of(at_home) == whole_kitchen
-    _ = manager.send(Server.people.set_home(id_of(manager, "admin"), Edit.of(none, some(ann.home))))
+    set_home(manager, "admin", to: ann.home)
     expect try_agreeing(at_home, asked) == "canceled" and work_of(at_home) == ""
   })
 }
@@ -272,7 +271,7 @@ test "a manager only has the button in the home that they live in, and gives no 
     (manager, ann) = kitchen()
     tab = manager.open_tab("/homes/{ann.home}")
     expect listed_days(tab).size == 3 and not tab.is_visible("Cancel all")
-    _ = manager.send(Server.people.set_home(id_of(manager, "admin"), Edit.of(none, some(ann.home))))
+    set_home(manager, "admin", to: ann.home)
     expect becomes_true(5s, () => tab.is_visible("Cancel all"))
     tab.click("Cancel all")
     expect not tab.is_visible("Reason")
@@ -287,7 +286,7 @@ test "a single day is asked about by its date, and a manager's notice stays" wit
     manager = laid_out()
     ann = resident(manager, "ann", "2A")
     book_march(ann, [8, 9])
-    manager.send(Server.cancellations.overrule(seen_in_march(ann, 9), "No power"))
+    overrule(manager, ann, 9, reason: "No power")
     tab = ann.client.open_tab("/")
     expect ask(tab) == "Cancel Mon, Mar 8?"
     tab.click("Cancel the work")

@@ -9,7 +9,7 @@ import ./bookings
 import ./calendar
 import ./helpers {
   Resident, book_march, calendar_of, change_rules, home_named, id_of, laid_out, notices_of,
-  resident, seen_in_march, stopped_at_noon, stored_notices, try_march, water,
+  overrule, resident, seen_in_march, set_home, stopped_at_noon, stored_notices, try_march, water,
 }
 import ./homes
 import ./main { play }
@@ -48,7 +48,7 @@ test "Cancel on the Bookings screen takes a reason and tells the home, even the 
   play(() => {
     manager = laid_out()
     ann = resident(manager, "ann", "2A")
-    _ = manager.send(Server.people.set_home(id_of(manager, "admin"), Edit.of(none, some(ann.home))))
+    set_home(manager, "admin", to: ann.home)
     book_march(ann, [8])
     (office, since) = (manager.open_tab("/bookings"), checkpoint())
     office.click("Cancel 2A on Mon, Mar 8")
@@ -89,7 +89,7 @@ test "each form about a booking ends with that booking, whoever cancels it" with
     opener = if is_office { "Cancel 2A on Wed, Mar 3" } else { "Edit Wed, Mar 3" }
     tab.click(opener)
     if is_overruled {
-      manager.send(Server.cancellations.overrule(seen_in_march(ann, 3), "No"))
+      overrule(manager, ann, 3)
     } else {
       ann.client.send(Server.bookings.cancel(seen_in_march(ann, 3)))
     }
@@ -109,13 +109,11 @@ test "a manager can cancel today but not yesterday, and a neighbor can neither c
     (ann, bo) = (resident(manager, "ann", "2A"), resident(manager, "bo", "2B"))
     book_march(ann, [1, 2])
     wait(24h)
-    expect manager.send(Server.cancellations.overrule(seen_in_march(ann, 1), "No")) fails e
-      and e.message == "Mon, Mar 1 has already passed."
+    expect overrule(manager, ann, 1) fails e and e.message == "Mon, Mar 1 has already passed."
 
-    overruling = Server.cancellations.overrule(seen_in_march(ann, 2), "No")
-    expect bo.client.send(overruling) fails e and e.kind is :forbidden
-    expect ann.client.send(overruling) fails e and e.kind is :forbidden
-    manager.send(overruling)
+    expect overrule(bo.client, ann, 2) fails e and e.kind is :forbidden
+    expect overrule(ann.client, ann, 2) fails e and e.kind is :forbidden
+    overrule(manager, ann, 2)
 
     reading = Server.cancellations.notices(ann.home)
     expect bo.client.send(reading) fails e and e.kind is :forbidden
@@ -132,7 +130,7 @@ test "everyone in the home is mailed, even if the relay is down and the server r
     _ = (resident(manager, "al", "2A"), resident(manager, "bo", "2B"))
     book_march(ann, [3])
     set_peer("smtp", :down)
-    manager.send(Server.cancellations.overrule(seen_in_march(ann, 3), "No"))
+    overrule(manager, ann, 3)
     wait(5s)
     kill()
     set_peer("smtp", :ok)
@@ -157,12 +155,10 @@ test "a mail that had to wait isn't sent once they've left, or the day is booked
     set_peer("smtp", :down)
     for booker in [ann, cy] {
       book_march(booker, [3])
-      manager.send(Server.cancellations.overrule(seen_in_march(booker, 3), "Your rent is late"))
+      overrule(manager, booker, 3, reason: "Your rent is late")
     }
 
-    _ = manager.send(
-      Server.people.set_home(id_of(manager, "al"), calls.Edit.of(some(ann.home), none))
-    )
+    set_home(manager, "al", from: ann.home)
     manager.send(Server.people.set_disabled(id_of(manager, "abe"), true))
     book_march(cy, [3])
     since = checkpoint()
@@ -179,9 +175,9 @@ test "a home whose only day was canceled can be removed, and its notice goes wit
   play(() => {
     manager = laid_out()
     home = home_named(manager, "2A")
-    manager.send(Server.bookings.book(home.id, [march(3)], Work {}))
-    booked = BookedDay { home_id: home.id, day: march(3), work: Work {} }
-    manager.send(Server.cancellations.overrule(Seen.of(booked), "No"))
+    empty = Resident { client: manager, home: home.id }
+    book_march(empty, [3])
+    overrule(manager, empty, 3)
     expect stored_notices().size == 1
     manager.send(Server.homes.remove(Seen.of(home)))
     expect stored_notices().is_empty() and stored_rows("work_changes").is_empty()
@@ -193,11 +189,11 @@ test "nobody cancels a day whose work has been changed since they saw it" {
     manager = laid_out()
     ann = resident(manager, "ann", "2A")
     book_march(ann, [2], Work { note: "The builders are paid for" })
-    without_note = seen_in_march(ann, 2)
-    expect ann.client.send(Server.bookings.cancel(without_note)) fails e
+
+    // Each of them saw it with no note.
+    expect ann.client.send(Server.bookings.cancel(seen_in_march(ann, 2))) fails e
       and e.code == "changed_elsewhere"
-    expect manager.send(Server.cancellations.overrule(without_note, "No")) fails e
-      and e.code == "changed_elsewhere"
+    expect overrule(manager, ann, 2) fails e and e.code == "changed_elsewhere"
   })
 }
 
@@ -211,7 +207,7 @@ test "stopping today's work doesn't give the neighbors another noisy day" {
       (resident(manager, "ann", "2A"), resident(manager, "bo", "2B"), resident(manager, "cy", "2C"))
     wait(24h * 4)
     book_march(ann, [5])
-    manager.send(Server.cancellations.overrule(seen_in_march(ann, 5), "Stopped at noon"))
+    overrule(manager, ann, 5, reason: "Stopped at noon")
     expect bo.client.send(Server.calendar.of_home(bo.home, 0)).noisy_this_week == 1
     expect try_march(cy, [6]).starts_with("Sat, Mar 6 would give 2B more than 1 noisy day")
   })
@@ -235,8 +231,7 @@ test "a stopped day stays counted, its home is told, and it can't be changed or 
 
     expect ann.client.send(Server.bookings.cancel(seen_in_march(ann, 3))) fails e
       and e.message == refusal
-    expect manager.send(Server.cancellations.overrule(seen_in_march(ann, 3), "No")) fails e
-      and e.message == refusal
+    expect overrule(manager, ann, 3) fails e and e.message == refusal
 
     wait(1m)
     expect since.outgoing_calls("MAIL ann@example.com")
@@ -279,10 +274,10 @@ test "a manager who books and cancels their own home each day still runs out of 
   play(() => {
     manager = laid_out()
     own = Resident { client: manager, home: home_named(manager, "2A").id }
-    _ = manager.send(Server.people.set_home(id_of(manager, "admin"), Edit.of(none, some(own.home))))
+    set_home(manager, "admin", to: own.home)
     for date in 1..=3 {
       book_march(own, [date])
-      manager.send(Server.cancellations.overrule(seen_in_march(own, date), "Done"))
+      overrule(manager, own, date, reason: "Done")
       move_clock(24h)
     }
 
@@ -302,7 +297,7 @@ test "canceling a later day frees it" {
     manager = laid_out()
     ann = resident(manager, "ann", "2A")
     book_march(ann, [2, 3, 4])
-    manager.send(Server.cancellations.overrule(seen_in_march(ann, 2), "No"))
+    overrule(manager, ann, 2)
     shown = calendar_of(manager, "2B")
     expect shown.noisy_this_week == 2 and shown.jobs.map(job => job.day) == [3, 4].map(march)
     expect try_march(resident(manager, "cy", "2C"), [5]) == "booked"
@@ -315,7 +310,7 @@ test "stopped work keeps its home from being removed" {
     home = home_named(manager, "2A")
     empty = Resident { client: manager, home: home.id }
     book_march(empty, [1])
-    manager.send(Server.cancellations.overrule(seen_in_march(empty, 1), "No"))
+    overrule(manager, empty, 1)
     expect manager.send(Server.homes.remove(Seen.of(home))) fails e
       and e.message == "2A has had work booked, so it can't be removed."
   })
@@ -375,10 +370,8 @@ test "a new tenant isn't sent why the last tenant's day was canceled" {
     manager = laid_out()
     ann = resident(manager, "ann", "2A")
     book_march(ann, [15])
-    manager.send(
-      Server.cancellations.overrule(seen_in_march(ann, 15), "Ann is behind with the rent")
-    )
-    _ = manager.send(Server.people.set_home(id_of(manager, "ann"), Edit.of(some(ann.home), none)))
+    overrule(manager, ann, 15, reason: "Ann is behind with the rent")
+    set_home(manager, "ann", from: ann.home)
     dee = resident(manager, "dee", "2A")
 
     reading = Server.cancellations.notices(dee.home)
@@ -408,14 +401,14 @@ test "a reason is sent to just the managers, and those who live there and did wh
     var written = List<Written>()
     for number, turn in turns {
       Turn { tenant, moves_to, side, is_restarted } = turn
-      moving = Edit.of(lives_in[tenant].map(it => copy ids[it]), moves_to.map(it => copy ids[it]))
-      _ = manager.send(Server.people.set_home(id_of(manager, logins[tenant]), moving))
+      (from, to) = (lives_in[tenant].map(it => copy ids[it]), moves_to.map(it => copy ids[it]))
+      set_home(manager, logins[tenant], from: from, to: to)
       lives_in[tenant] = moves_to
 
       (office, date, reason) =
         (Resident { client: manager, home: ids[side] }, 1 + number % 3, "Reason {number}")
       book_march(office, [date])
-      manager.send(Server.cancellations.overrule(seen_in_march(office, date), reason))
+      overrule(manager, office, date, reason: reason)
       written.retain(it => (it.side, it.date) != (side, date))
       written.push(Written {
         side,
@@ -448,8 +441,8 @@ test "a new tenant sees the old notice with no reason, and later ones in full" w
     (ann, al) = (resident(manager, "ann", "2A"), resident(manager, "al", "2A"))
     reading = Server.cancellations.notices(ann.home)
     book_march(ann, [15, 16])
-    manager.send(Server.cancellations.overrule(seen_in_march(ann, 15), rent))
-    _ = manager.send(Server.people.set_home(id_of(manager, "ann"), Edit.of(some(ann.home), none)))
+    overrule(manager, ann, 15, reason: rent)
+    set_home(manager, "ann", from: ann.home)
     dee = resident(manager, "dee", "2A")
     for client in [al.client, manager] {
       expect client.send(reading) == [ShownNotice { day: march(15), reason: rent }]
@@ -459,7 +452,7 @@ test "a new tenant sees the old notice with no reason, and later ones in full" w
     tab = dee.client.open_tab("/")
     expect tab.texts(css(".alert")) == ["A manager canceled your work on Mon, Mar 15."]
 
-    manager.send(Server.cancellations.overrule(seen_in_march(dee, 16), water))
+    overrule(manager, dee, 16, reason: water)
     expect becomes_true(5s, () => tab.texts(css(".alert p")) == [water])
     expect not tab.received_text().contains(rent)
     kill()
@@ -467,7 +460,7 @@ test "a new tenant sees the old notice with no reason, and later ones in full" w
     expect dee.client.send(reading).map(it => it.reason) == [none, some(water)]
     expect al.client.send(reading).map(it => it.reason) == [some(rent), some(water)]
 
-    _ = manager.send(Server.people.set_home(id_of(manager, "ann"), Edit.of(none, some(ann.home))))
+    set_home(manager, "ann", to: ann.home)
     expect ann.client.send(reading).map(it => it.reason) == [some(rent), none]
   })
 }

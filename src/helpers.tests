@@ -65,8 +65,13 @@ pub data Resident { client: TestClient, home: Text }
 // Has someone join, and gives them the home with this name.
 pub fn resident(manager: TestClient, name: Str, home_name: Str) -> Resident {
   (client, home) = (joined(name), home_named(manager, home_name).id)
-  _ = manager.send(Server.people.set_home(id_of(manager, name), Edit.of(none, some(home))))
+  set_home(manager, name, to: home)
   Resident { client, home }
+}
+
+// Changes where someone lives. With no `from` they had no home, and with no `to` they're left none.
+pub fn set_home(manager: TestClient, name: Str, from: Text? = none, to: Text? = none) {
+  _ = manager.send(Server.people.set_home(id_of(manager, name), Edit.of(from, to)))
 }
 
 pub fn id_of(staff: TestClient, name: Str) -> Text {
@@ -150,6 +155,26 @@ pub fn seen_in_march(booker: Resident, date: Int, work: Work = Work {}) -> Seen<
   Seen.of(BookedDay { home_id: booker.home, day: march(date), work })
 }
 
+// A manager's cancellation of a home's day, as from the Bookings screen.
+pub fn overruling(
+  booker: Resident,
+  date: Int,
+  reason: Reason = "No",
+  work: Work = Work {},
+) -> ExportCall<()> {
+  Server.cancellations.overrule(seen_in_march(booker, date, work), reason)
+}
+
+pub fn overrule(
+  manager: TestClient,
+  booker: Resident,
+  date: Int,
+  reason: Reason = "No",
+  work: Work = Work {},
+) {
+  manager.send(overruling(booker, date, reason: reason, work: work))
+}
+
 // What someone would be asked to agree to now.
 pub fn asked_of(owner: Resident) -> Seen<LaterWork> {
   Seen.of(owner.client.send(Server.bookings.cancel_all_question(owner.home)).later)
@@ -210,6 +235,6 @@ pub fn stopped_at_noon() -> (TestClient, Resident) {
   ann = resident(manager, "ann", "2A")
   book_march(ann, [1, 2, 3])
   move_clock(51h)
-  manager.send(Server.cancellations.overrule(seen_in_march(ann, 3), "Stopped at noon"))
+  overrule(manager, ann, 3, reason: "Stopped at noon")
   (manager, ann)
 }

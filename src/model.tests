@@ -7,7 +7,9 @@ import ../share/work { Work }
 import ./bookings { BookedDay, Pick }
 import ./calendar
 import ./cancellations
-import ./helpers { Resident, change_home, change_rules, picks_in_march, resident, signed_in }
+import ./helpers {
+  Resident, change_home, change_rules, overrule, picks_in_march, resident, signed_in,
+}
 import ./homes
 import ./main { play }
 import ./moves

@@ -9,14 +9,13 @@ import ./bookings
 import ./calendar
 import ./cancellations
 import ./helpers {
-  Resident, book_march, change_home, change_rules, drilling, id_of, kitchen, laid_out, noisy_weeks,
-  notices_of, picks_in_march, resident, seen_in_march, stored_notices, try_moving, try_picks, water,
-  work_of,
+  Resident, book_march, change_home, change_rules, drilling, kitchen, laid_out, noisy_weeks,
+  notices_of, overrule, picks_in_march, resident, seen_in_march, set_home, stored_notices,
+  try_moving, try_picks, water, work_of,
 }
 import ./main { play }
 import ./notices { ShownNotice }
 import ./page_helpers { captions, choose, fits_a_phone, press_all_while_saving, try_pressing }
-import ./people
 import ./planning
 import ./rows { Limit }
 
@@ -156,7 +155,7 @@ test "stopped work can't be moved, and work that's moved to its day replaces it"
     ann = resident(manager, "ann", "2A")
     book_march(ann, [1])
     book_march(ann, [8], Work { kind: :sanding })
-    manager.send(Server.cancellations.overrule(seen_in_march(ann, 1), "No"))
+    overrule(manager, ann, 1)
     expect try_moving(ann, [1], [2]).starts_with("Mon, Mar 1 has already begun")
     expect try_moving(ann, [8], [1]) == "moved" and work_of(ann) == "1 sanding"
     expect notices_of(ann).is_empty()
@@ -335,7 +334,7 @@ test "a manager who lives in the home moves its work as a resident does" {
   reason = each(none, some(water))
   play(() => {
     (manager, ann) = kitchen()
-    _ = manager.send(Server.people.set_home(id_of(manager, "admin"), Edit.of(none, some(ann.home))))
+    set_home(manager, "admin", to: ann.home)
     wait(1m)
     since = checkpoint()
     expect try_moving(Resident { client: manager, home: ann.home }, [8], [15], reason: reason)
@@ -370,11 +369,11 @@ test "a move's mail waits for the relay, and doesn't bring back a cancellation's
     _ = resident(manager, "al", "2A")
     wait(1m)
     set_peer("smtp", :down)
-    manager.send(Server.cancellations.overrule(seen_in_march(ann, 8, drilling), "No"))
+    overrule(manager, ann, 8, work: drilling)
     book_march(ann, [8])
     expect try_moving(Resident { client: manager, home: ann.home }, [8], [15], reason: water)
       == "moved"
-    _ = manager.send(Server.people.set_home(id_of(manager, "al"), Edit.of(some(ann.home), none)))
+    set_home(manager, "al", from: ann.home)
     kill()
     set_peer("smtp", :ok)
     since = checkpoint()
@@ -704,7 +703,7 @@ test "a stopped day isn't offered to its own home's move, but can be chosen by h
     manager = laid_out()
     ann = resident(manager, "ann", "2A")
     book_march(ann, [1, 8])
-    manager.send(Server.cancellations.overrule(seen_in_march(ann, 1), "No"))
+    overrule(manager, ann, 1)
     tab = start_moving(ann.client, ann.home, [8])
     expect tab.count(css(".suggestions b")) == 0
     expect ask_for_earliest(tab, "2027-03-01") == "Tue, Mar 2"

@@ -1,16 +1,13 @@
-import calls { Edit }
 import net
 import server/saved_state
 import server/scenarios {
   Behavior, Checkpoint, PeerResponse, TestClient, checkpoint, kill, listen_at, set_peer,
   set_peer_behavior, start, wait, write,
 }
-import ./cancellations
 import ./helpers {
-  Resident, book_march, id_of, joined, laid_out, resident, seen_in_march, try_moving,
+  Resident, book_march, joined, laid_out, overrule, resident, set_home, try_moving,
 }
 import ./main { play, scene_settings }
-import ./people
 
 with scenarios
 
@@ -23,12 +20,8 @@ fn two_days_booked() -> (TestClient, Resident) {
   (manager, ann)
 }
 
-fn cancel(manager: TestClient, booker: Resident, date: Int) {
-  manager.send(Server.cancellations.overrule(seen_in_march(booker, date), "No"))
-}
-
 fn cancel_and_move(manager: TestClient, ann: Resident) {
-  cancel(manager, ann, 22)
+  overrule(manager, ann, 22)
   office = Resident { client: manager, home: ann.home }
   expect try_moving(office, [23], [25], reason: "No") == "moved"
 }
@@ -52,9 +45,7 @@ test "mail outlasts a long outage and a restart, and goes to those who still liv
     set_peer("smtp", :down)
     cancel_and_move(manager, ann)
     wait(outage / 2)
-    if has_al_left {
-      _ = manager.send(Server.people.set_home(id_of(manager, "al"), Edit.of(some(ann.home), none)))
-    }
+    if has_al_left { set_home(manager, "al", from: ann.home) }
 
     kill()
     start([])
@@ -71,7 +62,7 @@ test "a mail that meets a full mailbox is sent once there's room, and holds up n
     (manager, ann) = two_days_booked()
     since = checkpoint()
     refuse_ann(552)
-    cancel(manager, ann, 22)
+    overrule(manager, ann, 22)
     wait(1s)
     expect subjects(since, "al") == [canceled]
     wait(24h)
@@ -108,7 +99,7 @@ test "mail that an earlier release gave up is sent after an upgrade, if it's sti
     expect since.was_logged("gave up")
     kill()
     start(["BUILD=new"])
-    _ = manager.send(Server.people.set_home(id_of(manager, "al"), Edit.of(some(ann.home), none)))
+    set_home(manager, "al", from: ann.home)
     set_peer("smtp", :ok)
     wait(1h)
     expect subjects(since, "ann") == both and subjects(since, "al").is_empty()
@@ -141,7 +132,7 @@ fn cancel_each(manager: TestClient, home_id: Str, dates: [Int]) {
   office = Resident { client: manager, home: home_id }
   for date in dates {
     book_march(office, [date])
-    cancel(manager, office, date)
+    overrule(manager, office, date)
   }
 }
 
@@ -156,7 +147,7 @@ test "whatever the relay says to Ann's mail, however much of it, Al gets his at 
     cancel_each(manager, ann.home, twelve_days)
     wait(1s)
     since = checkpoint()
-    cancel(manager, ann, 22)
+    overrule(manager, ann, 22)
     wait(1s)
     expect subjects(since, "al") == [canceled]
   })
@@ -181,7 +172,7 @@ test "however much of Ann's mail the relay hangs on, Al's is tried at once" {
     start(["SMTP=127.0.0.1:2525"])
     listen_at("first", 2525)
     cancel_each(manager, ann.home, twelve_days)
-    _ = manager.send(Server.people.set_home(id_of(manager, "al"), Edit.of(none, some(ann.home))))
+    set_home(manager, "al", to: ann.home)
     cancel_each(manager, ann.home, [22])
     named = List.filled_by(13, i => next_recipient("smtp {i}") else "")
     for name in ["ann", "al"] { expect named.has("RCPT TO:<{name}@example.com>\r\n") }

@@ -3,7 +3,7 @@ import server/scenarios { anonymous, becomes_true, checkpoint, wait }
 import ./account
 import ./helpers {
   Resident, change_home, home_named, id_of, invited, joined, kitchen, laid_out, mailed_code,
-  resident, signed_in, work_of,
+  resident, set_home, signed_in, work_of,
 }
 import ./homes
 import ./main { play }
@@ -203,7 +203,7 @@ test "a review that was left open doesn't undo another manager's answer" with sc
     office = manager.open_tab("/people")
     office.click("Review mal@example.com")
     answer = if is_accepted { some(copy home_named(manager, "1A").id) } else { none }
-    _ = manager.send(Server.people.set_home(id_of(manager, "mal"), Edit.of(none, answer)))
+    set_home(manager, "mal", to: answer)
     wait(5s)
     office.click("Save")
     expect mal.send(Server.account.me()).home_id == answer

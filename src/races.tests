@@ -9,8 +9,8 @@ import ./bookings
 import ./calendar
 import ./cancellations
 import ./helpers {
-  asked_of, book_march, change_rules, kitchen, noisy_weeks, notices_of, picks_in_march, resident,
-  work_of,
+  asked_of, book_march, change_rules, kitchen, noisy_weeks, notices_of, overrule, picks_in_march,
+  resident, work_of,
 }
 import ./main { play }
 import ./model { Block, Job, Model, Place, is_accepted, names, small_block }
