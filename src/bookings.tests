@@ -1,4 +1,3 @@
-import tasks
 import test_tabs { css }
 import server/scenarios { anonymous, wait }
 import ../share/days { march }
@@ -8,7 +7,6 @@ import ./helpers {
 }
 import ./homes
 import ./main { play }
-import ./races { Delay }
 
 with scenarios
 
@@ -159,47 +157,7 @@ test "someone edits and cancels the days that their partner booked" with test_ta
   })
 }
 
-// ## At the same moment
-
-test "four neighbors of one home book four days at once, and exactly three get theirs" (
-  delays: [Delay; 4],
-) {
-  set_time_limit(5m)
-  play(() => {
-    manager = laid_out()
-    around =
-      ["1B", "2A", "2C", "3B"].map(name => resident(manager, "in-{name.lower_ascii()}", name))
-    replies = simulate(only: [], () => {
-      tasks.map_index(around.size, i => {
-        wait(1us * delays[i])
-        around[i].client.post_call(Server.bookings.book(around[i].home, [march(2 + i)], Work {}))
-      })
-    })
-
-    expect replies.map(reply => reply.status()).sorted() == [200, 200, 200, 400]
-    expect calendar_of(manager, "2B").noisy_this_week == 3
-  })
-}
-
-test "two neighbors who race for a home's last day both get it if it's the same day" (
-  delays: [Delay; 2],
-) {
-  set_time_limit(5m)
-  play(() => {
-    manager = laid_out()
-    sides = [resident(manager, "ann", "2A"), resident(manager, "cy", "2C")]
-    book_march(sides[0], [2, 3])
-    replies = simulate(only: [], () => {
-      tasks.map_index(2, i => {
-        wait(1us * delays[i])
-        sides[i].client.post_call(Server.bookings.book(sides[i].home, [march(5)], Work {}))
-      })
-    })
-
-    expect replies.all(reply => reply.status() == 200)
-    expect calendar_of(manager, "2B").noisy_this_week == 3
-  })
-}
+// ## Crashes
 
 test "a booking is saved whole and once, even if the server crashes or its disk fails" {
   set_time_limit(5m)

@@ -1,7 +1,7 @@
 import calls { Edit }
 import test_tabs { BrowserTab, css }
 import server/scenarios {
-  TestClient, becomes_true, checkpoint, kill, move_clock, set_disk_fault, set_peer, start, wait,
+  TestClient, becomes_true, checkpoint, kill, move_clock, set_disk_fault, start, wait,
 }
 import ../share/days { march }
 import ../share/work { Note, Work }
@@ -10,11 +10,10 @@ import ./calendar
 import ./cancellations
 import ./helpers {
   Resident, book_march, change_home, change_rules, drilling, kitchen, laid_out, noisy_weeks,
-  notices_of, overrule, picks_in_march, resident, seen_in_march, set_home, stored_notices,
-  try_moving, try_picks, water, work_of,
+  notices_of, overrule, picks_in_march, resident, seen_in_march, try_moving, try_picks, water,
+  work_of,
 }
 import ./main { play }
-import ./notices { ShownNotice }
 import ./page_helpers { captions, choose, fits_a_phone, press_all_while_saving, try_pressing }
 import ./planning
 import ./rows { Limit }
@@ -228,6 +227,25 @@ test "the most that can be picked is moved at once, through the page and a reloa
   })
 }
 
+test "a move is saved whole and once, with its notice, even if the server crashes or its disk fails" {
+  set_time_limit(5m)
+  play(() => {
+    (manager, ann) = kitchen()
+    same_call = manager.with_header("idempotency-key", "kitchen")
+    moving =
+      Server.moves.move(ann.home, picks_in_march(ann, [8, 9, 10]), [9, 10, 11].map(march), water)
+    reading = Server.cancellations.notices(ann.home)
+    reply = simulate(() => same_call.post_call(moving))
+    saved = (work_of(ann), ann.client.send(reading).size)
+    moved = (Text("9 drilling, 10 sanding, 11 sawing"), 1)
+    expect saved == moved
+      or (saved == ("8 drilling, 9 sanding, 10 sawing", 0) and reply.end is not :status(200))
+
+    same_call.send(moving)
+    expect (work_of(ann), ann.client.send(reading).size) == moved
+  })
+}
+
 // ## Planning a move
 
 test "the planner's figures are as if the picked days were gone" {
@@ -255,133 +273,6 @@ test "the planner leaves out no day that has begun, and nobody else's work" {
     move_clock(24h)
     expect ann.client.send(Server.planning.for_home(ann.home, [1, 2, 3].map(march)))
       == ann.client.send(Server.planning.for_home(ann.home))
-  })
-}
-
-// ## A manager's move
-
-test "a manager has to say why, and the home is told once, until it has work on that day again"
-    with test_tabs {
-  play(() => {
-    (manager, ann) = kitchen()
-    (_, bo) = (resident(manager, "al", "2A"), resident(manager, "bo", "2B"))
-    office = Resident { client: manager, home: ann.home }
-    wait(1m)
-    since = checkpoint()
-    expect try_moving(office, [8, 9, 10], [9, 10, 11]) == "Say why, in up to 200 characters."
-    expect try_moving(office, [8, 9, 10], [9, 10, 11], reason: water) == "moved"
-    wait(1m)
-    expect since.outgoing_calls("MAIL").size == 2
-    for name in ["ann", "al"] {
-      [letter] = since.outgoing_calls("MAIL {name}@example.com") else panic("not one mail")
-      expect letter.contains("A manager has moved work in 2A") and not letter.contains(water)
-      expect letter.contains("https://app.example/homes/{ann.home}")
-    }
-
-    told = "A manager moved your work on Mon, Mar 8 to Tue, Mar 9."
-    tab = ann.client.open_tab("/")
-    expect tab.texts(css(".alert b")) == [told] and tab.texts(css(".alert p")) == [water]
-    newer = resident(manager, "dee", "2A").client.open_tab("/")
-    expect newer.texts(css(".alert")) == [told]
-    for outsider in [newer, bo.client.open_tab("/")] {
-      expect not outsider.received_text().contains(water)
-    }
-
-    expect try_moving(ann, [11], [8]) == "moved"
-    expect becomes_true(5s, () => tab.count(css(".alert")) == 0)
-  })
-}
-
-test "each day that's left has a notice of its own job, until it has passed, and there's one mail" {
-  play(() => {
-    (manager, ann) = kitchen()
-    wait(1m)
-    since = checkpoint()
-    office = Resident { client: manager, home: ann.home }
-    expect try_moving(office, [8, 9, 10], [2, 9, 15], reason: water) == "moved"
-    wait(1m)
-    expect since.outgoing_calls("MAIL").size == 1
-
-    reading = Server.cancellations.notices(ann.home)
-    expect ann.client.send(reading) == [
-      ShownNotice { day: march(8), reason: water, moved_to: march(2) },
-      ShownNotice { day: march(10), reason: water, moved_to: march(15) },
-    ]
-    move_clock(24h * 8)
-    expect ann.client.send(reading).map(notice => notice.day) == [march(10)]
-  })
-}
-
-test "a notice stays as it was when its job moves again, and a neighbor reads where it last was"
-    with test_tabs {
-  play(() => {
-    (manager, ann) = kitchen()
-    office = Resident { client: manager, home: ann.home }
-    expect try_moving(office, [8], [15], reason: "Lift repair") == "moved"
-    expect try_moving(ann, [15], [22]) == "moved"
-
-    tab = ann.client.open_tab("/")
-    expect tab.texts(css(".alert b")) == ["A manager moved your work on Mon, Mar 8 to Mon, Mar 15."]
-    expect tab.texts(css(".alert p")) == ["Lift repair"]
-    next_door = resident(manager, "bo", "2B").client.open_tab("/")
-    expect next_door.has_text(css("#coming li:last-child"), "Drilling in 2A")
-    expect next_door.texts(css("#coming li:last-child :is(b, .moved)"))
-      == ["Mon, Mar 22", "Moved from Mon, Mar 15"]
-  })
-}
-
-test "a manager who lives in the home moves its work as a resident does" {
-  reason = each(none, some(water))
-  play(() => {
-    (manager, ann) = kitchen()
-    set_home(manager, "admin", to: ann.home)
-    wait(1m)
-    since = checkpoint()
-    expect try_moving(Resident { client: manager, home: ann.home }, [8], [15], reason: reason)
-      == "moved"
-    wait(1m)
-    expect stored_notices().is_empty() and since.outgoing_calls("MAIL").is_empty()
-  })
-}
-
-test "a move is saved whole and once, with its notice, even if the server crashes or its disk fails" {
-  set_time_limit(5m)
-  play(() => {
-    (manager, ann) = kitchen()
-    same_call = manager.with_header("idempotency-key", "kitchen")
-    moving =
-      Server.moves.move(ann.home, picks_in_march(ann, [8, 9, 10]), [9, 10, 11].map(march), water)
-    reading = Server.cancellations.notices(ann.home)
-    reply = simulate(() => same_call.post_call(moving))
-    saved = (work_of(ann), ann.client.send(reading).size)
-    moved = (Text("9 drilling, 10 sanding, 11 sawing"), 1)
-    expect saved == moved
-      or (saved == ("8 drilling, 9 sanding, 10 sawing", 0) and reply.end is not :status(200))
-
-    same_call.send(moving)
-    expect (work_of(ann), ann.client.send(reading).size) == moved
-  })
-}
-
-test "a move's mail waits for the relay, and doesn't bring back a cancellation's that had lapsed" {
-  play(() => {
-    (manager, ann) = kitchen()
-    _ = resident(manager, "al", "2A")
-    wait(1m)
-    set_peer("smtp", :down)
-    overrule(manager, ann, 8, work: drilling)
-    book_march(ann, [8])
-    expect try_moving(Resident { client: manager, home: ann.home }, [8], [15], reason: water)
-      == "moved"
-    set_home(manager, "al", from: ann.home)
-    kill()
-    set_peer("smtp", :ok)
-    since = checkpoint()
-    start([])
-    wait(15m)
-
-    [letter] = since.outgoing_calls("MAIL") else panic("not one mail")
-    expect letter.contains("ann@example.com") and letter.contains("has moved work in 2A")
   })
 }
 

@@ -5,9 +5,11 @@ import server/scenarios {
   set_peer_behavior, start, wait, write,
 }
 import ./helpers {
-  Resident, book_march, joined, laid_out, overrule, resident, set_home, try_moving,
+  Resident, book_march, drilling, id_of, joined, kitchen, laid_out, overrule, resident, set_home,
+  try_moving, water,
 }
 import ./main { play, scene_settings }
+import ./people
 
 with scenarios
 
@@ -35,6 +37,76 @@ const both: List<Text> = ["Your noisy work has been moved", canceled]
 
 fn refuse_ann(code: Int) {
   set_peer_behavior("smtp", Behavior { response: :status(code), path: "ann@example.com" })
+}
+
+test "everyone in the home is mailed, even if the relay is down and the server restarts" {
+  play(() => {
+    manager = laid_out()
+    ann = resident(manager, "ann", "2A")
+    _ = (resident(manager, "al", "2A"), resident(manager, "bo", "2B"))
+    book_march(ann, [3])
+    set_peer("smtp", :down)
+    overrule(manager, ann, 3)
+    wait(5s)
+    kill()
+    set_peer("smtp", :ok)
+    since = checkpoint()
+    start([])
+    wait(15m)
+
+    for name in ["ann", "al"] {
+      [letter] = since.outgoing_calls("MAIL {name}@example.com") else panic("not one mail")
+      expect letter.body.contains("A manager has canceled the work in 2A on Wed, Mar 3.")
+    }
+
+    expect since.outgoing_calls("MAIL bo@example.com").is_empty()
+  })
+}
+
+test "a mail that had to wait isn't sent once they've left, or the day is booked again" {
+  play(() => {
+    manager = laid_out()
+    (ann, cy) = (resident(manager, "ann", "2A"), resident(manager, "cy", "2C"))
+    _ = (resident(manager, "al", "2A"), resident(manager, "abe", "2A"))
+    set_peer("smtp", :down)
+    for booker in [ann, cy] {
+      book_march(booker, [3])
+      overrule(manager, booker, 3, reason: "Your rent is late")
+    }
+
+    set_home(manager, "al", from: ann.home)
+    manager.send(Server.people.set_disabled(id_of(manager, "abe"), true))
+    book_march(cy, [3])
+    since = checkpoint()
+    set_peer("smtp", :ok)
+    wait(15m)
+
+    expect since.outgoing_calls("MAIL ann@example.com").size == 1
+    expect since.outgoing_calls("MAIL").size == 1
+    expect since.places_reached("Your rent is late").is_empty()
+  })
+}
+
+test "a move's mail waits for the relay, and doesn't bring back a cancellation's that had lapsed" {
+  play(() => {
+    (manager, ann) = kitchen()
+    _ = resident(manager, "al", "2A")
+    wait(1m)
+    set_peer("smtp", :down)
+    overrule(manager, ann, 8, work: drilling)
+    book_march(ann, [8])
+    expect try_moving(Resident { client: manager, home: ann.home }, [8], [15], reason: water)
+      == "moved"
+    set_home(manager, "al", from: ann.home)
+    kill()
+    set_peer("smtp", :ok)
+    since = checkpoint()
+    start([])
+    wait(15m)
+
+    [letter] = since.outgoing_calls("MAIL") else panic("not one mail")
+    expect letter.contains("ann@example.com") and letter.contains("has moved work in 2A")
+  })
 }
 
 test "mail outlasts a long outage and a restart, and goes to those who still live there" {

@@ -9,8 +9,8 @@ import ./bookings
 import ./calendar
 import ./cancellations
 import ./helpers {
-  asked_of, book_march, change_rules, kitchen, noisy_weeks, notices_of, overrule, picks_in_march,
-  resident, work_of,
+  asked_of, book_march, calendar_of, change_rules, kitchen, laid_out, noisy_weeks, notices_of,
+  overrule, picks_in_march, resident, work_of,
 }
 import ./main { play }
 import ./model { Block, Job, Model, Place, is_accepted, names, small_block }
@@ -19,7 +19,7 @@ import ./moves
 with scenarios
 
 // How many microseconds late a caller starts.
-pub type Delay = Int where 0 <= it <= 1500
+type Delay = Int where 0 <= it <= 1500
 
 // 1B and 2A are on opposite sides of 1A.
 test "of two homes that race for a neighbor's last day, exactly one gets it" (delays: [Delay; 2]) {
@@ -37,6 +37,46 @@ test "of two homes that race for a neighbor's last day, exactly one gets it" (de
     expect won[0] != won[1]
     job = if won[0] { Job { place: 1, date: 2 } } else { Job { place: 2, date: 3 } }
     block.check_home(Model { limit: 1, jobs: [job] }, 0)
+  })
+}
+
+test "four neighbors of one home book four days at once, and exactly three get theirs" (
+  delays: [Delay; 4],
+) {
+  set_time_limit(5m)
+  play(() => {
+    manager = laid_out()
+    around =
+      ["1B", "2A", "2C", "3B"].map(name => resident(manager, "in-{name.lower_ascii()}", name))
+    replies = simulate(only: [], () => {
+      tasks.map_index(around.size, i => {
+        wait(1us * delays[i])
+        around[i].client.post_call(Server.bookings.book(around[i].home, [march(2 + i)], Work {}))
+      })
+    })
+
+    expect replies.map(reply => reply.status()).sorted() == [200, 200, 200, 400]
+    expect calendar_of(manager, "2B").noisy_this_week == 3
+  })
+}
+
+test "two neighbors who race for a home's last day both get it if it's the same day" (
+  delays: [Delay; 2],
+) {
+  set_time_limit(5m)
+  play(() => {
+    manager = laid_out()
+    sides = [resident(manager, "ann", "2A"), resident(manager, "cy", "2C")]
+    book_march(sides[0], [2, 3])
+    replies = simulate(only: [], () => {
+      tasks.map_index(2, i => {
+        wait(1us * delays[i])
+        sides[i].client.post_call(Server.bookings.book(sides[i].home, [march(5)], Work {}))
+      })
+    })
+
+    expect replies.all(reply => reply.status() == 200)
+    expect calendar_of(manager, "2B").noisy_this_week == 3
   })
 }
 
