@@ -1,9 +1,11 @@
+import calls { Edit }
 import test_tabs { css }
 import server/scenarios { anonymous, becomes_true, move_clock, wait }
+import ../share/days { march }
 import ./bookings
 import ./helpers {
-  Resident, book_march, change_home, joined, laid_out, resident, set_home, stopped_at_noon,
-  try_march,
+  Resident, book_march, change_home, drilling, joined, kitchen, laid_out, resident, seen_in_march,
+  set_home, stopped_at_noon, try_march, try_moving,
 }
 import ./main { play }
 
@@ -129,6 +131,29 @@ test "a neighbor's calendar keeps a stopped job, and says so, with no reason" wi
     move_clock(24h)
     tab.reload()
     expect tab.texts(css(".stats dd"))[..2] == ["Quiet", "3 of 3"] and tab.count(marks) == 1
+  })
+}
+
+test "a neighbor reads at once where a job last was, and that outlasts an edit" with test_tabs {
+  play(() => {
+    (manager, ann) = kitchen()
+    tab = resident(manager, "bo", "2B").client.open_tab("/")
+    marks = css("#coming .moved")
+    expect tab.count(marks) == 0 and try_moving(ann, [8, 9, 10], [9, 10, 11]) == "moved"
+    expect becomes_true(5s, () => tab.count(marks) == 3)
+    expect tab.has_text(css("#coming li:first-child"), "Drilling in 2A")
+    expect tab.texts(css("#coming li:first-child :is(b, small)"))
+      == ["Tue, Mar 9", "Morning · Tiles off", "Moved from Mon, Mar 8"]
+
+    // The drilling is edited and stays on its day, the sanding moves again, and the 11th is new.
+    _ = ann.client.send(Server.bookings.change(ann.home, march(9), Edit.of(drilling, Work {})))
+    expect try_moving(ann, [9, 10], [9, 15]) == "moved"
+    ann.client.send(Server.bookings.cancel(seen_in_march(ann, 11, Work { kind: :sawing })))
+    book_march(ann, [11])
+    expect becomes_true(
+      5s,
+      () => tab.texts(marks) == ["Moved from Mon, Mar 8", "Moved from Wed, Mar 10"],
+    )
   })
 }
 

@@ -3,7 +3,7 @@ import server/scenarios { becomes_true, kill, move_clock, set_disk_fault, start,
 import ../share/days { march }
 import ../share/work { Work }
 import ./bookings
-import ./helpers { Resident, book_march, change_rules, laid_out, resident }
+import ./helpers { Resident, book_march, change_rules, kitchen, laid_out, resident }
 import ./homes
 import ./main { play }
 import ./page_helpers { captions, press_all_while_saving, try_pressing }
@@ -48,6 +48,36 @@ test "the planner offers, and the server takes, just the bookings that a plain m
       expect reply.status() == if is_allowed { 200 } else { 400 }
       if is_allowed { jobs.extend(wanted) }
     }
+  })
+}
+
+// ## Planning a move
+
+test "the planner's figures are as if the picked days were gone" {
+  play(() => {
+    (manager, ann) = kitchen()
+    book_march(resident(manager, "cy", "2C"), [8])
+    plan = ann.client.send(Server.planning.for_home(ann.home, [8, 9, 10].map(march)))
+    expect [8, 9, 10].map(date => plan.already_hearing(march(date)).join(" ")) == ["2B", "", ""]
+    expect plan.suggestions([], days.through(march(1), march(35))) == [march(8)]
+    expect plan.earliest(march(9), 3, false) == [9, 10, 15].map(march)
+    expect plan.earliest(march(12), 3, false) == [12, 15, 16].map(march)
+    expect plan.earliest(march(12), 3, true) == [12, 13, 15].map(march)
+    expect plan.earliest(march(180), 3, true) == [180, 181].map(march)
+
+    partly = ann.client.send(Server.planning.for_home(ann.home, [march(9)]))
+    expect [8, 9, 10].map(date => partly.verdict([], march(date))) == [:booked, :open(0), :booked]
+  })
+}
+
+test "the planner leaves out no day that has begun, and nobody else's work" {
+  play(() => {
+    (manager, ann) = kitchen()
+    book_march(ann, [1, 2])
+    book_march(resident(manager, "cy", "2C"), [3])
+    move_clock(24h)
+    expect ann.client.send(Server.planning.for_home(ann.home, [1, 2, 3].map(march)))
+      == ann.client.send(Server.planning.for_home(ann.home))
   })
 }
 
