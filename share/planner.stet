@@ -49,6 +49,10 @@ pub fn Planner.verdict(self, chosen: [Day], day: Day) -> Verdict {
   if full.is_empty() { :open(@sharing(day)) } else { :full(full.map(neighbor => neighbor.name)) }
 }
 
+pub fn Planner.are_open(self, chosen: [Day]) -> Bool {
+  chosen.all(day => @verdict(chosen, day) is :open(_))
+}
+
 // Whether these are the figures for moving the work on just these days. A day that has begun is
 // never left out.
 pub fn Planner.is_for_moving(self, ticked: [Day]) -> Bool {

@@ -5,7 +5,7 @@ import ../../share/days { Day }
 import ../../share/planner { Planner }
 import ../../src/bookings { OwnBooking, Pick }
 import ../../src/moves
-import ./booking_form { ChosenDays }
+import ./choice_summary { ChoiceSummary }
 import ./layout { Field }
 import ./picks
 
@@ -49,7 +49,7 @@ pub view MoveForm(
         />
       }
     </ul>
-    <ChosenDays plan={plan} is_saving={is_saving} chosen={edit @chosen}/>
+    <ChoiceSummary plan={plan} is_saving={is_saving} chosen={edit @chosen}/>
     if needs_reason {
       <Field label="Reason" hint="Everyone who lives in {plan.home} will be told." name="reason"/>
     }
@@ -61,9 +61,7 @@ pub view MoveForm(
     if @next_step is some(text) { <p class="muted next-step" role="status">{text}</p> }
     <button
       class="primary"
-      disabled={
-        @next_step is not none or not @are_current or not booking_form.are_open(plan, @chosen)
-      }
+      disabled={@next_step is not none or not @are_current or not plan.are_open(@chosen)}
     >
       if picked.is_empty() { "Move" } else { "Move {@count}" }
     </button>

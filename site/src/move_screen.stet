@@ -6,7 +6,7 @@ import ../../src/account
 import ../../src/bookings
 import ../../src/moves
 import ../../src/planning
-import ./booking_screen { DayChooser }
+import ./day_chooser { DayChooser }
 import ./layout { Field }
 import ./move_form { MoveForm }
 import ./picks

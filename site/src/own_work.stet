@@ -6,8 +6,8 @@ import widgets/dialog
 import widgets/toasts
 import ../../share/days
 import ../../src/bookings { BookedDay, OwnBooking, Pick }
-import ./booking_form { WorkFields }
 import ./picks
+import ./work_fields { WorkFields }
 
 pub view OwnWork(home_id: Text, upcoming: List<OwnBooking>) {
   var ticked: List<Pick> = []
