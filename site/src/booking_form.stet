@@ -2,19 +2,15 @@
 import editing { Draft }
 import router
 import widgets/toasts
-import ../../share/days { Day }
-import ../../share/planner { Planner }
 import ../../share/work { Work }
 import ../../src/bookings
 import ./choice_summary { ChoiceSummary }
+import ./choosing { day_choice }
 import ./work_fields { WorkFields }
 
-pub view BookingForm(home_id: Text, plan: Planner, is_saving: Bool, edit chosen: List<Day>) {
+pub view BookingForm(home_id: Text, choice: day_choice) {
   var draft = Draft<Work>.blank()
-
-  // They come from the address, which can list them in any order, and more than once.
-  live in_order = days.in_order(@chosen)
-  live count = @in_order.size.with_noun("day", "days")
+  live count = choice.chosen.size.with_noun("day", "days")
 
   <form
     class="card"
@@ -22,22 +18,25 @@ pub view BookingForm(home_id: Text, plan: Planner, is_saving: Bool, edit chosen:
     key={home_id}
     on.submit={
       done = "You've booked {@count}."
-      await Server.bookings.book(home_id, @in_order, form)
-      @chosen = []
+      await Server.bookings.book(home_id, choice.chosen, form)
+      choice.set([])
       toasts.show(done, kind: :success)
       router.push("/homes/{home_id}")
     }
   >
     <h2>"Your booking"</h2>
-    <ChoiceSummary plan={plan} is_saving={is_saving} chosen={edit @chosen}/>
+    <ChoiceSummary choice={choice}/>
     <WorkFields draft={edit @draft}/>
-    if @chosen.has(plan.today) {
+    if choice.chosen.has(choice.plan.today) {
       <small class="hint">
         "Today has begun, so once it's booked only a manager can cancel it."
       </small>
     }
-    <button class="primary" disabled={@chosen.is_empty() or not plan.are_open(@chosen)}>
-      if @chosen.is_empty() { "Book" } else { "Book {@count}" }
+    <button
+      class="primary"
+      disabled={choice.chosen.is_empty() or not choice.plan.are_open(choice.chosen)}
+    >
+      if choice.chosen.is_empty() { "Book" } else { "Book {@count}" }
     </button>
   </form>
 }

@@ -3,6 +3,7 @@ import ../../share/days { Day, WeekOffset }
 import ../../src/bookings
 import ../../src/planning
 import ./booking_form { BookingForm }
+import ./choosing
 import ./day_chooser { DayChooser }
 import ./shell { Shell }
 
@@ -14,7 +15,7 @@ view BookingScreen(
 ) at "/homes/{home_id}/book" in Shell {
   live plan = await Server.planning.for_home(home_id)
   live saving = Server.bookings.book.pending_for(home_id)
-  live is_saving = @saving is not none
+  live choice = choosing.day_choice(@plan, @chosen, @saving is not none, on.change: @chosen = value)
 
   // The controls are disabled during a save, but the link to "Book days" changes the address too.
   task keep_days_being_saved {
@@ -29,7 +30,7 @@ view BookingScreen(
     <p>"A day that a neighbor hears work on anyway takes nothing more from their week."</p>
   </hgroup>
   <div class="planner">
-    <DayChooser plan={@plan} is_saving={@is_saving} week={edit @week} chosen={edit @chosen}/>
-    <BookingForm home_id={home_id} plan={@plan} is_saving={@is_saving} chosen={edit @chosen}/>
+    <DayChooser choice={@choice} week={edit @week}/>
+    <BookingForm home_id={home_id} choice={@choice}/>
   </div>
 }

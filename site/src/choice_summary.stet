@@ -3,32 +3,32 @@ import icons { Icon }
 import locale
 import ../../share/days { Day }
 import ../../share/planner { Planner }
+import ./choosing { day_choice }
 import ./weeks { Meter, SideIcon }
 
 // The days that are chosen, what's wrong with any of them, and what they do to the neighbors'
 // weeks.
-pub view ChoiceSummary(plan: Planner, is_saving: Bool, edit chosen: List<Day>) {
-  live in_order = days.in_order(@chosen)
-  live problems = @in_order.filter_map(day => problem(plan, @chosen, day))
+pub view ChoiceSummary(choice: day_choice) {
+  live problems = choice.chosen.filter_map(day => problem(choice.plan, choice.chosen, day))
 
   <div class="row chosen">
-    if @chosen.is_empty() { <p class="muted">"Choose days in the calendar."</p> }
-    for day in @in_order {
+    if choice.chosen.is_empty() { <p class="muted">"Choose days in the calendar."</p> }
+    for day in choice.chosen {
       <button
         type="button"
         class="small"
         aria-label="Drop {days.label(day)}"
-        disabled={is_saving}
-        on.click={@chosen.retain(it => it != day)}
+        disabled={choice.is_locked}
+        on.click={choice.drop(day)}
       >
         {days.label(day)}<Icon name={icons.x}/>
       </button>
     }
   </div>
   for text in @problems { <p class="alert danger" role="alert">{text}</p> }
-  if not plan.neighbors.is_empty() {
-    for monday in Set.of(@in_order.map(days.monday)) {
-      <Effect plan={plan} chosen={@chosen} monday={monday}/>
+  if not choice.plan.neighbors.is_empty() {
+    for monday in Set.of(choice.chosen.map(days.monday)) {
+      <Effect plan={choice.plan} chosen={choice.chosen} monday={monday}/>
     }
   }
 }

@@ -2,55 +2,41 @@
 import icons { Icon }
 import locale
 import ../../share/days { Day, WeekOffset, weeks_shown }
-import ../../share/planner { Planner, Verdict }
+import ../../share/planner { Verdict }
+import ./choosing { day_choice }
 import ./weeks { DayNumber, WeekGrid, WeekPager }
 
-pub view DayChooser(plan: Planner, is_saving: Bool, edit week: WeekOffset, edit chosen: List<Day>) {
-  live mondays = days.mondays(plan.today, @week, weeks_shown)
-
-  fn toggle(day: Day) {
-    if @chosen.has(day) { @chosen.retain(it => it != day) } else { @chosen.push(day) }
-  }
+pub view DayChooser(choice: day_choice, edit week: WeekOffset) {
+  live mondays = days.mondays(choice.plan.today, @week, weeks_shown)
 
   <div class="stack">
     <WeekPager mondays={@mondays} offset={edit @week} has_past={false}/>
-    <Suggestions
-      plan={plan}
-      best={plan.suggestions(@chosen, days.in_weeks(@mondays))}
-      is_saving={is_saving}
-      on.pick={toggle(value)}
-    />
+    <Suggestions choice={choice} among={days.in_weeks(@mondays)}/>
     <WeekGrid mondays={@mondays}>
-      view cell(day) {
-        <DayButton
-          plan={plan}
-          chosen={@chosen}
-          day={day}
-          is_saving={is_saving}
-          on.toggle={toggle(day)}
-        />
-      }
+      view cell(day) { <DayButton choice={choice} day={day}/> }
     </WeekGrid>
   </div>
 }
 
-view Suggestions(plan: Planner, best: List<Day>, is_saving: Bool, on.pick: Day) {
+view Suggestions(choice: day_choice, among: List<Day>) {
+  live best = choice.plan.suggestions(choice.chosen, among)
+
   <div class="suggestions">
     <h3><Icon name={icons.lightbulb}/>"Good days to share"</h3>
-    if best.is_empty() {
+    if @best.is_empty() {
       <p class="muted">"There's no other work that you could join in these weeks."</p>
     }
-    for day in best {
-      names = plan.already_hearing(day)
+    for day in @best {
+      names = choice.plan.already_hearing(day)
       <button
         class="plain"
         aria-label="Add {days.label(day)}"
-        disabled={is_saving}
-        on.click={on.pick(day)}
+        disabled={choice.is_locked}
+        on.click={choice.toggle(day)}
       >
         <b>{days.label(day)}</b>
         <small>
-          if names.size == plan.neighbors.size {
+          if names.size == choice.plan.neighbors.size {
             "No extra noisy day for anyone"
           } else {
             "Already noisy for {locale.list(names)}"
@@ -61,9 +47,9 @@ view Suggestions(plan: Planner, best: List<Day>, is_saving: Bool, on.pick: Day) 
   </div>
 }
 
-view DayButton(plan: Planner, chosen: List<Day>, day: Day, is_saving: Bool, on.toggle) {
-  live verdict = plan.verdict(chosen, day)
-  live is_chosen = chosen.has(day)
+view DayButton(choice: day_choice, day: Day) {
+  live verdict = choice.plan.verdict(choice.chosen, day)
+  live is_chosen = choice.chosen.has(day)
 
   <button
     class="plain day"
@@ -75,11 +61,11 @@ view DayButton(plan: Planner, chosen: List<Day>, day: Day, is_saving: Bool, on.t
     aria-label={days.label(day)}
     aria-describedby="verdict-{day}"
     aria-pressed={@is_chosen}
-    disabled={is_saving or (not @is_chosen and @verdict is not :open(_))}
-    on.click={on.toggle()}
+    disabled={choice.is_locked or (not @is_chosen and @verdict is not :open(_))}
+    on.click={choice.toggle(day)}
   >
-    <DayNumber day={day} today={plan.today}/>
-    <small id="verdict-{day}">{caption(@verdict, plan.already_hearing(day))}</small>
+    <DayNumber day={day} today={choice.plan.today}/>
+    <small id="verdict-{day}">{caption(@verdict, choice.plan.already_hearing(day))}</small>
   </button>
 }
 

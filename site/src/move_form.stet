@@ -2,26 +2,23 @@
 import router
 import widgets/toasts
 import ../../share/days { Day }
-import ../../share/planner { Planner }
 import ../../src/bookings { OwnBooking, Pick }
 import ../../src/moves
 import ./choice_summary { ChoiceSummary }
+import ./choosing { day_choice }
 import ./layout { Field }
 import ./picks
 
 pub view MoveForm(
   home_id: Text,
-  plan: Planner,
+  choice: day_choice,
   upcoming: List<OwnBooking>,
   needs_reason: Bool,
-  is_saving: Bool,
   picked: List<Pick>,
-  edit chosen: List<Day>,
   on.pick: List<Pick>,
 ) {
-  live new_days = days.in_order(@chosen)
   live count = picked.size.with_noun("day", "days")
-  live next_step = still_to_do(picked.map(pick => pick.day), @new_days)
+  live next_step = still_to_do(picked.map(pick => pick.day), choice.chosen)
   live are_current = picked.all(pick => upcoming.any(own => own.pick == pick))
 
   <form
@@ -29,8 +26,8 @@ pub view MoveForm(
     key={home_id}
     on.submit={
       // allow(unchecked-edit): the reason is new, and the server checks each pick's revision.
-      await Server.moves.move(home_id, copy picked, @new_days, form)
-      @chosen = []
+      await Server.moves.move(home_id, copy picked, choice.chosen, form)
+      choice.set([])
       await on.pick([])
       toasts.show("The work has been moved.", kind: :success)
       router.push("/homes/{home_id}")
@@ -39,21 +36,29 @@ pub view MoveForm(
     <h2>"Your move"</h2>
     <ul class="pairs">
       for i, pick in picked key pick.day {
-        <Pair
-          pick={pick}
-          saved={upcoming.first_where(own => own.booked.day == pick.day)}
-          new_day={@new_days.get(i)}
-          has_begun={pick.day <= plan.today}
-          is_saving={is_saving}
-          on.replace={on.pick(picks.without(picked, pick.day) + value)}
-        />
+        saved = upcoming.first_where(own => own.booked.day == pick.day)
+        <li>
+          <Pair pick={pick} saved={saved} new_day={choice.chosen.get(i)}/>
+          if saved?.pick != pick {
+            <StalePick
+              choice={choice}
+              day={pick.day}
+              current={saved?.pick}
+              on.replace={on.pick(picks.without(picked, pick.day) + value)}
+            />
+          }
+        </li>
       }
     </ul>
-    <ChoiceSummary plan={plan} is_saving={is_saving} chosen={edit @chosen}/>
+    <ChoiceSummary choice={choice}/>
     if needs_reason {
-      <Field label="Reason" hint="Everyone who lives in {plan.home} will be told." name="reason"/>
+      <Field
+        label="Reason"
+        hint="Everyone who lives in {choice.plan.home} will be told."
+        name="reason"
+      />
     }
-    if @chosen.has(plan.today) {
+    if choice.chosen.has(choice.plan.today) {
       <small class="hint">
         "Today has begun, so work that's moved to it can't be moved again."
       </small>
@@ -61,7 +66,9 @@ pub view MoveForm(
     if @next_step is some(text) { <p class="muted next-step" role="status">{text}</p> }
     <button
       class="primary"
-      disabled={@next_step is not none or not @are_current or not plan.are_open(@chosen)}
+      disabled={
+        @next_step is not none or not @are_current or not choice.plan.are_open(choice.chosen)
+      }
     >
       if picked.is_empty() { "Move" } else { "Move {@count}" }
     </button>
@@ -82,61 +89,54 @@ fn still_to_do(old_days: [Day], new_days: [Day]) -> Text? {
   if new_days == old_days { "Those are the same days, so nothing would move." } else { none }
 }
 
-// One job and where it would go. If it's no longer as it was picked, `on.replace` is given what to
-// pick in its place, which may be nothing.
-view Pair(
-  pick: Pick,
-  saved: OwnBooking?,
-  new_day: Day?,
-  has_begun: Bool,
-  is_saving: Bool,
-  on.replace: List<Pick>,
-) {
+// One job and where it would go.
+view Pair(pick: Pick, saved: OwnBooking?, new_day: Day?) {
   live date = days.label(pick.day)
 
-  <li>
-    <b>
-      match new_day {
-        some(day) if day == pick.day => "{@date} stays"
-        some(day) => "{@date} → {days.label(day)}"
-        none => "{@date} → …"
-      }
-    </b>
-    if saved is some(own) {
-      <small class="detail">"{own.booked.work.kind.title} · {own.booked.work.details()}"</small>
+  <b>
+    match new_day {
+      some(day) if day == pick.day => "{@date} stays"
+      some(day) => "{@date} → {days.label(day)}"
+      none => "{@date} → …"
     }
-    if saved?.pick != pick {
-      <div class="alert danger stack" role="alert">
-        if saved?.pick is some(current) {
-          <p>"This work has been changed since you picked it."</p>
-          <button
-            type="button"
-            class="small"
-            aria-label="Pick {@date} again"
-            disabled={is_saving}
-            on.click={on.replace([current])}
-          >
-            "Pick it again"
-          </button>
+  </b>
+  if saved is some(own) {
+    <small class="detail">"{own.booked.work.kind.title} · {own.booked.work.details()}"</small>
+  }
+}
+
+// Says that a day's job is no longer as it was picked. `on.replace` is given what to pick in its
+// place, which may be nothing.
+view StalePick(choice: day_choice, day: Day, current: Pick?, on.replace: List<Pick>) {
+  <div class="alert danger stack" role="alert">
+    if current is some(pick) {
+      <p>"This work has been changed since you picked it."</p>
+      <button
+        type="button"
+        class="small"
+        aria-label="Pick {days.label(day)} again"
+        disabled={choice.is_locked}
+        on.click={on.replace([pick])}
+      >
+        "Pick it again"
+      </button>
+    } else {
+      <p>
+        if day <= choice.plan.today {
+          "This day has already begun, so its work can't be moved."
         } else {
-          <p>
-            if has_begun {
-              "This day has already begun, so its work can't be moved."
-            } else {
-              "This work has been canceled or moved since you picked it."
-            }
-          </p>
-          <button
-            type="button"
-            class="small"
-            aria-label="Leave out {@date}"
-            disabled={is_saving}
-            on.click={on.replace([])}
-          >
-            "Leave it out"
-          </button>
+          "This work has been canceled or moved since you picked it."
         }
-      </div>
+      </p>
+      <button
+        type="button"
+        class="small"
+        aria-label="Leave out {days.label(day)}"
+        disabled={choice.is_locked}
+        on.click={on.replace([])}
+      >
+        "Leave it out"
+      </button>
     }
-  </li>
+  </div>
 }

@@ -1,11 +1,11 @@
 // Where someone chooses new days for work that's booked.
 import time
 import ../../share/days { Day, WeekOffset, days_ahead }
-import ../../share/planner { Planner }
 import ../../src/account
 import ../../src/bookings
 import ../../src/moves
 import ../../src/planning
+import ./choosing { day_choice }
 import ./day_chooser { DayChooser }
 import ./layout { Field }
 import ./move_form { MoveForm }
@@ -23,6 +23,7 @@ view MoveScreen(
   live me = await Server.account.me()
   live jobs = picks.read(@picked)
   live is_saving = Server.moves.move.pending_for(home_id) is not none
+  live choice = choosing.day_choice(@plan, @chosen, @is_saving, on.change: @chosen = value)
 
   <title>"Move work for {@plan.home}"</title>
   <hgroup>
@@ -42,55 +43,42 @@ view MoveScreen(
             <input
               type="checkbox"
               checked={@jobs.any(it => it.day == pick.day)}
-              disabled={@is_saving}
+              disabled={@choice.is_locked}
               on.change={@picked = picks.write(picks.toggled(@jobs, pick))}
             />
             "{own.booked.work.kind.title} on {days.label(pick.day)}"
           </label>
         }
       </fieldset>
-      <EarliestDays
-        plan={@plan}
-        ticked={@jobs.map(pick => pick.day)}
-        is_saving={@is_saving}
-        week={edit @week}
-        chosen={edit @chosen}
-      />
-      <DayChooser plan={@plan} is_saving={@is_saving} week={edit @week} chosen={edit @chosen}/>
+      <EarliestDays choice={@choice} ticked={@jobs.map(pick => pick.day)} week={edit @week}/>
+      <DayChooser choice={@choice} week={edit @week}/>
     </div>
     <MoveForm
       home_id={home_id}
-      plan={@plan}
+      choice={@choice}
       upcoming={@upcoming}
       needs_reason={@me.home_id != home_id}
-      is_saving={@is_saving}
       picked={@jobs}
-      chosen={edit @chosen}
       on.pick={@picked = picks.write(value)}
     />
   </div>
 }
 
 // This isn't a form, since the page would then warn after the move that its date wasn't saved.
-view EarliestDays(
-  plan: Planner,
-  ticked: List<Day>,
-  is_saving: Bool,
-  edit week: WeekOffset,
-  edit chosen: List<Day>,
-) {
+view EarliestDays(choice: day_choice, ticked: List<Day>, edit week: WeekOffset) {
   var first: time.Date? = none
   var will_weekends_do = false
   var failed_search: (time.Date?, Bool, List<Day>)? = none
   live search = (@first, @will_weekends_do, ticked)
 
-  // After a tick, `plan` is the one for the earlier ticks until the server has answered.
-  live can_search = not ticked.is_empty() and plan.is_for_moving(ticked) and not is_saving
+  // After a tick, the plan is the one for the earlier ticks until the server has answered.
+  live can_search =
+    not ticked.is_empty() and choice.plan.is_for_moving(ticked) and not choice.is_locked
 
   fn find() {
     if not @can_search { return }
     date = @first else return
-    found = plan.earliest(days.from_date(date), ticked.size, @will_weekends_do)
+    found = choice.plan.earliest(days.from_date(date), ticked.size, @will_weekends_do)
     if found.size < ticked.size {
       @failed_search = @search
       return
@@ -98,8 +86,8 @@ view EarliestDays(
 
     earliest = found.first() else return
     @failed_search = none
-    @week = WeekOffset((days.monday(earliest) - days.monday(plan.today)) / 7)
-    @chosen = found
+    @week = WeekOffset((days.monday(earliest) - days.monday(choice.plan.today)) / 7)
+    choice.set(found)
   }
 
   <div class="row earliest">
@@ -111,7 +99,7 @@ view EarliestDays(
   </div>
   if @failed_search == @search {
     <p class="alert danger" role="alert">
-      "There aren't enough days that fit. {days.label(plan.today + days_ahead)} is the last that can be booked."
+      "There aren't enough days that fit. {days.label(choice.plan.today + days_ahead)} is the last that can be booked."
     </p>
   }
 }
