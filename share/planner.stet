@@ -1,5 +1,6 @@
 // Helps a resident choose days. It runs in the page, so it answers each click at once. It only
 // advises: the server counts again for itself, in src/noise.stet.
+import json { Json }
 import ./days { Day, Weekday, days_ahead }
 import ./work { Side }
 
@@ -13,8 +14,13 @@ pub data Planner {
   booked: List<Day>,
   notice_days: List<Day>,  // A manager took its work off these, so they're never offered.
   neighbors: List<Neighbor>,
-  left_out: List<Day> = [],  // It has work on these too, but the figures are as if that were gone.
+
+  // Its work on these is picked for a move, so the other figures are as if that were gone.
+  picked_days: List<Day> = [],
 }
+
+// A page that's already open knows that field by its first name.
+pub Planner is Json { picked_days as "left_out" }
 
 pub type Verdict =
   | out_of_reach  // It has passed, or is too far off.
@@ -54,9 +60,10 @@ pub fn Planner.are_open(self, chosen: [Day]) -> Bool {
 }
 
 // Whether these are the figures for moving the work on just these days. A day that has begun is
-// never left out.
-pub fn Planner.is_for_moving(self, ticked: [Day]) -> Bool {
-  @left_out.all(day => ticked.has(day)) and not ticked.any(day => day > @today and @booked.has(day))
+// never taken as picked.
+pub fn Planner.is_for_picked(self, picked: [Day]) -> Bool {
+  @picked_days.all(day => picked.has(day))
+    and not picked.any(day => day > @today and @booked.has(day))
 }
 
 // The names of the adjoining homes that hear work on that day anyway.

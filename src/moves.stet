@@ -172,10 +172,10 @@ spec fn is_movable(db: State, home_id: Str, pick: Pick, today: Day) -> Bool {
     and not job.is_stopped
 }
 
-spec fn is_open_without(db: State, home_id: Str, gone: [Day], day: Day, today: Day) -> Bool {
+spec fn is_open_without(db: State, home_id: Str, picked_days: [Day], day: Day, today: Day) -> Bool {
   today <= day <= today + 180
     and not db.building.is_quiet(day)
-    and (gone.has(day) or not promises.has_work(db, (home_id, day)))
+    and (picked_days.has(day) or not promises.has_work(db, (home_id, day)))
 }
 
 fn check_is_movable(db: State, household: Household, pick: Pick, today: Day) {

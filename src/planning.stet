@@ -6,7 +6,8 @@ import ./access
 import ./noise
 import ./state { State }
 
-// The figures are as if the home's work on the days in `moving` were gone.
+// The figures are as if the home's picked work were gone. `moving` is that work's days, and keeps
+// its name because a call's arguments are sent by name.
 export query for_home(
   user: User,
   db: State,
@@ -18,7 +19,7 @@ export query for_home(
   today = db.building.today(now)
 
   // A day that has begun stays counted, and so doesn't give away who else worked on it.
-  gone = Set.of(moving.filter(day => day > today))
+  picked_days = Set.of(moving.filter(day => day > today))
 
   // The days of this week that have passed still count toward its limit.
   span = days.through(days.monday(today), today + days_ahead)
@@ -27,7 +28,7 @@ export query for_home(
     side: db.side_of(id, home_id),
     limit: noise.limit_of(db, id),
     noisy_days: span.filter(day => {
-      if gone.has(day) {
+      if picked_days.has(day) {
         noise.hears_others(db, id, day, home_id)
       } else {
         noise.hears(db, id, day)
@@ -39,9 +40,9 @@ export query for_home(
     home: db.home_name(home_id),
     today,
     quiet_days: db.building.quiet_days,
-    booked: span.filter(day => access.has_work(db, home_id, day) and not gone.has(day)),
+    booked: span.filter(day => access.has_work(db, home_id, day) and not picked_days.has(day)),
     notice_days: span.filter(day => db.notices.has((home_id, day))),
     neighbors: neighbors.sorted_by(neighbor => (Int(neighbor.side), neighbor.name[..])),
-    left_out: span.filter(day => gone.has(day) and access.has_work(db, home_id, day)),
+    picked_days: span.filter(day => picked_days.has(day) and access.has_work(db, home_id, day)),
   }
 }

@@ -70,6 +70,15 @@ test "the planner's figures are as if the picked days were gone" {
   })
 }
 
+test "the picked days are asked about and sent by the names that an open page knows" {
+  play(() => {
+    (_, ann) = kitchen()
+    asking = Server.planning.for_home(ann.home, [march(9)])
+    expect asking.body.contains("\"moving\":[{march(9)}]")
+    expect ann.client.post_call(asking).contains("\"left_out\":[{march(9)}]")
+  })
+}
+
 test "the planner leaves out no day that has begun, and nobody else's work" {
   play(() => {
     (manager, ann) = kitchen()

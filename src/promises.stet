@@ -164,32 +164,38 @@ pub spec fn moves_just(before: State, after: State, home_id: Str, from: [Day], t
     }
 }
 
-// Whether a home would hear work on that day if another's days in `gone` were canceled.
+// Whether a home would hear work on that day if another's picked days were canceled.
 pub spec fn is_noisy_without(
   db: State,
   home_id: Str,
   day: Day,
   mover_id: Str,
-  gone: [Day],
+  picked_days: [Day],
 ) -> Bool {
   any source_id: Text {
     share_a_wall(db, home_id, source_id)
       and db.bookings.row((source_id, day)) is not none
-      and not (source_id == mover_id and gone.has(day))
+      and not (source_id == mover_id and picked_days.has(day))
   }
 }
 
 // Whether the neighbors could bear the new days, if the old ones were canceled.
-pub spec fn is_bearable_without(db: State, mover_id: Str, gone: [Day], chosen: [Day]) -> Bool {
+pub spec fn is_bearable_without(
+  db: State,
+  mover_id: Str,
+  picked_days: [Day],
+  chosen: [Day],
+) -> Bool {
   every home_id: Text {
     every day in chosen {
       if share_a_wall(db, home_id, mover_id)
-          and not is_noisy_without(db, home_id, day, mover_id, gone) {
+          and not is_noisy_without(db, home_id, day, mover_id, picked_days) {
         can_bear(
           db,
           home_id,
           days.week_of(day).count(
-            other => is_noisy_without(db, home_id, other, mover_id, gone) or chosen.has(other)
+            other => is_noisy_without(db, home_id, other, mover_id, picked_days)
+              or chosen.has(other)
           ),
         )
       }
@@ -197,9 +203,9 @@ pub spec fn is_bearable_without(db: State, mover_id: Str, gone: [Day], chosen: [
   }
 }
 
-pub spec fn cancels_just(before: State, after: State, home_id: Str, gone: [Day]) -> Bool {
+pub spec fn cancels_just(before: State, after: State, home_id: Str, freed: [Day]) -> Bool {
   identical(after, State { ..before, bookings: after.bookings }) and every key: (Text, Day) {
-    if key.0 == home_id and gone.has(key.1) {
+    if key.0 == home_id and freed.has(key.1) {
       after.bookings.row(key) is none
     } else {
       identical(after.bookings.row(key), before.bookings.row(key))
@@ -212,16 +218,17 @@ pub proof fn canceling_is_going_without(
   db: State,
   canceled: State,
   mover_id: Str,
-  gone: [Day],
+  picked_days: [Day],
   chosen: [Day],
 ) {
-  require cancels_just(db, canceled, mover_id, gone)
+  require cancels_just(db, canceled, mover_id, picked_days)
 
-  claim is_bearable(canceled, mover_id, chosen) == is_bearable_without(db, mover_id, gone, chosen)
+  claim is_bearable(canceled, mover_id, chosen)
+    == is_bearable_without(db, mover_id, picked_days, chosen)
 
   prove every id: Text {
     every day: Day {
-      is_noisy(canceled, id, day) == is_noisy_without(db, id, day, mover_id, gone)
+      is_noisy(canceled, id, day) == is_noisy_without(db, id, day, mover_id, picked_days)
     }
   }
 }

@@ -10,7 +10,7 @@ import ../../src/cancellations
 import ../../src/overview { ListedBooking }
 import ./layout { Field }
 import ./overloads { Overloads }
-import ./picks
+import ./picks { Picked }
 import ./shell { Shell }
 
 fn id_of(row: ListedBooking) -> Text { "{row.booked.home_id} {row.booked.day}" }
@@ -97,7 +97,7 @@ view BookingTable(upcoming: List<ListedBooking>, on.cancel: Text) {
               <button
                 class="small"
                 aria-label="Move {listed.home} on {row.day}"
-                on.click={router.push(picks.move_screen(listed.booked.home_id, [pick]))}
+                on.click={router.push(picks.move_screen(listed.booked.home_id, Picked([pick])))}
               >
                 "Move"
               </button>

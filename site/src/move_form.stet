@@ -7,35 +7,34 @@ import ../../src/moves
 import ./choice_summary { ChoiceSummary }
 import ./choosing { day_choice }
 import ./layout { Field }
-import ./picks
+import ./picks { Picked }
 
 pub view MoveForm(
   home_id: Text,
   choice: day_choice,
   upcoming: List<OwnBooking>,
   needs_reason: Bool,
-  picked: List<Pick>,
-  on.pick: List<Pick>,
+  edit picked: Picked,
 ) {
-  live count = picked.size.with_noun("day", "days")
-  live next_step = still_to_do(picked.map(pick => pick.day), choice.chosen)
-  live are_current = picked.all(pick => upcoming.any(own => own.pick == pick))
+  live count = @picked.jobs.size.with_noun("day", "days")
+  live next_step = still_to_do(@picked.days(), choice.chosen)
+  live are_current = @picked.jobs.all(pick => upcoming.any(own => own.pick == pick))
 
   <form
     class="card"
     key={home_id}
     on.submit={
       // allow(unchecked-edit): the reason is new, and the server checks each pick's revision.
-      await Server.moves.move(home_id, copy picked, choice.chosen, form)
+      await Server.moves.move(home_id, @picked.jobs, choice.chosen, form)
       choice.set([])
-      await on.pick([])
+      @picked = Picked()
       toasts.show("The work has been moved.", kind: :success)
       router.push("/homes/{home_id}")
     }
   >
     <h2>"Your move"</h2>
     <ul class="pairs">
-      for i, pick in picked key pick.day {
+      for i, pick in @picked.jobs key pick.day {
         saved = upcoming.first_where(own => own.booked.day == pick.day)
         <li>
           <Pair pick={pick} saved={saved} new_day={choice.chosen.get(i)}/>
@@ -44,7 +43,7 @@ pub view MoveForm(
               choice={choice}
               day={pick.day}
               current={saved?.pick}
-              on.replace={on.pick(picks.without(picked, pick.day) + value)}
+              on.replace={@picked = @picked.replacing(pick.day, value)}
             />
           }
         </li>
@@ -70,7 +69,7 @@ pub view MoveForm(
         @next_step is not none or not @are_current or not choice.plan.are_open(choice.chosen)
       }
     >
-      if picked.is_empty() { "Move" } else { "Move {@count}" }
+      if @picked.jobs.is_empty() { "Move" } else { "Move {@count}" }
     </button>
   </form>
 }
@@ -107,7 +106,7 @@ view Pair(pick: Pick, saved: OwnBooking?, new_day: Day?) {
 
 // Says that a day's job is no longer as it was picked. `on.replace` is given what to pick in its
 // place, which may be nothing.
-view StalePick(choice: day_choice, day: Day, current: Pick?, on.replace: List<Pick>) {
+view StalePick(choice: day_choice, day: Day, current: Pick?, on.replace: Pick?) {
   <div class="alert danger stack" role="alert">
     if current is some(pick) {
       <p>"This work has been changed since you picked it."</p>
@@ -116,7 +115,7 @@ view StalePick(choice: day_choice, day: Day, current: Pick?, on.replace: List<Pi
         class="small"
         aria-label="Pick {days.label(day)} again"
         disabled={choice.is_locked}
-        on.click={on.replace([pick])}
+        on.click={on.replace(pick)}
       >
         "Pick it again"
       </button>
@@ -133,7 +132,7 @@ view StalePick(choice: day_choice, day: Day, current: Pick?, on.replace: List<Pi
         class="small"
         aria-label="Leave out {days.label(day)}"
         disabled={choice.is_locked}
-        on.click={on.replace([])}
+        on.click={on.replace(none)}
       >
         "Leave it out"
       </button>

@@ -9,19 +9,18 @@ import ./choosing { day_choice }
 import ./day_chooser { DayChooser }
 import ./layout { Field }
 import ./move_form { MoveForm }
-import ./picks
+import ./picks { Picked }
 import ./shell { Shell }
 
 view MoveScreen(
   home_id: Text,
-  edit picked: Text = "",
+  edit picked: Picked = Picked(),
   edit week: WeekOffset = 0,
   edit chosen: List<Day> = [],
 ) at "/homes/{home_id}/move" in Shell {
-  live plan = await Server.planning.for_home(home_id, picks.read(@picked).map(pick => pick.day))
+  live plan = await Server.planning.for_home(home_id, @picked.days())
   live upcoming = await Server.bookings.upcoming(home_id)
   live me = await Server.account.me()
-  live jobs = picks.read(@picked)
   live is_saving = Server.moves.move.pending_for(home_id) is not none
   live choice = choosing.day_choice(@plan, @chosen, @is_saving, on.change: @chosen = value)
 
@@ -42,15 +41,15 @@ view MoveScreen(
           <label>
             <input
               type="checkbox"
-              checked={@jobs.any(it => it.day == pick.day)}
+              checked={@picked.has(pick.day)}
               disabled={@choice.is_locked}
-              on.change={@picked = picks.write(picks.toggled(@jobs, pick))}
+              on.change={@picked = @picked.toggled(pick)}
             />
             "{own.booked.work.kind.title} on {days.label(pick.day)}"
           </label>
         }
       </fieldset>
-      <EarliestDays choice={@choice} ticked={@jobs.map(pick => pick.day)} week={edit @week}/>
+      <EarliestDays choice={@choice} picked_days={@picked.days()} week={edit @week}/>
       <DayChooser choice={@choice} week={edit @week}/>
     </div>
     <MoveForm
@@ -58,28 +57,27 @@ view MoveScreen(
       choice={@choice}
       upcoming={@upcoming}
       needs_reason={@me.home_id != home_id}
-      picked={@jobs}
-      on.pick={@picked = picks.write(value)}
+      picked={edit @picked}
     />
   </div>
 }
 
 // This isn't a form, since the page would then warn after the move that its date wasn't saved.
-view EarliestDays(choice: day_choice, ticked: List<Day>, edit week: WeekOffset) {
+view EarliestDays(choice: day_choice, picked_days: List<Day>, edit week: WeekOffset) {
   var first: time.Date? = none
   var will_weekends_do = false
   var failed_search: (time.Date?, Bool, List<Day>)? = none
-  live search = (@first, @will_weekends_do, ticked)
+  live search = (@first, @will_weekends_do, picked_days)
 
-  // After a tick, the plan is the one for the earlier ticks until the server has answered.
+  // After a tick, the plan is the one for the earlier picks until the server has answered.
   live can_search =
-    not ticked.is_empty() and choice.plan.is_for_moving(ticked) and not choice.is_locked
+    not picked_days.is_empty() and choice.plan.is_for_picked(picked_days) and not choice.is_locked
 
   fn find() {
     if not @can_search { return }
     date = @first else return
-    found = choice.plan.earliest(days.from_date(date), ticked.size, @will_weekends_do)
-    if found.size < ticked.size {
+    found = choice.plan.earliest(days.from_date(date), picked_days.size, @will_weekends_do)
+    if found.size < picked_days.size {
       @failed_search = @search
       return
     }

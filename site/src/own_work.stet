@@ -5,15 +5,16 @@ import router
 import widgets/dialog
 import widgets/toasts
 import ../../share/days
-import ../../src/bookings { BookedDay, OwnBooking, Pick }
-import ./picks
+import ../../src/bookings { BookedDay, OwnBooking }
+import ./picks { Picked }
 import ./work_fields { WorkFields }
 
 pub view OwnWork(home_id: Text, upcoming: List<OwnBooking>) {
-  var ticked: List<Pick> = []
+  var last_picked = Picked()
 
   // A job that leaves the list takes its box with it.
-  live picked = @ticked.filter(pick => upcoming.any(own => own.pick?.day == pick.day))
+  live picked =
+    Picked(@last_picked.jobs.filter(job => upcoming.any(own => own.pick?.day == job.day)))
 
   action cancel_all() {
     skip if running
@@ -45,7 +46,7 @@ pub view OwnWork(home_id: Text, upcoming: List<OwnBooking>) {
 
     // allow(unchecked-edit): no refresh changes `question`, so it's just what they were asked.
     await Server.bookings.cancel_all(calls.Seen.of(question.later))
-    @ticked = []
+    @last_picked = Picked()
     toasts.show("You've canceled {count}.", kind: :success)
   }
 
@@ -59,8 +60,8 @@ pub view OwnWork(home_id: Text, upcoming: List<OwnBooking>) {
             <input
               type="checkbox"
               aria-label="Pick {days.label(pick.day)}"
-              checked={@picked.any(it => it.day == pick.day)}
-              on.change={@ticked = picks.toggled(@picked, pick)}
+              checked={@picked.has(pick.day)}
+              on.change={@last_picked = @picked.toggled(pick)}
             />
           }
         </OwnRow>
@@ -70,15 +71,19 @@ pub view OwnWork(home_id: Text, upcoming: List<OwnBooking>) {
     if upcoming.any(own => own.pick is not none) or cancel_all.running {
       <div class="row start-move">
         <button
-          disabled={@picked.is_empty()}
+          disabled={@picked.jobs.is_empty()}
           on.click={router.push(picks.move_screen(home_id, @picked))}
         >
-          if @picked.is_empty() { "Move" } else { "Move {@picked.size.with_noun("day", "days")}" }
+          if @picked.jobs.is_empty() {
+            "Move"
+          } else {
+            "Move {@picked.jobs.size.with_noun("day", "days")}"
+          }
         </button>
         if upcoming.any(own => own.may_cancel) or cancel_all.running {
           <button on.click={cancel_all()}>"Cancel all"</button>
         }
-        if @picked.is_empty() {
+        if @picked.jobs.is_empty() {
           <span class="muted">"Tick the work to move to other days."</span>
         }
       </div>
