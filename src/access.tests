@@ -90,8 +90,8 @@ test "a neighbor can't tell the name or the address of whoever booked the work" 
     _ = worlds.secretly_either(
       owner: manager,
       outsiders: [copy bo.client, copy mal],
-      () => move_in_and_book(manager, "Ann", "ann", home),
-      () => move_in_and_book(manager, other_name, other_login, home),
+      () => invite_and_book(manager, "Ann", "ann", home),
+      () => invite_and_book(manager, other_name, other_login, home),
     )
 
     expect bo.client.send(Server.calendar.of_home(bo.home, 0)).jobs.size == 1
@@ -100,13 +100,13 @@ test "a neighbor can't tell the name or the address of whoever booked the work" 
   }, except: signing_in)
 }
 
-fn move_in_and_book(manager: TestClient, name: Str, login: Str, home: Text) -> Reply {
-  booker = move_in(manager, name, home, login).client
+fn invite_and_book(manager: TestClient, name: Str, login: Str, home: Text) -> Reply {
+  booker = invite_to_home(manager, name, home, login).client
   booker.post_call(Server.bookings.book(home, [march(3)], Work {}))
 }
 
 // Invites someone to a home. Their address is made from their name, unless a `login` is given.
-fn move_in(manager: TestClient, name: Str, home: Text, login: Str? = none) -> Resident {
+fn invite_to_home(manager: TestClient, name: Str, home: Text, login: Str? = none) -> Resident {
   (since, mailbox) = (checkpoint(), login else name)
   manager.send(Server.people.invite(name, "{mailbox}@example.com", :resident, home))
   anonymous().send(Server.reset.set_password(mailed_code(mailbox, since), "a-password"))
@@ -258,8 +258,9 @@ fn set_up_users(name: Str) -> Customer {
   user = set_up_home(admin, name)
   newcomer = joined("new-{name}")
   newcomer.send(Server.account.ask_for_home(name))
-  mover = move_in(admin, "mover-{name}", user.home)
-  moving_out = Server.people.set_home(id_of(admin, "mover-{name}"), Edit.of(some(mover.home), none))
+  lodger = invite_to_home(admin, "lodger-{name}", user.home)
+  leaving_home =
+    Server.people.set_home(id_of(admin, "lodger-{name}"), Edit.of(some(lodger.home), none))
   make_last_changes(admin, name, user)
   Customer {
     people: [user.client, newcomer],
@@ -271,7 +272,7 @@ fn set_up_users(name: Str) -> Customer {
     refused: [(signed_out, "/_calls/account/me"), (clerk, only_for_admins)],
     leavers: [
       (leaver, admin.new_call(Server.people.set_disabled(leaver_id, true))),
-      (mover.client, admin.new_call(moving_out)),
+      (lodger.client, admin.new_call(leaving_home)),
     ],
   }
 }
@@ -280,7 +281,7 @@ fn set_up_users(name: Str) -> Customer {
 fn set_up_home(admin: TestClient, name: Str) -> Resident {
   sides = ["by", "on"].map(side => admin.send(Server.homes.add(Details { name: "{side} {name}" })))
   home = admin.send(Server.homes.add(Details { name, own_limit: 2, neighbors: sides }))
-  move_in(admin, name, home)
+  invite_to_home(admin, name, home)
 }
 
 // Each of these only works once. They come last, so that everyone else can try them first.

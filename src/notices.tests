@@ -180,7 +180,7 @@ type Tenant = Int where 0 <= it < 3
 type Side = Int where 0 <= it < 2
 
 // Each turn moves someone, and then books and cancels one of three days, of which the 1st is today.
-data Turn { tenant: Tenant, moves_to: Side?, side: Side, is_restarted: Bool }
+data Turn { tenant: Tenant, new_home: Side?, side: Side, is_restarted: Bool }
 data Written { side: Side, date: Int, reason: Text, lived_there: List<Int> }
 
 test "a reason is sent to just the managers, and those who live there and did when it was written" (
@@ -195,10 +195,10 @@ test "a reason is sent to just the managers, and those who live there and did wh
     var lives_in: List<Side?> = [0, 0, 0]
     var written = List<Written>()
     for number, turn in turns {
-      Turn { tenant, moves_to, side, is_restarted } = turn
-      (from, to) = (lives_in[tenant].map(it => copy ids[it]), moves_to.map(it => copy ids[it]))
+      Turn { tenant, new_home, side, is_restarted } = turn
+      (from, to) = (lives_in[tenant].map(it => copy ids[it]), new_home.map(it => copy ids[it]))
       set_home(manager, logins[tenant], from: from, to: to)
-      lives_in[tenant] = moves_to
+      lives_in[tenant] = new_home
 
       (office, date, reason) =
         (Resident { client: manager, home: ids[side] }, 1 + number % 3, "Reason {number}")

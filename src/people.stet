@@ -90,11 +90,12 @@ Invitation is backend.Change {
     member = password_reset.invite(edit tx, @email, members.as_staff(staff), database)
     members.set_role(edit tx, member.id, @role.rank(), members.as_staff(staff), database)
     db.names.put(member.id, @name)
-    if @home_id is not none { move(edit db, member.id, @home_id) }
+    if @home_id is not none { save_home(edit db, member.id, @home_id) }
   }
 }
 
-// Moves someone in or out. Either one answers their request, if they've made one.
+// Gives someone a home, or takes theirs away. Either one answers their request, if they've made
+// one.
 export mutation set_home(
   _: Staff,
   edit db: State,
@@ -104,11 +105,11 @@ export mutation set_home(
 ) -> Text? {
   if tx.members.get(id) is none { fail calls.not_found("That account has been removed.") }
   home_id = home.over(db.residents.get(id))
-  move(edit db, id, home_id)
+  save_home(edit db, id, home_id)
   home_id
 }
 
-fn move(edit db: State, user_id: Str, to: Text?) {
+fn save_home(edit db: State, user_id: Str, to: Text?) {
   db.requests.remove(user_id)
   if to is some(home_id) {
     _ = homes.find(db, home_id)
@@ -122,7 +123,7 @@ fn move(edit db: State, user_id: Str, to: Text?) {
 export mutation withdraw(staff: Staff, edit db: State, edit tx: Tx, id: Text) {
   members.withdraw_invitation(edit tx, id, members.as_staff(staff), database)
   db.names.remove(id)
-  move(edit db, id, none)
+  save_home(edit db, id, none)
 }
 
 export mutation set_role(staff: Staff, edit _db: State, edit tx: Tx, id: Text, role: Role) {

@@ -40,7 +40,7 @@ pub view InviteDialog(all: List<ListedHome>, is_admin: Bool, on.close) {
 }
 
 // If the person has named a home, the form starts with that one.
-pub view MoveDialog(person: Person, all: List<ListedHome>, on.close) {
+pub view SetHomeDialog(person: Person, all: List<ListedHome>, on.close) {
   // This doesn't follow their request, or they could swap the home just before Save is pressed.
   var named_id = person.asked_home_id
   var draft = Draft.of(person.home_id).preset((edit new) => {

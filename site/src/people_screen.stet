@@ -8,7 +8,7 @@ import ../../src/account
 import ../../src/homes
 import ../../src/people { Person }
 import ../../src/roles { Role }
-import ./people_forms { InviteDialog, MoveDialog }
+import ./people_forms { InviteDialog, SetHomeDialog }
 import ./shell { Shell }
 
 view PeopleScreen() at "/people" in Shell {
@@ -17,7 +17,7 @@ view PeopleScreen() at "/people" in Shell {
   live me = await Server.account.me()
   live waiting = @everyone.filter(person => person.asked_for is not none and not person.is_disabled)
   var is_inviting = false
-  var moving_id: Text? = none
+  var open_id: Text? = none  // the person whose home is being set
 
   <title>"People"</title>
   <header>
@@ -31,21 +31,17 @@ view PeopleScreen() at "/people" in Shell {
   for person in @waiting {
     <div class="alert warning row">
       <p>"{person.name} ({person.email}) says that they live in {person.asked_for else ""}."</p>
-      <button
-        class="small end"
-        aria-label="Review {person.email}"
-        on.click={@moving_id = person.id}
-      >
+      <button class="small end" aria-label="Review {person.email}" on.click={@open_id = person.id}>
         "Review"
       </button>
     </div>
   }
-  <PeopleTable everyone={@everyone} is_admin={@me.is_admin} on.move={@moving_id = value}/>
+  <PeopleTable everyone={@everyone} is_admin={@me.is_admin} on.set_home={@open_id = value}/>
   if @is_inviting {
     <InviteDialog all={@all_homes} is_admin={@me.is_admin} on.close={@is_inviting = false}/>
   }
-  if @everyone.first_where(person => person.id == @moving_id) is some(person) {
-    <MoveDialog key={person.id} person={person} all={@all_homes} on.close={@moving_id = none}/>
+  if @everyone.first_where(person => person.id == @open_id) is some(person) {
+    <SetHomeDialog key={person.id} person={person} all={@all_homes} on.close={@open_id = none}/>
   }
 }
 
@@ -62,7 +58,7 @@ fn Row.new(person: Person) -> Row {
   Row { person, badges }
 }
 
-view PeopleTable(everyone: List<Person>, is_admin: Bool, on.move: Text) {
+view PeopleTable(everyone: List<Person>, is_admin: Bool, on.set_home: Text) {
   live columns = [
     data_table.column("person.name", "Name", also_shows: ["badges"]),
     data_table.column("person.email", "Email"),
@@ -86,17 +82,21 @@ view PeopleTable(everyone: List<Person>, is_admin: Bool, on.move: Text) {
             }
           </span>
         }
-        "actions" => <PersonMenu person={person} is_admin={is_admin} on.move={on.move(person.id)}/>
+        "actions" => <PersonMenu
+          person={person}
+          is_admin={is_admin}
+          on.set_home={on.set_home(person.id)}
+        />
         else => "{@table.cell_text(row, field)}"
       }
     }
   </DataTable>
 }
 
-view PersonMenu(person: Person, is_admin: Bool, on.move) {
+view PersonMenu(person: Person, is_admin: Bool, on.set_home) {
   <menus.Menu class="ghost icon small" aria-label="Change {person.email}">
     view label() { <Icon name={icons.ellipsis}/> }
-    <menus.MenuItem on.click={on.move()}>"Set their home"</menus.MenuItem>
+    <menus.MenuItem on.click={on.set_home()}>"Set their home"</menus.MenuItem>
     if person.may_change {
       for role in Role.all.filter(it => is_admin and it != person.role) key role {
         <menus.MenuItem on.click={await Server.people.set_role(person.id, role)}>
