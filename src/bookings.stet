@@ -6,6 +6,7 @@ import ../share/days { Day, days_ahead }
 import ../share/work { Work }
 import ./access { Household }
 import ./noise
+import ./noise_proofs
 import ./notices
 import ./promises
 import ./roles { Role }
@@ -66,7 +67,7 @@ export mutation book(
 
   proof if promises.is_valid(db) { promises.counting_is_right(db) }
   prove if promises.is_valid(db) and promises.is_bearable(db, home_id, chosen) {
-    noise.would_fit(db, home_id, chosen)
+    noise_proofs.would_fit(db, home_id, chosen)
   }
 
   _ = access.household(db, user, home_id)

@@ -5,6 +5,7 @@ import ../share/days { Day, days_ahead }
 import ./access { Household }
 import ./bookings { ChosenDays, Pick }
 import ./noise
+import ./noise_proofs
 import ./notices
 import ./overview
 import ./promises
@@ -118,7 +119,7 @@ fn relocate(
     every day in new_days { promises.has_work(db, (home, day)) }
   }
 
-  claim if succeeds { noise.is_fair_exchange(old db, db, home, new_days) }
+  claim if succeeds { noise_proofs.is_fair_exchange(old db, db, home, new_days) }
   claim if promises.has_whole_walls(old db) {
     succeeds == (are_open and promises.is_bearable_without(old db, home, old_days, new_days))
   }
@@ -159,9 +160,9 @@ fn relocate(
     fail no_room(db, home_id, new_days)
   }
 
-  proof noise.canceling_first_is_fair(old db, canceled, db, home_id, new_days)
+  proof noise_proofs.canceling_first_is_fair(old db, canceled, db, home_id, new_days)
   proof if promises.has_whole_walls(canceled) {
-    noise.what_was_booked_fit(canceled, db, home_id, new_days)
+    noise_proofs.what_was_booked_fit(canceled, db, home_id, new_days)
   }
 }
 
@@ -198,7 +199,7 @@ fn check_is_movable(db: State, household: Household, pick: Pick, today: Day) {
 fn no_room(db: State, home_id: Str, new_days: [Day]) -> calls.CallError {
   var lacking = Map<Day, List<Text>>()
   for id in db.neighbors_of(home_id) {
-    day = noise.first_too_many(db, id, new_days) else continue
+    day = first_too_many(db, id, new_days) else continue
     lacking.get_or_insert(day, []).push(id)
   }
 
@@ -207,4 +208,14 @@ fn no_room(db: State, home_id: Str, new_days: [Day]) -> calls.CallError {
   })
 
   calls.invalid("{problems.join(" ")} Nothing was moved.")
+}
+
+// The first of these days, which are in order, that a home would have no room to hear. It
+// only words the refusal, which `noise.reserve_all` has already decided on.
+fn first_too_many(db: State, home_id: Str, chosen: [Day]) -> Day? {
+  chosen.first_where(day => {
+    count = days.week_of(day)
+      .count(other => noise.hears(db, home_id, other) or (other <= day and chosen.has(other)))
+    not noise.hears(db, home_id, day) and count > noise.limit_of(db, home_id)
+  })
 }

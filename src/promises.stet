@@ -4,6 +4,7 @@ import server/backend { User }
 import server/private_rows
 import ../share/days { Day }
 import ./noise
+import ./noise_proofs
 import ./roles { Role }
 import ./rows { Booking, Notice, Reason }
 import ./state { State }
@@ -236,7 +237,7 @@ pub proof fn canceling_is_going_without(
 pub proof fn fitting_is_bearable(db: State, home_id: Str, chosen: [Day]) {
   require has_whole_walls(db)
 
-  claim noise.would_fit(db, home_id, chosen) == is_bearable(db, home_id, chosen)
+  claim noise_proofs.would_fit(db, home_id, chosen) == is_bearable(db, home_id, chosen)
 
   counting_is_right(db)
 }
