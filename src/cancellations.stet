@@ -32,6 +32,9 @@ export mutation overrule(
 
   db.count_work_change(home_id)
   notices.tell_of_cancellation(edit db, edit tx, home_id, day, reason)
+
+  // The rules about notices need to know that this took the day's work away.
+  prove promises.has_work(old db, (home_id, day)) and not promises.has_work(db, (home_id, day))
 }
 
 // This lists the notices of moves too. It's here, and not in src/notices.stet, because a route's

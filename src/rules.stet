@@ -5,7 +5,7 @@ import ./noise
 import ./promises
 import ./state { State }
 
-// ## Noise
+// ## The weekly limit
 
 // After a new booking, each home that hears it is within its limit that week, or else heard work on
 // that day already and is no worse off than it was.
@@ -19,6 +19,8 @@ pub fn keeps_to_limits(before: State, after: State) -> Bool {
     })
   })
 }
+
+// ## Days
 
 // Replacing a stopped job is booking its day.
 pub fn books_only_open_days(before: State, after: State, now: Moment) -> Bool {
@@ -98,6 +100,10 @@ pub fn changes_only_own_request(
   })
 }
 
+pub fn changes_only_own_name(before: State, after: State, user_id: Str) -> Bool {
+  after.names.all_changes(before.names, (member_id, _, _) => member_id == user_id)
+}
+
 // ## Notices
 
 // The notice has to be written in the same change, so one from an earlier time won't do.
@@ -162,18 +168,15 @@ pub fn homes_exist(before: State, after: State) -> Bool {
 }
 
 pub fn notices_fit(before: State, after: State) -> Bool {
-  State { homes, bookings, notices: cancellations, .. } = after
-  cancellations.all_changes(before.notices, (key, _, row) => {
+  State { homes, bookings, notices, .. } = after
+  notices.all_changes(before.notices, (key, _, row) => {
     row is none or (row?.owner == key.0 and homes.has(key.0) and not has_work(after, key.0, key.1))
   })
     and bookings.all_changes(
       before.bookings,
-      (key, _, _) => not (cancellations.has(key) and has_work(after, key.0, key.1)),
+      (key, _, _) => not (notices.has(key) and has_work(after, key.0, key.1)),
     )
-    and homes.all_changes(
-      before.homes,
-      (id, _, _) => homes.has(id) or cancellations.count_under(id) == 0,
-    )
+    and homes.all_changes(before.homes, (id, _, _) => homes.has(id) or notices.count_under(id) == 0)
 }
 
 pub fn only_newcomers_ask(before: State, after: State) -> Bool {

@@ -54,12 +54,15 @@ pub State is saved_state.Stored {
   staff_role = Role.manager.rank()  // The lowest rank for an export that takes `Staff`.
 
   // This runs after every change, whichever mutation, job or sign-up made it. If a rule is broken,
-  // nothing is saved.
+  // nothing is saved. Each rule's test is under the same heading in src/rules.stet. A proof may
+  // start from a valid State, which is all that `invariants` lets the server have.
+  //
+  // It's all one function, since `stet review` only follows the rules that are written here.
   fn rules(before: State, after: State, edit tx: saved_state.Tx) {
     // A new table won't compile until it's listed here.
     State {
-      names,
       building: _,
+      names: _,
       homes: _,
       residents: _,
       requests: _,
@@ -70,11 +73,21 @@ pub State is saved_state.Stored {
 
     is_manager = tx.role >= Role.manager.rank()
 
+    // ## The weekly limit
+
     kept_limits = tx.keeps_rule(
       "no booking pushes a home past its weekly limit",
       rules.keeps_to_limits(before, after),
     )
     proved require kept_limits
+
+    // The same again, in words that owe nothing to src/noise.stet.
+    if not tx.skips_proof {
+      proof if promises.is_valid(before) { promises.neighbors_are_everyone(before, after) }
+      proved require if promises.is_valid(before) { promises.spares_every_home(before, after) }
+    }
+
+    // ## Days
 
     kept_open_days = tx.keeps_rule(
       "nobody books a past day or a quiet one",
@@ -102,6 +115,14 @@ pub State is saved_state.Stored {
       tx.keeps_rule("a quiet day is saved once", rules.names_quiet_days_once(before, after))
     proved require kept_quiet_days
 
+    // So no home's count forgets noise that it may have heard.
+    if not tx.skips_proof {
+      proof promises.the_past_is_remembered(before, after, tx.now)
+      proved require promises.remembers_noise(before, after, tx.now)
+    }
+
+    // ## Who changes what
+
     kept_own_bookings = tx.keeps_rule(
       "only its residents and the managers change a home's bookings",
       is_manager or rules.changes_only_own_bookings(before, after, tx.user_id),
@@ -113,12 +134,6 @@ pub State is saved_state.Stored {
       rules.counts_work_changes(before, after),
     )
     proved require kept_count
-
-    kept_true_notices = tx.keeps_rule(
-      "a notice is only written by a manager, as they take that day's work away",
-      rules.writes_only_true_notices(before, after, is_manager),
-    )
-    proved require kept_true_notices
 
     kept_building = tx.keeps_rule(
       "only a manager changes the building, or who lives where",
@@ -132,33 +147,38 @@ pub State is saved_state.Stored {
     )
     proved require kept_requests
 
+    kept_names = tx.keeps_rule(
+      "only a manager can set someone else's name",
+      is_manager or rules.changes_only_own_name(before, after, tx.user_id),
+    )
+    proved require kept_names
+
+    // ## Notices
+
+    kept_true_notices = tx.keeps_rule(
+      "a notice is only written by a manager, as they take that day's work away",
+      rules.writes_only_true_notices(before, after, is_manager),
+    )
+    proved require kept_true_notices
+
     is_told = rules.gives_notice(before, after, tx.user_id)
     tx.guard_rule("a home is told when someone else cancels or moves its work", is_told)
 
     kept_notices = rules.keeps_notices(before, after, tx.now)
     tx.guard_rule("a notice stays as it was written for as long as it's needed", kept_notices)
 
-    // These proofs start from a valid State, which is all that `invariants` lets the server have.
     if not tx.skips_proof {
       proved require if promises.is_valid(before) { is_told }
       proved require if promises.is_valid(before) { kept_notices }
       proved require promises.records_who_lived_there(before, after)
-
-      // `invariants` would refuse a change that broke this. Here it's proved that none does.
-      proved require if promises.is_valid(before) { promises.is_valid(after) }
-
-      // The weekly limit again, in words that owe nothing to src/noise.stet.
-      proof if promises.is_valid(before) { promises.neighbors_are_everyone(before, after) }
-      proved require if promises.is_valid(before) { promises.spares_every_home(before, after) }
-
-      proof promises.the_past_is_remembered(before, after, tx.now)
-      proved require promises.remembers_noise(before, after, tx.now)
     }
 
-    only_own_name = names.all_changes(before.names, (member_id, _, _) => member_id == tx.user_id)
-    kept_names =
-      tx.keeps_rule("only a manager can set someone else's name", only_own_name or is_manager)
-    proved require kept_names
+    // ## How rows agree
+
+    // `invariants` would refuse a change that broke this. Here it's proved that none does.
+    if not tx.skips_proof {
+      proved require if promises.is_valid(before) { promises.is_valid(after) }
+    }
   }
 
   fn invariants(before: State, after: State, edit checks: saved_state.Checks) {
