@@ -80,18 +80,8 @@ fn Planner.sharing(self, day: Day) -> Int {
 // The best of these days to add to those that are chosen. The more neighbors hear work on a day
 // anyway, the better it is.
 pub fn Planner.suggestions(self, chosen: [Day], among: [Day]) -> List<Day> {
-  claim every day in result {
-    any neighbor in @neighbors { neighbor.noisy_days.has(day) }
-  }
-
-  // Taking a suggestion never gives a new noisy day to a home that has had its share.
-  claim every day in result {
-    every neighbor in @neighbors {
-      neighbor.noisy_days.has(day) or neighbor.count_with(chosen, day) < neighbor.limit
-    }
-  }
-
-  // None has passed, is quiet, is booked already or has a manager's notice.
+  // Each is a day that a neighbor hears already, and that can be booked: it gives no new noisy day
+  // to a home that has had its share. None is chosen yet, or has a manager's notice.
   claim every day in result { among.has(day) and @is_worth_adding(chosen, day) }
 
   // The list is only short if there's nothing more to suggest, and no better day is left out.

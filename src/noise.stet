@@ -26,6 +26,7 @@ pub fn count_in_week(db: State, home_id: Str, day: Day) -> Int {
 }
 
 pub fn limit_of(db: State, home_id: Str) -> Limit {
+  // `promises.counting_is_right` says more, but only once the walls are known to be whole.
   claim result <= db.building.weekly_limit
   claim if db.homes.get(home_id)?.own_limit is some(own) { result <= own }
 
@@ -46,6 +47,9 @@ pub fn has_room(db: State, home_id: Str, day: Day) -> Bool {
 }
 
 // Books the days in turn, each with its own job, so that each is checked against those before it.
+//
+// The promise is `promises.spares_every_home`, which `State.rules` has proved of every change. The
+// claims here and in `reserve` are what that proof, and those of booking and moving, go by.
 pub fn reserve_all(edit db: State, home_id: Str, chosen: [Day], jobs: [Booking]) {
   proved require jobs.size == chosen.size
   proved require every i in 0..chosen.size {
@@ -59,17 +63,6 @@ pub fn reserve_all(edit db: State, home_id: Str, chosen: [Day], jobs: [Booking])
   claim if succeeds {
     every i in 0..chosen.size {
       db.bookings.row((home_id, chosen[i])) == Private(home_id, jobs[i])
-    }
-  }
-
-  // No home in the building goes from within its limit to past it, given that its walls are
-  // recorded on both sides, which `State.invariants` sees to.
-  claim every id: Text {
-    every week: Day {
-      if db.adjoins(id, home_id) == db.adjoins(home_id, id)
-          and not is_over_limit(old db, id, week) {
-        not is_over_limit(db, id, week)
-      }
     }
   }
 
