@@ -14,7 +14,7 @@ None.
 ### A day that has begun
 - No change moves today back, not even a new time zone.
 - Nobody books a day that has passed, moves work to it, or changes or cancels its work.
-- Today can be booked, work can be moved to it, and its work can be edited. But nobody moves work off it, and a resident can't cancel it, singly or with "Cancel all". Whatever was picked or asked about before its day began is refused.
+- Today can be booked, work can be moved to it, and its work can be edited. But nobody moves work off it, and a resident can't cancel it, singly or with "Cancel all". A move or a "Cancel all" is refused whole if one of its days has begun since it was picked or asked about.
 - A manager can cancel today's work, which stops it. The day stays in every home's count, even if it was booked by mistake, so other homes can share it.
 - Stopped work can't be changed or canceled again. It's replaced if its home books that day again, or moves work to it.
 
