@@ -90,6 +90,13 @@ export mutation move(
   if access.lives_in(db, user, home_id) { return }
   why = reason else fail calls.invalid("Say why, in up to 200 characters.", field: "reason")
   notices.tell_of_move(edit db, edit tx, home_id, old_days, new_days, why)
+
+  // The rules about notices need to know that these are new, and that the new days have work.
+  prove if promises.is_valid(old db) {
+    every day in old_days { (old db).notices.row((home_id, day)) is none }
+  }
+
+  prove every day in new_days { promises.has_work(db, (home_id, day)) }
 }
 
 // Takes the jobs off their old days, and books them on the new ones as any booking would be.
